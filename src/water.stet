@@ -1,0 +1,137 @@
+// The model's plumbing: ponds, chambers, sluices, gates and the return pump. It knows nothing of
+// boats or keepers. Only this module can move water or a gate, and it refuses any unsafe move.
+//
+// Volumes are in millilitres. Heights are in hundredths of a millimetre, which is how far one
+// millilitre raises a chamber, so a chamber's volume is also its depth.
+
+// A pond has the surface of this many chambers.
+pub const pond_area = 6
+
+// Each pond's bed is this far above the next one's. A chamber's floor is level with the bed below.
+pub const lift = 6000
+
+// The depth that a boat needs, the depth of a pond in the morning, and the most that it can hold.
+pub const draught = 2000
+pub const usual_depth = 4000
+pub const bank = 6000
+
+// A gate takes this many ticks to swing.
+pub const wide_open: u8 = 6
+
+// The millilitres that the pump lifts in a tick.
+pub const pump_rate = 80
+
+pub type Side = upper | lower
+
+// A chamber always has the sluice on one side drawn, and only the gate on that side can move. The
+// other gate and sluice are shut, so there's no way to let the canal run straight through.
+pub data Chamber { water: u16, side: Side, gate: u8 }
+
+// Why a lock can't be turned, which is to start filling or emptying it.
+pub type Refusal = not_ready | would_ground | would_flood
+
+// Both lists start at the top. Chamber i is between pond i and pond i + 1.
+pub type Waterway { pub readonly ponds: List<u16>, pub readonly chambers: List<Chamber> }
+  where chambers.size >= 1 and ponds.size == chambers.size + 1
+
+// Every chamber starts empty, which is level with the pond below, and with its gates shut.
+pub fn Waterway.new(lock_count: Size) -> Waterway {
+  require lock_count >= 1
+
+  Waterway {
+    ponds: List.filled(lock_count + 1, u16(pond_area * usual_depth)),
+    chambers: List.filled(lock_count, Chamber { water: usual_depth, side: :lower, gate: 0 }),
+  }
+}
+
+// Lets a tick's worth of water through the pump, the sluices and the open gates.
+pub fn Waterway.flow(edit self) {
+  if @is_pumping() {
+    @ponds[@chambers.size] -= pump_rate
+    @ponds[0] += pump_rate
+  }
+
+  for lock in 0..@chambers.size {
+    if @chambers[lock].gate == 0 and not @is_level(lock) {
+      head = @head(lock)
+      @pass_down(lock, min(sluice_rate(head), amount_to_level(head)))
+    }
+  }
+
+  // An open gate makes one body of water, so its chamber follows whatever the pond has just done.
+  for lock in 0..@chambers.size {
+    if @chambers[lock].gate > 0 { @pass_down(lock, amount_to_level(@head(lock))) }
+  }
+}
+
+// The pump runs whenever the bottom pond is deeper than the top one, and stops short of
+// overshooting.
+pub fn Waterway.is_pumping(self) -> Bool {
+  Int(@ponds[@chambers.size]) - Int(@ponds[0]) >= 2 * pump_rate
+}
+
+// Says whether the water is level across the gate that can move.
+pub inline fn Waterway.is_level(self, lock: Size) -> Bool { @head(lock) <= pond_area }
+
+// Swings the gate one step further open, if the water is level.
+pub inline fn Waterway.open_gate(edit self, lock: Size) {
+  if @is_level(lock) and @chambers[lock].gate < wide_open { @chambers[lock].gate += 1 }
+}
+
+// Swings the gate one step further shut.
+pub inline fn Waterway.close_gate(edit self, lock: Size) {
+  if @chambers[lock].gate > 0 { @chambers[lock].gate -= 1 }
+}
+
+// Looks at where the water would settle if the lock were turned now. Nothing but this lock draws
+// from the pond above or feeds the pond below, so a turn that's safe to start is safe to finish.
+pub fn Waterway.refusal(self, lock: Size) -> Refusal? {
+  chamber = @chambers[lock]
+  if chamber.gate > 0 or not @is_level(lock) { return :not_ready }
+  match chamber.side {
+    :lower => {
+      shared = Int(@ponds[lock]) + Int(chamber.water) - lift
+      if shared < (pond_area + 1) * draught { :would_ground } else { none }
+    }
+    :upper => {
+      shared = Int(@ponds[lock + 1]) + Int(chamber.water)
+      if shared > (pond_area + 1) * bank { :would_flood } else { none }
+    }
+  }
+}
+
+// Starts filling an empty lock or emptying a full one, unless that's refused.
+pub fn Waterway.turn(edit self, lock: Size) -> Bool {
+  if @refusal(lock) is not none { return false }
+  @chambers[lock].side = if @chambers[lock].side is :upper { :lower } else { :upper }
+  true
+}
+
+// The drop in the surface across the drawn sluice, times `pond_area` so that it's a whole number.
+inline fn Waterway.head(self, lock: Size) -> Int {
+  chamber = @chambers[lock]
+  match chamber.side {
+    :upper => Int(@ponds[lock]) + pond_area * (lift - Int(chamber.water))
+    :lower => pond_area * Int(chamber.water) - Int(@ponds[lock + 1])
+  }
+}
+
+// Moves water downhill, on the side where the sluice is drawn.
+inline fn Waterway.pass_down(edit self, lock: Size, amount: Int) {
+  match @chambers[lock].side {
+    :upper => {
+      @ponds[lock] -= u16(amount)
+      @chambers[lock].water += u16(amount)
+    }
+    :lower => {
+      @chambers[lock].water -= u16(amount)
+      @ponds[lock + 1] += u16(amount)
+    }
+  }
+}
+
+// Each millilitre takes `pond_area` off the head on the chamber's side, and 1 on the pond's.
+inline fn amount_to_level(head: Int) -> Int { head / (pond_area + 1) }
+
+// Torricelli's law: the flow through an opening goes by the square root of the head.
+inline fn sluice_rate(head: Int) -> Int { 2 * head.isqrt() }
