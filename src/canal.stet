@@ -1,0 +1,159 @@
+// The working model: boats on the waterway, and the moves that take them through a lock once the
+// keeper gives the word. Boats never overtake, so they're stored as counts and bits and not one by
+// one. That keeps the whole state to 26 bytes a lock, which the keeper copies to look ahead.
+import ./water { Side, Waterway, wide_open }
+
+// The boats that fit in a chamber.
+pub const capacity: u8 = 3
+
+// The ticks that a boat takes to pass a gate, and to cross a pond.
+pub const passage_ticks: u8 = 6
+pub const cruise_ticks = 30
+
+pub type Heading = down | up
+
+// The boats in one pond that are going one way. Bit n of `cruising` is a boat that set off n ticks
+// ago, so one shift moves them all. `moored` counts those that have reached the far end.
+pub data Lane { cruising: u32 = 0, moored: u32 = 0 }
+
+pub inline fn Lane.is_empty(self) -> Bool { (@cruising | @moored) == 0 }
+
+pub fn Lane.boat_count(self) -> Int { @cruising.count_ones() + Int(@moored) }
+
+inline fn Lane.cruise(edit self) {
+  moved = @cruising <<% 1
+  @moored += moved >> cruise_ticks
+  @cruising = moved & ((1 << cruise_ticks) - 1)
+}
+
+// A lock goes round these in order. It's `loading` until its gate is shut and the sluices change
+// over, even if there's no boat to load.
+pub type Stage = resting | loading | turning | unloading
+
+pub data Lock {
+  above: Lane = Lane {},  // boats coming down to it
+  below: Lane = Lane {},  // boats coming up to it
+  stage: Stage = :resting,
+  heading: Heading = :down,  // of the boats aboard
+  aboard: u8 = 0,
+  passing: u8 = 0,  // ticks until the boat in the gateway is clear of it
+}
+
+pub inline fn Lock.lane(self, side: Side) -> edit Lane {
+  if side is :upper { @above } else { @below }
+}
+
+pub type Canal {
+  pub readonly waterway: Waterway,
+  pub readonly locks: List<Lock>,
+  // The boats that are past their last lock. Those that are moored there have finished.
+  pub readonly out_at_bottom: Lane = Lane {},
+  pub readonly out_at_top: Lane = Lane {},
+  // The boats that have arrived and aren't yet past their last lock.
+  pub readonly boats_inside: Int = 0,
+  // Fillings and emptyings since the morning.
+  pub readonly turns: Int = 0,
+} where locks.size == waterway.chambers.size
+
+pub fn Canal.new(lock_count: Size) -> Canal {
+  require lock_count >= 1
+
+  Canal { waterway: Waterway.new(lock_count), locks: List.filled(lock_count, Lock {}) }
+}
+
+// A boat moors at the first lock on its way.
+pub fn Canal.arrive(edit self, heading: Heading) {
+  match heading {
+    :down => @locks[0].above.moored += 1
+    :up => @locks[@locks.size - 1].below.moored += 1
+  }
+
+  @boats_inside += 1
+}
+
+// The keeper's only order: take in whoever is waiting at the level gate, and turn the lock.
+pub fn Canal.start(edit self, lock: Size) {
+  require lock < @locks.size and @locks[lock].stage is :resting
+
+  @locks[lock].stage = :loading
+  @locks[lock].heading = if @side(lock) is :upper { :down } else { :up }
+}
+
+// The side that the lock's water is at, or is moving to.
+pub inline fn Canal.side(self, lock: Size) -> Side { @waterway.chambers[lock].side }
+
+// Says why a lock that's loaded and shut can't turn, if it's for want of water or of room for it.
+pub inline fn Canal.stall(self, lock: Size) -> water.Refusal? {
+  if @locks[lock].stage is not :loading { return none }
+  refusal = try @waterway.refusal(lock)
+  if refusal is :not_ready { none } else { refusal }
+}
+
+pub fn Canal.tick(edit self) {
+  @waterway.flow()
+  @out_at_bottom.cruise()
+  @out_at_top.cruise()
+  for edit lock in @locks {
+    lock.above.cruise()
+    lock.below.cruise()
+  }
+
+  for lock in 0..@locks.size {
+    match @locks[lock].stage {
+      :resting => {}
+      :loading => @load(lock)
+      :turning => if @waterway.is_level(lock) {
+        @locks[lock].stage = if @locks[lock].aboard > 0 { :unloading } else { :resting }
+      }
+      :unloading => @unload(lock)
+    }
+  }
+}
+
+// A latecomer is let in for as long as there's room, even if the gate has to swing back.
+inline fn Canal.load(edit self, index: Size) {
+  chamber = @waterway.chambers[index]
+  edit lock = @locks[index]
+  if lock.passing > 0 {
+    lock.passing -= 1
+  } else if lock.aboard < capacity and lock.lane(chamber.side).moored > 0 {
+    if chamber.gate < wide_open { return @waterway.open_gate(index) }
+    lock.lane(chamber.side).moored -= 1
+    lock.aboard += 1
+    lock.passing = passage_ticks - 1
+  } else if chamber.gate > 0 {
+    @waterway.close_gate(index)
+  } else if @waterway.turn(index) {
+    lock.stage = :turning
+    @turns += 1
+  }
+}
+
+// The gate is left open afterward, ready for a boat that's going the other way.
+inline fn Canal.unload(edit self, index: Size) {
+  if @waterway.chambers[index].gate < wide_open { return @waterway.open_gate(index) }
+
+  edit lock = @locks[index]
+  lock.passing = if lock.passing == 0 { passage_ticks - 1 } else { lock.passing - 1 }
+  if lock.passing > 0 { return }
+
+  lock.aboard -= 1
+  if lock.aboard == 0 { lock.stage = :resting }
+  @set_off(index, lock.heading)
+}
+
+// Puts a boat that has left a lock at the start of the next pond.
+inline fn Canal.set_off(edit self, lock: Size, heading: Heading) {
+  match heading {
+    :down if lock + 1 < @locks.size => @locks[lock + 1].above.cruising |= 1
+    :up if lock > 0 => @locks[lock - 1].below.cruising |= 1
+    :down => {
+      @out_at_bottom.cruising |= 1
+      @boats_inside -= 1
+    }
+    :up => {
+      @out_at_top.cruising |= 1
+      @boats_inside -= 1
+    }
+  }
+}

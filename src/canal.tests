@@ -1,0 +1,96 @@
+// Works a lock through one turn, and returns how many ticks that took.
+fn Canal.work(edit self, lock: Size) -> Int {
+  @start(lock)
+  var ticks = 0
+  while @locks[lock].stage is not :resting {
+    @tick()
+    ticks += 1
+  }
+
+  ticks
+}
+
+fn Canal.wait(edit self, ticks: Int) {
+  for _ in 0..ticks { @tick() }
+}
+
+test "a boat climbs a lock and takes five minutes to cross the pond above" {
+  var canal = Canal.new(2)
+  canal.arrive(:up)
+  expect canal.work(1) == 6 + 6 + 6 + 1 + 26 + 6 + 6
+  canal.wait(29)
+  expect canal.locks[0].below.moored == 0
+  canal.wait(1)
+  expect canal.locks[0].below == Lane { moored: 1 }
+}
+
+test "a lock takes three boats, and the fourth waits" {
+  var canal = Canal.new(1)
+  for _ in 0..4 { canal.arrive(:up) }
+  _ = canal.work(0)
+  expect canal.out_at_top.boat_count() == 3 and canal.locks[0].below.moored == 1
+  expect canal.boats_inside == 1 and canal.turns == 1
+}
+
+test "a boat at the wrong gate has to wait for the lock to turn" {
+  var canal = Canal.new(1)
+  canal.arrive(:down)
+  _ = canal.work(0)
+  expect canal.locks[0].above.moored == 1
+  _ = canal.work(0)
+  expect canal.out_at_bottom.boat_count() == 1 and canal.turns == 2
+}
+
+test "a closing gate swings back for a latecomer" {
+  var canal = Canal.new(1)
+  canal.arrive(:up)
+  canal.start(0)
+  canal.wait(15)
+  expect canal.waterway.chambers[0].gate == 3
+  canal.arrive(:up)
+  canal.wait(4)
+  expect canal.locks[0].aboard == 2
+}
+
+test "a lock stalls sooner than ground a boat, and goes on once there's water" {
+  var canal = Canal.new(3)
+  for _ in 0..6 { _ = canal.work(1) }
+  canal.start(1)
+  canal.wait(500)
+  expect canal.stall(1) == :would_ground
+  for _ in 0..2 { _ = canal.work(0) }
+  expect canal.stall(1) is none and canal.side(1) is :upper
+}
+
+type Index = Int where 0 <= it < 3
+type Event = arrive(Heading) | start(Index) | wait(u8)
+
+test "whatever the orders, no boat is lost or is in a gateway that isn't wide open" (
+  events: List<Event>,
+) {
+  var canal = Canal.new(3), arrived = 0
+  for event in events {
+    match event {
+      :arrive(heading) => {
+        canal.arrive(heading)
+        arrived += 1
+      }
+      :start(lock) => if canal.locks[lock].stage is :resting { canal.start(lock) }
+      :wait(ticks) => for _ in 0..ticks {
+        before = copy canal.locks
+        canal.tick()
+        for index, lock in canal.locks {
+          is_in_gateway = lock.passing > 0 or lock.aboard != before[index].aboard
+          expect not is_in_gateway or canal.waterway.chambers[index].gate == wide_open
+        }
+      }
+    }
+
+    inside = canal.locks.sum(lock => {
+      lock.above.boat_count() + Int(lock.aboard) + lock.below.boat_count()
+    })
+
+    expect inside == canal.boats_inside
+    expect inside + canal.out_at_top.boat_count() + canal.out_at_bottom.boat_count() == arrived
+  }
+}
