@@ -51,8 +51,9 @@ pub type Canal {
   pub readonly out_at_top: Lane = Lane {},
   // The boats that have arrived and aren't yet past their last lock.
   pub readonly boats_inside: Int = 0,
-  // Fillings and emptyings since the morning.
+  // Fillings and emptyings since the morning, and those of them that carried no boat.
   pub readonly turns: Int = 0,
+  pub readonly idle_turns: Int = 0,
 } where locks.size == waterway.chambers.size
 
 pub fn Canal.new(lock_count: Size) -> Canal {
@@ -126,6 +127,7 @@ inline fn Canal.load(edit self, index: Size) {
   } else if @waterway.turn(index) {
     lock.stage = :turning
     @turns += 1
+    if lock.aboard == 0 { @idle_turns += 1 }
   }
 }
 

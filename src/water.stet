@@ -31,8 +31,11 @@ pub data Chamber { water: u16, side: Side, gate: u8 }
 pub type Refusal = not_ready | would_ground | would_flood
 
 // Both lists start at the top. Chamber i is between pond i and pond i + 1.
-pub type Waterway { pub readonly ponds: List<u16>, pub readonly chambers: List<Chamber> }
-  where chambers.size >= 1 and ponds.size == chambers.size + 1
+pub type Waterway {
+  pub readonly ponds: List<u16>,
+  pub readonly chambers: List<Chamber>,
+  pub readonly pumped: Int = 0,
+} where chambers.size >= 1 and ponds.size == chambers.size + 1
 
 // Every chamber starts empty, which is level with the pond below, and with its gates shut.
 pub fn Waterway.new(lock_count: Size) -> Waterway {
@@ -49,6 +52,7 @@ pub fn Waterway.flow(edit self) {
   if @is_pumping() {
     @ponds[@chambers.size] -= pump_rate
     @ponds[0] += pump_rate
+    @pumped += pump_rate
   }
 
   for lock in 0..@chambers.size {

@@ -1,0 +1,57 @@
+// A day on the canal: boats arrive, the locks are worked, and the waits are logged.
+import ./canal { Canal }
+import ./logbook { Logbook }
+import ./routine
+import ./timetable { Timetable }
+
+pub type Day {
+  pub readonly timetable: Timetable,
+  pub readonly canal: Canal,
+  pub readonly logbook: Logbook,
+  pub readonly now: Int,
+  pub readonly boats_arrived: Size = 0,
+  // When the latest boat left its last lock.
+  pub readonly last_departure: Int? = none,
+}
+
+pub fn Day.new(lock_count: Size, take timetable: Timetable) -> Day {
+  require lock_count >= 1
+
+  Day {
+    canal: Canal.new(lock_count),
+    logbook: Logbook.new(timetable.arrivals.size),
+    now: timetable.start(),
+    timetable,
+  }
+}
+
+pub fn Day.tick(edit self) {
+  while @timetable.arrivals.get(@boats_arrived) is some(arrival) and arrival.due <= @now {
+    @canal.arrive(arrival.heading)
+    @boats_arrived += 1
+  }
+
+  for lock in 0..@canal.locks.size {
+    if routine.is_wanted(@canal, lock) { @canal.start(lock) }
+  }
+
+  boats_before = @canal.boats_inside
+  @canal.tick()
+  @logbook.record(@canal)
+  @now += 1
+  if @canal.boats_inside < boats_before { @last_departure = @now }
+}
+
+pub fn Day.boats_through(self) -> Int { @boats_arrived - @canal.boats_inside }
+
+// The day lasts until every boat has sailed away and the pump has made good what they used.
+pub fn Day.is_over(self) -> Bool {
+  @boats_through() == @timetable.arrivals.size
+    and (@canal.out_at_top.cruising | @canal.out_at_bottom.cruising) == 0
+    and @canal.locks.all(lock => lock.stage is :resting)
+    and not @canal.waterway.is_pumping()
+}
+
+pub fn Day.finish(edit self) {
+  while not @is_over() { @tick() }
+}

@@ -1,0 +1,47 @@
+import ./canal { Heading }
+import ./clock { hour }
+import ./logbook { Waits }
+import ./timetable { Arrival }
+
+fn finished_day(lock_count: Size, boats: [(Int, Heading)]) -> Day {
+  arrivals = boats.map(((due, heading)) => Arrival { due, heading })
+  var day = Day.new(lock_count, Timetable.new(arrivals))
+  day.finish()
+  day
+}
+
+test "a day with no boats is over at once" {
+  day = finished_day(4, [])
+  expect day.now == 7 * hour and day.last_departure is none and day.canal.waterway.pumped == 0
+}
+
+test "a lone boat at a lock that's ready only waits for the gate" {
+  day = finished_day(1, [(8 * hour, :up)])
+  expect day.logbook.waits() == Waits { total: 6, longest: 6 }
+  expect day.boats_through() == 1 and day.canal.idle_turns == 0
+}
+
+test "each boat of a group waits a minute longer than the one ahead" {
+  day = finished_day(1, [(8 * hour, Heading.up); 3])
+  expect day.logbook.waits() == Waits { total: 6 + 12 + 18, longest: 18 }
+}
+
+test "the pump returns what the locks let down" {
+  day = finished_day(1, [(8 * hour, :down)])
+  drawn = 24_000 + day.canal.waterway.pumped - Int(day.canal.waterway.ponds[0])
+  expect 5000 < drawn < 6000 and day.canal.turns == 2 and day.canal.idle_turns == 1
+}
+
+type LockCount = Int where 1 <= it <= 9
+
+test "every boat gets through" (lock_count: LockCount, boat_count: u8, seed: u64) {
+  var day = Day.new(lock_count, Timetable.at_random(boat_count, seed))
+  while not day.is_over() and day.now < 100 * hour { day.tick() }
+  expect day.is_over()
+  for (heading, out) in [
+    (Heading.up, day.canal.out_at_top),
+    (Heading.down, day.canal.out_at_bottom),
+  ] {
+    expect out.moored == day.timetable.arrivals.count(arrival => arrival.heading == heading)
+  }
+}
