@@ -21,3 +21,16 @@ test time_text {
 }
 
 expect tick_at(TimeOfDay { hour: 1, minute: 2, second: 39, ms: 0 }) == 360 + 12 + 3
+
+// A length of time, to the nearest minute.
+pub fn span_text(ticks: Int) -> Text {
+  minutes = (ticks + minute / 2) / minute
+  if minutes < 60 { "{minutes} min" } else { "{minutes / 60} h {(minutes % 60).zero_pad(2)}" }
+}
+
+test span_text {
+  2              => "0 min"
+  3              => "1 min"
+  357            => "1 h 00"
+  30 * hour + 30 => "30 h 05"
+}
