@@ -43,6 +43,8 @@ pub inline fn Lock.lane(self, side: Side) -> edit Lane {
   if side is :upper { @above } else { @below }
 }
 
+pub inline fn Lock.is_deserted(self) -> Bool { @above.is_empty() and @below.is_empty() }
+
 pub type Canal {
   pub readonly waterway: Waterway,
   pub readonly locks: List<Lock>,

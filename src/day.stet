@@ -1,12 +1,13 @@
-// A day on the canal: boats arrive, the locks are worked, and the waits are logged.
+// A day on the canal: boats arrive, the keeper works the locks, and the waits are logged.
 import ./canal { Canal }
+import ./keeper { Keeper }
 import ./logbook { Logbook }
-import ./routine
 import ./timetable { Timetable }
 
 pub type Day {
   pub readonly timetable: Timetable,
   pub readonly canal: Canal,
+  pub readonly keeper: Keeper,
   pub readonly logbook: Logbook,
   pub readonly now: Int,
   pub readonly boats_arrived: Size = 0,
@@ -14,11 +15,12 @@ pub type Day {
   pub readonly last_departure: Int? = none,
 }
 
-pub fn Day.new(lock_count: Size, take timetable: Timetable) -> Day {
+pub fn Day.new(lock_count: Size, patience: Size, take timetable: Timetable) -> Day {
   require lock_count >= 1
 
   Day {
     canal: Canal.new(lock_count),
+    keeper: Keeper.new(lock_count, patience),
     logbook: Logbook.new(timetable.arrivals.size),
     now: timetable.start(),
     timetable,
@@ -31,9 +33,7 @@ pub fn Day.tick(edit self) {
     @boats_arrived += 1
   }
 
-  for lock in 0..@canal.locks.size {
-    if routine.is_wanted(@canal, lock) { @canal.start(lock) }
-  }
+  @keeper.direct(edit @canal, @now, @timetable.between(@now + 1, @now + keeper.notice + 1))
 
   boats_before = @canal.boats_inside
   @canal.tick()

@@ -5,7 +5,7 @@ import ./timetable { Arrival }
 
 fn finished_day(lock_count: Size, boats: [(Int, Heading)]) -> Day {
   arrivals = boats.map(((due, heading)) => Arrival { due, heading })
-  var day = Day.new(lock_count, Timetable.new(arrivals))
+  var day = Day.new(lock_count, 0, Timetable.new(arrivals))
   day.finish()
   day
 }
@@ -34,8 +34,8 @@ test "the pump returns what the locks let down" {
 
 type LockCount = Int where 1 <= it <= 9
 
-test "every boat gets through" (lock_count: LockCount, boat_count: u8, seed: u64) {
-  var day = Day.new(lock_count, Timetable.at_random(boat_count, seed))
+test "every boat gets through" (lock_count: LockCount, patience: u8, boat_count: u8, seed: u64) {
+  var day = Day.new(lock_count, patience, Timetable.at_random(boat_count, seed))
   while not day.is_over() and day.now < 100 * hour { day.tick() }
   expect day.is_over()
   for (heading, out) in [

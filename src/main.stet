@@ -18,6 +18,7 @@ data Options {
   seed: u64 = 1,          // which random day it is
   down: List<TimeOfDay>,  // add a boat that reaches the top lock then
   up: List<TimeOfDay>,    // add a boat that reaches the bottom lock then
+  patience: u8 = 30,      // the most minutes that a lock is held to save water
   command: Command,
 }
 
@@ -40,7 +41,7 @@ fn arrivals_at(times: [TimeOfDay], heading: Heading) -> List<Arrival> {
 
 fn main() -> u8 {
   options = cli.read<Options>("canal") catch e { return cli.report(e) }
-  var day = Day.new(options.locks, options.timetable())
+  var day = Day.new(options.locks, Int(options.patience) * clock.minute, options.timetable())
   match options.command {
     :report => {
       day.finish()

@@ -1,0 +1,115 @@
+// The keeper, who saves water by holding a lock for a boat that's on its way: either to share the
+// chamber with those already there, or to ride a turn that would have carried nobody.
+//
+// Before a lock is started, the keeper plays the rest of the known traffic out on copies of the
+// canal, once for starting now and once for each boat that could be waited for, and takes the
+// cheapest future.
+import ./canal { Canal, capacity }
+import ./clock
+import ./routine
+import ./timetable { Arrival }
+
+// Boats ring ahead by this long. The keeper knows nothing of later ones.
+pub const notice = clock.hour
+
+// A trial ends this long after the longest possible hold, if its boats aren't all through sooner.
+const horizon = 3 * clock.hour
+
+// How long one boat may be delayed to save one filling or emptying.
+const turn_price = 20 * clock.minute
+
+// A lock that routine would have started at `since`, and that's being kept as it is.
+pub data Hold { since: Int, until: Int, turns_saved: Int }
+
+// `patience` is the longest hold, in ticks. With none, the keeper just follows routine.
+pub type Keeper { patience: Size, pub readonly holds: List<Hold?> }
+
+pub fn Keeper.new(lock_count: Size, patience: Size) -> Keeper {
+  Keeper { patience, holds: List.filled_by(lock_count, _ => none) }
+}
+
+// Gives this tick's orders. `expected` has the boats that have rung ahead and aren't here yet.
+// A hold stands until it runs out or another boat rings, and is then thought through again.
+pub fn Keeper.direct(edit self, edit canal: Canal, now: Int, expected: [Arrival]) {
+  has_news = expected.last() is some(latest) and latest.due == now + notice
+  for lock in 0..canal.locks.size {
+    if not routine.is_wanted(canal, lock) {
+      if canal.locks[lock].is_deserted() { @holds[lock] = none }
+      continue
+    }
+
+    if @holds[lock] is some(hold) and now < hold.until and not has_news { continue }
+    @holds[lock] = @best_hold(canal, lock, now, expected)
+    if @holds[lock] is none { canal.start(lock) }
+  }
+}
+
+// Returns none if it's best to start the lock now.
+fn Keeper.best_hold(self, canal: Canal, lock: Size, now: Int, expected: [Arrival]) -> Hold? {
+  since = @holds[lock]?.since else now
+  deadline = since + @patience
+  if now >= deadline or ready_boats(canal, lock) >= capacity { return none }
+
+  releases = @holds.map(hold => hold?.until else now)
+  present = Trial { canal, now, expected, releases }
+  end = deadline + horizon
+
+  // One copy keeps the lock waiting, and another branches off it whenever a boat comes to the gate.
+  var waiting = copy present, at_once: Outcome? = none, best: Hold? = none, best_cost = 0
+  waiting.releases[lock] = deadline
+  while waiting.now < deadline and ready_boats(waiting.canal, lock) < capacity {
+    ready_before = ready_boats(waiting.canal, lock)
+    waiting.tick()
+    if ready_boats(waiting.canal, lock) == ready_before { continue }
+
+    // Most often nobody comes, and then there's nothing to compare starting now with.
+    baseline = at_once else present.outcome_of_release(lock, end)
+    if at_once is none { (at_once, best_cost) = (baseline, baseline.cost()) }
+
+    outcome = waiting.outcome_of_release(lock, end)
+    if outcome.cost() < best_cost {
+      best = Hold { since, until: waiting.now, turns_saved: baseline.turns - outcome.turns }
+      best_cost = outcome.cost()
+    }
+  }
+
+  best
+}
+
+// The boats that would go in if the lock were started.
+inline fn ready_boats(canal: Canal, lock: Size) -> u32 {
+  canal.locks[lock].lane(canal.side(lock)).moored
+}
+
+// One possible future. Each lock is held until its time in `releases`, and then worked by routine.
+data Trial { canal: Canal, now: Int, expected: [Arrival], releases: List<Int>, boat_ticks: Int = 0 }
+
+// `boat_ticks` is the time that boats spent in the canal, added up.
+data Outcome { turns: Int, boat_ticks: Int }
+
+fn Outcome.cost(self) -> Int { turn_price * @turns + @boat_ticks }
+
+fn Trial.tick(edit self) {
+  for lock in 0..@canal.locks.size {
+    if routine.is_wanted(@canal, lock) and @now >= @releases[lock] { @canal.start(lock) }
+  }
+
+  @canal.tick()
+  @boat_ticks += @canal.boats_inside
+  @now += 1
+  while @expected.first() is some(arrival) and arrival.due <= @now {
+    @canal.arrive(arrival.heading)
+    @expected = @expected[1..]
+  }
+}
+
+// Plays a copy of this trial out, with the lock no longer held.
+fn Trial.outcome_of_release(self, lock: Size, end: Int) -> Outcome {
+  var branch = copy self
+  branch.releases[lock] = @now
+  while branch.now < end and (branch.canal.boats_inside > 0 or not branch.expected.is_empty()) {
+    branch.tick()
+  }
+
+  Outcome { turns: branch.canal.turns, boat_ticks: branch.boat_ticks }
+}

@@ -1,0 +1,80 @@
+import ./canal { Heading }
+import ./clock { hour, minute }
+import ./day { Day }
+import ./timetable { Timetable }
+
+// Each boat's time is in minutes after 08:00.
+fn day_with(patience_minutes: Size, boats: [(Int, Heading)]) -> Day {
+  arrivals = boats.map(((at, heading)) => Arrival { due: 8 * hour + at * minute, heading })
+  Day.new(4, patience_minutes * minute, Timetable.new(arrivals))
+}
+
+fn finished(take day: Day) -> Day {
+  day.finish()
+  day
+}
+
+test "a lock is held so that two boats can share it" {
+  boats = [(0, Heading.up), (25, Heading.up)]
+  expect finished(day_with(0, boats)).canal.turns == 12
+  expect finished(day_with(30, boats)).canal.turns == 4
+
+  var day = day_with(30, boats)
+  while day.now <= 8 * hour { day.tick() }
+  expect day.keeper.holds[3] == Hold { since: 8 * hour, until: 8 * hour + 150, turns_saved: 8 }
+}
+
+test "a filling is put off so that it can lift a boat, and its water then lowers another" {
+  arrivals = [Arrival { due: 0, heading: :down }, Arrival { due: 10 * minute, heading: :up }]
+  expect finished(Day.new(1, 0, Timetable.new(arrivals))).canal.turns == 3
+
+  day = finished(Day.new(1, 30 * minute, Timetable.new(arrivals)))
+  expect day.canal.turns == 2 and day.canal.idle_turns == 0
+}
+
+test "nobody is held for nothing" {
+  // A boat alone, a full load, and a second boat that's beyond the keeper's patience.
+  for minutes in [List.filled(1, 0), [0, 0, 0, 25], [0, 59]] {
+    var day = day_with(30, minutes.map(at => (at, Heading.up)))
+    while day.now <= 8 * hour { day.tick() }
+    expect day.canal.locks[3].stage is :loading
+  }
+}
+
+test "a boat that hasn't rung ahead makes no difference" {
+  var alone = day_with(200, [(0, :up)]), followed = day_with(200, [(0, :up), (61, :up)])
+  while alone.now < 8 * hour + minute {
+    alone.tick()
+    followed.tick()
+    expect alone.canal == followed.canal and alone.keeper == followed.keeper
+  }
+}
+
+test "looking ahead saves a quarter of the water or more on ordinary days" {
+  timetable = Timetable.at_random(40, u64(each(0..10)))
+  routine_day = finished(Day.new(4, 0, timetable))
+  thrifty_day = finished(Day.new(4, 30 * minute, timetable))
+  expect 4 * thrifty_day.canal.waterway.pumped <= 3 * routine_day.canal.waterway.pumped
+}
+
+type LockCount = Int where 1 <= it <= 5
+type BoatCount = Int where 0 <= it <= 60
+
+// Once patience is out, a lock may still wait for a boat that's already crossing the pond to it.
+test "no lock rests for long while a boat is moored at it" (
+  lock_count: LockCount,
+  patience: u8,
+  boat_count: BoatCount,
+  seed: u64,
+) {
+  var day = Day.new(lock_count, patience, Timetable.at_random(boat_count, seed))
+  var idle_ticks = List.filled(lock_count, 0)
+  while not day.is_over() {
+    day.tick()
+    for index, lock in day.canal.locks {
+      is_idle = lock.stage is :resting and lock.above.moored + lock.below.moored > 0
+      idle_ticks[index] = if is_idle { idle_ticks[index] + 1 } else { 0 }
+      expect idle_ticks[index] <= Int(patience) + 5 * minute + 1
+    }
+  }
+}
