@@ -53,14 +53,15 @@ fn Keeper.best_hold(self, canal: Canal, lock: Size, now: Int, expected: [Arrival
   releases = @holds.map(hold => hold?.until else now)
   present = Trial { canal, now, expected, releases }
   end = deadline + horizon
+  var load = present.load_if_released(lock, end)
 
-  // One copy keeps the lock waiting, and another branches off it whenever a boat comes to the gate.
+  // One copy keeps the lock waiting, and another branches off it whenever that has gained a boat.
   var waiting = copy present, at_once: Outcome? = none, best: Hold? = none, best_cost = 0
   waiting.releases[lock] = deadline
-  while waiting.now < deadline and ready_boats(waiting.canal, lock) < capacity {
-    ready_before = ready_boats(waiting.canal, lock)
+  while waiting.now < deadline and load < capacity {
     waiting.tick()
-    if ready_boats(waiting.canal, lock) == ready_before { continue }
+    if ready_boats(waiting.canal, lock) <= load { continue }
+    load = ready_boats(waiting.canal, lock)
 
     // Most often nobody comes, and then there's nothing to compare starting now with.
     baseline = at_once else present.outcome_of_release(lock, end)
@@ -101,6 +102,15 @@ fn Trial.tick(edit self) {
     @canal.arrive(arrival.heading)
     @expected = @expected[1..]
   }
+}
+
+// The boats that the lock would carry if it were started now. That counts those close enough behind
+// to catch the gate, which spares a group on the move from a full trial at every lock.
+fn Trial.load_if_released(self, lock: Size, end: Int) -> u32 {
+  var branch = copy self
+  branch.canal.start(lock)
+  while branch.now < end and branch.canal.locks[lock].stage is :loading { branch.tick() }
+  branch.canal.locks[lock].aboard
 }
 
 // Plays a copy of this trial out, with the lock no longer held.
