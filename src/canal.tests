@@ -1,3 +1,5 @@
+import ./plain { PlainCanal }
+
 // Works a lock through one turn, and returns how many ticks that took.
 fn Canal.work(edit self, lock: Size) -> Int {
   @start(lock)
@@ -93,4 +95,22 @@ test "whatever the orders, no boat is lost or is in a gateway that isn't wide op
     expect inside == canal.boats_inside
     expect inside + canal.out_at_top.boat_count() + canal.out_at_bottom.boat_count() == arrived
   }
+}
+
+// A keeper's ordinary days don't come near flooding a pond, so this one works a lock for nothing.
+test "a lock that's turned again and again stalls just when the plain canal's does" {
+  (lock, refusal) = each((0, water.Refusal.would_flood), (3, water.Refusal.would_ground))
+  var canal = Canal.new(4), plain = PlainCanal.new(4)
+  for _ in 0..600 {
+    if canal.locks[lock].stage is :resting {
+      canal.start(lock)
+      plain.locks[lock].job = :take_in
+    }
+
+    canal.tick()
+    plain.tick()
+    expect plain.ponds == canal.waterway.ponds.map(pond => Int(pond))
+  }
+
+  expect canal.stall(lock) == refusal
 }

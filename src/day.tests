@@ -1,6 +1,7 @@
 import ./canal { Heading }
 import ./clock { hour }
 import ./logbook { Waits }
+import ./plain { PlainCanal }
 import ./timetable { Arrival }
 
 fn finished_day(lock_count: Size, boats: [(Int, Heading)]) -> Day {
@@ -44,4 +45,48 @@ test "every boat gets through" (lock_count: LockCount, patience: u8, boat_count:
   ] {
     expect out.moored == day.timetable.arrivals.count(arrival => arrival.heading == heading)
   }
+}
+
+// Runs the day, and gives the plain canal the same boats and the same orders. Returns the ticks
+// that locks spent stalled for want of water.
+fn compare_with_plain(take day: Day) -> Int {
+  var plain = PlainCanal.new(day.canal.locks.size), dry_ticks = 0
+  while not day.is_over() {
+    for arrival in day.timetable.arrivals {
+      if arrival.due == day.now { plain.arrive(arrival.heading is :down) }
+    }
+
+    day.tick()
+    for n, lock in day.canal.locks {
+      if plain.locks[n].job is :idle and lock.stage is not :resting {
+        plain.locks[n].job = :take_in
+      }
+
+      dry_ticks += Int(day.canal.stall(n) == :would_ground)
+    }
+
+    plain.tick()
+    expect plain.ponds == day.canal.waterway.ponds.map(pond => Int(pond))
+    for n, chamber in day.canal.waterway.chambers {
+      expect (plain.locks[n].water, plain.locks[n].gate) == (Int(chamber.water), Int(chamber.gate))
+      expect plain.boats.count(boat => boat.place == :aboard(n)) == day.canal.locks[n].aboard
+    }
+  }
+
+  waits = plain.boats.map(boat => boat.wait)
+  expect day.logbook.waits() == Waits { total: waits.sum(), longest: waits.max() else 0 }
+  expect plain.pumped == day.canal.waterway.pumped and plain.boats.all(boat => boat.place is :gone)
+  dry_ticks
+}
+
+type FewLocks = Int where 1 <= it <= 4
+type Boats = List<(u8, Heading)> where it.size <= 20
+
+test "a day matches the plain canal" (lock_count: FewLocks, patience: u8, boats: Boats) {
+  arrivals = boats.map(((at, heading)) => Arrival { due: 7 * hour + 3 * Int(at), heading })
+  _ = compare_with_plain(Day.new(lock_count, patience, Timetable.new(arrivals)))
+}
+
+test "a busy day, on which locks run short of water, matches the plain canal" {
+  expect compare_with_plain(Day.new(6, 0, Timetable.at_random(60, 25))) > 0
 }
