@@ -44,7 +44,7 @@ pub fn Day.tick(edit self) {
 
 pub fn Day.boats_through(self) -> Int { @boats_arrived - @canal.boats_inside }
 
-// The day lasts until every boat has sailed away and the pump has made good what they used.
+// The day lasts until every boat has sailed away and the pump has stopped.
 pub fn Day.is_over(self) -> Bool {
   @boats_through() == @timetable.arrivals.size
     and (@canal.out_at_top.cruising | @canal.out_at_bottom.cruising) == 0

@@ -27,7 +27,7 @@ Options is cli.Cli {
 }
 
 type Command =
-  | report  // print the day's waits and pumping totals
+  | report  // compare the day's waits and pumping, with and without looking ahead
 
 fn Options.timetable(self) -> Timetable {
   given = arrivals_at(@down, :down) + arrivals_at(@up, :up)
@@ -39,14 +39,19 @@ fn arrivals_at(times: [TimeOfDay], heading: Heading) -> List<Arrival> {
   times.map(moment => Arrival { due: clock.tick_at(moment), heading })
 }
 
+fn Options.day(self) -> Day { Day.new(@locks, Int(@patience) * clock.minute, @timetable()) }
+
+fn print_report(options: Options) {
+  var routine = Options { ..options, patience: 0 }.day(), thrifty = options.day()
+  routine.finish()
+  thrifty.finish()
+  Console.print(report.comparison(routine, thrifty))
+}
+
 fn main() -> u8 {
   options = cli.read<Options>("canal") catch e { return cli.report(e) }
-  var day = Day.new(options.locks, Int(options.patience) * clock.minute, options.timetable())
   match options.command {
-    :report => {
-      day.finish()
-      Console.print(report.summary(day).trim_end())
-    }
+    :report => print_report(options)
   }
 
   0

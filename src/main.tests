@@ -5,15 +5,19 @@ fn with_tool(scene: fn()) { scenarios.run(main, autostart: false, scene) }
 
 test "a report on given boats" with scenarios {
   with_tool(() => {
-    expect run_command("report --locks 1 --up 08:00 --down 09:00") == CommandResult {
+    boats = "--down 08:00 --up 08:10 --down 09:00 --down 09:12"
+    expect run_command("report --locks 1 {boats}") == CommandResult {
       stdout: """
-        Boats through                        2
-        Fillings and emptyings               2
-          with no boat aboard                0
-        Water pumped                     5.5 L
-        Average wait                     1 min
-        Longest wait                     1 min
-        Last boat through                09:08
+                                    By routine   Looking ahead
+        Boats through                        4               4
+        Fillings and emptyings               6               4
+          with no boat aboard                2               1
+        Water pumped                    16.6 L          11.0 L
+        Average wait                     4 min           6 min
+        Longest wait                     7 min          12 min
+        Last boat through                09:27           09:22
+
+        Looking ahead saved 5.5 L, or 33% of the pumping.
 
         """,
     }
@@ -22,14 +26,14 @@ test "a report on given boats" with scenarios {
 
 test "a day with no boats has no waits" with scenarios {
   with_tool(() => {
-    expect run_command("report --boats 0").stdout.words().list().count(word => word == "-") == 3
+    expect run_command("report --boats 0").stdout.words().list().count(word => word == "-") == 6
   })
 }
 
 test "random boats are added to given ones only on request" with scenarios {
   with_tool(() => {
     for (options, count) in [("", "40"), (" --up 10:00", "1"), (" --up 10:00 --boats 2", "3")] {
-      expect run_command("report{options}").stdout.words().get(2) == count
+      expect run_command("report{options}").stdout.words().get(6) == count
     }
   })
 }

@@ -26,8 +26,34 @@ pub fn Total.text(self, day: Day) -> Text {
   }
 }
 
-pub fn summary(day: Day) -> Text {
-  Total.all.map(total => "{total.label.pad_end(22)}{total.text(day).pad_start(16)}\n").join("")
+// Sets the same day side by side, as worked by routine and by a keeper who looks ahead.
+pub fn comparison(routine: Day, thrifty: Day) -> Text {
+  var lines: List<Text> = [row("", "By routine", "Looking ahead")]
+  for total in Total.all {
+    lines.push(row(total.label, total.text(routine), total.text(thrifty)))
+  }
+
+  lines.push("")
+  lines.push(verdict(routine.canal.waterway.pumped, thrifty.canal.waterway.pumped))
+  lines.join("\n")
+}
+
+fn row(label: Str, left: Str, right: Str) -> Text {
+  "{label.pad_end(22)}{left.pad_start(16)}{right.pad_start(16)}"
+}
+
+// The keeper sees only an hour ahead, so it can lose on an unlucky day.
+fn verdict(routine: Int, thrifty: Int) -> Text {
+  saved = routine - thrifty
+  if saved.abs() < 50 { return "Looking ahead made no difference to the pumping." }
+  if saved < 0 { return "Looking ahead cost {litres_text(-saved)} more." }
+  "Looking ahead saved {litres_text(saved)}, or {(100 * saved + routine / 2) / routine}% of the pumping."
+}
+
+test verdict {
+  0, 0       => "Looking ahead made no difference to the pumping."
+  3000, 1000 => "Looking ahead saved 2.0 L, or 67% of the pumping."
+  0, 80      => "Looking ahead cost 0.1 L more."
 }
 
 fn litres_text(millilitres: Int) -> Text {
