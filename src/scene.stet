@@ -2,10 +2,10 @@
 import extra/tui { Color, Frame, Style }
 import ./water { Waterway, bank, lift, pond_area, wide_open }
 
-pub const sky = Color.numbered(195)
-const blue = Color.numbered(32)
-const timber = Color.numbered(52)
-const earth = Style { color: :numbered(94), background: :numbered(137) }
+pub const sky = Color.numbered(234)
+const blue = Color.numbered(25)
+const timber = Color.numbered(180)
+const earth = Style { color: :numbered(94), background: :numbered(58) }
 
 // A row of the picture is 20 mm high, and a water surface is drawn to an eighth of that.
 const row_height = 2000
@@ -119,7 +119,7 @@ fn Scene.draw_gates(self, edit frame: Frame, waterway: Waterway, lock: Int) {
     if opening == wide_open { continue }
     for row in @bed_row(lock) - bank_rows..pool.bed_row {
       style = if opening == 0 {
-        Style { color: :numbered(180), background: timber }
+        Style { color: :numbered(52), background: timber }
       } else {
         Style { color: timber, background: pool.backdrop(row) }
       }

@@ -1,0 +1,131 @@
+// Draws the boats on a scene. Each is two columns wide, with a pennant that points its way.
+import extra/tui { Color, Frame, Style }
+import ./canal { Heading, Lane, cruise_ticks, passage_ticks }
+import ./day { Day }
+import ./scene { Pool, Scene, chamber_width, lock_width, sky }
+
+const boat_width = 2
+
+table pennant(heading: Heading) -> Str {
+  :down => "|>"
+  :up   => "<|"
+}
+
+table paint(heading: Heading) -> Color {
+  :down => :numbered(210)
+  :up   => :numbered(227)
+}
+
+pub fn draw(edit frame: Frame, view: Scene, day: Day) {
+  for pond in view.first..=view.last_pond() {
+    course = Course {
+      pool: view.pond(day.canal.waterway, pond),
+      column: view.pond_column(pond),
+      width: view.pond_width,
+      heading: :down,
+    }
+
+    for heading in Heading.all {
+      Course { ..course, heading }.draw_lane(edit frame, lane_in(day, pond, heading))
+    }
+  }
+
+  for index in view.first..view.last_pond() {
+    lock = day.canal.locks[index]
+    course = Course {
+      pool: view.chamber(day.canal.waterway, index),
+      column: view.lock_column(index),
+      width: lock_width,
+      heading: lock.heading,
+    }
+
+    for place in 0..Int(lock.aboard) { course.draw_boat(edit frame, distance_in_lock(lock, place)) }
+  }
+}
+
+// The boats to draw in a pond. The model doesn't have those that are still making for their first
+// lock, so they come from the timetable. Those that have finished are left out.
+fn lane_in(day: Day, pond: Size, heading: Heading) -> Lane {
+  locks = day.canal.locks
+  match heading {
+    :down if pond == locks.size => Lane { cruising: day.canal.out_at_bottom.cruising }
+    :up if pond == 0 => Lane { cruising: day.canal.out_at_top.cruising }
+    :down if pond == 0 => Lane { ..locks[0].above, cruising: approaching(day, heading) }
+    :up if pond == locks.size => Lane {
+      ..locks[pond - 1].below,
+      cruising: approaching(day, heading),
+    }
+    :down => locks[pond].above
+    :up => locks[pond - 1].below
+  }
+}
+
+fn approaching(day: Day, heading: Heading) -> u32 {
+  var cruising: u32 = 0
+  for arrival in day.timetable.between(day.now, day.now + cruise_ticks) {
+    if arrival.heading == heading {
+      cruising |= 1 << (cruise_ticks - 1 - (arrival.due - day.now))
+    }
+  }
+
+  cruising
+}
+
+// How far the stern of a boat is past the gate that it came in by. Place 0 is the leading boat.
+fn distance_in_lock(lock: canal.Lock, place: Int) -> Int {
+  berth = 1 + chamber_width - boat_width * (place + 1)
+  if lock.passing == 0 { return berth }
+
+  target = match lock.stage {
+    :unloading if place == 0 => lock_width
+    :unloading => berth + boat_width
+    _ if place == Int(lock.aboard) - 1 => return between(berth, -boat_width, lock.passing)
+    else => berth
+  }
+
+  between(target, berth, lock.passing)
+}
+
+// Where a boat is when it's still `ticks` short of its target.
+fn between(target: Int, start: Int, ticks: Int) -> Int {
+  target - (target - start) * ticks / Int(passage_ticks)
+}
+
+// A stretch of water, as it's crossed in one direction.
+data Course { pool: Pool, column: Int, width: Int, heading: Heading }
+
+// Boats keep in file behind the one ahead. A queue that's too long to draw is shown as a number.
+fn Course.draw_lane(self, edit frame: Frame, lane: Lane) {
+  far_end = @width - boat_width
+  drawn = min(Int(lane.moored), @width / 2 / boat_width)
+  for place in 0..drawn { @draw_boat(edit frame, far_end - place * boat_width) }
+  if lane.moored > drawn { @draw_count(edit frame, lane.moored) }
+
+  var limit = far_end - drawn * boat_width
+  for age in reverse 0..cruise_ticks {
+    if (lane.cruising >> age) & 1 == 0 { continue }
+    distance = max(min(far_end * age / (cruise_ticks - 1), limit), 0)
+    @draw_boat(edit frame, distance)
+    limit = distance - boat_width
+  }
+}
+
+fn Course.draw_boat(self, edit frame: Frame, distance: Int) {
+  column = @column_of(distance, boat_width)
+  row = @pool.surface_row()
+  color = paint(@heading)
+  frame.put(column, row - 1, pennant(@heading), Style { color, background: sky, bold: true })
+  frame.put(column, row, "◥◤", Style { color, background: @pool.backdrop(row) })
+}
+
+fn Course.draw_count(self, edit frame: Frame, count: Int) {
+  text = "×{count}"
+  width = text.char_count()
+  style = Style { color: paint(@heading), background: sky }
+  frame.put(@column_of(@width - width, width), @pool.surface_row() - 2, text, style)
+}
+
+// The left edge of something whose back is `distance` along the course.
+fn Course.column_of(self, distance: Int, width: Int) -> Int {
+  @column + if @heading is :down { distance } else { @width - width - distance }
+}
