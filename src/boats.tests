@@ -5,10 +5,10 @@ import ./timetable { Arrival, Timetable }
 fn drawing(boat_count: Size, ticks: Int) -> List<Text> {
   var day =
     Day.new(1, 0, Timetable.new(List.filled(boat_count, Arrival { due: 8 * hour, heading: :up })))
-  while day.now < 8 * hour + ticks { day.tick() }
+  day.run_until(8 * hour + ticks)
 
   var frame = Frame.new((29, 9))
-  view = Scene.fit(1, 0, 29, 9, 0)
+  view = Scene.fit(1, 0, 29, 9)
   view.draw(edit frame, day.canal.waterway)
   draw(edit frame, view, day)
   frame.text().lines().map(line => Text(line))

@@ -43,6 +43,10 @@ pub inline fn Lock.lane(self, side: Side) -> edit Lane {
   if side is :upper { @above } else { @below }
 }
 
+pub inline fn Lock.can_admit(self, side: Side) -> Bool {
+  @aboard < capacity and @lane(side).moored > 0
+}
+
 pub inline fn Lock.is_deserted(self) -> Bool { @above.is_empty() and @below.is_empty() }
 
 pub type Canal {
@@ -119,7 +123,7 @@ inline fn Canal.load(edit self, index: Size) {
   edit lock = @locks[index]
   if lock.passing > 0 {
     lock.passing -= 1
-  } else if lock.aboard < capacity and lock.lane(chamber.side).moored > 0 {
+  } else if lock.can_admit(chamber.side) {
     if chamber.gate < wide_open { return @waterway.open_gate(index) }
     lock.lane(chamber.side).moored -= 1
     lock.aboard += 1

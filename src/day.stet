@@ -9,7 +9,7 @@ pub type Day {
   pub readonly canal: Canal,
   pub readonly keeper: Keeper,
   pub readonly logbook: Logbook,
-  pub readonly now: Int,
+  pub readonly now: Int = 0,
   pub readonly boats_arrived: Size = 0,
   // When the latest boat left its last lock.
   pub readonly last_departure: Int? = none,
@@ -22,7 +22,6 @@ pub fn Day.new(lock_count: Size, patience: Size, take timetable: Timetable) -> D
     canal: Canal.new(lock_count),
     keeper: Keeper.new(lock_count, patience),
     logbook: Logbook.new(timetable.arrivals.size),
-    now: timetable.start(),
     timetable,
   }
 }
@@ -50,6 +49,10 @@ pub fn Day.is_over(self) -> Bool {
     and (@canal.out_at_top.cruising | @canal.out_at_bottom.cruising) == 0
     and @canal.locks.all(lock => lock.stage is :resting)
     and not @canal.waterway.is_pumping()
+}
+
+pub fn Day.run_until(edit self, tick: Int) {
+  while @now < tick { @tick() }
 }
 
 pub fn Day.finish(edit self) {

@@ -13,7 +13,7 @@ fn finished_day(lock_count: Size, boats: [(Int, Heading)]) -> Day {
 
 test "a day with no boats is over at once" {
   day = finished_day(4, [])
-  expect day.now == 7 * hour and day.last_departure is none and day.canal.waterway.pumped == 0
+  expect day.now == 0 and day.last_departure is none and day.canal.waterway.pumped == 0
 }
 
 test "a lone boat at a lock that's ready only waits for the gate" {

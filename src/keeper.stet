@@ -44,6 +44,12 @@ pub fn Keeper.direct(edit self, edit canal: Canal, now: Int, expected: [Arrival]
   }
 }
 
+// A hold is remembered after it has run out, until its lock starts. This leaves those out.
+pub fn Keeper.hold_at(self, lock: Size, now: Int) -> Hold? {
+  hold = try @holds[lock]
+  if now <= hold.until { hold } else { none }
+}
+
 // Returns none if it's best to start the lock now.
 fn Keeper.best_hold(self, canal: Canal, lock: Size, now: Int, expected: [Arrival]) -> Hold? {
   since = @holds[lock]?.since else now

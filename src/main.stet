@@ -1,9 +1,11 @@
 // The command line: it sets up a day, and hands it to the command that was asked for.
 import cli
+import terminal
 import time { TimeOfDay }
 import ./canal { Heading }
 import ./clock
 import ./day { Day }
+import ./picture
 import ./report
 import ./timetable { Arrival, Timetable }
 
@@ -27,7 +29,8 @@ Options is cli.Cli {
 }
 
 type Command =
-  | report  // compare the day's waits and pumping, with and without looking ahead
+  | show(time: TimeOfDay)  // print the side view at a time of day
+  | report                 // compare the day's waits and pumping, with and without looking ahead
 
 fn Options.timetable(self) -> Timetable {
   given = arrivals_at(@down, :down) + arrivals_at(@up, :up)
@@ -41,6 +44,12 @@ fn arrivals_at(times: [TimeOfDay], heading: Heading) -> List<Arrival> {
 
 fn Options.day(self) -> Day { Day.new(@locks, Int(@patience) * clock.minute, @timetable()) }
 
+fn print_picture(options: Options, moment: TimeOfDay) {
+  var day = options.day()
+  day.run_until(clock.tick_at(moment))
+  Console.print(picture.still(day, terminal.palette(:output)))
+}
+
 fn print_report(options: Options) {
   var routine = Options { ..options, patience: 0 }.day(), thrifty = options.day()
   routine.finish()
@@ -51,6 +60,7 @@ fn print_report(options: Options) {
 fn main() -> u8 {
   options = cli.read<Options>("canal") catch e { return cli.report(e) }
   match options.command {
+    :show(moment) => print_picture(options, moment)
     :report => print_report(options)
   }
 

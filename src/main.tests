@@ -46,3 +46,12 @@ test "a bad option is refused" with scenarios {
     expect result.stderr.contains(option.cut(' ').0)
   })
 }
+
+test "show prints the time that was asked for, even outside the opening hours" with scenarios {
+  time = each("00:00", "10:20", "23:59")
+  with_tool(() => {
+    result = run_command("show {time} --locks 2 --boats 10")
+    expect result.exit_code == 0 and result.stdout.starts_with(time)
+    expect result.stdout.contains("Lock 2") and not result.stdout.contains("\x1b")
+  })
+}

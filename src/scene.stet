@@ -28,19 +28,22 @@ const right_margin = 1
 const sky_rows = 2
 
 // Which locks are in view, and where. Locks and ponds keep their numbers in the whole canal.
-pub data Scene { first: Size, count: Size, pond_width: Int, top: Int }
+pub data Scene { first: Size, count: Size, pond_width: Int }
 
 // Takes in as many locks as fit, from `first` on, but always at least one.
-pub fn Scene.fit(lock_count: Size, first: Size, columns: Int, rows: Int, top: Int) -> Scene {
+pub fn Scene.fit(lock_count: Size, first: Size, columns: Int, rows: Int) -> Scene {
   require lock_count >= 1
 
   room = columns - left_margin - right_margin
   by_width = (room - narrowest_pond) / (lock_width + narrowest_pond)
-  by_height = (rows - sky_rows - bank_rows - 1) / lift_rows
+  by_height = (rows - rows_for(0)) / lift_rows
   count = min(by_width, by_height).clamp(1, lock_count)
   pond_width = max((room - count * lock_width) / (count + 1), narrowest_pond)
-  Scene { first: min(first, lock_count - count), count, pond_width, top }
+  Scene { first: min(first, lock_count - count), count, pond_width }
 }
+
+// The rows that it takes to show this many locks.
+pub fn rows_for(lock_count: Int) -> Int { sky_rows + bank_rows + lock_count * lift_rows + 1 }
 
 // The lowest pond in view, which is also one past the last lock.
 pub fn Scene.last_pond(self) -> Size { @first + @count }
@@ -56,9 +59,7 @@ pub fn Scene.lock_column(self, lock: Int) -> Int { @pond_column(lock) + @pond_wi
 pub fn Scene.right(self) -> Int { @lock_column(@last_pond()) }
 
 // The first row of earth under a pond.
-pub fn Scene.bed_row(self, pond: Int) -> Int {
-  @top + sky_rows + bank_rows + (pond - @first) * lift_rows
-}
+pub fn Scene.bed_row(self, pond: Int) -> Int { sky_rows + bank_rows + (pond - @first) * lift_rows }
 
 // One past the scene's last row.
 pub fn Scene.bottom(self) -> Int { @bed_row(@last_pond()) + 1 }
@@ -97,7 +98,7 @@ pub fn Scene.draw(self, edit frame: Frame, waterway: Waterway) {
 }
 
 fn Scene.draw_pool(self, edit frame: Frame, pool: Pool, column: Int, width: Int) {
-  for row in @top..pool.bed_row {
+  for row in 0..pool.bed_row {
     in_row = (pool.depth - (pool.bed_row - 1 - row) * row_height).clamp(0, row_height)
     glyph = eighths[(8 * in_row + row_height / 2) / row_height]
     background = if glyph == "█" { blue } else { sky }

@@ -1,6 +1,6 @@
 fn drawing(waterway: Waterway) -> Text {
   var frame = Frame.new((29, 9))
-  Scene.fit(1, 0, 29, 9, 0).draw(edit frame, waterway)
+  Scene.fit(1, 0, 29, 9).draw(edit frame, waterway)
   frame.text()
 }
 
@@ -26,7 +26,7 @@ test "an open gate leaves one sheet of water" {
 }
 
 test "the view takes in what fits, and stops at the canal's end" {
-  expect Scene.fit(4, 0, 80, 18, 0) == Scene { first: 0, count: 4, pond_width: 9, top: 0 }
-  expect Scene.fit(9, 8, 80, 15, 0) == Scene { first: 6, count: 3, pond_width: 13, top: 0 }
-  expect Scene.fit(9, 2, 1, 1, 0).count == 1
+  expect Scene.fit(4, 0, 80, 18) == Scene { first: 0, count: 4, pond_width: 9 }
+  expect Scene.fit(9, 8, 80, 15) == Scene { first: 6, count: 3, pond_width: 13 }
+  expect Scene.fit(9, 2, 1, 1).count == 1
 }

@@ -1,0 +1,50 @@
+import ./clock { hour, minute }
+import ./timetable { Arrival, Timetable }
+
+test "a hold is captioned and explained" {
+  arrivals = [0, 25].map(at => Arrival { due: 8 * hour + at * minute, heading: :up })
+  var day = Day.new(4, 30 * minute, Timetable.new(arrivals))
+  day.run_until(8 * hour + 10 * minute)
+  lines = still(day, :plain)
+  expect lines.starts_with("08:10   Through: 0   Pumped: 0.0 L   Wait: 10 min, at most 10 min\n")
+  expect lines.contains(" held ") and lines.contains(" pump off ")
+  expect lines.ends_with("Holding lock 4 for a boat due at 08:25 should save 8 turns.")
+}
+
+test "a lock's caption follows it through a passage" {
+  var day = Day.new(1, 0, Timetable.new([Arrival { due: 0, heading: :up }]))
+  var captions = List<Text>()
+  while not day.is_over() {
+    day.tick()
+    captions.push(activity(day.canal, 0))
+  }
+
+  captions.dedup()
+  expect captions == ["opening", "boats in", "closing", "filling", "opening", "boats out", ""]
+}
+
+test "a refused filling is explained" {
+  var day = Day.new(6, 0, Timetable.at_random(60, 25))
+  while remark(day).is_empty() { day.tick() }
+  expect remark(day).ends_with("can't fill yet: that would ground boats in the pond above.")
+  expect still(day, :plain).contains("low water")
+}
+
+test "a long canal shows each lock once, within 80 columns" {
+  text = still(Day.new(9, 0, Timetable.new([])), :plain)
+  expect text.count("Lock ") == 9 and text.lines().all(line => line.char_count() <= 80)
+}
+
+type LockCount = Int where 1 <= it <= 9
+
+test "any moment can be drawn on a screen of any size" (
+  lock_count: LockCount,
+  seed: u64,
+  size: (u8, u8),
+  first_lock: u8,
+) {
+  var day = Day.new(lock_count, 0, Timetable.at_random(200, seed))
+  var frame = Frame.new((Int(size.0), Int(size.1) / 4))
+  day.run_until(8 * hour)
+  expect draw(edit frame, day, first_lock).last_pond() <= lock_count
+}
