@@ -1,15 +1,22 @@
 // The command line: it sets up a day, and hands it to the command that was asked for.
 import cli
+import io
+import screen_io { ScreenIo }
 import terminal
 import time { TimeOfDay }
+import extra/term_ui as ui
 import ./canal { Heading }
 import ./clock
 import ./day { Day }
 import ./picture
 import ./report
 import ./timetable { Arrival, Timetable }
+import ./watch { Viewing }
 
 const usual_boat_count = 40
+
+// How long there is to put the terminal back after a signal.
+const time_to_stop = 5s
 
 type LockCount = Int where 1 <= it <= 255
 
@@ -29,6 +36,7 @@ Options is cli.Cli {
 }
 
 type Command =
+  | watch                  // animate the day in the terminal
   | show(time: TimeOfDay)  // print the side view at a time of day
   | report                 // compare the day's waits and pumping, with and without looking ahead
 
@@ -43,6 +51,23 @@ fn arrivals_at(times: [TimeOfDay], heading: Heading) -> List<Arrival> {
 }
 
 fn Options.day(self) -> Day { Day.new(@locks, Int(@patience) * clock.minute, @timetable()) }
+
+fn animate(options: Options) -> u8 {
+  var viewing = Viewing.new(options.day())
+  (ending, received) = terminal.full_screen(time_to_stop, screen => with ScreenIo = screen.io() {
+    ui.run_without_undo(ui.Options { uses_mouse: false }, (edit provider) => {
+      with ui.View = edit provider { viewing.show() }
+    })
+  }) catch e {
+    return io.report(1, "canal: can't use the terminal, so try `canal show 12:00`: {e}")
+  }
+
+  if received is some(signal) { Signals.exit_with_signal(signal) }
+  match ending {
+    :quit => 0
+    :interrupted => 130  // as a shell reports Ctrl-C
+  }
+}
 
 fn print_picture(options: Options, moment: TimeOfDay) {
   var day = options.day()
@@ -60,6 +85,7 @@ fn print_report(options: Options) {
 fn main() -> u8 {
   options = cli.read<Options>("canal") catch e { return cli.report(e) }
   match options.command {
+    :watch => return animate(options)
     :show(moment) => print_picture(options, moment)
     :report => print_report(options)
   }

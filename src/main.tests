@@ -1,5 +1,5 @@
 // These tests run the real main on a simulated machine.
-import server/scenarios { CommandResult, run_command }
+import server/scenarios { CommandResult, becomes_true, run_command, start_command }
 
 fn with_tool(scene: fn()) { scenarios.run(main, autostart: false, scene) }
 
@@ -53,5 +53,22 @@ test "show prints the time that was asked for, even outside the opening hours" w
     result = run_command("show {time} --locks 2 --boats 10")
     expect result.exit_code == 0 and result.stdout.starts_with(time)
     expect result.stdout.contains("Lock 2") and not result.stdout.contains("\x1b")
+  })
+}
+
+test "watch runs on a terminal until it's told to stop" with scenarios {
+  (key, exit_code) = each(("q", 0), ("\x03", 130))
+  with_tool(() => {
+    process = start_command("watch", has_terminal: true)
+    expect becomes_true(1s, () => process.terminal_output().contains("Lock 1"))
+    process.type_text(key)
+    expect process.wait_for_exit(1s) == exit_code
+  })
+}
+
+test "watch says so if there's no terminal" with scenarios {
+  with_tool(() => {
+    result = run_command("watch")
+    expect result.exit_code == 1 and result.stderr.contains("can't use the terminal")
   })
 }

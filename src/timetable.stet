@@ -26,11 +26,6 @@ pub fn Timetable.at_random(boat_count: Size, seed: u64) -> Timetable {
   Timetable.new(arrivals)
 }
 
-// The day begins early if a boat does.
-pub fn Timetable.start(self) -> Int {
-  if @arrivals.first() is some(first) { min(first.due, opening) } else { opening }
-}
-
 // The boats that are due from one tick up to, but not at, another.
 pub fn Timetable.between(self, from: Int, to: Int) -> [Arrival] {
   rest = @arrivals[@arrivals.partition_point(arrival => arrival.due < from)..]
@@ -47,6 +42,6 @@ test "random boats come in order, from both ends, in the opening hours" (seed: u
 
 test "given boats are put in order" {
   timetable = Timetable.new([30, 10, 20].map(due => Arrival { due, heading: :up }))
-  expect timetable.start() == 10
+  expect timetable.arrivals[0].due == 10
   expect timetable.between(20, 30) == [Arrival { due: 20, heading: :up }]
 }
