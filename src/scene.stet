@@ -117,8 +117,14 @@ fn Scene.draw_gates(self, edit frame: Frame, waterway: Waterway, lock: Int) {
     }
 
     opening = if chamber.side == side { chamber.gate } else { 0 }
-    if opening == wide_open { continue }
-    for row in @bed_row(lock) - bank_rows..pool.bed_row {
+    top = @bed_row(lock) - bank_rows
+    if opening == wide_open {
+      // Its post still shows where the lock is.
+      frame.put(column, top, "╥", Style { color: timber, background: pool.backdrop(top) })
+      continue
+    }
+
+    for row in top..pool.bed_row {
       style = if opening == 0 {
         Style { color: :numbered(52), background: timber }
       } else {

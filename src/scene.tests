@@ -23,6 +23,7 @@ test "an open gate leaves one sheet of water" {
   var waterway = Waterway.new(1)
   for _ in 0..wide_open { waterway.open_gate(0) }
   expect drawing(waterway).lines()[6] == "  ▒▒▒▒▒▒▒▒▒▒████████████████"
+  expect drawing(waterway).lines()[2] == "           ╫      ╥"
 }
 
 test "the view takes in what fits, and stops at the canal's end" {
