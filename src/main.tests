@@ -17,7 +17,7 @@ test "a report on given boats" with scenarios {
         Longest wait                     7 min          12 min
         Last boat through                09:27           09:22
 
-        Looking ahead saved 5.5 L, or 33% of the pumping.
+        Looking ahead saved 5.6 L, or 33% of the pumping.
 
         """,
     }

@@ -44,10 +44,11 @@ fn row(label: Str, left: Str, right: Str) -> Text {
 
 // The keeper sees only an hour ahead, so it can lose on an unlucky day.
 fn verdict(routine: Int, thrifty: Int) -> Text {
-  saved = routine - thrifty
-  if saved.abs() < 50 { return "Looking ahead made no difference to the pumping." }
+  // This is the difference of the figures as they're printed, so that it adds up for the reader.
+  saved = 100 * (tenths_of_a_litre(routine) - tenths_of_a_litre(thrifty))
+  if saved == 0 { return "Looking ahead made no difference to the pumping." }
   if saved < 0 { return "Looking ahead cost {litres_text(-saved)} more." }
-  "Looking ahead saved {litres_text(saved)}, or {(100 * saved + routine / 2) / routine}% of the pumping."
+  "Looking ahead saved {litres_text(saved)}, or {(100 * (routine - thrifty) + routine / 2) / routine}% of the pumping."
 }
 
 test verdict {
@@ -56,8 +57,10 @@ test verdict {
   0, 80      => "Looking ahead cost 0.1 L more."
 }
 
+fn tenths_of_a_litre(millilitres: Int) -> Int { (millilitres + 50) / 100 }
+
 fn litres_text(millilitres: Int) -> Text {
-  tenths = (millilitres + 50) / 100
+  tenths = tenths_of_a_litre(millilitres)
   "{(tenths / 10).with_commas()}.{tenths % 10} L"
 }
 
