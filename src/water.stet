@@ -36,6 +36,54 @@ pub type Waterway {
   pub readonly chambers: List<Chamber>,
   pub readonly pumped: Int = 0,
 } where chambers.size >= 1 and ponds.size == chambers.size + 1
+  // No water appears or vanishes: there's always just what was poured in.
+  claim volume(@ponds, @chambers) == (@ponds.size * pond_area + @chambers.size) * usual_depth
+
+  // A gate is only open while the water on both sides is level.
+  claim every i in 0..@chambers.size { is_shut_or_level(@ponds, @chambers, i) }
+
+  // Every pond is deep enough for a boat and within its banks, and every chamber is deep enough.
+  claim every i in 0..@ponds.size { pond_area * draught <= @ponds[i] <= pond_area * bank }
+  claim every i in 0..@chambers.size { @chambers[i].water >= draught }
+
+  // This is why that stays true.
+  claim is_safe(@ponds, @chambers)
+
+spec fn volume(ponds: [u16], chambers: [Chamber]) -> Int {
+  ponds.sum() + chambers.sum(chamber => Int(chamber.water))
+}
+
+// How far the surface drops across a gate, times `pond_area`.
+spec fn upper_drop(above: Int, chamber: Chamber) -> Int {
+  pond_area * lift + above - pond_area * Int(chamber.water)
+}
+
+spec fn lower_drop(chamber: Chamber, below: Int) -> Int { pond_area * Int(chamber.water) - below }
+
+// Level is within a hundredth of a millimetre.
+spec fn is_shut_or_level(ponds: [u16], chambers: [Chamber], i: Int) -> Bool {
+  drop = match chambers[i].side {
+    :upper => upper_drop(ponds[i], chambers[i])
+    :lower => lower_drop(chambers[i], ponds[i + 1])
+  }
+
+  chambers[i].gate == 0 or -pond_area <= drop <= pond_area
+}
+
+spec fn is_safe(ponds: [u16], chambers: [Chamber]) -> Bool {
+  ponds.size == chambers.size + 1
+    and every i in 0..ponds.size { pond_area * draught <= ponds[i] <= pond_area * bank }
+    and every i in 0..chambers.size { is_sound(ponds[i], chambers[i], ponds[i + 1]) }
+}
+
+// The surface never steps up on the way down the canal, and the chamber can finish leveling with
+// its pond without grounding a boat or flooding a bank.
+spec fn is_sound(above: Int, chamber: Chamber, below: Int) -> Bool {
+  upper_drop(above, chamber) >= 0 and lower_drop(chamber, below) >= 0 and match chamber.side {
+    :upper => above + Int(chamber.water) - lift >= (pond_area + 1) * draught
+    :lower => below + Int(chamber.water) <= (pond_area + 1) * bank
+  }
+}
 
 // Every chamber starts empty, which is level with the pond below, and with its gates shut.
 pub fn Waterway.new(lock_count: Size) -> Waterway {
@@ -55,17 +103,8 @@ pub fn Waterway.flow(edit self) {
     @pumped += pump_rate
   }
 
-  for lock in 0..@chambers.size {
-    if @chambers[lock].gate == 0 and not @is_level(lock) {
-      head = @head(lock)
-      @pass_down(lock, min(sluice_rate(head), amount_to_level(head)))
-    }
-  }
-
-  // An open gate makes one body of water, so its chamber follows whatever the pond has just done.
-  for lock in 0..@chambers.size {
-    if @chambers[lock].gate > 0 { @pass_down(lock, amount_to_level(@head(lock))) }
-  }
+  run_sluices(edit @ponds, edit @chambers)
+  level_open_gates(edit @ponds, edit @chambers)
 }
 
 // The pump runs whenever the bottom pond is deeper than the top one, and stops short of
@@ -75,7 +114,9 @@ pub fn Waterway.is_pumping(self) -> Bool {
 }
 
 // Says whether the water is level across the gate that can move.
-pub inline fn Waterway.is_level(self, lock: Size) -> Bool { @head(lock) <= pond_area }
+pub inline fn Waterway.is_level(self, lock: Size) -> Bool {
+  head_at(@ponds, @chambers, lock) <= pond_area
+}
 
 // Swings the gate one step further open, if the water is level.
 pub inline fn Waterway.open_gate(edit self, lock: Size) {
@@ -106,30 +147,88 @@ pub fn Waterway.refusal(self, lock: Size) -> Refusal? {
 
 // Starts filling an empty lock or emptying a full one, unless that's refused.
 pub fn Waterway.turn(edit self, lock: Size) -> Bool {
+  // A filling is never started that would leave the pond too shallow once the two were level, and
+  // one that wouldn't is always started if the lock is ready.
+  claim if old @chambers[lock].side is :lower {
+    settled = (old @ponds[lock] + (Int(old @chambers[lock].water) - lift)) / (pond_area + 1)
+    result == (old @chambers[lock].gate == 0 and old @is_level(lock) and settled >= draught)
+  }
+
+  claim result or self == old self
+
   if @refusal(lock) is not none { return false }
   @chambers[lock].side = if @chambers[lock].side is :upper { :lower } else { :upper }
   true
 }
 
+inline fn run_sluices(edit ponds: [u16], edit chambers: [Chamber]) {
+  require ponds.size == chambers.size + 1
+  proved require is_safe(ponds, chambers) and are_open_pairs_level(ponds, chambers)
+  claim is_safe(ponds, chambers) and are_open_pairs_level(ponds, chambers)
+  claim volume(ponds, chambers) == volume(old ponds, old chambers)
+  claim never panics
+
+  for lock in 0..chambers.size {
+    invariant is_safe(ponds, chambers) and are_open_pairs_level(ponds, chambers)
+    invariant volume(ponds, chambers) == volume(old ponds, old chambers)
+
+    head = head_at(ponds, chambers, lock)
+    if chambers[lock].gate == 0 and head > pond_area {
+      pass_down(edit ponds, edit chambers, lock, min(sluice_rate(head), amount_to_level(head)))
+    }
+  }
+}
+
+// An open gate makes one body of water, so its chamber follows whatever the pond has just done.
+inline fn level_open_gates(edit ponds: [u16], edit chambers: [Chamber]) {
+  require ponds.size == chambers.size + 1
+  proved require is_safe(ponds, chambers) and are_open_pairs_level(ponds, chambers)
+  claim is_safe(ponds, chambers)
+  claim every i in 0..chambers.size { is_shut_or_level(ponds, chambers, i) }
+  claim volume(ponds, chambers) == volume(old ponds, old chambers)
+  claim never panics
+
+  for lock in 0..chambers.size {
+    invariant is_safe(ponds, chambers) and are_open_pairs_level(ponds, chambers)
+    invariant every i in 0..lock { is_shut_or_level(ponds, chambers, i) }
+    invariant volume(ponds, chambers) == volume(old ponds, old chambers)
+
+    if chambers[lock].gate > 0 {
+      pass_down(edit ponds, edit chambers, lock, amount_to_level(head_at(ponds, chambers, lock)))
+    }
+  }
+}
+
+// A pond with an open gate at each end has no sluice running, so leveling one can't upset the
+// other.
+spec fn are_open_pairs_level(ponds: [u16], chambers: [Chamber]) -> Bool {
+  every i in 1..chambers.size {
+    (first, second) = (chambers[i - 1], chambers[i])
+    if first.side is :lower and first.gate > 0 and second.side is :upper and second.gate > 0 {
+      is_shut_or_level(ponds, chambers, i - 1) and is_shut_or_level(ponds, chambers, i)
+    }
+  }
+}
+
 // The drop in the surface across the drawn sluice, times `pond_area` so that it's a whole number.
-inline fn Waterway.head(self, lock: Size) -> Int {
-  chamber = @chambers[lock]
+inline fn head_at(ponds: [u16], chambers: [Chamber], lock: Size) -> Int {
+  chamber = chambers[lock]
   match chamber.side {
-    :upper => Int(@ponds[lock]) + pond_area * (lift - Int(chamber.water))
-    :lower => pond_area * Int(chamber.water) - Int(@ponds[lock + 1])
+    :upper => Int(ponds[lock]) + pond_area * (lift - Int(chamber.water))
+    :lower => pond_area * Int(chamber.water) - Int(ponds[lock + 1])
   }
 }
 
 // Moves water downhill, on the side where the sluice is drawn.
-inline fn Waterway.pass_down(edit self, lock: Size, amount: Int) {
-  match @chambers[lock].side {
+inline fn pass_down(edit ponds: [u16], edit chambers: [Chamber], lock: Size, amount: Int) {
+  match chambers[lock].side {
     :upper => {
-      @ponds[lock] -= u16(amount)
-      @chambers[lock].water += u16(amount)
+      ponds[lock] -= u16(amount)
+      chambers[lock].water += u16(amount)
     }
     :lower => {
-      @chambers[lock].water -= u16(amount)
-      @ponds[lock + 1] += u16(amount)
+      chambers[lock].water -= u16(amount)
+      ponds[lock + 1] += u16(amount)
     }
   }
 }
