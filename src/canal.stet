@@ -61,6 +61,12 @@ pub type Canal {
   pub readonly turns: Int = 0,
   pub readonly idle_turns: Int = 0,
 } where locks.size == waterway.chambers.size
+  // A gate is wide open for as long as a boat is passing it, and no chamber is overloaded.
+  claim every i in 0..@locks.size { is_in_order(@locks[i], @waterway.chambers[i].gate) }
+
+spec fn is_in_order(lock: Lock, gate: u8) -> Bool {
+  (lock.passing == 0 or gate == wide_open) and lock.aboard <= capacity
+}
 
 pub fn Canal.new(lock_count: Size) -> Canal {
   require lock_count >= 1

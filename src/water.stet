@@ -21,11 +21,12 @@ pub const wide_open: u8 = 6
 // The millilitres that the pump lifts in a tick.
 pub const pump_rate = 80
 
+pub type Opening = u8 where it <= wide_open
 pub type Side = upper | lower
 
 // A chamber always has the sluice on one side drawn, and only the gate on that side can move. The
 // other gate and sluice are shut, so there's no way to let the canal run straight through.
-pub data Chamber { water: u16, side: Side, gate: u8 }
+pub data Chamber { water: u16, side: Side, gate: Opening }
 
 // Why a lock can't be turned, which is to start filling or emptying it.
 pub type Refusal = not_ready | would_ground | would_flood
@@ -51,6 +52,10 @@ pub type Waterway {
 
 spec fn volume(ponds: [u16], chambers: [Chamber]) -> Int {
   ponds.sum() + chambers.sum(chamber => Int(chamber.water))
+}
+
+spec fn has_same_gates(now: [Chamber], before: [Chamber]) -> Bool {
+  now.size == before.size and every i in 0..now.size { now[i].gate == before[i].gate }
 }
 
 // How far the surface drops across a gate, times `pond_area`.
@@ -97,6 +102,8 @@ pub fn Waterway.new(lock_count: Size) -> Waterway {
 
 // Lets a tick's worth of water through the pump, the sluices and the open gates.
 pub fn Waterway.flow(edit self) {
+  claim has_same_gates(@chambers, old @chambers)
+
   if @is_pumping() {
     @ponds[@chambers.size] -= pump_rate
     @ponds[0] += pump_rate
@@ -166,11 +173,13 @@ inline fn run_sluices(edit ponds: [u16], edit chambers: [Chamber]) {
   proved require is_safe(ponds, chambers) and are_open_pairs_level(ponds, chambers)
   claim is_safe(ponds, chambers) and are_open_pairs_level(ponds, chambers)
   claim volume(ponds, chambers) == volume(old ponds, old chambers)
+  claim has_same_gates(chambers, old chambers)
   claim never panics
 
   for lock in 0..chambers.size {
     invariant is_safe(ponds, chambers) and are_open_pairs_level(ponds, chambers)
     invariant volume(ponds, chambers) == volume(old ponds, old chambers)
+    invariant has_same_gates(chambers, old chambers)
 
     head = head_at(ponds, chambers, lock)
     if chambers[lock].gate == 0 and head > pond_area {
@@ -186,12 +195,14 @@ inline fn level_open_gates(edit ponds: [u16], edit chambers: [Chamber]) {
   claim is_safe(ponds, chambers)
   claim every i in 0..chambers.size { is_shut_or_level(ponds, chambers, i) }
   claim volume(ponds, chambers) == volume(old ponds, old chambers)
+  claim has_same_gates(chambers, old chambers)
   claim never panics
 
   for lock in 0..chambers.size {
     invariant is_safe(ponds, chambers) and are_open_pairs_level(ponds, chambers)
     invariant every i in 0..lock { is_shut_or_level(ponds, chambers, i) }
     invariant volume(ponds, chambers) == volume(old ponds, old chambers)
+    invariant has_same_gates(chambers, old chambers)
 
     if chambers[lock].gate > 0 {
       pass_down(edit ponds, edit chambers, lock, amount_to_level(head_at(ponds, chambers, lock)))
