@@ -179,7 +179,6 @@ inline fn run_sluices(edit ponds: [u16], edit chambers: [Chamber]) {
   for lock in 0..chambers.size {
     invariant is_safe(ponds, chambers) and are_open_pairs_level(ponds, chambers)
     invariant volume(ponds, chambers) == volume(old ponds, old chambers)
-    invariant has_same_gates(chambers, old chambers)
 
     head = head_at(ponds, chambers, lock)
     if chambers[lock].gate == 0 and head > pond_area {
@@ -200,9 +199,10 @@ inline fn level_open_gates(edit ponds: [u16], edit chambers: [Chamber]) {
 
   for lock in 0..chambers.size {
     invariant is_safe(ponds, chambers) and are_open_pairs_level(ponds, chambers)
-    invariant every i in 0..lock { is_shut_or_level(ponds, chambers, i) }
     invariant volume(ponds, chambers) == volume(old ponds, old chambers)
-    invariant has_same_gates(chambers, old chambers)
+
+    // The gates that have been visited stay level, as a later one never moves their pond.
+    invariant every i in 0..lock { is_shut_or_level(ponds, chambers, i) }
 
     if chambers[lock].gate > 0 {
       pass_down(edit ponds, edit chambers, lock, amount_to_level(head_at(ponds, chambers, lock)))
