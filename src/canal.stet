@@ -102,6 +102,18 @@ pub inline fn Canal.stall(self, lock: Size) -> water.Refusal? {
   if refusal is :not_ready { none } else { refusal }
 }
 
+// The locks that the boats inside have yet to come out of, added up.
+pub fn Canal.passages_left(self) -> Int {
+  var passages = 0
+  for index, lock in @locks {
+    (down, up) = (@locks.size - index, index + 1)
+    passages += down * lock.above.boat_count() + up * lock.below.boat_count()
+    passages += Int(lock.aboard) * if lock.heading is :down { down } else { up }
+  }
+
+  passages
+}
+
 pub fn Canal.tick(edit self) {
   @waterway.flow()
   @out_at_bottom.cruise()

@@ -114,3 +114,13 @@ test "a lock that's turned again and again stalls just when the plain canal's do
 
   expect canal.stall(lock) == refusal
 }
+
+test "the passages that are left count down as boats come out of locks" {
+  var canal = Canal.new(3)
+  for heading in [Heading.up, :up, :down] { canal.arrive(heading) }
+  canal.start(2)
+  canal.wait(40)
+  expect canal.locks[2].aboard == 2 and canal.passages_left() == 9
+  canal.wait(40)
+  expect canal.passages_left() == 7
+}

@@ -18,6 +18,11 @@ const horizon = 3 * clock.hour
 // How long one boat may be delayed to save one filling or emptying.
 const turn_price = 20 * clock.minute
 
+// What a trial is charged for each lock that a boat still has ahead at its end: a quarter of an
+// hour and a turn each way. Without it, putting work off until past the horizon would look like a
+// saving.
+const passage_price = 15 * clock.minute + 2 * turn_price
+
 // A lock that routine would have started at `since`, and that's being kept as it is.
 pub data Hold { since: Int, until: Int, turns_saved: Int }
 
@@ -92,9 +97,11 @@ inline fn ready_boats(canal: Canal, lock: Size) -> u32 {
 data Trial { canal: Canal, now: Int, expected: [Arrival], releases: List<Int>, boat_ticks: Int = 0 }
 
 // `boat_ticks` is the time that boats spent in the canal, added up.
-data Outcome { turns: Int, boat_ticks: Int }
+data Outcome { turns: Int, boat_ticks: Int, passages_left: Int }
 
-fn Outcome.cost(self) -> Int { turn_price * @turns + @boat_ticks }
+fn Outcome.cost(self) -> Int {
+  turn_price * @turns + @boat_ticks + passage_price * @passages_left
+}
 
 fn Trial.tick(edit self) {
   for lock in 0..@canal.locks.size {
@@ -127,5 +134,9 @@ fn Trial.outcome_of_release(self, lock: Size, end: Int) -> Outcome {
     branch.tick()
   }
 
-  Outcome { turns: branch.canal.turns, boat_ticks: branch.boat_ticks }
+  Outcome {
+    turns: branch.canal.turns,
+    boat_ticks: branch.boat_ticks,
+    passages_left: branch.canal.passages_left(),
+  }
 }

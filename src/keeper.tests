@@ -78,3 +78,11 @@ test "no lock rests for long while a boat is moored at it" (
     }
   }
 }
+
+test "on a canal too long to see the end of, putting work off doesn't pass for a saving" {
+  set_time_limit(120s)
+  timetable = Timetable.at_random(12, 1)
+  routine_day = finished(Day.new(32, 0, timetable))
+  thrifty_day = finished(Day.new(32, 255 * minute, timetable))
+  expect thrifty_day.logbook.waits().total <= 3 * routine_day.logbook.waits().total
+}
