@@ -17,3 +17,19 @@
 5. No boat appears, vanishes or passes a gate that isn't wide open.
 6. Every boat gets through. To save water, the keeper never holds a lock for longer than the
    patience that was set.
+
+## Other rules
+- Random boats reach their first lock between 07:00 and 19:00. Nobody is turned away: the day goes
+  on, past midnight if need be, until they're all through. `show` only reaches the first 24 hours.
+- There can be up to 255 locks, 65,535 random boats and 255 minutes of patience.
+- Every lock starts the day empty, with its gates shut. A gate is left open after boats leave by it.
+- Boats that are going the same way never overtake, and a pond has room for any number.
+- A boat is waiting while it's moored at a lock, even as the gate opens for it, and while it's shut
+  in a lock that can't turn. The waits that are shown add up all the locks on a boat's way.
+- Patience applies to each turn of each lock, so a boat can be held more than once. After it runs
+  out, a lock still waits up to five minutes for a boat that's crossing the pond to its level gate.
+- The keeper will delay one boat by up to 20 minutes to save one filling or emptying.
+- There are no weirs. An emptying that would flood the pond below is refused, like a filling that
+  would ground a boat. The neighboring lock is then turned to pass water on, even with no boat.
+- The pump runs whenever the bottom pond is deeper than the top one. Its total leaves out any water
+  that the ponds are still short of at the day's end.

@@ -1,5 +1,5 @@
 #!/bin/sh
-# Tries the built program, $PROGRAM, in an empty folder. The time limits are some fifty times what
+# Tries the built program, $PROGRAM, in an empty folder. The time limits are many times what
 # each run takes, so they only catch a real slowdown.
 set -eu
 
