@@ -1,0 +1,152 @@
+// Sets of locks, and small counts for each lock, stored as bits. A set is one vector, so a rule
+// that's written with these is applied to every lock of the canal in a few instructions.
+
+pub const word_bits = 32
+pub const word_count = 8
+
+// There's a bit for each pond too, and a canal has one more pond than it has locks.
+pub const most_locks = word_bits * word_count - 1
+
+pub type LockCount = Int where 1 <= it <= most_locks
+pub type Position = Int where 0 <= it <= most_locks
+
+// Lock n is bit n % 32 of word n / 32.
+pub data LockSet { words: [u32; word_count] = [0; word_count] }
+
+pub fn LockSet.first_locks(count: LockCount) -> LockSet {
+  var set = LockSet {}
+  for lock in 0..count { set = set.plus(LockSet.only(lock)) }
+  set
+}
+
+pub inline fn LockSet.only(lock: Position) -> LockSet {
+  (word, bit) = (u32(lock / word_bits), u32(1) << (lock % word_bits))
+  LockSet.by_word(k => if u32(k) == word { bit } else { 0 })
+}
+
+type WordIndex = Int where 0 <= it < word_count
+
+inline fn LockSet.by_word(word_at: fn(WordIndex) -> u32) -> LockSet {
+  var words = [u32(0); word_count]
+  for k in 0..word_count { words[k] = word_at(k) }
+  LockSet { words }
+}
+
+pub inline fn LockSet.plus(self, other: LockSet) -> LockSet {
+  LockSet.by_word(k => @words[k] | other.words[k])
+}
+
+pub inline fn LockSet.minus(self, other: LockSet) -> LockSet {
+  LockSet.by_word(k => @words[k] & ~other.words[k])
+}
+
+pub inline fn LockSet.among(self, other: LockSet) -> LockSet {
+  LockSet.by_word(k => @words[k] & other.words[k])
+}
+
+// The locks that are in just one of the two sets.
+pub inline fn LockSet.toggled(self, other: LockSet) -> LockSet {
+  LockSet.by_word(k => @words[k] ^ other.words[k])
+}
+
+// Takes the locks that are in this set from `inside`, and the others from `outside`.
+pub inline fn LockSet.choose(self, inside: LockSet, outside: LockSet) -> LockSet {
+  LockSet.by_word(k => outside.words[k] ^ (@words[k] & (inside.words[k] ^ outside.words[k])))
+}
+
+// Has n + 1 for each n in this set.
+pub inline fn LockSet.moved_down(self) -> LockSet {
+  before = LockSet.by_word(k => if k == 0 { 0 } else { @words[k - 1] })
+  LockSet.by_word(k => (@words[k] <<% 1) | (before.words[k] >> (word_bits - 1)))
+}
+
+// Has n - 1 for each n in this set.
+pub inline fn LockSet.moved_up(self) -> LockSet {
+  after = LockSet.by_word(k => if k == word_count - 1 { 0 } else { @words[k + 1] })
+  LockSet.by_word(k => (@words[k] >> 1) | (after.words[k] <<% (word_bits - 1)))
+}
+
+pub inline fn LockSet.has(self, lock: Position) -> Bool {
+  (@words[lock / word_bits] >> (lock % word_bits)) & 1 != 0
+}
+
+// Bit k says whether word k has any locks.
+inline fn LockSet.words_in_use(self) -> u32 {
+  var used: u32 = 0
+  for k in 0..word_count {
+    used |= if @words[k] != 0 { u32(1) << k } else { 0 }
+  }
+
+  used
+}
+
+pub inline fn LockSet.is_empty(self) -> Bool { @words_in_use() == 0 }
+
+pub inline fn LockSet.count(self) -> Int { @words.sum(word => word.count_ones()) }
+
+// The set without its locks before this one.
+pub inline fn LockSet.from(self, lock: Position) -> LockSet {
+  (word, bits) = (u32(lock / word_bits), u32.max_value() <<% (lock % word_bits))
+  @among(LockSet.by_word(k => {
+    if u32(k) == word { bits } else if u32(k) > word { u32.max_value() } else { 0 }
+  }))
+}
+
+pub inline fn LockSet.first(self) -> Position? {
+  used = @words_in_use()
+  if used == 0 { return none }
+  word = used.trailing_zeros()
+  word * word_bits + @words[word].trailing_zeros()
+}
+
+pub inline fn LockSet.last(self) -> Position? {
+  used = @words_in_use()
+  if used == 0 { return none }
+  word = used.bit_width() - 1
+  word * word_bits + @words[word].bit_width() - 1
+}
+
+// Goes down the canal.
+pub inline fn LockSet.for_each(self, visit: fn(Position)) {
+  var used = @words_in_use()
+  while used != 0 {
+    word = used.trailing_zeros()
+    var bits = @words[word]
+    while bits != 0 {
+      visit(word * word_bits + bits.trailing_zeros())
+      bits &= bits - 1
+    }
+
+    used &= used - 1
+  }
+}
+
+// A count of n binary digits for each lock. `digits[d]` has the locks whose digit d is 1.
+pub data Counts<n> { digits: [LockSet; n] }
+
+pub fn Counts.new<n>() -> Counts<n> { Counts { digits: [LockSet {}; n] } }
+
+// Adds 1 at each lock in `up`, and takes 1 off at each in `down`. Returns the locks whose counts
+// have run off either end, and so gone round to the other.
+pub inline fn Counts.step<n>(edit self, up: LockSet, down: LockSet) -> LockSet {
+  var carry = up.toggled(down)
+  for d in 0..n {
+    digit = copy @digits[d]
+    @digits[d] = digit.toggled(carry)
+    carry = carry.among(digit.toggled(down))
+  }
+
+  carry
+}
+
+pub inline fn Counts.above_zero<n>(self) -> LockSet {
+  var locks = LockSet {}
+  for d in 0..n { locks = locks.plus(@digits[d]) }
+  locks
+}
+
+pub inline fn Counts.at<n>(self, lock: Position) -> Int {
+  var count = 0
+  for d in 0..n { count |= Int(@digits[d].has(lock)) << d }
+  count
+}
