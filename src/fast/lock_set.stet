@@ -44,6 +44,9 @@ pub inline fn LockSet.among(self, other: LockSet) -> LockSet {
   LockSet.by_word(k => @words[k] & other.words[k])
 }
 
+// All that aren't in the set, including any that are past the end of the canal.
+pub inline fn LockSet.others(self) -> LockSet { LockSet.by_word(k => ~@words[k]) }
+
 // The locks that are in just one of the two sets.
 pub inline fn LockSet.toggled(self, other: LockSet) -> LockSet {
   LockSet.by_word(k => @words[k] ^ other.words[k])

@@ -27,6 +27,7 @@ test "sets are combined lock by lock" (a: LockSet, b: LockSet, c: LockSet) {
   expect members(a.plus(b)) == locks_where(n => a.has(n) or b.has(n))
   expect members(a.minus(b)) == locks_where(n => a.has(n) and not b.has(n))
   expect members(a.among(b)) == locks_where(n => a.has(n) and b.has(n))
+  expect members(a.others()) == locks_where(n => not a.has(n))
   expect members(a.toggled(b)) == locks_where(n => a.has(n) != b.has(n))
   expect members(a.choose(b, c)) == locks_where(n => if a.has(n) { b.has(n) } else { c.has(n) })
 }

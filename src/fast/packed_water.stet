@@ -1,0 +1,195 @@
+// The same water as in water.stet, moved 32 ponds at a time. It isn't told why a sluice or a gate
+// is as it is, and leaves it to its caller to refuse an unsafe move.
+import masks
+import ../water { bank, draught, lift, pond_area, pump_rate, usual_depth }
+import ./lock_set { LockCount, LockSet, word_bits, word_count }
+
+const row_size = word_bits
+
+type Row = [u16; row_size]
+
+// No head can be greater than from a brimming pond to the shallowest chamber below it.
+const greatest_head = pond_area * (lift + bank - draught)
+
+// A row of ponds, each with what it can exchange water with, so that its lane needs no other to
+// work out its flows. Every chamber is therefore here twice. The heads are those of water.stet.
+data Ponds {
+  water: Row = [pond_area * usual_depth; row_size],
+  chamber_above: Row = [usual_depth; row_size],
+  chamber_below: Row = [usual_depth; row_size],
+  head_in: Row = [0; row_size],
+  head_out: Row = [pond_area * lift; row_size],
+  // What's passing in this tick.
+  inflow: Row = [0; row_size],
+  outflow: Row = [0; row_size],
+}
+
+// What each lock's keeper can see of the water, across the drawn sluice and at the far gate.
+pub data Gauges { is_level: LockSet, is_unsafe_to_turn: LockSet }
+
+pub type PackedWater {
+  // Pond n is in row n / 32 + 1. The rows on either side of those are never worked, and the ponds
+  // past the end have locks that are never turned.
+  rows: [Ponds; word_count + 2],
+  lock_count: LockCount,
+  pub readonly pumped: Int = 0,
+}
+
+pub fn PackedWater.new(lock_count: LockCount) -> PackedWater {
+  var rows = [Ponds {}; word_count + 2]
+
+  // The top pond has no chamber above it. This stand-in is too high for its head to go negative.
+  rows[1].chamber_above[0] = bank
+  rows[1].head_in[0] = pond_area * (bank - usual_depth)
+  PackedWater { rows, lock_count }
+}
+
+pub inline fn PackedWater.is_pumping(self) -> Bool {
+  bottom = @rows[@lock_count / row_size + 1].water[@lock_count % row_size]
+  Int(bottom) - Int(@rows[1].water[0]) >= 2 * pump_rate
+}
+
+// Lets a tick's worth of water through, as `Waterway.flow` does. `upper` has the locks whose upper
+// sluice is drawn, and `open` those whose gate isn't shut.
+pub inline fn PackedWater.flow(edit self, upper: LockSet, open: LockSet) -> Gauges {
+  if @is_pumping() { @pump() }
+
+  // These say which way each pond is joined to the locks at its ends.
+  (shut_in, open_in) = (upper.plus(open).others().moved_down(), open.minus(upper).moved_down())
+  shut_out = upper.minus(open)
+  row_count = @lock_count / row_size + 1
+  for r in 0..row_count {
+    @rows[r + 1].find_flows(shut_in.words[r], open_in.words[r], upper.words[r], shut_out.words[r])
+  }
+
+  var level_in = LockSet {}, level_out = LockSet {}, dry = LockSet {}, full = LockSet {}
+  var highest = [u16(0); row_size]
+  for r in 0..row_count {
+    (from_above, from_below) = (copy @rows[r].outflow, copy @rows[r + 2].inflow)
+    ponds = @rows[r + 1].after_flows(from_above[row_size - 1], from_below[0])
+    @rows[r + 1].store(ponds)
+    for k in 0..row_size {
+      highest[k] = max(max(highest[k], ponds.water[k]), max(ponds.head_in[k], ponds.head_out[k]))
+    }
+
+    level_in.words[r] = masks.bitmask_x32(k => ponds.head_in[k] <= pond_area)
+    level_out.words[r] = masks.bitmask_x32(k => ponds.head_out[k] <= pond_area)
+    dry.words[r] = masks.bitmask_x32(k => {
+      ponds.water[k] +% ponds.chamber_below[k] < (pond_area + 1) * draught + lift
+    })
+
+    full.words[r] = masks.bitmask_x32(k => {
+      ponds.water[k] +% ponds.chamber_above[k] > (pond_area + 1) * bank
+    })
+  }
+
+  // This is the overflow check for all of the wrapping sums in this file. Nothing changes by as
+  // much as 5,000 in a tick, so it would land above this limit on its way off either end of a u16.
+  if masks.bitmask_x32(k => highest[k] > greatest_head) != 0 { panic("the water is out of range") }
+  Gauges {
+    is_level: upper.choose(level_out, level_in.moved_up()),
+    is_unsafe_to_turn: upper.choose(full.moved_up(), dry),
+  }
+}
+
+inline fn PackedWater.pump(edit self) {
+  @rows[@lock_count / row_size + 1].add_water(@lock_count % row_size, u16.wrap(-pump_rate))
+  @rows[1].add_water(0, pump_rate)
+  @pumped += pump_rate
+}
+
+// This stores whole rows, as the processor is slow to load one after a store to part of it.
+inline fn Ponds.add_water(edit self, lane: Int, amount: u16) {
+  var water = @water, head_in = @head_in, head_out = @head_out
+  at = u16(lane)
+  for k in 0..row_size {
+    added = if u16(k) == at { amount } else { 0 }
+    water[k] +%= added
+    head_in[k] -%= added
+    head_out[k] +%= added
+  }
+
+  (@water, @head_in, @head_out) = (water, head_in, head_out)
+}
+
+// Each pond takes its turns in the plain canal's order: the sluice into it, the sluice out of it,
+// and then any open gate. If both gates are open the pond is already level, and nothing moves.
+inline fn Ponds.find_flows(edit self, shut_in: u32, open_in: u32, any_out: u32, shut_out: u32) {
+  var inflow = [u16(0); row_size], outflow = [u16(0); row_size]
+  (head_in, head_out) = (copy @head_in, copy @head_out)
+  for k in 0..row_size {
+    sluiced = min(sluice_rate(head_in[k]), amount_to_level(head_in[k]))
+    inflow[k] = if has_bit(shut_in, k) { sluiced } else { 0 }
+  }
+
+  for k in 0..row_size {
+    head = head_out[k] +% inflow[k]
+    most = if has_bit(any_out, k) { amount_to_level(head) } else { 0 }
+    outflow[k] = if has_bit(shut_out, k) { min(sluice_rate(head), most) } else { most }
+  }
+
+  for k in 0..row_size {
+    inflow[k] = if has_bit(open_in, k) {
+      amount_to_level(head_in[k] +% outflow[k])
+    } else {
+      inflow[k]
+    }
+  }
+
+  (@inflow, @outflow) = (inflow, outflow)
+}
+
+inline fn has_bit(bits: u32, k: masks.Lane32) -> Bool { (bits >> k) & 1 != 0 }
+
+// The arguments are the flows out of the pond before this row, and into the pond after it.
+inline fn Ponds.after_flows(self, outflow_before: u16, inflow_after: u16) -> Ponds {
+  var next = copy self, filling = [u16(0); row_size], emptying = [u16(0); row_size]
+  for k in 0..row_size {
+    filling[k] = if k == 0 { outflow_before } else { next.outflow[k - 1] }
+  }
+
+  for k in 0..row_size {
+    emptying[k] = if k == row_size - 1 { inflow_after } else { next.inflow[k + 1] }
+  }
+
+  for k in 0..row_size {
+    next.water[k] = next.water[k] +% next.inflow[k] -% next.outflow[k]
+    next.chamber_above[k] = next.chamber_above[k] -% next.inflow[k] +% filling[k]
+    next.chamber_below[k] = next.chamber_below[k] +% next.outflow[k] -% emptying[k]
+    next.head_in[k] = pond_area *% next.chamber_above[k] -% next.water[k]
+    next.head_out[k] = next.water[k] +% pond_area * lift -% pond_area *% next.chamber_below[k]
+  }
+
+  next
+}
+
+inline fn Ponds.store(edit self, ponds: Ponds) {
+  (@water, @chamber_above, @chamber_below) = (ponds.water, ponds.chamber_above, ponds.chamber_below)
+  (@head_in, @head_out) = (ponds.head_in, ponds.head_out)
+}
+
+// Multiplies by a fraction of 65,536.
+inline fn scaled(n: u16, fraction: u16) -> u16 { u16((u32(n) * u32(fraction)) >> 16) }
+
+// This is head / 7 up to a head of 13,000. Beyond that it may be 1 too many, but an open gate never
+// has such a head, and a sluice's rate is far less.
+inline fn amount_to_level(head: u16) -> u16 { scaled(head, 9363) }
+
+// The square root as 32 straight lines: one for each 256 of head up to 4,608, and then one for each
+// 4,096. Each was found by a search, to give the root or 1 more, and a test tries every head.
+const root_bases: Row = [
+  6, 11, 13, 15, 17, 19, 21, 22, 24, 25, 26, 28, 29, 30, 31, 32,
+  33, 34, 40, 51, 60, 68, 76, 82, 88, 94, 99, 104, 109, 114, 118, 121,
+]
+
+const root_slopes: Row = [
+  2675, 1490, 1261, 1093, 964, 863, 781, 745, 683, 656, 631, 585, 565, 546, 529, 512,
+  497, 482, 410, 322, 274, 241, 216, 200, 187, 175, 166, 158, 151, 144, 139, 136,
+]
+
+// Twice the square root. It's only exact where it's less than the amount that would level the lock.
+inline fn sluice_rate(head: u16) -> u16 {
+  line = Int(min(head >> 8, (head >> 12) + 17) & 31)
+  root = root_bases[line] +% scaled(head, root_slopes[line])
+  if root *% root > head { root +% root -% 2 } else { root +% root }
+}

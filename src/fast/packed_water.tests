@@ -1,0 +1,67 @@
+import ../water { Waterway }
+
+test "the flows are exact for every head" {
+  for head in 0..=greatest_head + 1000 {
+    to_level = amount_to_level(u16(head))
+    expect min(sluice_rate(u16(head)), to_level) == min(2 * head.isqrt(), head / 7)
+    expect head > 13_000 or to_level == head / 7
+  }
+}
+
+pub fn expect_same_water(packed: PackedWater, plain: Waterway) {
+  expect packed.pumped == plain.pumped and packed.is_pumping() == plain.is_pumping()
+  for n, pond in plain.ponds {
+    (row, k) = (packed.rows[n / 32 + 1], n % 32)
+    expect row.water[k] == pond
+    if n > 0 { expect row.chamber_above[k] == plain.chambers[n - 1].water }
+    if n < plain.chambers.size { expect row.chamber_below[k] == plain.chambers[n].water }
+  }
+}
+
+fn flow_both(edit packed: PackedWater, edit plain: Waterway) {
+  var upper = LockSet {}, open = LockSet {}
+  for lock, chamber in plain.chambers {
+    if chamber.side is :upper { upper = upper.plus(LockSet.only(lock)) }
+    if chamber.gate > 0 { open = open.plus(LockSet.only(lock)) }
+  }
+
+  gauges = packed.flow(upper, open)
+  plain.flow()
+  expect_same_water(packed, plain)
+  for lock in 0..plain.chambers.size {
+    expect gauges.is_level.has(lock) == plain.is_level(lock)
+    if plain.refusal(lock) != :not_ready {
+      expect gauges.is_unsafe_to_turn.has(lock) == (plain.refusal(lock) is not none)
+    }
+  }
+}
+
+// The moves are made at the ends of the canal, and where its first two rows meet.
+type Place = Int where -2 <= it < 2
+type Move = turn(Place) | open(Place) | close(Place)
+
+test "the water moves as the plain waterway's does" (moves: List<(Move, Bool, u8)>, choice: u8) {
+  lock_count = [1, 2, 31, 32, 33, 35, 64][choice % 7]
+  var packed = PackedWater.new(lock_count), plain = Waterway.new(lock_count)
+  for (move, is_at_ends, ticks) in moves {
+    (:turn(place) | :open(place) | :close(place)) = move
+    lock = (place + if is_at_ends { 0 } else { 32 }).floor_mod(lock_count)
+    match move {
+      :turn(_) => _ = plain.turn(lock)
+      :open(_) => plain.open_gate(lock)
+      :close(_) => plain.close_gate(lock)
+    }
+
+    for _ in 0..ticks % 32 { flow_both(edit packed, edit plain) }
+  }
+}
+
+test "locks that are turned again and again are refused as the plain waterway's are" {
+  var packed = PackedWater.new(255), plain = Waterway.new(255)
+  for _ in 0..300 {
+    for lock in [0, 31, 96, 128, 129, 254] { _ = plain.turn(lock) }
+    flow_both(edit packed, edit plain)
+  }
+
+  expect plain.refusal(0) == :would_flood and plain.refusal(254) == :would_ground
+}
