@@ -1,0 +1,86 @@
+// All the boats that are going one way between locks. Each is counted at the lock that it's making
+// for.
+import hint
+import ../canal { cruise_ticks }
+import ./lock_set { Counts, LockSet, Position }
+
+// This is the least power of two that's above `cruise_ticks`.
+const history = 32
+
+const short_digits = 3
+
+pub type Lanes {
+  // Item t % 32 has the locks where a boat will moor in tick t.
+  due: [LockSet; history] = [LockSet {}; history],
+  // Boats leave a lock a passage apart, so there are at most five in a lane.
+  cruising: Counts<3> = Counts.new(),
+  // Queues are nearly always short, so only the low digits of their lengths are worked each tick.
+  moored: Counts<short_digits> = Counts.new(),
+  long_queues: LongQueues = LongQueues {},
+}
+
+// The rest of the digits.
+type LongQueues { counts: Counts<29> = Counts.new(), locks: LockSet = LockSet {} }
+
+fn LongQueues.step(edit self, up: LockSet, down: LockSet) {
+  hint.no_inline()
+  if not @counts.step(up, down).is_empty() { panic("a queue's length is out of range") }
+  @locks = @counts.above_zero()
+}
+
+pub fn Lanes.new() -> Lanes { Lanes {} }
+
+pub inline fn Lanes.with_moored(self) -> LockSet { @moored.above_zero().plus(@long_queues.locks) }
+
+pub inline fn Lanes.with_cruising(self) -> LockSet { @cruising.above_zero() }
+
+pub inline fn Lanes.with_boats(self) -> LockSet { @with_moored().plus(@with_cruising()) }
+
+// The locks where a boat moors in this tick, which has to be one of the next `cruise_ticks`.
+pub inline fn Lanes.mooring_in(self, tick: Size) -> LockSet { @due[tick % history] }
+
+pub inline fn Lanes.moored_at(self, lock: Position) -> Int {
+  eights = if @long_queues.locks.has(lock) { @long_queues.counts.at(lock) } else { 0 }
+  (eights << short_digits) + @moored.at(lock)
+}
+
+pub inline fn Lanes.boats_at(self, lock: Position) -> Int { @moored_at(lock) + @cruising.at(lock) }
+
+// Moors a boat that hasn't come from another lock.
+pub inline fn Lanes.moor(edit self, lock: Position) {
+  @change_queues(LockSet.only(lock), LockSet {})
+}
+
+// Moves the boats on. One sets off for each lock in `bound_for`, and one goes into each lock in
+// `boarded`.
+pub inline fn Lanes.tick(edit self, now: Size, bound_for: LockSet, boarded: LockSet) {
+  mooring = copy @due[now % history]
+  @due[(now + cruise_ticks) % history] = bound_for
+  _ = @cruising.step(bound_for, mooring)
+  @change_queues(mooring, boarded)
+}
+
+inline fn Lanes.change_queues(edit self, up: LockSet, down: LockSet) {
+  carry = @moored.step(up, down)
+  if not carry.is_empty() { @long_queues.step(carry.among(up), carry.among(down)) }
+}
+
+test "a boat moors five minutes after it sets off" {
+  var lanes = Lanes.new()
+  for now in 100..130 {
+    lanes.tick(now, if now == 100 { LockSet.only(40) } else { LockSet {} }, LockSet {})
+    expect lanes.with_cruising() == LockSet.only(40) and lanes.with_moored().is_empty()
+  }
+
+  lanes.tick(130, LockSet {}, LockSet {})
+  expect lanes.with_cruising().is_empty() and lanes.with_moored() == LockSet.only(40)
+}
+
+test "a long queue is counted up and down again" {
+  var lanes = Lanes.new()
+  for _ in 0..300 { lanes.moor(7) }
+  for left in reverse 0..300 {
+    lanes.tick(0, LockSet {}, LockSet.only(7))
+    expect lanes.boats_at(7) == left and lanes.with_moored().has(7) == (left > 0)
+  }
+}

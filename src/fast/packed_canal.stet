@@ -1,0 +1,193 @@
+// The same canal as in canal.stet, and the routine of routine.stet, with every lock moved at once.
+// Where those have a field for each lock, this has the set of locks for which it's true.
+import cpu/simd512
+import ../canal { Heading, cruise_ticks, passage_ticks }
+import ./lanes { Lanes }
+import ./lock_set { Counts, LockCount, LockSet, Position }
+import ./packed_water { PackedWater }
+
+// This is the least power of two that's above `passage_ticks`.
+const history = 8
+
+pub type PackedCanal {
+  pub readonly water: PackedWater,
+  pub readonly going_down: Lanes = Lanes.new(),
+  pub readonly going_up: Lanes = Lanes.new(),
+  locks: LockSet,
+  // The locks whose water is at their upper side, or is moving to it.
+  pub readonly upper: LockSet = LockSet {},
+  gates: Counts<3> = Counts.new(),
+  pub readonly aboard: Counts<2> = Counts.new(),
+  // The locks in each stage. The others are resting.
+  pub readonly loading: LockSet = LockSet {},
+  turning: LockSet = LockSet {},
+  unloading: LockSet = LockSet {},
+  // The locks with a boat in the gateway. Item t % 8 has those whose boat is clear of it in tick t.
+  passing: LockSet = LockSet {},
+  clearing: [LockSet; history] = [LockSet {}; history],
+  // The locks that are shut and level, but have too little water or room to turn.
+  refused: LockSet = LockSet {},
+  pub readonly lock_count: LockCount,
+  pub readonly now: Size,
+  pub readonly boats_inside: Int = 0,
+  pub readonly turns: Int = 0,
+  // The time that boats have spent inside, added up.
+  pub readonly boat_ticks: Int = 0,
+}
+
+// The locks that turned in a tick, and those that a boat went into or came out of.
+pub data Moves { turned: LockSet, boarded: LockSet, left: LockSet }
+
+pub fn PackedCanal.new(lock_count: LockCount, now: Size) -> PackedCanal {
+  PackedCanal {
+    water: PackedWater.new(lock_count),
+    locks: LockSet.first_locks(lock_count),
+    lock_count,
+    now,
+  }
+}
+
+pub inline fn PackedCanal.arrive(edit self, heading: Heading) {
+  match heading {
+    :down => @going_down.moor(0)
+    :up => @going_up.moor(@lock_count - 1)
+  }
+
+  @boats_inside += 1
+}
+
+pub inline fn PackedCanal.resting(self) -> LockSet {
+  @locks.minus(@loading.plus(@turning).plus(@unloading))
+}
+
+pub inline fn PackedCanal.is_at_rest(self) -> Bool { @locks.minus(@resting()).is_empty() }
+
+pub inline fn PackedCanal.deserted(self) -> LockSet {
+  @locks.minus(@going_down.with_boats().plus(@going_up.with_boats()))
+}
+
+pub inline fn PackedCanal.stalled(self) -> LockSet { @loading.among(@refused) }
+
+// The locks that there's a reason to start now.
+pub inline fn PackedCanal.wanted(self) -> LockSet {
+  @wanted_if(if @stalled().is_empty() { LockSet {} } else { @next_to_stalled() })
+}
+
+inline fn PackedCanal.wanted_if(self, needed_for_water: LockSet) -> LockSet {
+  near_moored = @upper.choose(@going_down.with_moored(), @going_up.with_moored())
+  near_cruising = @upper.choose(@going_down.with_cruising(), @going_up.with_cruising())
+  far = @upper.choose(@going_up.with_boats(), @going_down.with_boats())
+  near_moored.plus(far.plus(needed_for_water).minus(near_cruising)).among(@resting())
+}
+
+// The locks above those that are short of water, and below those that have nowhere to empty.
+inline fn PackedCanal.next_to_stalled(self) -> LockSet {
+  (dry, flooded) = (@stalled().minus(@upper), @stalled().among(@upper))
+  var neighbors = dry.moved_up().plus(flooded.moved_down())
+  if not @water.is_pumping() {
+    if dry.has(0) { neighbors = neighbors.plus(LockSet.only(@lock_count - 1)) }
+    if flooded.has(@lock_count - 1) { neighbors = neighbors.plus(LockSet.only(0)) }
+  }
+
+  neighbors
+}
+
+// The locks have to be resting.
+pub inline fn PackedCanal.start(edit self, locks: LockSet) { @loading = @loading.plus(locks) }
+
+// Starts each lock that's wanted and isn't held, as if going down the canal.
+pub inline fn PackedCanal.start_wanted(edit self, held: LockSet) {
+  var starting = @wanted_if(LockSet {}).minus(held)
+  if not @loading.plus(starting).among(@refused).is_empty() {
+    starting = @start_to_last_stall(held)
+  }
+
+  @start(starting)
+}
+
+// A lock that stalls as it's started can make a later one wanted, so this starts them up to each
+// such lock in turn. It returns those that are left to start.
+inline fn PackedCanal.start_to_last_stall(edit self, held: LockSet) -> LockSet {
+  var left = @locks.minus(held)
+  loop {
+    starting = @wanted_if(@next_to_stalled()).among(left)
+    stalling = starting.among(@refused).first() else return starting
+    left = left.from(stalling + 1)
+    @start(starting.minus(left))
+  }
+}
+
+// Works the locks by routine until `end`. If `stops_when_empty`, it stops once there are no boats.
+pub simd fn PackedCanal.run_until(edit self, end: Int, held: LockSet, stops_when_empty: Bool) {
+  simd512.enable()
+  while @now < end and not (stops_when_empty and @boats_inside == 0) {
+    @start_wanted(held)
+    _ = @tick()
+  }
+}
+
+pub inline fn PackedCanal.tick(edit self) -> Moves {
+  now = @now
+  (upper, open) = (copy @upper, @gates.above_zero())
+  gauges = @water.flow(upper, open)
+
+  // A gate's count only reaches 6, and a chamber's 3.
+  wide_open = @gates.digits[1].among(@gates.digits[2])
+  full = @aboard.digits[0].among(@aboard.digits[1])
+
+  // A latecomer is let in for as long as there's room, even if the gate has to swing back.
+  boats_at_gate = upper.choose(
+    @going_down.with_moored().plus(@going_down.mooring_in(now)),
+    @going_up.with_moored().plus(@going_up.mooring_in(now)),
+  )
+
+  gateway_clear = @loading.minus(@passing)
+  admitting = gateway_clear.among(boats_at_gate).minus(full)
+  closing = gateway_clear.minus(admitting)
+  opening = admitting.plus(@unloading)
+  turned = closing.minus(open).among(gauges.is_level).minus(gauges.is_unsafe_to_turn)
+  @upper = upper.toggled(turned)
+  _ = @gates.step(opening.minus(wide_open).among(gauges.is_level), closing.among(open))
+  @refused = gauges.is_level.among(gauges.is_unsafe_to_turn).minus(@gates.above_zero())
+
+  // A boat counts as aboard from the start of its passage in, to the end of its passage out.
+  (entering_gateway, cleared) =
+    (opening.among(wide_open).minus(@passing), copy @clearing[now % history])
+  @clearing[(now + Int(passage_ticks) - 1) % history] = entering_gateway
+  @passing = @passing.minus(cleared).plus(entering_gateway)
+  (boarded, left) = (admitting.among(wide_open), cleared.among(@unloading))
+  _ = @aboard.step(boarded, left)
+
+  @unloading = @unloading.plus(@turning.among(gauges.is_level)).among(@aboard.above_zero())
+  @turning = @turning.minus(gauges.is_level).plus(turned)
+  @loading = @loading.minus(turned)
+
+  (left_down, left_up) = (left.minus(upper), left.among(upper))
+  @going_down.tick(now, left_down.moved_down().among(@locks), boarded.among(upper))
+  @going_up.tick(now, left_up.moved_up(), boarded.minus(upper))
+  @boats_inside -= Int(left_down.has(@lock_count - 1)) + Int(left_up.has(0))
+  @boat_ticks += @boats_inside
+  @turns += turned.count()
+  @now = now + 1
+  Moves { turned, boarded, left }
+}
+
+// The locks whose chambers have boats in them that are going this way.
+pub inline fn PackedCanal.carrying(self, heading: Heading) -> LockSet {
+  bound_up = @upper.toggled(@loading)
+  occupied = @aboard.above_zero()
+  if heading is :up { occupied.among(bound_up) } else { occupied.minus(bound_up) }
+}
+
+// The locks that the boats inside have yet to come out of, added up.
+pub simd fn PackedCanal.passages_left(self) -> Int {
+  var passages = 0
+  @going_down.with_boats().for_each(lock => {
+    passages += (@lock_count - lock) * @going_down.boats_at(lock)
+  })
+
+  @going_up.with_boats().for_each(lock => passages += (lock + 1) * @going_up.boats_at(lock))
+  @carrying(:down).for_each(lock => passages += (@lock_count - lock) * @aboard.at(lock))
+  @carrying(:up).for_each(lock => passages += (lock + 1) * @aboard.at(lock))
+  passages
+}
