@@ -1,7 +1,7 @@
 // A day on the canal: boats arrive, the keeper works the locks, and the waits are logged.
 import ./canal { Canal }
 import ./keeper { Keeper }
-import ./logbook { Logbook }
+import ./logbook { Logbook, Waits }
 import ./timetable { Timetable }
 
 pub type Day {
@@ -49,6 +49,29 @@ pub fn Day.is_over(self) -> Bool {
     and (@canal.out_at_top.cruising | @canal.out_at_bottom.cruising) == 0
     and @canal.locks.all(lock => lock.stage is :resting)
     and not @canal.waterway.is_pumping()
+}
+
+// What the report and the picture say about a day so far.
+pub data Summary {
+  boats_arrived: Int,
+  boats_through: Int,
+  turns: Int,
+  idle_turns: Int,
+  pumped: Int,
+  waits: Waits,
+  last_departure: Int?,
+}
+
+pub fn Day.summary(self) -> Summary {
+  Summary {
+    boats_arrived: @boats_arrived,
+    boats_through: @boats_through(),
+    turns: @canal.turns,
+    idle_turns: @canal.idle_turns,
+    pumped: @canal.waterway.pumped,
+    waits: @logbook.waits(),
+    last_departure: @last_departure,
+  }
 }
 
 pub fn Day.run_until(edit self, tick: Int) {

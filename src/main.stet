@@ -8,6 +8,7 @@ import extra/term_ui as ui
 import ./canal { Heading }
 import ./clock
 import ./day { Day }
+import ./fast/packed_day
 import ./picture
 import ./report
 import ./timetable { Arrival, Timetable }
@@ -76,10 +77,12 @@ fn print_picture(options: Options, moment: TimeOfDay) {
 }
 
 fn print_report(options: Options) {
-  var routine = Options { ..options, patience: 0 }.day(), thrifty = options.day()
-  routine.finish()
+  timetable = options.timetable()
+  var thrifty = options.day()
   thrifty.finish()
-  Console.print(report.comparison(routine, thrifty))
+  Console.print(
+    report.comparison(packed_day.by_routine(options.locks, timetable), thrifty.summary())
+  )
 }
 
 fn main() -> u8 {

@@ -40,9 +40,10 @@ pub fn still(day: Day, palette: ColorSupport) -> Text {
 }
 
 pub fn totals(day: Day) -> Text {
-  "{clock.time_text(day.now)}   Through: {Total.boats.text(day)}"
-    + "   Pumped: {Total.pumped.text(day)}"
-    + "   Wait: {Total.average_wait.text(day)}, at most {Total.longest_wait.text(day)}"
+  summary = day.summary()
+  "{clock.time_text(day.now)}   Through: {Total.boats.text(summary)}"
+    + "   Pumped: {Total.pumped.text(summary)}"
+    + "   Wait: {Total.average_wait.text(summary)}, at most {Total.longest_wait.text(summary)}"
 }
 
 // The keeper explains whatever might look like a mistake to an onlooker.

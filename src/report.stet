@@ -1,6 +1,6 @@
 // A day's totals, as text.
 import ./clock
-import ./day { Day }
+import ./day { Summary }
 
 pub table Total | label: Str {
   boats         | "Boats through"
@@ -12,29 +12,29 @@ pub table Total | label: Str {
   last_boat     | "Last boat through"
 }
 
-pub fn Total.text(self, day: Day) -> Text {
+pub fn Total.text(self, day: Summary) -> Text {
   match self {
-    :boats => day.boats_through().with_commas()
-    :turns => day.canal.turns.with_commas()
-    :idle_turns => day.canal.idle_turns.with_commas()
-    :pumped => litres_text(day.canal.waterway.pumped)
+    :boats => day.boats_through.with_commas()
+    :turns => day.turns.with_commas()
+    :idle_turns => day.idle_turns.with_commas()
+    :pumped => litres_text(day.pumped)
     :average_wait if day.boats_arrived == 0 => "-"
-    :average_wait => clock.span_text(day.logbook.waits().total / day.boats_arrived)
+    :average_wait => clock.span_text(day.waits.total / day.boats_arrived)
     :longest_wait if day.boats_arrived == 0 => "-"
-    :longest_wait => clock.span_text(day.logbook.waits().longest)
+    :longest_wait => clock.span_text(day.waits.longest)
     :last_boat => if day.last_departure is some(tick) { clock.time_text(tick) } else { "-" }
   }
 }
 
 // Sets the same day side by side, as worked by routine and by a keeper who looks ahead.
-pub fn comparison(routine: Day, thrifty: Day) -> Text {
+pub fn comparison(routine: Summary, thrifty: Summary) -> Text {
   var lines: List<Text> = [row("", "By routine", "Looking ahead")]
   for total in Total.all {
     lines.push(row(total.label, total.text(routine), total.text(thrifty)))
   }
 
   lines.push("")
-  lines.push(verdict(routine.canal.waterway.pumped, thrifty.canal.waterway.pumped))
+  lines.push(verdict(routine.pumped, thrifty.pumped))
   lines.join("\n")
 }
 
