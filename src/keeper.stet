@@ -13,15 +13,15 @@ import ./timetable { Arrival }
 pub const notice = clock.hour
 
 // A trial ends this long after the longest possible hold, if its boats aren't all through sooner.
-const horizon = 3 * clock.hour
+pub const horizon = 3 * clock.hour
 
 // How long one boat may be delayed to save one filling or emptying.
-const turn_price = 20 * clock.minute
+pub const turn_price = 20 * clock.minute
 
 // What a trial is charged for each lock that a boat still has ahead at its end: a quarter of an
 // hour and a turn each way. Without it, putting work off until past the horizon would look like a
 // saving.
-const passage_price = 15 * clock.minute + 2 * turn_price
+pub const passage_price = 15 * clock.minute + 2 * turn_price
 
 // A lock that routine would have started at `since`, and that's being kept as it is.
 pub data Hold { since: Int, until: Int, turns_saved: Int }

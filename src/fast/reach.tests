@@ -1,0 +1,71 @@
+import ../water { bank, draught, lift, pond_area }
+
+test "no turn is quicker than is assumed" {
+  // A filling has least to do from a chamber that's level with a brimming pond, and with only just
+  // enough water above. An emptying is the mirror of that.
+  shallowest_pond = (pond_area + 1) * draught + lift - (bank + 1)
+  least_head = shallowest_pond + pond_area * (lift - (bank + 1))
+  expect least_head == 13_993
+
+  // A neighbor can add to a head, and one that's just past a square falls further, so this follows
+  // the lowest that any greater head could get to.
+  var lowest = least_head
+  for _ in 1..quickest_turn {
+    var next = lowest
+    for head in lowest..=60_000 { next = min(next, head - 7 * min(2 * head.isqrt(), head / 7)) }
+    lowest = next
+  }
+
+  expect lowest > pond_area
+}
+
+type Boats = List<(u8, Heading)> where it.size <= 16
+type Index = Int where 0 <= it < 5
+
+// Lets the boats come at the given gaps, and then runs on until the lock is resting.
+fn canal_after(boats: Boats, lock: Index) -> PackedCanal {
+  var canal = PackedCanal.new(5, 0)
+  for (gap, heading) in boats {
+    canal.run_until(canal.now + gap % 64, LockSet {}, false)
+    canal.arrive(heading)
+  }
+
+  while not canal.resting().has(lock) { canal.run_until(canal.now + 1, LockSet {}, false) }
+  canal
+}
+
+test "a lock that's started takes its sure load" (boats: Boats, lock: Index, ticks: u8) {
+  var canal = canal_after(boats, lock)
+  canal.run_until(canal.now + ticks, LockSet.only(lock), false)
+  load = sure_load(canal, lock)
+  canal.start(LockSet.only(lock))
+  while canal.loading.has(lock) { canal.run_until(canal.now + 1, LockSet {}, false) }
+  expect canal.aboard.at(lock) >= load
+}
+
+test "no boat comes to a held lock sooner than it was thought to be able to" (
+  boats: Boats,
+  lock: Index,
+) {
+  before = canal_after(boats, lock)
+  load = near_lanes(before, lock).moored_at(lock)
+  var canal = copy before
+  for _ in 0..400 {
+    canal.run_until(canal.now + 1, LockSet.only(lock), false)
+    if near_lanes(canal, lock).moored_at(lock) > load {
+      expect may_exceed(before, lock, load, canal.now, [])
+    }
+  }
+}
+
+test "a boat that's too far off, or is going the other way, is ruled out" {
+  var canal = PackedCanal.new(5, 0)
+  canal.arrive(:up)
+  expect may_exceed(canal, 2, 0, 2 * quickest_transit, [])
+  expect not may_exceed(canal, 2, 0, 2 * quickest_transit - 1, [])
+  expect may_exceed(canal, 4, 1, 10, [Arrival { due: 10, heading: :up }])
+  expect not may_exceed(canal, 4, 1, 10, [
+    Arrival { due: 9, heading: :down },
+    Arrival { due: 11, heading: :up },
+  ])
+}
