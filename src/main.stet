@@ -8,6 +8,7 @@ import extra/term_ui as ui
 import ./canal { Heading }
 import ./clock
 import ./day { Day }
+import ./fast/agenda
 import ./fast/packed_day
 import ./picture
 import ./report
@@ -78,11 +79,9 @@ fn print_picture(options: Options, moment: TimeOfDay) {
 
 fn print_report(options: Options) {
   timetable = options.timetable()
-  var thrifty = options.day()
-  thrifty.finish()
-  Console.print(
-    report.comparison(packed_day.by_routine(options.locks, timetable), thrifty.summary())
-  )
+  routine = packed_day.by_routine(options.locks, timetable)
+  thrifty = agenda.looking_ahead(options.locks, Int(options.patience) * clock.minute, timetable)
+  Console.print(report.comparison(routine, thrifty))
 }
 
 fn main() -> u8 {

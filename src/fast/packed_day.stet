@@ -25,6 +25,8 @@ pub fn PackedDay.new(lock_count: LockCount, arrivals: [Arrival]) -> PackedDay {
   day
 }
 
+pub inline fn PackedDay.start(edit self, locks: LockSet) { @canal.start(locks) }
+
 pub inline fn PackedDay.tick(edit self, arrivals: [Arrival]) {
   moves = @canal.tick()
   @logbook.record(@canal, moves, arrivals)

@@ -1,0 +1,125 @@
+// A day with the same keeper as in keeper.stet. It makes the obvious decisions itself, and stops at
+// each one that needs trials, to be told the answer.
+import cpu/simd512
+import ../canal { capacity }
+import ../day { Summary }
+import ../keeper { horizon, notice }
+import ../timetable { Arrival }
+import ./lock_set { LockCount, LockSet, Position }
+import ./packed_day { PackedDay }
+import ./reach
+import ./trial { Hold, Trial }
+
+pub type Scout {
+  day: PackedDay,
+  patience: Size,
+  // A hold is remembered after it has run out, until its lock starts.
+  holds: List<Hold> = [],
+  with_holds: LockSet = LockSet {},
+  // How many boats have rung ahead, and whether one has just done so.
+  boats_known: Size = 0,
+  has_news: Bool = false,
+  // The keeper goes down the canal in each tick, and has yet to deal with this lock.
+  next_lock: Position = 0,
+}
+
+// Should this lock be held, and until when? It can't be past `deadline`, and trials stop at `end`.
+pub data Question { lock: Position, deadline: Int, end: Int }
+
+pub fn Scout.new(lock_count: LockCount, patience: Size, arrivals: [Arrival]) -> Scout {
+  var scout = Scout { day: PackedDay.new(lock_count, arrivals), patience }
+  scout.hear_news(arrivals)
+  scout
+}
+
+// Returns none once the day is over.
+pub simd fn Scout.next_question(edit self, arrivals: [Arrival]) -> Question? {
+  simd512.enable()
+  while not @day.is_over(arrivals) {
+    var wanted = @day.canal.wanted()
+    to_forget = @with_holds.among(@day.canal.deserted())
+    while wanted.plus(to_forget).from(@next_lock).first() is some(lock) {
+      if not wanted.has(lock) {
+        @set_hold(lock, none)
+      } else if not @is_still_held(lock) {
+        if @question_at(lock, arrivals) is some(question) { return question }
+        @start(lock)
+        if @day.canal.stalled().has(lock) { wanted = @day.canal.wanted() }
+      }
+
+      @next_lock = lock + 1
+    }
+
+    @day.tick(arrivals)
+    @hear_news(arrivals)
+    @next_lock = 0
+  }
+
+  none
+}
+
+// Holds the lock that was asked about, or with none, starts it.
+pub fn Scout.answer(edit self, question: Question, until: Int?) {
+  lock = question.lock
+  match until {
+    some(tick) => @set_hold(lock, Hold { lock, since: question.deadline - @patience, until: tick })
+    none => @start(lock)
+  }
+
+  @next_lock = lock + 1
+}
+
+// The canal as it is now, and all that the keeper knows of its future.
+pub fn Scout.present(self) -> Trial {
+  Trial {
+    canal: @day.canal,
+    holds: @holds,
+    boats_arrived: @day.boats_arrived,
+    boats_known: @boats_known,
+  }
+}
+
+pub fn Scout.summary(self) -> Summary { @day.summary() }
+
+inline fn Scout.hear_news(edit self, arrivals: [Arrival]) {
+  @has_news = false
+  while arrivals.get(@boats_known) is some(arrival) and arrival.due <= @day.canal.now + notice {
+    @boats_known += 1
+    @has_news = true
+  }
+}
+
+inline fn Scout.hold_at(self, lock: Position) -> Hold? {
+  if @with_holds.has(lock) { @holds.first_where(hold => hold.lock == lock) } else { none }
+}
+
+// A hold stands until it runs out or another boat rings, and is then thought through again.
+inline fn Scout.is_still_held(self, lock: Position) -> Bool {
+  @hold_at(lock) is some(hold) and @day.canal.now < hold.until and not @has_news
+}
+
+// Returns none if a hold couldn't gain the lock a boat.
+inline fn Scout.question_at(self, lock: Position, arrivals: [Arrival]) -> Question? {
+  canal = @day.canal
+  deadline = (@hold_at(lock)?.since else canal.now) + @patience
+  load = reach.sure_load(canal, lock)
+  if canal.now >= deadline or load >= capacity { return none }
+
+  expected = arrivals[@day.boats_arrived..@boats_known]
+  if not reach.may_exceed(canal, lock, load, deadline, expected) { return none }
+  Question { lock, deadline, end: deadline + horizon }
+}
+
+inline fn Scout.start(edit self, lock: Position) {
+  if @with_holds.has(lock) { @set_hold(lock, none) }
+  @day.start(LockSet.only(lock))
+}
+
+fn Scout.set_hold(edit self, lock: Position, hold: Hold?) {
+  @holds.retain(other => other.lock != lock)
+  @with_holds = @with_holds.minus(LockSet.only(lock))
+  if hold is some(new) {
+    @holds.push(new)
+    @with_holds = @with_holds.plus(LockSet.only(lock))
+  }
+}
