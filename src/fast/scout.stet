@@ -21,10 +21,22 @@ pub type Scout {
   has_news: Bool = false,
   // The keeper goes down the canal in each tick, and has yet to deal with this lock.
   next_lock: Position = 0,
+  // This goes up whenever a trial of starting a lock now might no longer foretell the same day.
+  outlook: Int = 0,
+  // The latest tick in which a lock stalled as it was started.
+  stalled_at: Int? = none,
 }
 
 // Should this lock be held, and until when? It can't be past `deadline`, and trials stop at `end`.
-pub data Question { lock: Position, deadline: Int, end: Int }
+pub data Question {
+  lock: Position,
+  deadline: Int,
+  end: Int,
+  // The answer that would change nothing, which is nearly always the right one.
+  likely_answer: Int?,
+  // For all the questions with the same outlook, starting the lock now leads to the same future.
+  outlook: Int,
+}
 
 pub fn Scout.new(lock_count: LockCount, patience: Size, arrivals: [Arrival]) -> Scout {
   var scout = Scout { day: PackedDay.new(lock_count, arrivals), patience }
@@ -41,10 +53,10 @@ pub simd fn Scout.next_question(edit self, arrivals: [Arrival]) -> Question? {
     while wanted.plus(to_forget).from(@next_lock).first() is some(lock) {
       if not wanted.has(lock) {
         @set_hold(lock, none)
-      } else if not @is_still_held(lock) {
+      } else if @has_news or @held_until(lock) is none {
         if @question_at(lock, arrivals) is some(question) { return question }
         @start(lock)
-        if @day.canal.stalled().has(lock) { wanted = @day.canal.wanted() }
+        if @stalled_at == @day.canal.now { wanted = @day.canal.wanted() }
       }
 
       @next_lock = lock + 1
@@ -86,6 +98,7 @@ inline fn Scout.hear_news(edit self, arrivals: [Arrival]) {
   while arrivals.get(@boats_known) is some(arrival) and arrival.due <= @day.canal.now + notice {
     @boats_known += 1
     @has_news = true
+    @outlook += 1
   }
 }
 
@@ -93,29 +106,39 @@ inline fn Scout.hold_at(self, lock: Position) -> Hold? {
   if @with_holds.has(lock) { @holds.first_where(hold => hold.lock == lock) } else { none }
 }
 
-// A hold stands until it runs out or another boat rings, and is then thought through again.
-inline fn Scout.is_still_held(self, lock: Position) -> Bool {
-  @hold_at(lock) is some(hold) and @day.canal.now < hold.until and not @has_news
+inline fn Scout.held_until(self, lock: Position) -> Int? {
+  hold = try @hold_at(lock)
+  if @day.canal.now < hold.until { hold.until } else { none }
 }
 
-// Returns none if a hold couldn't gain the lock a boat.
-inline fn Scout.question_at(self, lock: Position, arrivals: [Arrival]) -> Question? {
+// Returns none if a hold couldn't gain the lock a boat. A hold stands until it runs out or another
+// boat rings, so if there's one here, it's ended to be thought through again.
+inline fn Scout.question_at(edit self, lock: Position, arrivals: [Arrival]) -> Question? {
+  (since, likely_answer) = (@hold_at(lock)?.since else @day.canal.now, @held_until(lock))
+  if likely_answer is not none { @set_hold(lock, Hold { lock, since, until: @day.canal.now }) }
+
   canal = @day.canal
-  deadline = (@hold_at(lock)?.since else canal.now) + @patience
+  deadline = since + @patience
   load = reach.sure_load(canal, lock)
   if canal.now >= deadline or load >= capacity { return none }
 
   expected = arrivals[@day.boats_arrived..@boats_known]
   if not reach.may_exceed(canal, lock, load, deadline, expected) { return none }
-  Question { lock, deadline, end: deadline + horizon }
+  Question { lock, deadline, end: deadline + horizon, likely_answer, outlook: @outlook }
 }
 
 inline fn Scout.start(edit self, lock: Position) {
   if @with_holds.has(lock) { @set_hold(lock, none) }
   @day.start(LockSet.only(lock))
+
+  // A trial goes down the canal again in its first tick. If a lock has just stalled, the trial may
+  // then start a neighbor a tick sooner than the real day will.
+  if @day.canal.stalled().has(lock) { @stalled_at = @day.canal.now }
+  if @stalled_at == @day.canal.now { @outlook += 1 }
 }
 
 fn Scout.set_hold(edit self, lock: Position, hold: Hold?) {
+  if hold is not none or @held_until(lock) is not none { @outlook += 1 }
   @holds.retain(other => other.lock != lock)
   @with_holds = @with_holds.minus(LockSet.only(lock))
   if hold is some(new) {

@@ -17,7 +17,7 @@ inline fn Trial.expected(self, arrivals: [Arrival]) -> [Arrival] {
   arrivals[@boats_arrived..@boats_known]
 }
 
-pub fn Trial.release(edit self, lock: Position) { @holds.retain(hold => hold.lock != lock) }
+fn Trial.release(edit self, lock: Position) { @holds.retain(hold => hold.lock != lock) }
 
 // Runs on to `end`, or until a hold runs out or a boat arrives.
 fn Trial.run_toward(edit self, end: Int, arrivals: [Arrival], stops_when_empty: Bool = false) {
@@ -57,7 +57,6 @@ pub fn Trial.branches(
   arrivals: [Arrival],
 ) -> List<Trial> {
   var load = @load_if_released(lock, end, arrivals), waiting = self, branches = List<Trial>()
-  waiting.release(lock)
   waiting.holds.push(Hold { lock, since: waiting.canal.now, until: deadline })
   while waiting.canal.now < deadline
       and load < capacity
