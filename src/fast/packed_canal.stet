@@ -1,5 +1,6 @@
 // The same canal as in canal.stet, and the routine of routine.stet, with every lock moved at once.
 // Where those have a field for each lock, this has the set of locks for which it's true.
+import hint
 import cpu/simd512
 import ../canal { Heading, cruise_ticks, passage_ticks }
 import ./lanes { Lanes }
@@ -126,7 +127,9 @@ pub simd fn PackedCanal.run_until(edit self, end: Int, held: LockSet, stops_when
   }
 }
 
-pub inline fn PackedCanal.tick(edit self) -> Moves {
+pub simd fn PackedCanal.tick(edit self) -> Moves {
+  simd512.enable()
+  hint.no_inline()
   now = @now
   (upper, open) = (copy @upper, @gates.above_zero())
   gauges = @water.flow(upper, open)

@@ -9,7 +9,7 @@ import ./packed_logbook { PackedLogbook }
 
 // It's copied, so it doesn't hold the timetable. Each call has to be given the same `arrivals`.
 pub type PackedDay {
-  pub readonly canal: PackedCanal,
+  pub readonly canal: Box<PackedCanal>,
   logbook: PackedLogbook,
   pub readonly boats_arrived: Size = 0,
 }
@@ -17,7 +17,7 @@ pub type PackedDay {
 // Nothing moves before the first boat comes, so that's when the day starts.
 pub fn PackedDay.new(lock_count: LockCount, arrivals: [Arrival]) -> PackedDay {
   var day = PackedDay {
-    canal: PackedCanal.new(lock_count, max(arrivals.first()?.due else 0, 0)),
+    canal: Box.of(PackedCanal.new(lock_count, max(arrivals.first()?.due else 0, 0))),
     logbook: PackedLogbook.new(lock_count),
   }
 

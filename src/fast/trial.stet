@@ -11,7 +11,12 @@ pub data Hold { lock: Position, since: Int, until: Int }
 
 // One possible future. Each lock is held until its hold runs out, and then worked by routine. The
 // boats that are expected are those of the timetable from `boats_arrived` up to `boats_known`.
-pub data Trial { canal: PackedCanal, holds: List<Hold>, boats_arrived: Size, boats_known: Size }
+pub data Trial {
+  canal: Box<PackedCanal>,
+  holds: List<Hold>,
+  boats_arrived: Size,
+  boats_known: Size,
+}
 
 inline fn Trial.expected(self, arrivals: [Arrival]) -> [Arrival] {
   arrivals[@boats_arrived..@boats_known]
