@@ -9,7 +9,6 @@ import ./canal { Heading }
 import ./clock
 import ./day { Day }
 import ./fast/agenda
-import ./fast/packed_day
 import ./picture
 import ./report
 import ./timetable { Arrival, Timetable }
@@ -78,9 +77,8 @@ fn print_picture(options: Options, moment: TimeOfDay) {
 }
 
 fn print_report(options: Options) {
-  timetable = options.timetable()
-  routine = packed_day.by_routine(options.locks, timetable)
-  thrifty = agenda.looking_ahead(options.locks, Int(options.patience) * clock.minute, timetable)
+  patience = Int(options.patience) * clock.minute
+  (routine, thrifty) = agenda.both_days(options.locks, patience, options.timetable())
   Console.print(report.comparison(routine, thrifty))
 }
 

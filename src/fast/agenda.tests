@@ -1,11 +1,37 @@
+import random
 import ../canal { Heading }
 import ../clock { hour, minute }
 import ../day { Day }
 
-fn expect_plain_summary(lock_count: LockCount, patience: Size, timetable: Timetable) {
+fn plain_summary(lock_count: LockCount, patience: Size, timetable: Timetable) -> Summary {
   var day = Day.new(lock_count, patience, timetable)
   day.finish()
-  expect looking_ahead(lock_count, patience, timetable) == day.summary()
+  day.summary()
+}
+
+// A test only has one thread, so this takes as many jobs as several cores would, and finishes them
+// in a random order.
+fn days_out_of_order(
+  lock_count: LockCount,
+  patience: Size,
+  timetable: Timetable,
+  seed: u64,
+) -> (Summary, Summary) {
+  var agenda = Agenda.new(lock_count, patience, timetable.arrivals), jobs = List<Job>()
+  var rng = random.new(seed)
+  cores = 2 + rng.below(15)
+  loop {
+    while jobs.size < cores and agenda.next_job() is some(job) { jobs.push(job) }
+    if jobs.is_empty() { return agenda.summaries() }
+    agenda.record(jobs.swap_remove(rng.below(jobs.size)).run(lock_count, timetable))
+  }
+}
+
+fn expect_plain_days(lock_count: LockCount, patience: Size, timetable: Timetable, seed: u64 = 1) {
+  expected =
+    (plain_summary(lock_count, 0, timetable), plain_summary(lock_count, patience, timetable))
+  expect both_days(lock_count, patience, timetable) == expected
+  expect days_out_of_order(lock_count, patience, timetable, seed) == expected
 }
 
 type FewLocks = Int where 1 <= it <= 7
@@ -17,7 +43,7 @@ test "a day comes out as the plain one does" (
   boats: BoatCount,
   seed: u64,
 ) {
-  expect_plain_summary(locks, patience, Timetable.at_random(boats, seed))
+  expect_plain_days(locks, patience, Timetable.at_random(boats, seed), seed)
 }
 
 type Boats = List<(u8, Heading)> where it.size <= 20
@@ -28,10 +54,10 @@ test "so does one whose boats come together, soon after midnight" (
   boats: Boats,
 ) {
   arrivals = boats.map(((at, heading)) => Arrival { due: Int(at) / 4 * 2 * minute, heading })
-  expect_plain_summary(locks, patience, Timetable.new(arrivals))
+  expect_plain_days(locks, patience, Timetable.new(arrivals))
 }
 
 test "so does one on a long canal" {
   set_time_limit(120s)
-  expect_plain_summary(34, hour / 2, Timetable.at_random(30, 1))
+  expect_plain_days(34, hour / 2, Timetable.at_random(30, 1))
 }
