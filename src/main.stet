@@ -1,5 +1,6 @@
 // The command line: it sets up a day, and hands it to the command that was asked for.
 import cli
+import cores
 import io
 import screen_io { ScreenIo }
 import terminal
@@ -78,7 +79,7 @@ fn print_picture(options: Options, moment: TimeOfDay) {
 
 fn print_report(options: Options) {
   patience = Int(options.patience) * clock.minute
-  (routine, thrifty) = agenda.both_days(options.locks, patience, options.timetable())
+  (routine, thrifty) = agenda.both_days(options.locks, patience, options.timetable(), cores.count())
   Console.print(report.comparison(routine, thrifty))
 }
 

@@ -21,10 +21,13 @@ pub fn both_days(
   lock_count: LockCount,
   patience: Size,
   timetable: Timetable,
+  cores: Int = 1,
 ) -> (Summary, Summary) {
+  require cores >= 1
+
   finished = parallel.work_through(
     Agenda.new(lock_count, patience, timetable.arrivals),
-    at_once: most_open_questions,
+    at_once: min(cores, most_open_questions),
     next: agenda => agenda.next_job(),
     run: job => job.run(lock_count, timetable),
     finish: (agenda, result) => agenda.record(result),
