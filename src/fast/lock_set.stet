@@ -24,9 +24,9 @@ pub inline fn LockSet.only(lock: Position) -> LockSet {
   LockSet.by_word(k => if u32(k) == word { bit } else { 0 })
 }
 
-type WordIndex = Int where 0 <= it < word_count
+pub type WordIndex = Int where 0 <= it < word_count
 
-inline fn LockSet.by_word(word_at: fn(WordIndex) -> u32) -> LockSet {
+pub inline fn LockSet.by_word(word_at: fn(WordIndex) -> u32) -> LockSet {
   var words = [u32(0); word_count]
   for k in 0..word_count { words[k] = word_at(k) }
   LockSet { words }
@@ -74,7 +74,7 @@ pub inline fn LockSet.has(self, lock: Position) -> Bool {
 }
 
 // Bit k says whether word k has any locks.
-inline fn LockSet.words_in_use(self) -> u32 {
+pub inline fn LockSet.words_in_use(self) -> u32 {
   var used: u32 = 0
   for k in 0..word_count {
     used |= if @words[k] != 0 { u32(1) << k } else { 0 }
@@ -111,16 +111,16 @@ pub inline fn LockSet.last(self) -> Position? {
 
 // Goes down the canal.
 pub inline fn LockSet.for_each(self, visit: fn(Position)) {
-  var used = @words_in_use()
-  while used != 0 {
-    word = used.trailing_zeros()
-    var bits = @words[word]
-    while bits != 0 {
-      visit(word * word_bits + bits.trailing_zeros())
-      bits &= bits - 1
-    }
+  for_each_bit(@words_in_use(), word => {
+    for_each_bit(@words[word], bit => visit(word * word_bits + bit))
+  })
+}
 
-    used &= used - 1
+pub inline fn for_each_bit(bits: u32, visit: fn(Size)) {
+  var left = bits
+  while left != 0 {
+    visit(left.trailing_zeros())
+    left &= left - 1
   }
 }
 

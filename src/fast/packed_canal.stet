@@ -26,6 +26,8 @@ pub type PackedCanal {
   // The locks with a boat in the gateway. Item t % 8 has those whose boat is clear of it in tick t.
   passing: LockSet = LockSet {},
   clearing: [LockSet; history] = [LockSet {}; history],
+  // The locks where water is running through the sluice.
+  running: LockSet = LockSet {},
   // The locks that are shut and level, but have too little water or room to turn.
   refused: LockSet = LockSet {},
   pub readonly lock_count: LockCount,
@@ -132,7 +134,7 @@ pub simd fn PackedCanal.tick(edit self) -> Moves {
   hint.no_inline()
   now = @now
   (upper, open) = (copy @upper, @gates.above_zero())
-  gauges = @water.flow(upper, open)
+  gauges = @water.flow(upper, open, @running)
 
   // A gate's count only reaches 6, and a chamber's 3.
   wide_open = @gates.digits[1].among(@gates.digits[2])
@@ -150,6 +152,7 @@ pub simd fn PackedCanal.tick(edit self) -> Moves {
   opening = admitting.plus(@unloading)
   turned = closing.minus(open).among(gauges.is_level).minus(gauges.is_unsafe_to_turn)
   @upper = upper.toggled(turned)
+  @running = gauges.is_level.others().plus(turned).among(@locks)
   _ = @gates.step(opening.minus(wide_open).among(gauges.is_level), closing.among(open))
   @refused = gauges.is_level.among(gauges.is_unsafe_to_turn).minus(@gates.above_zero())
 

@@ -1,12 +1,16 @@
 // The same water as in water.stet, moved 32 ponds at a time. It isn't told why a sluice or a gate
 // is as it is, and leaves it to its caller to refuse an unsafe move.
+import hint
 import masks
 import ../water { bank, draught, lift, pond_area, pump_rate, usual_depth }
-import ./lock_set { LockCount, LockSet, word_bits, word_count }
+import ./lock_set { LockCount, LockSet, for_each_bit, word_bits, word_count }
 
 const row_size = word_bits
 
 type Row = [u16; row_size]
+
+// How often rows with nothing to do are put to sleep.
+const ticks_between_naps = 32
 
 // No head can be greater than from a brimming pond to the shallowest chamber below it.
 const greatest_head = pond_area * (lift + bank - draught)
@@ -33,6 +37,16 @@ pub type PackedWater {
   rows: [Ponds; word_count + 2],
   lock_count: LockCount,
   pub readonly pumped: Int = 0,
+  // By pond: whether it's level with each chamber, and too shallow or too deep to share with it.
+  level_in: LockSet = LockSet {}.others(),
+  level_out: LockSet = LockSet {},
+  dry: LockSet = LockSet {},
+  full: LockSet = LockSet {},
+  // Rows where the water is still are skipped. Bit n is set if row n + 1 is worked.
+  awake_rows: u32 = 0,
+  // The locks whose sluices can run without disturbing a row that's asleep.
+  served: LockSet = LockSet {},
+  ticks_to_next_nap: Int = 0,
 }
 
 pub fn PackedWater.new(lock_count: LockCount) -> PackedWater {
@@ -50,21 +64,34 @@ pub inline fn PackedWater.is_pumping(self) -> Bool {
 }
 
 // Lets a tick's worth of water through, as `Waterway.flow` does. `upper` has the locks whose upper
-// sluice is drawn, and `open` those whose gate isn't shut.
-pub inline fn PackedWater.flow(edit self, upper: LockSet, open: LockSet) -> Gauges {
-  if @is_pumping() { @pump() }
+// sluice is drawn, `open` those whose gate isn't shut, and `running` all those that aren't level.
+pub inline fn PackedWater.flow(
+  edit self,
+  upper: LockSet,
+  open: LockSet,
+  running: LockSet,
+) -> Gauges {
+  var disturbed = running
+  if @is_pumping() {
+    @pump()
+    disturbed = running.plus(LockSet.only(0)).plus(LockSet.only(@lock_count - 1))
+  }
+
+  @ticks_to_next_nap -= 1
+  if @ticks_to_next_nap < 0 or not disturbed.minus(@served).is_empty() { @wake_rows(disturbed) }
 
   // These say which way each pond is joined to the locks at its ends.
   (shut_in, open_in) = (upper.plus(open).others().moved_down(), open.minus(upper).moved_down())
   shut_out = upper.minus(open)
-  row_count = @lock_count / row_size + 1
+  (row_count, awake_rows) = (@lock_count / row_size + 1, @awake_rows)
   for r in 0..row_count {
+    if not has_bit(awake_rows, r) { continue }
     @rows[r + 1].find_flows(shut_in.words[r], open_in.words[r], upper.words[r], shut_out.words[r])
   }
 
-  var level_in = LockSet {}, level_out = LockSet {}, dry = LockSet {}, full = LockSet {}
   var highest = [u16(0); row_size]
   for r in 0..row_count {
+    if not has_bit(awake_rows, r) { continue }
     (from_above, from_below) = (copy @rows[r].outflow, copy @rows[r + 2].inflow)
     ponds = @rows[r + 1].after_flows(from_above[row_size - 1], from_below[0])
     @rows[r + 1].store(ponds)
@@ -72,13 +99,13 @@ pub inline fn PackedWater.flow(edit self, upper: LockSet, open: LockSet) -> Gaug
       highest[k] = max(max(highest[k], ponds.water[k]), max(ponds.head_in[k], ponds.head_out[k]))
     }
 
-    level_in.words[r] = masks.bitmask_x32(k => ponds.head_in[k] <= pond_area)
-    level_out.words[r] = masks.bitmask_x32(k => ponds.head_out[k] <= pond_area)
-    dry.words[r] = masks.bitmask_x32(k => {
+    @level_in.words[r] = masks.bitmask_x32(k => ponds.head_in[k] <= pond_area)
+    @level_out.words[r] = masks.bitmask_x32(k => ponds.head_out[k] <= pond_area)
+    @dry.words[r] = masks.bitmask_x32(k => {
       ponds.water[k] +% ponds.chamber_below[k] < (pond_area + 1) * draught + lift
     })
 
-    full.words[r] = masks.bitmask_x32(k => {
+    @full.words[r] = masks.bitmask_x32(k => {
       ponds.water[k] +% ponds.chamber_above[k] > (pond_area + 1) * bank
     })
   }
@@ -87,10 +114,33 @@ pub inline fn PackedWater.flow(edit self, upper: LockSet, open: LockSet) -> Gaug
   // much as 5,000 in a tick, so it would land above this limit on its way off either end of a u16.
   if masks.bitmask_x32(k => highest[k] > greatest_head) != 0 { panic("the water is out of range") }
   Gauges {
-    is_level: upper.choose(level_out, level_in.moved_up()),
-    is_unsafe_to_turn: upper.choose(full.moved_up(), dry),
+    is_level: upper.choose(@level_out, @level_in.moved_up()),
+    is_unsafe_to_turn: upper.choose(@full.moved_up(), @dry),
   }
 }
+
+// A sluice moves a pond, any chamber that's open to that pond, and so the heads in the ponds
+// beyond. For lock n, that's within ponds n - 1 to n + 2.
+simd fn PackedWater.wake_rows(edit self, disturbed: LockSet) {
+  hint.no_inline()
+  below = disturbed.moved_down()
+  var awake =
+    disturbed.plus(disturbed.moved_up()).plus(below).plus(below.moved_down()).words_in_use()
+  if @ticks_to_next_nap < 0 {
+    @ticks_to_next_nap = ticks_between_naps
+  } else {
+    awake |= @awake_rows
+  }
+
+  for_each_bit(@awake_rows & ~awake, r => @rows[r + 1].stop_flows())
+
+  asleep = LockSet.by_word(k => if has_bit(awake, k) { 0 } else { u32.max_value() })
+  above = asleep.moved_up()
+  @served = asleep.plus(asleep.moved_down()).plus(above).plus(above.moved_up()).others()
+  @awake_rows = awake
+}
+
+inline fn Ponds.stop_flows(edit self) { (@inflow, @outflow) = ([0; row_size], [0; row_size]) }
 
 inline fn PackedWater.pump(edit self) {
   @rows[@lock_count / row_size + 1].add_water(@lock_count % row_size, u16.wrap(-pump_rate))

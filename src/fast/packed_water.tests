@@ -19,13 +19,14 @@ pub fn expect_same_water(packed: PackedWater, plain: Waterway) {
 }
 
 fn flow_both(edit packed: PackedWater, edit plain: Waterway) {
-  var upper = LockSet {}, open = LockSet {}
+  var upper = LockSet {}, open = LockSet {}, running = LockSet {}
   for lock, chamber in plain.chambers {
     if chamber.side is :upper { upper = upper.plus(LockSet.only(lock)) }
+    if not plain.is_level(lock) { running = running.plus(LockSet.only(lock)) }
     if chamber.gate > 0 { open = open.plus(LockSet.only(lock)) }
   }
 
-  gauges = packed.flow(upper, open)
+  gauges = packed.flow(upper, open, running)
   plain.flow()
   expect_same_water(packed, plain)
   for lock in 0..plain.chambers.size {
@@ -37,11 +38,11 @@ fn flow_both(edit packed: PackedWater, edit plain: Waterway) {
 }
 
 // The moves are made at the ends of the canal, and where its first two rows meet.
-type Place = Int where -2 <= it < 2
+type Place = Int where -4 <= it < 4
 type Move = turn(Place) | open(Place) | close(Place)
 
 test "the water moves as the plain waterway's does" (moves: List<(Move, Bool, u8)>, choice: u8) {
-  lock_count = [1, 2, 31, 32, 33, 35, 64][choice % 7]
+  lock_count = [1, 2, 31, 32, 33, 37, 64][choice % 7]
   var packed = PackedWater.new(lock_count), plain = Waterway.new(lock_count)
   for (move, is_at_ends, ticks) in moves {
     (:turn(place) | :open(place) | :close(place)) = move
