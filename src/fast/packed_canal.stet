@@ -5,7 +5,7 @@ import cpu/simd512
 import ../canal { Heading, cruise_ticks, passage_ticks }
 import ./lanes { Lanes }
 import ./lock_set { Counts, LockCount, LockSet, Position }
-import ./packed_water { PackedWater }
+import ./packed_water { PackedWater, Settings }
 
 // This is the least power of two that's above `passage_ticks`.
 const history = 8
@@ -87,7 +87,7 @@ inline fn PackedCanal.wanted_if(self, needed_for_water: LockSet) -> LockSet {
 inline fn PackedCanal.next_to_stalled(self) -> LockSet {
   (dry, flooded) = (@stalled().minus(@upper), @stalled().among(@upper))
   var neighbors = dry.moved_up().plus(flooded.moved_down())
-  if not @water.is_pumping() {
+  if not @water.is_pumping {
     if dry.has(0) { neighbors = neighbors.plus(LockSet.only(@lock_count - 1)) }
     if flooded.has(@lock_count - 1) { neighbors = neighbors.plus(LockSet.only(0)) }
   }
@@ -134,7 +134,6 @@ pub simd fn PackedCanal.tick(edit self) -> Moves {
   hint.no_inline()
   now = @now
   (upper, open) = (copy @upper, @gates.above_zero())
-  gauges = @water.flow(upper, open, @running)
 
   // A gate's count only reaches 6, and a chamber's 3.
   wide_open = @gates.digits[1].among(@gates.digits[2])
@@ -150,10 +149,22 @@ pub simd fn PackedCanal.tick(edit self) -> Moves {
   admitting = gateway_clear.among(boats_at_gate).minus(full)
   closing = gateway_clear.minus(admitting)
   opening = admitting.plus(@unloading)
-  turned = closing.minus(open).among(gauges.is_level).minus(gauges.is_unsafe_to_turn)
+  ready_to_turn = closing.minus(open)
+
+  // The guess is that a filling goes on, and so keeps any shut lock above it from being level.
+  staying_open = @gates.digits[1].plus(@gates.digits[2]).plus(@gates.digits[0].minus(closing))
+  unlevel = upper.choose(@running, @running.among(upper).moved_up())
+  guess = Settings {
+    upper: upper.toggled(ready_to_turn.minus(unlevel).minus(@refused)),
+    open: staying_open.plus(opening.minus(unlevel.minus(open))),
+  }
+
+  gauges = @water.flow(guess)
+  turned = ready_to_turn.among(gauges.is_level).minus(gauges.is_unsafe_to_turn)
   @upper = upper.toggled(turned)
   @running = gauges.is_level.others().plus(turned).among(@locks)
   _ = @gates.step(opening.minus(wide_open).among(gauges.is_level), closing.among(open))
+  @water.set(Settings { upper: @upper, open: @gates.above_zero() }, @running)
   @refused = gauges.is_level.among(gauges.is_unsafe_to_turn).minus(@gates.above_zero())
 
   // A boat counts as aboard from the start of its passage in, to the end of its passage out.

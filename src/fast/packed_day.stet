@@ -44,7 +44,7 @@ inline fn PackedDay.let_boats_arrive(edit self, arrivals: [Arrival]) {
 pub inline fn PackedDay.is_over(self, arrivals: [Arrival]) -> Bool {
   if @logbook.boats_through < arrivals.size { return false }
   if @logbook.last_departure is some(tick) and @canal.now < tick + cruise_ticks { return false }
-  @canal.is_at_rest() and not @canal.water.is_pumping()
+  @canal.is_at_rest() and not @canal.water.is_pumping
 }
 
 // This is only right once the day is over.

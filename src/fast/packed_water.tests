@@ -9,10 +9,16 @@ test "the flows are exact for every head" {
 }
 
 pub fn expect_same_water(packed: PackedWater, plain: Waterway) {
-  expect packed.pumped == plain.pumped and packed.is_pumping() == plain.is_pumping()
+  expect packed.pumped == plain.pumped and packed.is_pumping == plain.is_pumping()
   for n, pond in plain.ponds {
     (row, k) = (packed.rows[n / 32 + 1], n % 32)
-    expect row.water[k] == pond
+    pumped_in = if plain.is_pumping() {
+      80 * (Int(n == 0) - Int(n == plain.chambers.size))
+    } else {
+      0
+    }
+
+    expect row.water[k] == Int(pond) + pumped_in
     if n > 0 { expect row.chamber_above[k] == plain.chambers[n - 1].water }
     if n < plain.chambers.size { expect row.chamber_below[k] == plain.chambers[n].water }
   }
@@ -26,7 +32,9 @@ fn flow_both(edit packed: PackedWater, edit plain: Waterway) {
     if chamber.gate > 0 { open = open.plus(LockSet.only(lock)) }
   }
 
-  gauges = packed.flow(upper, open, running)
+  // The guess is that nothing changes, so it's wrong after each move.
+  packed.set(Settings { upper, open }, running)
+  gauges = packed.flow(Settings { upper, open })
   plain.flow()
   expect_same_water(packed, plain)
   for lock in 0..plain.chambers.size {
