@@ -142,7 +142,9 @@ fn Agenda.go_back_to(edit self, take inquiry: Inquiry) {
   @inquiries.clear()
   @forecasts.clear()
   @thrifty = none
-  @scout = inquiry.into_answered_scout()
+  (scout, forecast) = inquiry.conclude()
+  if take forecast is some(trial) { @forecasts[scout.outlook] = trial }
+  @scout = scout
 }
 
 fn Agenda.summaries(self) -> (Summary, Summary) {

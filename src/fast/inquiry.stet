@@ -17,6 +17,8 @@ pub type Inquiry {
   forecast: Progress = :not_started,
   costs_to_come: Int = 0,
   best: Choice? = none,
+  // How the best choice was played out, if it's a hold.
+  future_if_held: Trial? = none,
 }
 
 // A time to release the lock, or none for starting it now.
@@ -30,7 +32,7 @@ fn Choice.is_better_than(self, other: Choice) -> Bool {
 }
 
 pub type Step = search(Trial, Question) | play(Trial, Question) | forecast(Trial, Question)
-pub type Finding = branches(List<Trial>) | played(Choice) | forecast(Trial, Int)
+pub type Finding = branches(List<Trial>) | played(Choice, Trial)
 
 pub fn Step.run(take self, arrivals: [Arrival]) -> Finding {
   match take self {
@@ -39,12 +41,13 @@ pub fn Step.run(take self, arrivals: [Arrival]) -> Finding {
     :play(trial, question) => {
       var branch = trial
       until = branch.canal.now
-      :played(Choice { until, cost: branch.cost_at(question.end, arrivals) })
+      cost = branch.cost_at(question.end, arrivals)
+      :played(Choice { until, cost }, branch)
     }
     :forecast(trial, question) => {
       var forecast = trial
       cost = forecast.cost_at(question.end, arrivals)
-      :forecast(forecast, cost)
+      :played(Choice { until: none, cost }, forecast)
     }
   }
 }
@@ -86,28 +89,28 @@ pub fn Inquiry.record(edit self, take finding: Finding) -> Trial? {
       if branches.is_empty() { @forecast = :done } else { @costs_to_come = branches.size + 1 }
       @unplayed = branches
     }
-    :played(choice) => @consider(choice)
-    :forecast(forecast, cost) => {
-      @forecast = :done
-      @consider(Choice { until: none, cost })
-      return forecast
+    :played(choice, trial) => {
+      @costs_to_come -= 1
+      is_best = not (@best is some(best) and best.is_better_than(choice))
+      if is_best { (@best, @future_if_held) = (choice, none) }
+      if choice.until is none {
+        @forecast = :done
+        return trial
+      }
+
+      if is_best { @future_if_held = trial }
     }
   }
 
   none
 }
 
-fn Inquiry.consider(edit self, choice: Choice) {
-  @costs_to_come -= 1
-  if @best is some(best) and best.is_better_than(choice) { return }
-  @best = choice
-}
-
 pub fn Inquiry.answer(self) -> Int? { @best?.until }
 
-pub fn Inquiry.into_answered_scout(take self) -> Scout {
-  (question, answer) = (@question, @answer())
+// Returns the scout, once it has been given the answer, and any forecast for its new outlook.
+pub fn Inquiry.conclude(take self) -> (Scout, Trial?) {
+  (question, answer, forecast) = (@question, @answer(), @future_if_held.take())
   var scout = take @scout
   scout.answer(question, answer)
-  scout
+  if scout.has_just_stalled() { (scout, none) } else { (scout, forecast) }
 }

@@ -22,7 +22,7 @@ pub type Scout {
   // The keeper goes down the canal in each tick, and has yet to deal with this lock.
   next_lock: Position = 0,
   // This goes up whenever a trial of starting a lock now might no longer foretell the same day.
-  outlook: Int = 0,
+  pub readonly outlook: Int = 0,
   // The latest tick in which a lock stalled as it was started.
   stalled_at: Int? = none,
 }
@@ -56,7 +56,7 @@ pub simd fn Scout.next_question(edit self, arrivals: [Arrival]) -> Question? {
       } else if @has_news or @held_until(lock) is none {
         if @question_at(lock, arrivals) is some(question) { return question }
         @start(lock)
-        if @stalled_at == @day.canal.now { wanted = @day.canal.wanted() }
+        if @has_just_stalled() { wanted = @day.canal.wanted() }
       }
 
       @next_lock = lock + 1
@@ -90,6 +90,10 @@ pub fn Scout.present(self) -> Trial {
     boats_known: @boats_known,
   }
 }
+
+// A trial goes down the canal again in its first tick. If a lock has just stalled, the trial may
+// then start a neighbor a tick sooner than the real day will, and so it's no forecast for later.
+pub inline fn Scout.has_just_stalled(self) -> Bool { @stalled_at == @day.canal.now }
 
 pub fn Scout.summary(self) -> Summary { @day.summary() }
 
@@ -130,11 +134,8 @@ inline fn Scout.question_at(edit self, lock: Position, arrivals: [Arrival]) -> Q
 inline fn Scout.start(edit self, lock: Position) {
   if @with_holds.has(lock) { @set_hold(lock, none) }
   @day.start(LockSet.only(lock))
-
-  // A trial goes down the canal again in its first tick. If a lock has just stalled, the trial may
-  // then start a neighbor a tick sooner than the real day will.
   if @day.canal.stalled().has(lock) { @stalled_at = @day.canal.now }
-  if @stalled_at == @day.canal.now { @outlook += 1 }
+  if @has_just_stalled() { @outlook += 1 }
 }
 
 fn Scout.set_hold(edit self, lock: Position, hold: Hold?) {
