@@ -19,14 +19,18 @@ pub type Lanes {
   long_queues: LongQueues = LongQueues {},
 }
 
-// The rest of the digits.
-type LongQueues { counts: Counts<29> = Counts.new(), locks: LockSet = LockSet {} }
+// The rest of the digits, which only take room while there's a long queue.
+type LongQueues { locks: LockSet = LockSet {}, counts: Box<Counts<32>>? = none }
 
 fn LongQueues.step(edit self, up: LockSet, down: LockSet) {
   hint.no_inline()
-  if not @counts.step(up, down).is_empty() { panic("a queue's length is out of range") }
-  @locks = @counts.above_zero()
+  var counts = @counts.take() else Box.of(Counts<32>.new())
+  if not counts.step(up, down).is_empty() { panic("a queue's length is out of range") }
+  @locks = counts.above_zero()
+  if not @locks.is_empty() { @counts = counts }
 }
+
+fn LongQueues.at(self, lock: Position) -> Int { @counts?.at(lock) else 0 }
 
 pub fn Lanes.new() -> Lanes { Lanes {} }
 
@@ -40,7 +44,7 @@ pub inline fn Lanes.with_boats(self) -> LockSet { @with_moored().plus(@with_crui
 pub inline fn Lanes.mooring_in(self, tick: Size) -> LockSet { @due[tick % history] }
 
 pub inline fn Lanes.moored_at(self, lock: Position) -> Int {
-  eights = if @long_queues.locks.has(lock) { @long_queues.counts.at(lock) } else { 0 }
+  eights = if @long_queues.locks.has(lock) { @long_queues.at(lock) } else { 0 }
   (eights << short_digits) + @moored.at(lock)
 }
 
