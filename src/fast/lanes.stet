@@ -1,6 +1,5 @@
 // All the boats that are going one way between locks. Each is counted at the lock that it's making
 // for.
-import hint
 import ../canal { cruise_ticks }
 import ./lock_set { Counts, LockSet, Position }
 
@@ -23,7 +22,6 @@ pub type Lanes {
 type LongQueues { locks: LockSet = LockSet {}, counts: Box<Counts<32>>? = none }
 
 fn LongQueues.step(edit self, up: LockSet, down: LockSet) {
-  hint.no_inline()
   var counts = @counts.take() else Box.of(Counts<32>.new())
   if not counts.step(up, down).is_empty() { panic("a queue's length is out of range") }
   @locks = counts.above_zero()

@@ -1,7 +1,5 @@
 // The same canal as in canal.stet, and the routine of routine.stet, with every lock moved at once.
 // Where those have a field for each lock, this has the set of locks for which it's true.
-import hint
-import cpu/simd512
 import ../canal { Heading, cruise_ticks, passage_ticks }
 import ./lanes { Lanes }
 import ./lock_set { Counts, LockCount, LockSet, Position }
@@ -122,7 +120,6 @@ inline fn PackedCanal.start_to_last_stall(edit self, held: LockSet) -> LockSet {
 
 // Works the locks by routine until `end`. If `stops_when_empty`, it stops once there are no boats.
 pub simd fn PackedCanal.run_until(edit self, end: Int, held: LockSet, stops_when_empty: Bool) {
-  simd512.enable()
   while @now < end and not (stops_when_empty and @boats_inside == 0) {
     @start_wanted(held)
     _ = @tick()
@@ -130,8 +127,6 @@ pub simd fn PackedCanal.run_until(edit self, end: Int, held: LockSet, stops_when
 }
 
 pub simd fn PackedCanal.tick(edit self) -> Moves {
-  simd512.enable()
-  hint.no_inline()
   now = @now
   (upper, open) = (copy @upper, @gates.above_zero())
 

@@ -1,5 +1,4 @@
 // The same day as in day.stet, on the packed canal.
-import cpu/simd512
 import ../canal { cruise_ticks }
 import ../day { Summary }
 import ../timetable { Arrival, Timetable }
@@ -62,7 +61,6 @@ pub fn PackedDay.summary(self) -> Summary {
 
 // The whole day, with a keeper who never holds a lock.
 pub simd fn by_routine(lock_count: LockCount, timetable: Timetable) -> Summary {
-  simd512.enable()
   var day = PackedDay.new(lock_count, timetable.arrivals)
   while not day.is_over(timetable.arrivals) {
     day.canal.start_wanted(LockSet {})

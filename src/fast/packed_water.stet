@@ -1,8 +1,7 @@
 // The same water as in water.stet, moved 32 ponds at a time. It isn't told why a sluice or a gate
 // is as it is, and leaves it to its caller to refuse an unsafe move.
-import hint
+import arrays
 import masks
-import cpu/simd512
 import ../water { bank, draught, lift, pond_area, pump_rate, usual_depth }
 import ./lock_set { LockCount, LockSet, for_each_bit, word_bits, word_count }
 
@@ -122,8 +121,6 @@ inline fn PackedWater.plan(edit self, settings: Settings) {
 }
 
 simd fn PackedWater.plan_again(edit self, settings: Settings, disturbed: LockSet) {
-  simd512.enable()
-  hint.no_inline()
   if @ticks_to_next_nap < 0 or not disturbed.minus(@served).is_empty() { @wake_rows(disturbed) }
   @plan(settings)
 }
@@ -163,10 +160,8 @@ inline fn Soundings.take_row(edit self, r: Size, ponds: Ponds) {
 }
 
 // A sluice moves a pond, any chamber that's open to that pond, and so the heads in the ponds
-// beyond. For lock n, that's within ponds n - 1 to n + 2. If this is inlined, its caller loses
-// AVX-512.
-simd fn PackedWater.wake_rows(edit self, disturbed: LockSet) {
-  hint.no_inline()
+// beyond. For lock n, that's within ponds n - 1 to n + 2.
+inline fn PackedWater.wake_rows(edit self, disturbed: LockSet) {
   below = disturbed.moved_down()
   var awake =
     disturbed.plus(disturbed.moved_up()).plus(below).plus(below.moved_down()).words_in_use()
@@ -178,9 +173,14 @@ simd fn PackedWater.wake_rows(edit self, disturbed: LockSet) {
 
   for_each_bit(@awake_rows & ~awake, r => @rows[r + 1].stop_flows())
 
-  asleep = LockSet.by_word(k => if has_bit(awake, k) { 0 } else { u32.max_value() })
-  above = asleep.moved_up()
-  @served = asleep.plus(asleep.moved_down()).plus(above).plus(above.moved_up()).others()
+  // The rows beyond the ends count as awake.
+  neighbors = (awake << 1) | 1 | (1 << (word_count + 1))
+  @served = LockSet.by_word(k => {
+    first_lock: u32 = if has_bit(neighbors, k) { 0 } else { 1 }
+    last_two: u32 = if has_bit(neighbors, k + 2) { 0 } else { 3 << (word_bits - 2) }
+    if has_bit(awake, k) { ~(first_lock | last_two) } else { 0 }
+  })
+
   @awake_rows = awake
 }
 
@@ -275,9 +275,21 @@ const root_slopes: Row = [
   497, 482, 410, 322, 274, 241, 216, 200, 187, 175, 166, 158, 151, 144, 139, 136,
 ]
 
+const root_base_bytes = arrays.map(root_bases, base => u8(base))
+
+// AVX-512 looks a u16 up among 32 in one instruction, and other processors are quicker with bytes.
+// Asking is also what gives the callers a version for AVX-512, which is over twice as fast.
+inline fn root_base(line: masks.Lane32) -> u16 {
+  claim result == root_bases[line]
+  claim never panics
+  claim terminates
+
+  if has_avx512() { root_bases[line] } else { root_base_bytes[line] }
+}
+
 // Twice the square root. It's only exact where it's less than the amount that would level the lock.
 inline fn sluice_rate(head: u16) -> u16 {
   line = Int(min(head >> 8, (head >> 12) + 17) & 31)
-  root = root_bases[line] +% scaled(head, root_slopes[line])
+  root = root_base(line) +% scaled(head, root_slopes[line])
   if root *% root > head { root +% root -% 2 } else { root +% root }
 }

@@ -1,6 +1,5 @@
 // A day with the same keeper as in keeper.stet. It makes the obvious decisions itself, and stops at
 // each one that needs trials, to be told the answer.
-import cpu/simd512
 import ../canal { capacity }
 import ../day { Summary }
 import ../keeper { horizon, notice }
@@ -46,7 +45,6 @@ pub fn Scout.new(lock_count: LockCount, patience: Size, arrivals: [Arrival]) -> 
 
 // Returns none once the day is over.
 pub simd fn Scout.next_question(edit self, arrivals: [Arrival]) -> Question? {
-  simd512.enable()
   while not @day.is_over(arrivals) {
     var wanted = @day.canal.wanted()
     to_forget = @with_holds.among(@day.canal.deserted())
