@@ -17,3 +17,20 @@ timeout 30 "$PROGRAM" report --locks 255 --boats 5 > long
 grep -q '^Boats through  *5  *5$' long
 timeout 60 "$PROGRAM" show 23:59 --locks 255 --boats 65535 > picture
 grep -q 'Lock 255' picture
+
+# A busy day on a long canal has the totals that the plain keeper gives, on any number of cores.
+for cores in 1 4; do
+  STET_CORES=$cores timeout 120 "$PROGRAM" report --locks 190 --boats 200 --patience 60 --seed 3 > busy
+  diff - busy <<END
+                            By routine   Looking ahead
+Boats through                      200             200
+Fillings and emptyings          25,979          23,968
+  with no boat aboard           12,190          11,047
+Water pumped                   432.6 L         408.1 L
+Average wait                   10 h 19          8 h 54
+Longest wait                   17 h 37         16 h 58
+Last boat through          07:00 day 4     08:18 day 4
+
+Looking ahead saved 24.5 L, or 6% of the pumping.
+END
+done

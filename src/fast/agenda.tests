@@ -61,3 +61,16 @@ test "so does one on a long canal" {
   set_time_limit(120s)
   expect_plain_days(34, hour / 2, Timetable.at_random(30, 1))
 }
+
+// These were found by leaving each rule out, and searching for a day that it then changed.
+test "so do days that hang on a rare rule" {
+  set_time_limit(120s)
+  (locks, boats, minutes, seed) = each(
+    (15, 50, 10, 778),  // A hold is forgotten when nothing is left that wants its lock.
+    (4, 173, 10, 381),  // A lock stalls as it's started, and so makes a later one wanted.
+    (8, 166, 10, 382),  // The last lock has nowhere to empty, and needs the first.
+    (5, 50, 10, 634),   // The first lock is short of water, and needs the last.
+  )
+
+  expect_plain_days(locks, minutes * minute, Timetable.at_random(boats, u64(seed)))
+}

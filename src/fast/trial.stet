@@ -99,3 +99,19 @@ fn Trial.load_if_released(self, lock: Position, end: Int, arrivals: [Arrival]) -
 
   branch.canal.aboard.at(lock)
 }
+
+test "a trial stops as soon as its last boat is through" {
+  arrivals = [Arrival { due: 5, heading: :up }]
+  var trial = Trial {
+    canal: Box.of(PackedCanal.new(1, 0)),
+    holds: [],
+    boats_arrived: 0,
+    boats_known: 1,
+  }
+
+  cost = trial.cost_at(1000, arrivals)
+  expect trial.canal.boats_inside == 0 and trial.canal.now < 100
+
+  // The boat's last tick isn't counted, as it's out by the end of that.
+  expect cost == turn_price + (trial.canal.now - 5 - 1) and trial.cost_at(2000, arrivals) == cost
+}
