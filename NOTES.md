@@ -17,6 +17,7 @@
 5. No boat appears, vanishes or passes a gate that isn't wide open.
 6. Every boat gets through. To save water, the keeper never holds a lock for longer than the
    patience that was set.
+7. `report` gives exactly the totals of the day that `watch` plays, on any number of cores.
 
 ## Other rules
 - Random boats reach their first lock between 07:00 and 19:00. Nobody is turned away: the day goes

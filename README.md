@@ -63,10 +63,8 @@ surface of six chambers. It starts 40 mm deep and overflows at 60 mm, and a boat
 moves in whole millilitres, every ten seconds of the canal's day. The whole state is 26 bytes a lock
 and a few counters, so it's cheap to copy.
 
-The report above, which simulates two days and all of the keeper's trials, takes under 10 ms. With
-32 locks and 100 boats it takes 0.5 s, and with 4 locks and 65,535 boats 0.4 s. Every trial copies
-and runs the whole canal, so a huge one is slow: 255 locks with 1,000 boats take 47 s, and with
-65,535 boats ten minutes or more.
+`watch` and `show` run this model as it's written, a lock at a time, so they're slow on a huge
+canal. `report` runs a fast copy of it, which is described below.
 
 | In src/ | What it has |
 |-|-|
@@ -76,8 +74,35 @@ and runs the whole canal, so a huge one is slow: 255 locks with 1,000 boats take
 | day.stet, timetable.stet, logbook.stet, clock.stet | A day's traffic and its waits |
 | scene.stet, boats.stet, picture.stet, watch.stet, report.stet | What's shown |
 
+## The fast copy
+The copy in src/fast/ has to give exactly the same answers, so a change to a rule is made in both.
+It moves the water of 32 ponds at once, works all the locks at once as sets of bits, and skips the
+trials that can't gain a boat. The other trials run on up to eight cores. Each has its own copy of
+the canal, which takes 8 KB.
+
+| In src/fast/ | What it has |
+|-|-|
+| lock_set.stet | Sets of locks, and a small count for each lock, as bits |
+| packed_water.stet, lanes.stet, packed_canal.stet | The water, the boats, the locks and routine |
+| packed_day.stet, packed_logbook.stet | A day's traffic and its waits |
+| scout.stet, reach.stet | The keeper's obvious decisions, and the questions that are left |
+| trial.stet, inquiry.stet, agenda.stet | The trials that answer those, and their order on the cores |
+
+| A report on | Time | Memory |
+|-|-|-|
+| 4 locks and 40 boats, as above | 4 ms | 2.4 MB |
+| 60 to 190 locks, 100 to 200 boats, and 30 to 60 minutes of patience | 15 to 30 ms | 3 MB |
+| 4 locks and 65,535 boats | 0.1 s | 4 MB |
+| 255 locks and 1,000 boats | 0.1 s | 4 MB |
+| 255 locks, 65,535 boats and 255 minutes of patience | 4 s | 6.5 MB |
+
+These are for four cores with AVX-512. The second takes about 2.5 times as long on one core
+(`STET_CORES=1`), where it needs 1.9 MB, and about 2.2 times as long with only AVX2. Time what
+`stet build` makes, as a development build is some 50 times slower. slow/largest.sh runs the last two.
+
 ## What's proved
-These hold for any number of locks, whatever orders a keeper gives.
+These hold for the model that `watch` and `show` run, for any number of locks, whatever orders a
+keeper gives. They aren't yet proved of the fast copy that `report` runs.
 - A gate is open, even by a crack, only while the water on both sides is level to within a
   hundredth of a millimetre.
 - The ponds and chambers together always hold exactly the water that they started with.
@@ -86,6 +111,8 @@ These hold for any number of locks, whatever orders a keeper gives.
 - A gate stays wide open while a boat is marked as passing it, and no chamber holds more than three.
 
 ## What's only tested
+- The fast copy matches the proved model: its water, gates and boats tick by tick, and its totals
+  over whole days, in whatever order the cores finish their trials.
 - No boat appears or vanishes, or enters or leaves a chamber unless the gate is wide open.
 - Every boat gets through, and a lock isn't held for longer than the keeper's patience.
 - Flows, waits and pumping totals match a slow, plain canal that tracks each boat and each millilitre.
@@ -93,4 +120,6 @@ These hold for any number of locks, whatever orders a keeper gives.
   plan. It can lose on an unlucky day, and gains little on a canal that's jammed with boats.
 - The picture, the keys and the command line.
 
-Indexes and overflow, outside the loops that move water through the locks, are checked as it runs.
+Indexes and overflow, outside the model's loops that move water through the locks, are checked as it
+runs. The fast copy's sums of water wrap, and one range check in each tick stops it if any
+overflowed.

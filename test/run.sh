@@ -20,7 +20,8 @@ grep -q 'Lock 255' picture
 
 # A busy day on a long canal has the totals that the plain keeper gives, on any number of cores.
 for cores in 1 4; do
-  STET_CORES=$cores timeout 120 "$PROGRAM" report --locks 190 --boats 200 --patience 60 --seed 3 > busy
+  STET_CORES=$cores timeout 120 "$PROGRAM" report \
+    --locks 190 --boats 200 --patience 60 --seed 3 > busy
   diff - busy <<END
                             By routine   Looking ahead
 Boats through                      200             200

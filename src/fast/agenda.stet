@@ -81,6 +81,7 @@ fn Agenda.new(lock_count: LockCount, patience: Size, arrivals: [Arrival]) -> Age
 
 fn Agenda.next_number(self) -> Int { @first_number + @inquiries.size }
 
+// The scout keeps two questions in hand, and otherwise the oldest question's work comes first.
 fn Agenda.next_job(edit self) -> Job? {
   if @inquiries.count(inquiry => inquiry.is_new()) < 2 and @scouting_job() is some(job) {
     return job
