@@ -1,6 +1,5 @@
 // The same water as in water.stet, moved 32 ponds at a time. It isn't told why a sluice or a gate
 // is as it is, and leaves it to its caller to refuse an unsafe move.
-import arrays
 import masks
 import ../water { bank, draught, lift, pond_area, pump_rate, usual_depth }
 import ./lock_set { LockCount, LockSet, for_each_bit, word_bits, word_count }
@@ -275,7 +274,13 @@ const root_slopes: Row = [
   497, 482, 410, 322, 274, 241, 216, 200, 187, 175, 166, 158, 151, 144, 139, 136,
 ]
 
-const root_base_bytes = arrays.map(root_bases, base => u8(base))
+const root_base_bytes = narrowed(root_bases)
+
+fn narrowed(row: Row) -> [u8; row_size] {
+  var bytes = [u8(0); row_size]
+  for k in 0..row_size { bytes[k] = u8(row[k]) }
+  bytes
+}
 
 // AVX-512 looks a u16 up among 32 in one instruction, and other processors are quicker with bytes.
 // Asking is also what gives the callers a version for AVX-512, which is over twice as fast.
