@@ -3,6 +3,7 @@
 import masks
 import ../water { bank, draught, lift, pond_area, pump_rate, usual_depth }
 import ./lock_set { LockCount, LockSet, for_each_bit, word_bits, word_count }
+import ./sluice { amount_to_level, greatest_head, sluice_flow }
 
 const row_size = word_bits
 
@@ -10,9 +11,6 @@ type Row = [u16; row_size]
 
 // How often rows with nothing to do are put to sleep.
 const ticks_between_naps = 100
-
-// No head can be greater than from a brimming pond to the shallowest chamber below it.
-const greatest_head = pond_area * (lift + bank - draught)
 
 // A row of ponds, each with what it can exchange water with, so that its lane needs no other to
 // work out its flows. Every chamber is therefore here twice. The heads are those of water.stet.
@@ -205,14 +203,14 @@ inline fn Ponds.find_flows(edit self, shut_in: u32, open_in: u32, any_out: u32, 
   var inflow = [u16(0); row_size], outflow = [u16(0); row_size]
   (head_in, head_out) = (copy @head_in, copy @head_out)
   for k in 0..row_size {
-    sluiced = min(sluice_rate(head_in[k]), amount_to_level(head_in[k]))
+    sluiced = sluice_flow(head_in[k])
     inflow[k] = if has_bit(shut_in, k) { sluiced } else { 0 }
   }
 
   for k in 0..row_size {
     head = head_out[k] +% inflow[k]
     most = if has_bit(any_out, k) { amount_to_level(head) } else { 0 }
-    outflow[k] = if has_bit(shut_out, k) { min(sluice_rate(head), most) } else { most }
+    outflow[k] = if has_bit(shut_out, k) { sluice_flow(head) } else { most }
   }
 
   for k in 0..row_size {
@@ -253,48 +251,4 @@ inline fn Ponds.after_flows(self, outflow_before: u16, inflow_after: u16) -> Pon
 inline fn Ponds.store(edit self, ponds: Ponds) {
   (@water, @chamber_above, @chamber_below) = (ponds.water, ponds.chamber_above, ponds.chamber_below)
   (@head_in, @head_out) = (ponds.head_in, ponds.head_out)
-}
-
-// Multiplies by a fraction of 65,536.
-inline fn scaled(n: u16, fraction: u16) -> u16 { u16((u32(n) * u32(fraction)) >> 16) }
-
-// This is head / 7 up to a head of 13,000. Beyond that it may be 1 too many, but an open gate never
-// has such a head, and a sluice's rate is far less.
-inline fn amount_to_level(head: u16) -> u16 { scaled(head, 9363) }
-
-// The square root as 32 straight lines: one for each 256 of head up to 4,608, and then one for each
-// 4,096. Each was found by a search, to give the root or 1 more, and a test tries every head.
-const root_bases: Row = [
-  6, 11, 13, 15, 17, 19, 21, 22, 24, 25, 26, 28, 29, 30, 31, 32,
-  33, 34, 40, 51, 60, 68, 76, 82, 88, 94, 99, 104, 109, 114, 118, 121,
-]
-
-const root_slopes: Row = [
-  2675, 1490, 1261, 1093, 964, 863, 781, 745, 683, 656, 631, 585, 565, 546, 529, 512,
-  497, 482, 410, 322, 274, 241, 216, 200, 187, 175, 166, 158, 151, 144, 139, 136,
-]
-
-const root_base_bytes = narrowed(root_bases)
-
-fn narrowed(row: Row) -> [u8; row_size] {
-  var bytes = [u8(0); row_size]
-  for k in 0..row_size { bytes[k] = u8(row[k]) }
-  bytes
-}
-
-// AVX-512 looks a u16 up among 32 in one instruction, and other processors are quicker with bytes.
-// Asking is also what gives the callers a version for AVX-512, which is over twice as fast.
-inline fn root_base(line: masks.Lane32) -> u16 {
-  claim result == root_bases[line]
-  claim never panics
-  claim terminates
-
-  if has_avx512() { root_bases[line] } else { root_base_bytes[line] }
-}
-
-// Twice the square root. It's only exact where it's less than the amount that would level the lock.
-inline fn sluice_rate(head: u16) -> u16 {
-  line = Int(min(head >> 8, (head >> 12) + 17) & 31)
-  root = root_base(line) +% scaled(head, root_slopes[line])
-  if root *% root > head { root +% root -% 2 } else { root +% root }
 }
