@@ -1,9 +1,10 @@
 // The same canal as in canal.stet, and the routine of routine.stet, with every lock moved at once.
 // Where those have a field for each lock, this has the set of locks for which it's true.
-import ../canal { Heading, cruise_ticks, passage_ticks }
+import ../canal { Heading, capacity, passage_ticks }
+import ../water { bank, draught, pond_area, usual_depth }
 import ./lanes { Lanes }
 import ./lock_set { Counts, LockCount, LockSet, Position }
-import ./packed_water { PackedWater, Settings }
+import ./packed_water { PackedWater, Settings, may_change, stays_safe }
 
 // This is the least power of two that's above `passage_ticks`.
 const history = 8
@@ -14,20 +15,20 @@ pub type PackedCanal {
   pub readonly going_up: Lanes = Lanes.new(),
   locks: LockSet,
   // The locks whose water is at their upper side, or is moving to it.
-  pub readonly upper: LockSet = LockSet {},
+  pub readonly upper: LockSet = LockSet.empty(),
   gates: Counts<3> = Counts.new(),
   pub readonly aboard: Counts<2> = Counts.new(),
   // The locks in each stage. The others are resting.
-  pub readonly loading: LockSet = LockSet {},
-  turning: LockSet = LockSet {},
-  unloading: LockSet = LockSet {},
+  pub readonly loading: LockSet = LockSet.empty(),
+  turning: LockSet = LockSet.empty(),
+  unloading: LockSet = LockSet.empty(),
   // The locks with a boat in the gateway. Item t % 8 has those whose boat is clear of it in tick t.
-  passing: LockSet = LockSet {},
-  clearing: [LockSet; history] = [LockSet {}; history],
+  passing: LockSet = LockSet.empty(),
+  clearing: [LockSet; history] = [LockSet.empty(); history],
   // The locks where water is running through the sluice.
-  running: LockSet = LockSet {},
+  running: LockSet = LockSet.empty(),
   // The locks that are shut and level, but have too little water or room to turn.
-  refused: LockSet = LockSet {},
+  refused: LockSet = LockSet.empty(),
   pub readonly lock_count: LockCount,
   pub readonly now: Size,
   pub readonly boats_inside: Int = 0,
@@ -35,6 +36,30 @@ pub type PackedCanal {
   // The time that boats have spent inside, added up.
   pub readonly boat_ticks: Int = 0,
 }
+  // No water appears or vanishes: there's always just what was poured in.
+  claim @water.volume() == ((@lock_count + 1) * pond_area + @lock_count) * usual_depth
+
+  // A gate is only open while the water on both sides is level.
+  claim every n in 0..@lock_count {
+    @gates.value(n) == 0 or 0 <= @water.head(n, @upper.contains(n)) <= pond_area
+  }
+
+  // Every pond is deep enough for a boat and within its banks, and every chamber is deep enough.
+  claim every n in 0..=@lock_count {
+    pond_area * draught <= @water.pond(n).water <= pond_area * bank
+  }
+  claim every n in 0..@lock_count { @water.pond(n).chamber_below >= draught }
+
+  // This is why that stays true.
+  claim @water.lock_count == @lock_count
+  claim @water.is_set_for(@water.settings()) and @water.is_safe(@water.settings())
+  claim every n: Int {
+    @water.settings().upper.contains(n) == @upper.contains(n)
+      and @water.settings().open.contains(n) == (@gates.value(n) > 0)
+      and @locks.contains(n) == (0 <= n < @lock_count)
+      and Int(@loading.contains(n)) + Int(@turning.contains(n)) + Int(@unloading.contains(n))
+        <= Int(@locks.contains(n))
+  }
 
 // The locks that turned in a tick, and those that a boat went into or came out of.
 pub data Moves { turned: LockSet, boarded: LockSet, left: LockSet }
@@ -71,7 +96,7 @@ pub inline fn PackedCanal.stalled(self) -> LockSet { @loading.among(@refused) }
 
 // The locks that there's a reason to start now.
 pub inline fn PackedCanal.wanted(self) -> LockSet {
-  @wanted_if(if @stalled().is_empty() { LockSet {} } else { @next_to_stalled() })
+  @wanted_if(if @stalled().is_empty() { LockSet.empty() } else { @next_to_stalled() })
 }
 
 inline fn PackedCanal.wanted_if(self, needed_for_water: LockSet) -> LockSet {
@@ -93,28 +118,44 @@ inline fn PackedCanal.next_to_stalled(self) -> LockSet {
   neighbors
 }
 
-// The locks have to be resting.
-pub inline fn PackedCanal.start(edit self, locks: LockSet) { @loading = @loading.plus(locks) }
+pub inline fn PackedCanal.start(edit self, lock: Position) {
+  if not @resting().has(lock) { panic("only a resting lock can be started") }
+  @start_resting(LockSet.only(lock))
+}
+
+inline fn PackedCanal.start_resting(edit self, locks: LockSet) {
+  proved require @are_resting(locks)
+
+  @loading = @loading.plus(locks)
+}
+
+spec fn PackedCanal.are_resting(self, locks: LockSet) -> Bool {
+  every n: Int {
+    if locks.contains(n) { @resting().contains(n) }
+  }
+}
 
 // Starts each lock that's wanted and isn't held, as if going down the canal.
 pub inline fn PackedCanal.start_wanted(edit self, held: LockSet) {
-  var starting = @wanted_if(LockSet {}).minus(held)
+  var starting = @wanted_if(LockSet.empty()).minus(held)
   if not @loading.plus(starting).among(@refused).is_empty() {
     starting = @start_to_last_stall(held)
   }
 
-  @start(starting)
+  @start_resting(starting)
 }
 
 // A lock that stalls as it's started can make a later one wanted, so this starts them up to each
 // such lock in turn. It returns those that are left to start.
 inline fn PackedCanal.start_to_last_stall(edit self, held: LockSet) -> LockSet {
+  claim @are_resting(result)
+
   var left = @locks.minus(held)
   loop {
     starting = @wanted_if(@next_to_stalled()).among(left)
     stalling = starting.among(@refused).first() else return starting
     left = left.from(stalling + 1)
-    @start(starting.minus(left))
+    @start_resting(starting.minus(left))
   }
 }
 
@@ -127,12 +168,14 @@ pub simd fn PackedCanal.run_until(edit self, end: Int, held: LockSet, stops_when
 }
 
 pub simd fn PackedCanal.tick(edit self) -> Moves {
+  // A filling is never started that would leave the pond too shallow once the two were level.
+  claim every n in 0..@lock_count {
+    if @upper.contains(n) and not (old @upper).contains(n) { not @water.pond(n).is_dry() }
+  }
+
   now = @now
   (upper, open) = (copy @upper, @gates.above_zero())
-
-  // A gate's count only reaches 6, and a chamber's 3.
-  wide_open = @gates.digits[1].among(@gates.digits[2])
-  full = @aboard.digits[0].among(@aboard.digits[1])
+  (wide_open, full) = (wide_open_gates(@gates), full_chambers(@aboard))
 
   // A latecomer is let in for as long as there's room, even if the gate has to swing back.
   boats_at_gate = upper.choose(
@@ -159,7 +202,16 @@ pub simd fn PackedCanal.tick(edit self) -> Moves {
   @upper = upper.toggled(turned)
   @running = gauges.is_level.others().plus(turned).among(@locks)
   _ = @gates.step(opening.minus(wide_open).among(gauges.is_level), closing.among(open))
-  @water.set(Settings { upper: @upper, open: @gates.above_zero() }, @running)
+  settings = Settings { upper: @upper, open: @gates.above_zero() }
+  prove every n: Int {
+    if ready_to_turn.contains(n) {
+      not opening.contains(n) and not open.contains(n) and n < @lock_count
+    }
+  }
+
+  prove every n: Int { may_change(@water, (old @water).settings(), settings, n) }
+  proof stays_safe(@water, (old @water).settings(), settings)
+  @water.set(settings, @running)
   @refused = gauges.is_level.among(gauges.is_unsafe_to_turn).minus(@gates.above_zero())
 
   // A boat counts as aboard from the start of its passage in, to the end of its passage out.
@@ -182,6 +234,18 @@ pub simd fn PackedCanal.tick(edit self) -> Moves {
   @turns += turned.count()
   @now = now + 1
   Moves { turned, boarded, left }
+}
+
+inline fn wide_open_gates(gates: Counts<3>) -> LockSet {
+  claim every n: Int { result.contains(n) == (gates.value(n) >= water.wide_open) }
+
+  gates.digits[1].among(gates.digits[2])
+}
+
+inline fn full_chambers(aboard: Counts<2>) -> LockSet {
+  claim every n: Int { result.contains(n) == (aboard.value(n) >= capacity) }
+
+  aboard.digits[0].among(aboard.digits[1])
 }
 
 // The locks whose chambers have boats in them that are going this way.

@@ -34,7 +34,7 @@ fn tick_both(edit packed: PackedCanal, edit plain: Canal, held: LockSet) {
 fn start_both(edit packed: PackedCanal, edit plain: Canal, lock: Position) {
   if plain.locks[lock].stage is not :resting { return }
   plain.start(lock)
-  packed.start(LockSet.only(lock))
+  packed.start(lock)
 }
 
 type FewLocks = Int where 1 <= it <= 6

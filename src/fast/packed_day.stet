@@ -2,7 +2,7 @@
 import ../canal { cruise_ticks }
 import ../day { Summary }
 import ../timetable { Arrival, Timetable }
-import ./lock_set { LockCount, LockSet }
+import ./lock_set { LockCount, LockSet, Position }
 import ./packed_canal { PackedCanal }
 import ./packed_logbook { PackedLogbook }
 
@@ -24,7 +24,7 @@ pub fn PackedDay.new(lock_count: LockCount, arrivals: [Arrival]) -> PackedDay {
   day
 }
 
-pub inline fn PackedDay.start(edit self, locks: LockSet) { @canal.start(locks) }
+pub inline fn PackedDay.start(edit self, lock: Position) { @canal.start(lock) }
 
 pub inline fn PackedDay.tick(edit self, arrivals: [Arrival]) {
   moves = @canal.tick()

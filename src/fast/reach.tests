@@ -38,7 +38,7 @@ test "a lock that's started takes its sure load" (boats: Boats, lock: Index, tic
   var canal = canal_after(boats, lock)
   canal.run_until(canal.now + ticks, LockSet.only(lock), false)
   load = sure_load(canal, lock)
-  canal.start(LockSet.only(lock))
+  canal.start(lock)
   while canal.loading.has(lock) { canal.run_until(canal.now + 1, LockSet {}, false) }
   expect canal.aboard.at(lock) >= load
 }

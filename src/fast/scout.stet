@@ -131,7 +131,7 @@ inline fn Scout.question_at(edit self, lock: Position, arrivals: [Arrival]) -> Q
 
 inline fn Scout.start(edit self, lock: Position) {
   if @with_holds.has(lock) { @set_hold(lock, none) }
-  @day.start(LockSet.only(lock))
+  @day.start(lock)
   if @day.canal.stalled().has(lock) { @stalled_at = @day.canal.now }
   if @has_just_stalled() { @outlook += 1 }
 }

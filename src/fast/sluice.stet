@@ -1,22 +1,7 @@
 // How much water passes a sluice or an open gate in a tick, worked out in 16 bits so that it fits a
 // vector's lane.
 import masks
-import ../water { bank, draught, lift, pond_area }
-
-// No head can be greater than from a brimming pond to the shallowest chamber below it.
-pub const greatest_head = pond_area * (lift + bank - draught)
-
-// No sluice passes more than this in a tick. It can add that much to the head at the next one.
-pub const greatest_flow = 500
-
-// What water.stet lets through a sluice.
-pub spec fn sluiced(head: Int) -> Int {
-  opaque
-
-  claim 0 <= result <= greatest_flow and 7 * result <= max(head, 0)
-
-  if 0 <= head <= greatest_head + greatest_flow { min(2 * head.isqrt(), head / 7) } else { 0 }
-}
+import ../rules/pond { greatest_flow, greatest_head, sluiced }
 
 pub inline fn sluice_flow(head: u16) -> u16 {
   claim if head <= greatest_head + greatest_flow { result == sluiced(head) }

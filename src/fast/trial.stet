@@ -92,7 +92,7 @@ fn Trial.next_chance(self, lock: Position) -> Int {
 // The boats that the lock would carry if it were started now.
 fn Trial.load_if_released(self, lock: Position, end: Int, arrivals: [Arrival]) -> Int {
   var branch = copy self
-  branch.canal.start(LockSet.only(lock))
+  branch.canal.start(lock)
   while branch.canal.now < end and branch.canal.loading.has(lock) {
     branch.run_toward(branch.canal.now + 1, arrivals)
   }

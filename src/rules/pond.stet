@@ -1,0 +1,89 @@
+// What happens to one pond in a tick, in exact arithmetic. It's only for proofs.
+import ../water { bank, draught, lift, pond_area, usual_depth }
+
+// No head can be greater than from a brimming pond to the shallowest chamber below it.
+pub const greatest_head = pond_area * (lift + bank - draught)
+
+// No sluice passes more than this in a tick. It can add that much to the head at the next one.
+pub const greatest_flow = 500
+
+// What passes a sluice in a tick.
+pub spec fn sluiced(head: Int) -> Int {
+  opaque
+
+  claim 0 <= result <= greatest_flow and 7 * result <= max(head, 0)
+
+  if 0 <= head <= greatest_head + greatest_flow { min(2 * head.isqrt(), head / 7) } else { 0 }
+}
+
+// A pond, and the water in the chambers at its ends.
+pub spec data Pond { water: Int, chamber_above: Int, chamber_below: Int }
+
+// How far the surface drops into the pond and out of it, times `pond_area`.
+pub spec fn Pond.head_in(self) -> Int { pond_area * @chamber_above - @water }
+pub spec fn Pond.head_out(self) -> Int { @water + pond_area * (lift - @chamber_below) }
+
+pub spec fn Pond.plus(self, water: Int) -> Pond { Pond { ..self, water: @water + water } }
+
+// Says whether a filling from this pond would leave it too shallow, or an emptying too deep.
+pub spec fn Pond.is_dry(self) -> Bool { @water + @chamber_below - lift < (pond_area + 1) * draught }
+pub spec fn Pond.is_full(self) -> Bool { @water + @chamber_above > (pond_area + 1) * bank }
+
+pub spec fn untouched() -> Pond {
+  Pond { water: pond_area * usual_depth, chamber_above: usual_depth, chamber_below: usual_depth }
+}
+
+// How a pond is joined to the chamber at one end.
+pub type Joint = apart | sluice | gate
+
+pub spec data Joints { inlet: Joint = :apart, outlet: Joint = :apart }
+
+// The pond is within its depths, the surface never steps up, and both chambers can finish leveling.
+pub spec fn Pond.is_sound(self, joints: Joints) -> Bool {
+  pond_area * draught <= @water <= pond_area * bank
+    and @chamber_above <= lift + bank
+    and @chamber_below >= draught
+    and @head_in() >= 0
+    and @head_out() >= 0
+    and (joints.inlet is :apart or not @is_full())
+    and (joints.outlet is :apart or not @is_dry())
+}
+
+// No open gate has a greater head across it than this.
+pub spec fn Pond.has_gates_within(self, joints: Joints, head: Int) -> Bool {
+  (joints.inlet is not :gate or @head_in() <= head)
+    and (joints.outlet is not :gate or @head_out() <= head)
+}
+
+pub spec data Flows { inflow: Int = 0, outflow: Int = 0 }
+
+// The pond takes its turns in the plain canal's order.
+pub spec fn Pond.flows(self, joints: Joints) -> Flows {
+  sluiced_in = if joints.inlet is :sluice { sluiced(@head_in()) } else { 0 }
+  outflow = match joints.outlet {
+    :apart => 0
+    :sluice => sluiced(@head_out() + sluiced_in)
+    :gate => (@head_out() + sluiced_in) / 7
+  }
+
+  inflow = if joints.inlet is :gate { (@head_in() + outflow) / 7 } else { sluiced_in }
+  Flows { inflow, outflow }
+}
+
+// `filling` goes into the chamber above, and `emptying` comes out of the one below.
+pub spec fn Pond.after(self, flows: Flows, filling: Int, emptying: Int) -> Pond {
+  Pond {
+    water: @water + flows.inflow - flows.outflow,
+    chamber_above: @chamber_above - flows.inflow + filling,
+    chamber_below: @chamber_below + flows.outflow - emptying,
+  }
+}
+
+// All five of the numbers that are stored for it fit in 16 bits.
+pub spec fn Pond.fits(self) -> Bool {
+  0 <= @water <= pond_area * bank
+    and 0 <= @chamber_above <= lift + bank
+    and 0 <= @chamber_below <= lift + bank
+    and 0 <= @head_in() <= greatest_head
+    and 0 <= @head_out() <= greatest_head
+}
