@@ -10,7 +10,7 @@ const short_digits = 3
 
 pub type Lanes {
   // Item t % 32 has the locks where a boat will moor in tick t.
-  due: [LockSet; history] = [LockSet {}; history],
+  due: [LockSet; history] = [LockSet.empty(); history],
   // Boats leave a lock a passage apart, so there are at most five in a lane.
   cruising: Counts<3> = Counts.new(),
   // Queues are nearly always short, so only the low digits of their lengths are worked each tick.
@@ -19,9 +19,18 @@ pub type Lanes {
 }
 
 // The rest of the digits, which only take room while there's a long queue.
-type LongQueues { locks: LockSet = LockSet {}, counts: Box<Counts<32>>? = none }
+type LongQueues { locks: LockSet = LockSet.empty(), counts: Box<Counts<32>>? = none }
+  claim every n: Int { @locks.contains(n) == (value_in(@counts, n) > 0) }
+
+spec fn value_in(counts: Box<Counts<32>>?, lock: Int) -> Int {
+  if counts is some(digits) { digits.value(lock) } else { 0 }
+}
 
 fn LongQueues.step(edit self, up: LockSet, down: LockSet) {
+  claim every n: Int {
+    value_in(@counts, n) == value_in(old @counts, n) + Int(up.contains(n)) - Int(down.contains(n))
+  }
+
   var counts = @counts.take() else Box.of(Counts<32>.new())
   if not counts.step(up, down).is_empty() { panic("a queue's length is out of range") }
   @locks = counts.above_zero()
@@ -30,9 +39,21 @@ fn LongQueues.step(edit self, up: LockSet, down: LockSet) {
 
 fn LongQueues.at(self, lock: Position) -> Int { @counts?.at(lock) else 0 }
 
+pub spec fn Lanes.moored_count(self, lock: Int) -> Int {
+  (value_in(@long_queues.counts, lock) << short_digits) + @moored.value(lock)
+}
+
+pub spec fn Lanes.is_due(self, lock: Int, tick: Int) -> Bool {
+  tick >= 0 and @due[tick % history].contains(lock)
+}
+
 pub fn Lanes.new() -> Lanes { Lanes {} }
 
-pub inline fn Lanes.with_moored(self) -> LockSet { @moored.above_zero().plus(@long_queues.locks) }
+pub inline fn Lanes.with_moored(self) -> LockSet {
+  claim every n: Int { result.contains(n) == (@moored_count(n) > 0) }
+
+  @moored.above_zero().plus(@long_queues.locks)
+}
 
 pub inline fn Lanes.with_cruising(self) -> LockSet { @cruising.above_zero() }
 
@@ -42,6 +63,8 @@ pub inline fn Lanes.with_boats(self) -> LockSet { @with_moored().plus(@with_crui
 pub inline fn Lanes.mooring_in(self, tick: Size) -> LockSet { @due[tick % history] }
 
 pub inline fn Lanes.moored_at(self, lock: Position) -> Int {
+  claim result == @moored_count(lock)
+
   eights = if @long_queues.locks.has(lock) { @long_queues.at(lock) } else { 0 }
   (eights << short_digits) + @moored.at(lock)
 }
@@ -50,12 +73,17 @@ pub inline fn Lanes.boats_at(self, lock: Position) -> Int { @moored_at(lock) + @
 
 // Moors a boat that hasn't come from another lock.
 pub inline fn Lanes.moor(edit self, lock: Position) {
-  @change_queues(LockSet.only(lock), LockSet {})
+  @change_queues(LockSet.only(lock), LockSet.empty())
 }
 
 // Moves the boats on. One sets off for each lock in `bound_for`, and one goes into each lock in
 // `boarded`.
 pub inline fn Lanes.tick(edit self, now: Size, bound_for: LockSet, boarded: LockSet) {
+  claim every n: Int {
+    @moored_count(n)
+      == (old self).moored_count(n) + Int((old self).is_due(n, now)) - Int(boarded.contains(n))
+  }
+
   mooring = copy @due[now % history]
   @due[(now + cruise_ticks) % history] = bound_for
   _ = @cruising.step(bound_for, mooring)
@@ -63,6 +91,11 @@ pub inline fn Lanes.tick(edit self, now: Size, bound_for: LockSet, boarded: Lock
 }
 
 inline fn Lanes.change_queues(edit self, up: LockSet, down: LockSet) {
+  claim (@due, @cruising) == (old @due, old @cruising)
+  claim every n: Int {
+    @moored_count(n) == (old self).moored_count(n) + Int(up.contains(n)) - Int(down.contains(n))
+  }
+
   carry = @moored.step(up, down)
   if not carry.is_empty() { @long_queues.step(carry.among(up), carry.among(down)) }
 }

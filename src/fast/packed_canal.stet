@@ -1,6 +1,9 @@
 // The same canal as in canal.stet, and the routine of routine.stet, with every lock moved at once.
 // Where those have a field for each lock, this has the set of locks for which it's true.
-import ../canal { Heading, capacity, passage_ticks }
+part proofs/packed_canal
+
+import ../canal { Heading, Stage, capacity, passage_ticks }
+import ../rules/lock { Sight, Works }
 import ../water { bank, draught, pond_area, usual_depth }
 import ./lanes { Lanes }
 import ./lock_set { Counts, LockCount, LockSet, Position }
@@ -50,7 +53,11 @@ pub type PackedCanal {
   }
   claim every n in 0..@lock_count { @water.pond(n).chamber_below >= draught }
 
+  // A gate is wide open for as long as a boat is passing it, and no chamber is overloaded.
+  claim every n in 0..@lock_count { @works(n).is_in_order() }
+
   // This is why that stays true.
+  claim every n: Int { @is_clearing_in_order(n) }
   claim @water.lock_count == @lock_count
   claim @water.is_set_for(@water.settings()) and @water.is_safe(@water.settings())
   claim every n: Int {
@@ -60,6 +67,37 @@ pub type PackedCanal {
       and Int(@loading.contains(n)) + Int(@turning.contains(n)) + Int(@unloading.contains(n))
         <= Int(@locks.contains(n))
   }
+
+pub spec fn PackedCanal.works(self, lock: Int) -> Works {
+  stage: Stage = if @loading.contains(lock) {
+    :loading
+  } else if @turning.contains(lock) {
+    :turning
+  } else if @unloading.contains(lock) {
+    :unloading
+  } else {
+    :resting
+  }
+
+  Works {
+    stage,
+    is_upper: @upper.contains(lock),
+    gate: @gates.value(lock),
+    aboard: @aboard.value(lock),
+    passing: ticks_to_clear(@clearing, @now, lock),
+  }
+}
+
+// What a lock found in the tick that led from `before` to this canal.
+pub spec fn PackedCanal.sight(self, before: PackedCanal, lock: Int) -> Sight {
+  is_upper = before.upper.contains(lock)
+  lanes = if is_upper { before.going_down } else { before.going_up }
+  Sight {
+    has_boat_at_gate: lanes.moored_count(lock) > 0 or lanes.is_due(lock, before.now),
+    is_level: @water.head(lock, is_upper) <= pond_area,
+    is_unsafe_to_turn: @water.is_unsafe_to_turn(lock, is_upper),
+  }
+}
 
 // The locks that turned in a tick, and those that a boat went into or came out of.
 pub data Moves { turned: LockSet, boarded: LockSet, left: LockSet }
@@ -173,6 +211,10 @@ pub simd fn PackedCanal.tick(edit self) -> Moves {
     if @upper.contains(n) and not (old @upper).contains(n) { not @water.pond(n).is_dry() }
   }
 
+  // Each lock follows the rule, so a boat only goes in or out by a gate that's wide open.
+  claim @lock_count == old @lock_count and @now == old @now + 1
+  claim every n in 0..@lock_count { @works(n) == (old self).works(n).next(@sight(old self, n)) }
+
   now = @now
   (upper, open) = (copy @upper, @gates.above_zero())
   (wide_open, full) = (wide_open_gates(@gates), full_chambers(@aboard))
@@ -215,9 +257,8 @@ pub simd fn PackedCanal.tick(edit self) -> Moves {
   @refused = gauges.is_level.among(gauges.is_unsafe_to_turn).minus(@gates.above_zero())
 
   // A boat counts as aboard from the start of its passage in, to the end of its passage out.
-  (entering_gateway, cleared) =
-    (opening.among(wide_open).minus(@passing), copy @clearing[now % history])
-  @clearing[(now + Int(passage_ticks) - 1) % history] = entering_gateway
+  entering_gateway = opening.among(wide_open).minus(@passing)
+  cleared = pass_gateways(edit @clearing, now, entering_gateway)
   @passing = @passing.minus(cleared).plus(entering_gateway)
   (boarded, left) = (admitting.among(wide_open), cleared.among(@unloading))
   _ = @aboard.step(boarded, left)
@@ -234,6 +275,30 @@ pub simd fn PackedCanal.tick(edit self) -> Moves {
   @turns += turned.count()
   @now = now + 1
   Moves { turned, boarded, left }
+}
+
+// Returns the locks whose boat is clear of the gateway in this tick.
+inline fn pass_gateways(
+  edit clearing: [LockSet; history],
+  now: Size,
+  entering: LockSet,
+) -> LockSet {
+  proved require every n: Int {
+    has_one_boat_at_most(clearing, now, n)
+      and not (entering.contains(n) and ticks_to_clear(clearing, now, n) > 0)
+  }
+
+  claim every n: Int {
+    ticks = ticks_to_clear(old clearing, now, n)
+    result.contains(n) == (ticks == 1)
+      and has_one_boat_at_most(clearing, now + 1, n)
+      and ticks_to_clear(clearing, now + 1, n)
+        == if entering.contains(n) { passage_ticks - 1 } else { max(ticks - 1, 0) }
+  }
+
+  cleared = copy clearing[now % history]
+  clearing[(now + Int(passage_ticks) - 1) % history] = entering
+  cleared
 }
 
 inline fn wide_open_gates(gates: Counts<3>) -> LockSet {
