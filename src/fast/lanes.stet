@@ -1,6 +1,8 @@
 // All the boats that are going one way between locks. Each is counted at the lock that it's making
 // for.
-import ../canal { cruise_ticks }
+part proofs/lanes
+
+import ../canal { cruise_ticks, passage_ticks }
 import ./lock_set { Counts, LockSet, Position }
 
 // This is the least power of two that's above `cruise_ticks`.
@@ -47,7 +49,70 @@ pub spec fn Lanes.is_due(self, lock: Int, tick: Int) -> Bool {
   tick >= 0 and @due[tick % history].contains(lock)
 }
 
-pub fn Lanes.new() -> Lanes { Lanes {} }
+// The boats that will moor from one tick up to, but not in, another.
+pub spec fn Lanes.due_count(self, lock: Int, from: Int, to: Int) -> Int {
+  decreases max(to - from, 0)
+  claim result >= 0
+  claim every tick in from..to {
+    if @is_due(lock, tick) { result > 0 }
+  }
+
+  if to <= from { 0 } else { @due_count(lock, from, to - 1) + Int(@is_due(lock, to - 1)) }
+}
+
+pub spec fn Lanes.cruising_count(self, lock: Int) -> Int { @cruising.value(lock) }
+
+// The count of cruising boats is right, and they're a passage apart, so that it can't go round.
+pub spec fn Lanes.is_in_order(self, lock: Int, now: Int) -> Bool {
+  opaque
+
+  @cruising_count(lock) == @due_count(lock, now, now + cruise_ticks)
+    and @is_spaced(lock, now, now + cruise_ticks)
+}
+
+// Says that a boat which sets off now would be a passage behind the one ahead.
+pub spec fn Lanes.has_room(self, lock: Int, now: Int) -> Bool {
+  every tick in now..now + cruise_ticks {
+    if @is_due(lock, tick) { tick + passage_ticks <= now + cruise_ticks }
+  }
+}
+
+// Says that this is what `before` becomes in a tick, at one lock.
+pub spec fn Lanes.follows(
+  self,
+  before: Lanes,
+  lock: Int,
+  now: Int,
+  has_set_off: Bool,
+  has_boarded: Bool,
+) -> Bool {
+  mooring = Int(before.is_due(lock, now))
+  @moored_count(lock) == before.moored_count(lock) + mooring - Int(has_boarded)
+    and @cruising_count(lock) == before.cruising_count(lock) + Int(has_set_off) - mooring
+    and @is_due(lock, now + cruise_ticks) == has_set_off
+    and (every tick in now + 1..now + cruise_ticks {
+      @is_due(lock, tick) == before.is_due(lock, tick)
+    })
+    and @is_in_order(lock, now + 1)
+}
+
+pub fn Lanes.new() -> Lanes {
+  claim every n: Int {
+    result.moored_count(n) == 0 and result.cruising_count(n) == 0
+  }
+
+  claim every n: Int {
+    every tick: Int { not result.is_due(n, tick) }
+  }
+
+  claim every n: Int {
+    every now: Size { result.is_in_order(n, now) }
+  } by {
+    none_are_due(result, n, now, now, now + cruise_ticks)
+  }
+
+  Lanes {}
+}
 
 pub inline fn Lanes.with_moored(self) -> LockSet {
   claim every n: Int { result.contains(n) == (@moored_count(n) > 0) }
@@ -57,7 +122,13 @@ pub inline fn Lanes.with_moored(self) -> LockSet {
 
 pub inline fn Lanes.with_cruising(self) -> LockSet { @cruising.above_zero() }
 
-pub inline fn Lanes.with_boats(self) -> LockSet { @with_moored().plus(@with_cruising()) }
+pub inline fn Lanes.with_boats(self) -> LockSet {
+  claim every n: Int {
+    result.contains(n) == (@moored_count(n) + @cruising_count(n) > 0)
+  }
+
+  @with_moored().plus(@with_cruising())
+}
 
 // The locks where a boat moors in this tick, which has to be one of the next `cruise_ticks`.
 pub inline fn Lanes.mooring_in(self, tick: Size) -> LockSet { @due[tick % history] }
@@ -73,6 +144,21 @@ pub inline fn Lanes.boats_at(self, lock: Position) -> Int { @moored_at(lock) + @
 
 // Moors a boat that hasn't come from another lock.
 pub inline fn Lanes.moor(edit self, lock: Position) {
+  claim every n: Int {
+    @moored_count(n) == (old self).moored_count(n) + Int(n == lock)
+      and @cruising_count(n) == (old self).cruising_count(n)
+  }
+
+  claim every n: Int {
+    every tick: Int { @is_due(n, tick) == (old self).is_due(n, tick) }
+  }
+
+  claim every n: Int {
+    every now: Size { @is_in_order(n, now) == (old self).is_in_order(n, now) }
+  } by {
+    same_are_due(self, old self, n, now, now + cruise_ticks)
+  }
+
   @change_queues(LockSet.only(lock), LockSet.empty())
 }
 
@@ -80,8 +166,17 @@ pub inline fn Lanes.moor(edit self, lock: Position) {
 // `boarded`.
 pub inline fn Lanes.tick(edit self, now: Size, bound_for: LockSet, boarded: LockSet) {
   claim every n: Int {
-    @moored_count(n)
-      == (old self).moored_count(n) + Int((old self).is_due(n, now)) - Int(boarded.contains(n))
+    if (old self).is_in_order(n, now)
+        and (not bound_for.contains(n) or (old self).has_room(n, now)) {
+      @follows(old self, n, now, bound_for.contains(n), boarded.contains(n))
+    }
+  } by {
+    prove every tick in now + 1..now + cruise_ticks {
+      @is_due(n, tick) == (old self).is_due(n, tick)
+    }
+
+    one_tick_later(old self, self, n, now, now + cruise_ticks)
+    few_are_due(old self, n, now, now + cruise_ticks)
   }
 
   mooring = copy @due[now % history]

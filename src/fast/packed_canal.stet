@@ -2,7 +2,7 @@
 // Where those have a field for each lock, this has the set of locks for which it's true.
 part proofs/packed_canal
 
-import ../canal { Heading, Stage, capacity, passage_ticks }
+import ../canal { Heading, Stage, capacity, cruise_ticks, passage_ticks }
 import ../rules/lock { Sight, Works }
 import ../water { bank, draught, pond_area, usual_depth }
 import ./lanes { Lanes }
@@ -56,7 +56,12 @@ pub type PackedCanal {
   // A gate is wide open for as long as a boat is passing it, and no chamber is overloaded.
   claim every n in 0..@lock_count { @works(n).is_in_order() }
 
+  // No boat appears or vanishes: each that has come and not yet left is at a lock or making for
+  // one.
+  claim @boats_inside == @boats_above(@lock_count)
+
   // This is why that stays true.
+  claim every n in 0..@lock_count { @is_lane_in_order(n, :down) and @is_lane_in_order(n, :up) }
   claim every n: Int { @is_clearing_in_order(n) }
   claim @water.lock_count == @lock_count
   claim @water.is_set_for(@water.settings()) and @water.is_safe(@water.settings())
@@ -88,6 +93,47 @@ pub spec fn PackedCanal.works(self, lock: Int) -> Works {
   }
 }
 
+pub spec fn PackedCanal.lanes(self, heading: Heading) -> Lanes {
+  if heading is :down { @going_down } else { @going_up }
+}
+
+// The lock that a boat goes through before this one.
+pub spec fn lock_before(lock: Int, heading: Heading) -> Int {
+  if heading is :down { lock - 1 } else { lock + 1 }
+}
+
+// The boats with this heading that are making for the lock, moored at it or in it.
+pub spec fn PackedCanal.boats_at(self, lock: Int, heading: Heading) -> Int {
+  works = @works(lock)
+  aboard = if works.is_bound_up() == (heading is :up) { works.aboard } else { 0 }
+  @lanes(heading).cruising_count(lock) + @lanes(heading).moored_count(lock) + aboard
+}
+
+// All the boats at this many locks from the top.
+pub spec fn PackedCanal.boats_above(self, count: Int) -> Int {
+  range_list(0, count).sum(n => @boats_at(n, :down) + @boats_at(n, :up))
+}
+
+// Says whether a boat with this heading comes out of the lock in the next tick.
+pub spec fn PackedCanal.lets_out(self, lock: Int, heading: Heading) -> Bool {
+  0 <= lock < @lock_count
+    and @works(lock).lets_boat_out()
+    and @upper.contains(lock) == (heading is :up)
+}
+
+// Says that the lane to a lock is what it was in `before`, a tick on.
+pub spec fn PackedCanal.lane_follows(
+  self,
+  before: PackedCanal,
+  lock: Int,
+  heading: Heading,
+) -> Bool {
+  has_set_off = before.lets_out(lock_before(lock, heading), heading)
+  has_boarded = before.works(lock).takes_boat(@sight(before, lock))
+    and before.upper.contains(lock) == (heading is :down)
+  @lanes(heading).follows(before.lanes(heading), lock, before.now, has_set_off, has_boarded)
+}
+
 // What a lock found in the tick that led from `before` to this canal.
 pub spec fn PackedCanal.sight(self, before: PackedCanal, lock: Int) -> Sight {
   is_upper = before.upper.contains(lock)
@@ -103,21 +149,30 @@ pub spec fn PackedCanal.sight(self, before: PackedCanal, lock: Int) -> Sight {
 pub data Moves { turned: LockSet, boarded: LockSet, left: LockSet }
 
 pub fn PackedCanal.new(lock_count: LockCount, now: Size) -> PackedCanal {
-  PackedCanal {
+  canal = PackedCanal {
     water: PackedWater.new(lock_count),
     locks: LockSet.first_locks(lock_count),
     lock_count,
     now,
   }
+
+  prove every count in 0..=lock_count { canal.boats_above(count) == 0 }
+  canal
 }
 
 pub inline fn PackedCanal.arrive(edit self, heading: Heading) {
+  claim @boats_inside == old @boats_inside + 1
+
   match heading {
     :down => @going_down.moor(0)
     :up => @going_up.moor(@lock_count - 1)
   }
 
   @boats_inside += 1
+  spec first = if heading is :down { 0 } else { @lock_count - 1 }
+  prove every count in 0..=@lock_count {
+    @boats_above(count) == (old self).boats_above(count) + Int(first < count)
+  }
 }
 
 pub inline fn PackedCanal.resting(self) -> LockSet {
@@ -215,6 +270,16 @@ pub simd fn PackedCanal.tick(edit self) -> Moves {
   claim @lock_count == old @lock_count and @now == old @now + 1
   claim every n in 0..@lock_count { @works(n) == (old self).works(n).next(@sight(old self, n)) }
 
+  // A boat only moves by coming out of one lock and making for the next, or by leaving the canal.
+  claim every n in 0..@lock_count {
+    @lane_follows(old self, n, :down) and @lane_follows(old self, n, :up)
+  }
+
+  claim @boats_inside
+    == old @boats_inside
+      - Int((old self).lets_out(@lock_count - 1, :down))
+      - Int((old self).lets_out(0, :up))
+
   now = @now
   (upper, open) = (copy @upper, @gates.above_zero())
   (wide_open, full) = (wide_open_gates(@gates), full_chambers(@aboard))
@@ -254,6 +319,10 @@ pub simd fn PackedCanal.tick(edit self) -> Moves {
   prove every n: Int { may_change(@water, (old @water).settings(), settings, n) }
   proof stays_safe(@water, (old @water).settings(), settings)
   @water.set(settings, @running)
+  prove every n in 0..@lock_count {
+    @gates.value(n) == 0 or 0 <= @water.head(n, @upper.contains(n)) <= pond_area
+  }
+
   @refused = gauges.is_level.among(gauges.is_unsafe_to_turn).minus(@gates.above_zero())
 
   // A boat counts as aboard from the start of its passage in, to the end of its passage out.
@@ -268,12 +337,61 @@ pub simd fn PackedCanal.tick(edit self) -> Moves {
   @loading = @loading.minus(turned)
 
   (left_down, left_up) = (left.minus(upper), left.among(upper))
+  prove every n: Int {
+    left_down.contains(n) == (old self).lets_out(n, :down)
+      and left_up.contains(n) == (old self).lets_out(n, :up)
+  }
+
+  prove every n in 0..@lock_count {
+    boarded.contains(n) == (old self).works(n).takes_boat(@sight(old self, n))
+  }
+
   @going_down.tick(now, left_down.moved_down().among(@locks), boarded.among(upper))
   @going_up.tick(now, left_up.moved_up(), boarded.minus(upper))
   @boats_inside -= Int(left_down.has(@lock_count - 1)) + Int(left_up.has(0))
   @boat_ticks += @boats_inside
   @turns += turned.count()
   @now = now + 1
+  prove every n in 0..@lock_count { @works(n) == (old self).works(n).next(@sight(old self, n)) }
+  prove every n in 0..@lock_count { @lane_follows(old self, n, :down) }
+  prove every n in 0..@lock_count { @lane_follows(old self, n, :up) }
+  prove every n in 0..@lock_count { @is_lane_in_order(n, :down) } by {
+    prove @lane_follows(old self, n, :down) and (old self).is_lane_in_order(n, :down)
+    prove @ticks_to_next_boat(lock_before(n, :down))
+      >= if (old self).lets_out(lock_before(n, :down), :down) {
+        passage_ticks - 1
+      } else {
+        (old self).ticks_to_next_boat(lock_before(n, :down)) - 1
+      }
+  }
+
+  prove every n in 0..@lock_count { @is_lane_in_order(n, :up) } by {
+    prove @lane_follows(old self, n, :up) and (old self).is_lane_in_order(n, :up)
+    prove @ticks_to_next_boat(lock_before(n, :up))
+      >= if (old self).lets_out(lock_before(n, :up), :up) {
+        passage_ticks - 1
+      } else {
+        (old self).ticks_to_next_boat(lock_before(n, :up)) - 1
+      }
+  }
+
+  prove every n in 0..@lock_count {
+    every heading: Heading {
+      @boats_at(n, heading)
+        == (old self).boats_at(n, heading)
+          + Int((old self).lets_out(lock_before(n, heading), heading))
+          - Int((old self).lets_out(n, heading))
+    }
+  }
+
+  prove every count in 0..=@lock_count {
+    @boats_above(count)
+      == (old self).boats_above(count)
+        - Int((old self).lets_out(count - 1, :down))
+        + Int((old self).lets_out(count, :up))
+        - Int((old self).lets_out(0, :up))
+  }
+
   Moves { turned, boarded, left }
 }
 
