@@ -8,8 +8,14 @@ const closing = 19 * clock.hour
 
 pub data Arrival { due: Int, heading: Heading }
 
-// The arrivals are in order of time.
 pub type Timetable { pub readonly arrivals: List<Arrival> }
+  claim is_in_time_order(@arrivals)
+
+pub spec fn is_in_time_order(arrivals: [Arrival]) -> Bool {
+  every later in 0..arrivals.size {
+    every earlier in 0..later { arrivals[earlier].due <= arrivals[later].due }
+  }
+}
 
 pub fn Timetable.new(arrivals: [Arrival]) -> Timetable {
   Timetable { arrivals: arrivals.sorted_by(arrival => arrival.due) }

@@ -140,7 +140,11 @@ pub inline fn Lanes.moored_at(self, lock: Position) -> Int {
   (eights << short_digits) + @moored.at(lock)
 }
 
-pub inline fn Lanes.boats_at(self, lock: Position) -> Int { @moored_at(lock) + @cruising.at(lock) }
+pub inline fn Lanes.boats_at(self, lock: Position) -> Int {
+  claim result == @moored_count(lock) + @cruising_count(lock)
+
+  @moored_at(lock) + @cruising.at(lock)
+}
 
 // Moors a boat that hasn't come from another lock.
 pub inline fn Lanes.moor(edit self, lock: Position) {

@@ -145,6 +145,48 @@ pub spec fn PackedCanal.sight(self, before: PackedCanal, lock: Int) -> Sight {
   }
 }
 
+// Says that this is what `before` becomes in a tick.
+pub spec fn PackedCanal.follows(self, before: PackedCanal) -> Bool {
+  @lock_count == before.lock_count
+    and @now == before.now + 1
+    and (every n in 0..=@lock_count { @water.pond(n) == before.water.next_pond(n) })
+    and every n in 0..@lock_count {
+      @works(n) == before.works(n).next(@sight(before, n))
+        and @lane_follows(before, n, :down)
+        and @lane_follows(before, n, :up)
+    }
+}
+
+// Says that this is `before`, with a resting lock started.
+pub spec fn PackedCanal.is_started_from(self, before: PackedCanal, lock: Int) -> Bool {
+  (@lock_count, @now, @water, @upper) == (before.lock_count, before.now, before.water, before.upper)
+    and (@going_down, @going_up) == (before.going_down, before.going_up)
+    and before.works(lock).stage is :resting
+    and every n in 0..@lock_count {
+      @works(n)
+        == if n == lock { Works { ..before.works(n), stage: :loading } } else { before.works(n) }
+    }
+}
+
+pub spec fn PackedCanal.first_lock(self, heading: Heading) -> Int {
+  if heading is :down { 0 } else { @lock_count - 1 }
+}
+
+// Says that this is `before`, with one more boat moored at its first lock.
+pub spec fn PackedCanal.is_joined_from(self, before: PackedCanal, heading: Heading) -> Bool {
+  (@lock_count, @now, @water, @upper) == (before.lock_count, before.now, before.water, before.upper)
+    and (every n in 0..@lock_count { @works(n) == before.works(n) })
+    and every way: Heading {
+      every n in 0..@lock_count {
+        (lanes, was) = (@lanes(way), before.lanes(way))
+        lanes.moored_count(n) == was.moored_count(n) + Int(way == heading and n == @first_lock(way))
+          and every tick in @now..@now + cruise_ticks {
+            lanes.is_due(n, tick) == was.is_due(n, tick)
+          }
+      }
+    }
+}
+
 // The locks that turned in a tick, and those that a boat went into or came out of.
 pub data Moves { turned: LockSet, boarded: LockSet, left: LockSet }
 
@@ -161,7 +203,7 @@ pub fn PackedCanal.new(lock_count: LockCount, now: Size) -> PackedCanal {
 }
 
 pub inline fn PackedCanal.arrive(edit self, heading: Heading) {
-  claim @boats_inside == old @boats_inside + 1
+  claim @is_joined_from(old self, heading) and @boats_inside == old @boats_inside + 1
 
   match heading {
     :down => @going_down.moor(0)
@@ -169,9 +211,9 @@ pub inline fn PackedCanal.arrive(edit self, heading: Heading) {
   }
 
   @boats_inside += 1
-  spec first = if heading is :down { 0 } else { @lock_count - 1 }
   prove every count in 0..=@lock_count {
-    @boats_above(count) == (old self).boats_above(count) + Int(first < count)
+    @boats_above(count)
+      == (old self).boats_above(count) + Int((old self).first_lock(heading) < count)
   }
 }
 
@@ -212,6 +254,8 @@ inline fn PackedCanal.next_to_stalled(self) -> LockSet {
 }
 
 pub inline fn PackedCanal.start(edit self, lock: Position) {
+  claim @is_started_from(old self, lock)
+
   if not @resting().has(lock) { panic("only a resting lock can be started") }
   @start_resting(LockSet.only(lock))
 }
@@ -266,13 +310,18 @@ pub simd fn PackedCanal.tick(edit self) -> Moves {
     if @upper.contains(n) and not (old @upper).contains(n) { not @water.pond(n).is_dry() }
   }
 
-  // Each lock follows the rule, so a boat only goes in or out by a gate that's wide open.
-  claim @lock_count == old @lock_count and @now == old @now + 1
-  claim every n in 0..@lock_count { @works(n) == (old self).works(n).next(@sight(old self, n)) }
+  // The water, the locks and the lanes follow their rules, so a boat only goes in or out by a gate
+  // that's wide open.
+  claim @follows(old self)
 
-  // A boat only moves by coming out of one lock and making for the next, or by leaving the canal.
+  // A boat only moves on by coming out of one lock, to make for the next or to leave the canal.
   claim every n in 0..@lock_count {
-    @lane_follows(old self, n, :down) and @lane_follows(old self, n, :up)
+    every heading: Heading {
+      @boats_at(n, heading)
+        == (old self).boats_at(n, heading)
+          + Int((old self).lets_out(lock_before(n, heading), heading))
+          - Int((old self).lets_out(n, heading))
+    }
   }
 
   claim @boats_inside
@@ -433,6 +482,10 @@ inline fn full_chambers(aboard: Counts<2>) -> LockSet {
 
 // The locks whose chambers have boats in them that are going this way.
 pub inline fn PackedCanal.carrying(self, heading: Heading) -> LockSet {
+  claim every n in 0..@lock_count {
+    result.contains(n) == (@works(n).aboard > 0 and @works(n).is_bound_up() == (heading is :up))
+  }
+
   bound_up = @upper.toggled(@loading)
   occupied = @aboard.above_zero()
   if heading is :up { occupied.among(bound_up) } else { occupied.minus(bound_up) }

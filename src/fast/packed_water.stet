@@ -8,7 +8,9 @@ part proofs/packed_water
 import masks
 import ../water { bank, draught, lift, pond_area, pump_rate, usual_depth }
 import ./lock_set { LockCount, LockSet, word_bits, word_count }
-import ../rules/pond { Flows, Joint, Joints, Pond, untouched }
+import ../rules/pond {
+  Flows, Joint, Joints, Pond, heads_fall_slowly, sluiced, ticks_to_level, untouched,
+}
 import ./sluice { amount_to_level, sluice_flow }
 
 const row_size = word_bits

@@ -1,11 +1,15 @@
 // Bounds on the boats that a resting lock could gain by being held. They settle nineteen in twenty
 // of the keeper's decisions with no trial. Both err on the side of holding a trial.
+part proofs/reach
+
 import ../canal { Heading, capacity, cruise_ticks, passage_ticks }
-import ../timetable { Arrival }
+import ../rules/pond { ticks_to_level }
+import ../timetable { Arrival, is_in_time_order }
 import ../water { wide_open }
-import ./lanes { Lanes }
+import ./lanes { Lanes, more_are_due_later, one_tick_later, same_are_due }
 import ./lock_set { LockSet, Position }
-import ./packed_canal { PackedCanal }
+import ./packed_canal { PackedCanal, lock_before }
+import ./packed_water { lock_levels_slowly }
 
 // No lock fills or empties in fewer ticks than this, whatever the ponds are like.
 const quickest_turn = 15
@@ -39,6 +43,11 @@ pub inline fn may_exceed(
   deadline: Int,
   expected: [Arrival],
 ) -> Bool {
+  claim if not result and lock < canal.lock_count and is_in_time_order(expected) {
+    is_out_of_reach(canal, lock, load, deadline)
+      and every arrival in expected { is_too_late(canal, lock, deadline, arrival) }
+  }
+
   lanes = near_lanes(canal, lock)
   if lanes.boats_at(lock) > load { return true }
 
@@ -57,9 +66,34 @@ pub inline fn may_exceed(
 
   locks_from_start = if heading is :down { lock } else { canal.lock_count - 1 - lock }
   latest = deadline - locks_from_start * quickest_transit
-  for arrival in expected {
+  for at, arrival in expected {
+    invariant every earlier in expected[..at] { earlier.heading != heading }
+
     if arrival.due > latest { break }
     if arrival.heading == heading { return true }
+  }
+
+  prove every n in 0..canal.lock_count {
+    lanes.cruising_count(n) == lanes.due_count(n, canal.now, canal.now + cruise_ticks)
+  } by {
+    prove lanes.is_in_order(n, canal.now)
+    unfold lanes.is_in_order(n, canal.now)
+  }
+
+  proof more_are_due_later(
+    lanes,
+    lock,
+    canal.now,
+    min(canal.now + cruise_ticks, deadline),
+    canal.now + cruise_ticks,
+  )
+  prove every n in 0..canal.lock_count {
+    if locks_between(n, lock, heading) > 0 {
+      is_too_far(canal, n, heading, locks_between(n, lock, heading), deadline)
+    }
+  } by {
+    unfold is_too_far(canal, n, heading, locks_between(n, lock, heading), deadline)
+    prove ticks_to_leave(canal, n) >= 0
   }
 
   false
@@ -68,6 +102,12 @@ pub inline fn may_exceed(
 // How far back it is to the nearest of these locks, along the way that boats with this heading
 // come.
 inline fn locks_to_nearest(locks: LockSet, lock: Position, heading: Heading) -> Int? {
+  claim every n: Int {
+    if locks.contains(n) and locks_between(n, lock, heading) > 0 {
+      result is some(nearest) and nearest <= locks_between(n, lock, heading)
+    }
+  }
+
   match heading {
     :down => lock - try locks.minus(locks.from(lock)).last()
     :up => (try locks.from(lock + 1).first()) - lock

@@ -16,6 +16,40 @@ pub spec fn sluiced(head: Int) -> Int {
   if 0 <= head <= greatest_head + greatest_flow { min(2 * head.isqrt(), head / 7) } else { 0 }
 }
 
+// A sluice takes at least this many ticks to level a head. Each limit is the least from which a
+// tick's flow can't get below the one before, whatever a neighbor adds.
+pub spec fn ticks_to_level(head: Int) -> Int {
+  opaque
+
+  match head {
+    ..=6 => 0
+    7..=202 => 1
+    203..=510 => 2
+    511..=930 => 3
+    931..=1462 => 4
+    1463..=2092 => 5
+    2093..=2834 => 6
+    2835..=3674 => 7
+    3675..=4626 => 8
+    4627..=5676 => 9
+    5677..=6824 => 10
+    6825..=8070 => 11
+    8071..=9428 => 12
+    9429..=10884 => 13
+    10885..=12438 => 14
+    else => 15
+  }
+}
+
+pub proof fn heads_fall_slowly(head: Int, added: Int) {
+  require 0 <= head <= greatest_head, 0 <= added <= greatest_flow
+  claim ticks_to_level(head + added - 7 * sluiced(head + added)) >= ticks_to_level(head) - 1
+
+  unfold sluiced(head + added)
+  prove sluiced(head + added) <= 2 * (head + added).isqrt()
+  cases ticks_to_level(head)
+}
+
 // A pond, and the water in the chambers at its ends.
 pub spec data Pond { water: Int, chamber_above: Int, chamber_below: Int }
 

@@ -49,3 +49,11 @@ pub proof fn same_are_due(a: Lanes, b: Lanes, lock: Int, from: Int, to: Int) {
 
   if from < to { same_are_due(a, b, lock, from, to - 1) }
 }
+
+pub proof fn more_are_due_later(lanes: Lanes, lock: Int, from: Int, middle: Int, to: Int) {
+  require middle <= to
+  decreases to - middle
+  claim lanes.due_count(lock, from, middle) <= lanes.due_count(lock, from, to)
+
+  if middle < to { more_are_due_later(lanes, lock, from, middle, to - 1) }
+}

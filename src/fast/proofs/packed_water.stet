@@ -276,3 +276,27 @@ pub proof fn stays_safe(water: PackedWater, from: Settings, to: Settings) {
     prove may_change(water, from, to, n - 1) and may_change(water, from, to, n)
   }
 }
+
+// Only its own sluice lowers the head across a shut lock.
+pub proof fn lock_levels_slowly(before: PackedWater, now: PackedWater, lock: Int) {
+  is_upper = before.settings().upper.contains(lock)
+
+  require before.is_set_for(before.settings()), before.is_safe(before.settings())
+  require 0 <= lock < before.lock_count, not before.settings().open.contains(lock)
+  require every n in 0..=before.lock_count { now.pond(n) == before.next_pond(n) }
+
+  claim ticks_to_level(now.head(lock, is_upper)) >= ticks_to_level(before.head(lock, is_upper)) - 1
+
+  n = if is_upper { lock } else { lock + 1 }
+  unfold before.next_pond(n)
+  unfold before.due_flows(n - 1)
+  unfold before.due_flows(n)
+  unfold before.due_flows(n + 1)
+  pond = before.stored(n).pond
+  if is_upper {
+    added = if before.planned_for.joints(n).inlet is :sluice { sluiced(pond.head_in()) } else { 0 }
+    heads_fall_slowly(before.head(lock, is_upper), before.pumped_into(n) + added)
+  } else {
+    heads_fall_slowly(before.head(lock, is_upper), -before.pumped_into(n))
+  }
+}
