@@ -25,11 +25,22 @@ pub inline fn near_lanes(canal: PackedCanal, lock: Position) -> read Lanes {
 // The lock would carry at least this many boats if it were started now. Each takes a passage to go
 // in, and the next can moor at any time until the gate has then swung shut.
 pub inline fn sure_load(canal: PackedCanal, lock: Position) -> Int {
+  claim is_sure(canal, lock, result)
+
   lanes = near_lanes(canal, lock)
   var load = lanes.moored_at(lock), wait = 0
   while 0 < load < capacity and wait <= load * passage_ticks + wide_open {
+    invariant 0 <= wait <= cruise_ticks and load == moored_after(canal, lock, wait)
+    invariant every earlier in 0..wait {
+      is_still_loading(moored_after(canal, lock, earlier), earlier)
+    }
+
     load += Int(lanes.mooring_in(canal.now + wait).has(lock))
     wait += 1
+  }
+
+  prove every later in wait..=cruise_ticks { moored_after(canal, lock, later) >= load } by {
+    more_are_due_later(lanes, lock, canal.now, canal.now + wait, canal.now + later)
   }
 
   min(load, capacity)

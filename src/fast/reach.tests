@@ -69,3 +69,14 @@ test "a boat that's too far off, or is going the other way, is ruled out" {
     Arrival { due: 11, heading: :up },
   ])
 }
+
+// A proof would hold of these too if they played nothing.
+test "the futures that the proofs are about are really played" {
+  var canal = PackedCanal.new(2, 0)
+  canal.arrive(:up)
+  ticks = List.filled(200, Event.tick)
+  expect load_if_started(canal, 1, [Arrival { due: 0, heading: :up }], [Event.arrival(0)] + ticks)
+    == 2
+  expect moored_if_held(canal, 0, 0, 200, [], ticks) == 0
+  expect moored_if_held(canal, 0, 0, 200, [], [Event.start(1)] + ticks) == 1
+}

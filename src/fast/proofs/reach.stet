@@ -52,6 +52,39 @@ pub fn moored_if_held(
   near_lanes(future, lock).moored_at(lock)
 }
 
+// Starts the lock, and returns how many boats it has aboard as it turns, if it gets that far.
+pub fn load_if_started(
+  canal: PackedCanal,
+  lock: Position,
+  expected: [Arrival],
+  events: [Event],
+) -> Int? {
+  proved require lock < canal.lock_count and canal.works(lock).stage is :resting
+
+  // A lock never turns with less than its sure load.
+  claim if result is some(load) { load >= sure_load(canal, lock) }
+
+  sure = sure_load(canal, lock)
+  var future = copy canal
+  future.start(lock)
+  for event in events {
+    invariant is_loading_since(canal, future, lock)
+
+    spec before = future
+    match event {
+      :start(other) => if future.resting().has(other) { future.start(other) }
+      :arrival(index) => if expected.get(index) is some(arrival) { future.arrive(arrival.heading) }
+      :tick => {
+        _ = future.tick()
+        proof loading_goes_on(canal, before, future, lock, sure)
+        if not future.loading.has(lock) { return future.aboard.at(lock) }
+      }
+    }
+  }
+
+  none
+}
+
 spec fn heading_into(canal: PackedCanal, lock: Int) -> Heading {
   if canal.upper.contains(lock) { :down } else { :up }
 }
@@ -216,4 +249,61 @@ proof fn late_boat_is_no_gain(
     now.now,
     min(now.now + cruise_ticks, deadline),
   )
+}
+
+// The boats that are at the level gate, or that will be after this many ticks.
+spec fn moored_after(canal: PackedCanal, lock: Int, wait: Int) -> Int {
+  lanes = canal.lanes(heading_into(canal, lock))
+  lanes.moored_count(lock) + lanes.due_count(lock, canal.now, canal.now + wait)
+}
+
+spec fn is_still_loading(boats: Int, wait: Int) -> Bool {
+  boats > 0 and wait <= boats * passage_ticks + wide_open
+}
+
+// Until this many boats have come, those that have come keep the gate from shutting.
+spec fn is_sure(canal: PackedCanal, lock: Int, load: Int) -> Bool {
+  load <= capacity and every wait in 0..=cruise_ticks {
+    moored_after(canal, lock, wait) >= load
+      or is_still_loading(moored_after(canal, lock, wait), wait)
+  }
+}
+
+// The lock has every boat that was due since `start`, and those aboard each took a passage to go
+// in.
+spec fn is_loading_since(start: PackedCanal, canal: PackedCanal, lock: Int) -> Bool {
+  (heading, works, wait) = (heading_into(start, lock), canal.works(lock), canal.now - start.now)
+  canal.lock_count == start.lock_count
+    and wait >= 0
+    and works.stage is :loading
+    and heading_into(canal, lock) == heading
+    and works.aboard + canal.lanes(heading).moored_count(lock)
+      >= moored_after(start, lock, min(wait, cruise_ticks))
+    and wait + works.passing >= works.aboard * passage_ticks
+    and (works.aboard == 0
+      or wait + works.passing + works.gate >= works.aboard * passage_ticks + wide_open)
+    and every tick in canal.now..start.now + cruise_ticks {
+      canal.lanes(heading).is_due(lock, tick) == start.lanes(heading).is_due(lock, tick)
+    }
+}
+
+proof fn loading_goes_on(
+  start: PackedCanal,
+  before: PackedCanal,
+  now: PackedCanal,
+  lock: Int,
+  sure: Int,
+) {
+  require 0 <= lock < start.lock_count, is_sure(start, lock, sure)
+  require is_loading_since(start, before, lock), now.follows(before)
+  claim if now.works(lock).stage is :loading {
+    is_loading_since(start, now, lock)
+  } else {
+    now.works(lock).aboard >= sure
+  }
+
+  heading = heading_into(start, lock)
+  prove now.lane_follows(before, lock, heading)
+  prove now.works(lock).aboard + now.lanes(heading).moored_count(lock)
+    >= moored_after(start, lock, min(now.now - start.now, cruise_ticks))
 }
