@@ -1,6 +1,7 @@
 // The working model: boats on the waterway, and the moves that take them through a lock once the
 // keeper gives the word. Boats never overtake, so they're stored as counts and bits and not one by
 // one. That keeps the whole state to 26 bytes a lock, which the keeper copies to look ahead.
+import ./rules/lock { Sight, Works }
 import ./water { Side, Waterway, wide_open }
 
 // The boats that fit in a chamber.
@@ -20,7 +21,25 @@ pub inline fn Lane.is_empty(self) -> Bool { (@cruising | @moored) == 0 }
 
 pub fn Lane.boat_count(self) -> Int { @cruising.count_ones() + Int(@moored) }
 
+spec fn Lane.is_in_pond(self) -> Bool { @cruising < 1 << cruise_ticks }
+
+spec fn Lane.has_room(self) -> Bool { @cruising & 1 == 0 }
+
+// Says that this is `before`, with each boat a tick further on.
+spec fn Lane.follows(self, before: Lane) -> Bool {
+  @is_in_pond() and @has_room() and @boat_count() == before.boat_count()
+}
+
+inline fn Lane.set_off(edit self) {
+  proved require @is_in_pond() and @has_room()
+  claim @is_in_pond() and @boat_count() == (old self).boat_count() + 1 by bits
+
+  @cruising |= 1
+}
+
 inline fn Lane.cruise(edit self) {
+  claim if (old self).is_in_pond() { @follows(old self) } by bits
+
   moved = @cruising <<% 1
   @moored += moved >> cruise_ticks
   @cruising = moved & ((1 << cruise_ticks) - 1)
@@ -64,18 +83,79 @@ pub type Canal {
   // A gate is wide open for as long as a boat is passing it, and no chamber is overloaded.
   claim every i in 0..@locks.size { is_in_order(@locks[i], @waterway.chambers[i].gate) }
 
+  // No boat appears or vanishes, and none turns round.
+  claim @boats_inside == @boats_at_locks(:down) + @boats_at_locks(:up)
+  claim every pub method except [arrive] { @has_same_boats(old self) }
+
+  // This is why that stays true.
+  claim every i in 0..@locks.size { @is_worked_in_order(i) }
+  claim @out_at_bottom.is_in_pond() and @out_at_top.is_in_pond()
+
 spec fn is_in_order(lock: Lock, gate: u8) -> Bool {
   (lock.passing == 0 or gate == wide_open) and lock.aboard <= capacity
 }
 
+spec fn Lock.boats(self, heading: Heading) -> Int {
+  lane = if heading is :down { @above } else { @below }
+  lane.boat_count() + if @heading == heading { Int(@aboard) } else { 0 }
+}
+
+spec fn Canal.boats_at_locks(self, heading: Heading) -> Int {
+  @locks.sum(lock => lock.boats(heading))
+}
+
+// All the boats with this heading, including those that are through.
+pub spec fn Canal.boats(self, heading: Heading) -> Int {
+  @boats_at_locks(heading)
+    + (if heading is :down { @out_at_bottom } else { @out_at_top }).boat_count()
+}
+
+spec fn Canal.has_same_boats(self, other: Canal) -> Bool {
+  @boats(:down) == other.boats(:down) and @boats(:up) == other.boats(:up)
+}
+
+pub spec fn Canal.works(self, index: Int) -> Works {
+  require 0 <= index < @locks.size
+
+  (lock, chamber) = (@locks[index], @waterway.chambers[index])
+  Works {
+    stage: lock.stage,
+    is_upper: chamber.side is :upper,
+    gate: chamber.gate,
+    aboard: lock.aboard,
+    passing: lock.passing,
+  }
+}
+
+spec fn Canal.is_worked_in_order(self, index: Int) -> Bool {
+  require 0 <= index < @locks.size
+
+  (lock, works) = (@locks[index], @works(index))
+  works.is_in_order()
+    and (lock.stage is :resting or works.is_bound_up() == (lock.heading is :up))
+    and lock.above.is_in_pond()
+    and lock.below.is_in_pond()
+}
+
+// No boat has yet come out of the lock in this tick.
+spec fn Canal.has_room_beyond(self, index: Int) -> Bool {
+  require 0 <= index < @locks.size
+
+  (if index + 1 < @locks.size { @locks[index + 1].above } else { @out_at_bottom }).has_room()
+    and (if index > 0 { @locks[index - 1].below } else { @out_at_top }).has_room()
+}
+
 pub fn Canal.new(lock_count: Size) -> Canal {
   require lock_count >= 1
+  claim result.boats(:down) == 0 and result.boats(:up) == 0
 
   Canal { waterway: Waterway.new(lock_count), locks: List.filled(lock_count, Lock {}) }
 }
 
 // A boat moors at the first lock on its way.
 pub fn Canal.arrive(edit self, heading: Heading) {
+  claim every way: Heading { @boats(way) == (old self).boats(way) + Int(way == heading) }
+
   match heading {
     :down => @locks[0].above.moored += 1
     :up => @locks[@locks.size - 1].below.moored += 1
@@ -88,8 +168,8 @@ pub fn Canal.arrive(edit self, heading: Heading) {
 pub fn Canal.start(edit self, lock: Size) {
   require lock < @locks.size and @locks[lock].stage is :resting
 
-  @locks[lock].stage = :loading
   @locks[lock].heading = if @side(lock) is :upper { :down } else { :up }
+  @locks[lock].stage = :loading
 }
 
 // The side that the lock's water is at, or is moving to.
@@ -118,12 +198,11 @@ pub fn Canal.tick(edit self) {
   @waterway.flow()
   @out_at_bottom.cruise()
   @out_at_top.cruise()
-  for edit lock in @locks {
-    lock.above.cruise()
-    lock.below.cruise()
-  }
-
+  cruise_all(edit @locks)
   for lock in 0..@locks.size {
+    invariant @locks.size == old @locks.size and @has_same_boats(old self)
+    invariant every i in lock..@locks.size { @has_room_beyond(i) }
+
     match @locks[lock].stage {
       :resting => {}
       :loading => @load(lock)
@@ -135,8 +214,30 @@ pub fn Canal.tick(edit self) {
   }
 }
 
+spec fn Lock.follows(self, before: Lock) -> Bool {
+  self == Lock { ..before, above: @above, below: @below }
+    and @above.follows(before.above)
+    and @below.follows(before.below)
+}
+
+inline fn cruise_all(edit locks: [Lock]) {
+  proved require every lock in locks { lock.above.is_in_pond() and lock.below.is_in_pond() }
+  claim every i in 0..locks.size { locks[i].follows((old locks)[i]) }
+  claim locks.sum(lock => lock.boats(:down)) == (old locks).sum(lock => lock.boats(:down))
+  claim locks.sum(lock => lock.boats(:up)) == (old locks).sum(lock => lock.boats(:up))
+
+  for edit lock in locks {
+    lock.above.cruise()
+    lock.below.cruise()
+  }
+}
+
 // A latecomer is let in for as long as there's room, even if the gate has to swing back.
 inline fn Canal.load(edit self, index: Size) {
+  proved require index < @locks.size and @locks[index].stage is :loading
+  claim @locks.size == old @locks.size and @has_same_boats(old self)
+  claim every i in index + 1..@locks.size { @has_room_beyond(i) == (old self).has_room_beyond(i) }
+
   chamber = @waterway.chambers[index]
   edit lock = @locks[index]
   if lock.passing > 0 {
@@ -157,6 +258,12 @@ inline fn Canal.load(edit self, index: Size) {
 
 // The gate is left open afterward, ready for a boat that's going the other way.
 inline fn Canal.unload(edit self, index: Size) {
+  proved require index < @locks.size
+    and @locks[index].stage is :unloading
+    and @has_room_beyond(index)
+  claim @locks.size == old @locks.size and @has_same_boats(old self)
+  claim every i in index + 1..@locks.size { @has_room_beyond(i) == (old self).has_room_beyond(i) }
+
   if @waterway.chambers[index].gate < wide_open { return @waterway.open_gate(index) }
 
   edit lock = @locks[index]
@@ -165,20 +272,17 @@ inline fn Canal.unload(edit self, index: Size) {
 
   lock.aboard -= 1
   if lock.aboard == 0 { lock.stage = :resting }
-  @set_off(index, lock.heading)
-}
 
-// Puts a boat that has left a lock at the start of the next pond.
-inline fn Canal.set_off(edit self, lock: Size, heading: Heading) {
-  match heading {
-    :down if lock + 1 < @locks.size => @locks[lock + 1].above.cruising |= 1
-    :up if lock > 0 => @locks[lock - 1].below.cruising |= 1
+  // The boat is put at the start of the next pond.
+  match lock.heading {
+    :down if index + 1 < @locks.size => @locks[index + 1].above.set_off()
+    :up if index > 0 => @locks[index - 1].below.set_off()
     :down => {
-      @out_at_bottom.cruising |= 1
+      @out_at_bottom.set_off()
       @boats_inside -= 1
     }
     :up => {
-      @out_at_top.cruising |= 1
+      @out_at_top.set_off()
       @boats_inside -= 1
     }
   }

@@ -55,7 +55,9 @@ spec fn volume(ponds: [u16], chambers: [Chamber]) -> Int {
 }
 
 spec fn has_same_gates(now: [Chamber], before: [Chamber]) -> Bool {
-  now.size == before.size and every i in 0..now.size { now[i].gate == before[i].gate }
+  now.size == before.size and every i in 0..now.size {
+    now[i].gate == before[i].gate and now[i].side == before[i].side
+  }
 }
 
 // How far the surface drops across a gate, times `pond_area`.
