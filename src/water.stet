@@ -3,6 +3,9 @@
 //
 // Volumes are in millilitres. Heights are in hundredths of a millimetre, which is how far one
 // millilitre raises a chamber, so a chamber's volume is also its depth.
+part proofs/water
+
+import ./rules/pond { Flows, Joints, Pond, joint, sluiced }
 
 // A pond has the surface of this many chambers.
 pub const pond_area = 6
@@ -92,6 +95,17 @@ spec fn is_sound(above: Int, chamber: Chamber, below: Int) -> Bool {
   }
 }
 
+// The end ponds have the same stand-ins for their missing chambers as in the packed water.
+pub spec fn Waterway.pond(self, n: Int) -> Pond {
+  require 0 <= n < @ponds.size
+
+  Pond {
+    water: @ponds[n],
+    chamber_above: if n > 0 { @chambers[n - 1].water } else { bank },
+    chamber_below: if n < @chambers.size { @chambers[n].water } else { usual_depth },
+  }
+}
+
 // Every chamber starts empty, which is level with the pond below, and with its gates shut.
 pub fn Waterway.new(lock_count: Size) -> Waterway {
   require lock_count >= 1
@@ -105,6 +119,10 @@ pub fn Waterway.new(lock_count: Size) -> Waterway {
 // Lets a tick's worth of water through the pump, the sluices and the open gates.
 pub fn Waterway.flow(edit self) {
   claim has_same_gates(@chambers, old @chambers)
+  claim @pumped == old @pumped + if (old self).is_pumping() { pump_rate } else { 0 }
+
+  // Each pond follows the rule that the packed water does.
+  claim every n in 0..@ponds.size { @pond(n) == (old self).next_pond(n) }
 
   if @is_pumping() {
     @ponds[@chambers.size] -= pump_rate
@@ -112,8 +130,15 @@ pub fn Waterway.flow(edit self) {
     @pumped += pump_rate
   }
 
+  spec pumped = Levels { ponds: @ponds, chambers: @chambers }
   run_sluices(edit @ponds, edit @chambers)
+  spec sluiced_levels = Levels { ponds: @ponds, chambers: @chambers }
   level_open_gates(edit @ponds, edit @chambers)
+  prove every n in 0..@ponds.size { @pond(n) == (old self).next_pond(n) } by {
+    passes_make_the_flows(old self, pumped, sluiced_levels, n - 1)
+    passes_make_the_flows(old self, pumped, sluiced_levels, n)
+    passes_make_the_flows(old self, pumped, sluiced_levels, n + 1)
+  }
 }
 
 // The pump runs whenever the bottom pond is deeper than the top one, and stops short of
@@ -171,16 +196,20 @@ pub fn Waterway.turn(edit self, lock: Size) -> Bool {
 }
 
 inline fn run_sluices(edit ponds: [u16], edit chambers: [Chamber]) {
+  spec before = Levels { ponds: old ponds, chambers: old chambers }
   require ponds.size == chambers.size + 1
   proved require is_safe(ponds, chambers) and are_open_pairs_level(ponds, chambers)
   claim is_safe(ponds, chambers) and are_open_pairs_level(ponds, chambers)
   claim volume(ponds, chambers) == volume(old ponds, old chambers)
   claim has_same_gates(chambers, old chambers)
+  claim has_passed(ponds, chambers, before, :sluice, chambers.size)
   claim never panics
 
   for lock in 0..chambers.size {
     invariant is_safe(ponds, chambers) and are_open_pairs_level(ponds, chambers)
     invariant volume(ponds, chambers) == volume(old ponds, old chambers)
+    invariant has_same_gates(chambers, old chambers)
+    invariant has_passed(ponds, chambers, before, :sluice, lock)
 
     head = head_at(ponds, chambers, lock)
     if chambers[lock].gate == 0 and head > pond_area {
@@ -191,17 +220,21 @@ inline fn run_sluices(edit ponds: [u16], edit chambers: [Chamber]) {
 
 // An open gate makes one body of water, so its chamber follows whatever the pond has just done.
 inline fn level_open_gates(edit ponds: [u16], edit chambers: [Chamber]) {
+  spec before = Levels { ponds: old ponds, chambers: old chambers }
   require ponds.size == chambers.size + 1
   proved require is_safe(ponds, chambers) and are_open_pairs_level(ponds, chambers)
   claim is_safe(ponds, chambers)
   claim every i in 0..chambers.size { is_shut_or_level(ponds, chambers, i) }
   claim volume(ponds, chambers) == volume(old ponds, old chambers)
   claim has_same_gates(chambers, old chambers)
+  claim has_passed(ponds, chambers, before, :gate, chambers.size)
   claim never panics
 
   for lock in 0..chambers.size {
     invariant is_safe(ponds, chambers) and are_open_pairs_level(ponds, chambers)
     invariant volume(ponds, chambers) == volume(old ponds, old chambers)
+    invariant has_same_gates(chambers, old chambers)
+    invariant has_passed(ponds, chambers, before, :gate, lock)
 
     // The gates that have been visited stay level, as a later one never moves their pond.
     invariant every i in 0..lock { is_shut_or_level(ponds, chambers, i) }

@@ -9,7 +9,7 @@ import masks
 import ../water { bank, draught, lift, pond_area, pump_rate, usual_depth }
 import ./lock_set { LockCount, LockSet, word_bits, word_count }
 import ../rules/pond {
-  Flows, Joint, Joints, Pond, heads_fall_slowly, sluiced, ticks_to_level, untouched,
+  Flows, Joint, Joints, Pond, heads_fall_slowly, joint, sluiced, ticks_to_level, untouched,
 }
 import ./sluice { amount_to_level, sluice_flow }
 
@@ -40,8 +40,7 @@ data Ponds {
 pub data Settings { upper: LockSet, open: LockSet }
 
 pub spec fn Settings.joint(self, lock: Int, is_upper: Bool) -> Joint {
-  if lock < 0 or @upper.contains(lock) != is_upper { return :apart }
-  if @open.contains(lock) { :gate } else { :sluice }
+  joint(lock >= 0 and @upper.contains(lock) == is_upper, @open.contains(lock))
 }
 
 pub spec fn Settings.joints(self, pond: Int) -> Joints {

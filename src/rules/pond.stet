@@ -72,6 +72,10 @@ pub type Joint = apart | sluice | gate
 
 pub spec data Joints { inlet: Joint = :apart, outlet: Joint = :apart }
 
+pub spec fn joint(is_drawn: Bool, is_open: Bool) -> Joint {
+  if not is_drawn { :apart } else if is_open { :gate } else { :sluice }
+}
+
 // The pond is within its depths, the surface never steps up, and both chambers can finish leveling.
 pub spec fn Pond.is_sound(self, joints: Joints) -> Bool {
   pond_area * draught <= @water <= pond_area * bank
