@@ -1,7 +1,9 @@
 // The working model: boats on the waterway, and the moves that take them through a lock once the
 // keeper gives the word. Boats never overtake, so they're stored as counts and bits and not one by
 // one. That keeps the whole state to 26 bytes a lock, which the keeper copies to look ahead.
-import ./rules/lock { Sight, Works }
+part proofs/canal
+
+import ./rules/lock { Sight, Works, lock_before }
 import ./water { Side, Waterway, wide_open }
 
 // The boats that fit in a chamber.
@@ -21,18 +23,28 @@ pub inline fn Lane.is_empty(self) -> Bool { (@cruising | @moored) == 0 }
 
 pub fn Lane.boat_count(self) -> Int { @cruising.count_ones() + Int(@moored) }
 
+// Says whether a boat moors in the tick that's this many after the next.
+pub spec fn Lane.is_due(self, wait: Int) -> Bool {
+  0 <= wait < cruise_ticks and has_bit32(@cruising, cruise_ticks - 1 - wait)
+}
+
 spec fn Lane.is_in_pond(self) -> Bool { @cruising < 1 << cruise_ticks }
 
 spec fn Lane.has_room(self) -> Bool { @cruising & 1 == 0 }
 
 // Says that this is `before`, with each boat a tick further on.
 spec fn Lane.follows(self, before: Lane) -> Bool {
-  @is_in_pond() and @has_room() and @boat_count() == before.boat_count()
+  @is_in_pond()
+    and @has_room()
+    and @boat_count() == before.boat_count()
+    and @moored == before.moored + Int(before.is_due(0))
+    and @cruising == (before.cruising <<% 1) & ((1 << cruise_ticks) - 1)
 }
 
 inline fn Lane.set_off(edit self) {
   proved require @is_in_pond() and @has_room()
   claim @is_in_pond() and @boat_count() == (old self).boat_count() + 1 by bits
+  claim self == Lane { ..old self, cruising: old @cruising | 1 }
 
   @cruising |= 1
 }
@@ -127,6 +139,64 @@ pub spec fn Canal.works(self, index: Int) -> Works {
   }
 }
 
+pub spec fn Canal.lane(self, lock: Int, heading: Heading) -> Lane {
+  require 0 <= lock < @locks.size
+
+  if heading is :down { @locks[lock].above } else { @locks[lock].below }
+}
+
+// Says whether a boat with this heading comes out of the lock in the next tick.
+pub spec fn Canal.lets_out(self, lock: Int, heading: Heading) -> Bool {
+  0 <= lock < @locks.size
+    and @works(lock).lets_boat_out()
+    and @works(lock).is_upper == (heading is :up)
+}
+
+// What a lock found in the tick that led from `before` to this canal.
+pub spec fn Canal.sight(self, before: Canal, lock: Int) -> Sight {
+  require 0 <= lock < @locks.size and @locks.size == before.locks.size
+
+  is_upper = before.works(lock).is_upper
+  lane = before.lane(lock, if is_upper { :down } else { :up })
+  sight_of(@waterway, lock, is_upper, lane.moored > 0 or lane.is_due(0))
+}
+
+spec fn sight_of(waterway: Waterway, lock: Int, is_upper: Bool, has_boat_at_gate: Bool) -> Sight {
+  require 0 <= lock < waterway.chambers.size
+
+  (above, below) = (waterway.pond(lock), waterway.pond(lock + 1))
+  Sight {
+    has_boat_at_gate,
+    is_level: (if is_upper { above.head_out() } else { below.head_in() }) <= water.pond_area,
+    is_unsafe_to_turn: if is_upper { below.is_full() } else { above.is_dry() },
+  }
+}
+
+pub spec fn Canal.lane_follows(self, before: Canal, lock: Int, heading: Heading) -> Bool {
+  require 0 <= lock < @locks.size and @locks.size == before.locks.size
+
+  (lane, was, works) = (@lane(lock, heading), before.lane(lock, heading), before.works(lock))
+  has_boarded = works.takes_boat(@sight(before, lock)) and works.is_upper == (heading is :down)
+  lane.moored == was.moored + Int(was.is_due(0)) - Int(has_boarded)
+    and lane.is_due(cruise_ticks - 1) == before.lets_out(lock_before(lock, heading), heading)
+    and every wait in 0..cruise_ticks - 1 { lane.is_due(wait) == was.is_due(wait + 1) }
+}
+
+// Says that this is what `before` becomes in a tick.
+pub spec fn Canal.follows(self, before: Canal) -> Bool {
+  @locks.size == before.locks.size
+    and @boats_inside
+      == before.boats_inside
+        - Int(before.lets_out(@locks.size - 1, :down))
+        - Int(before.lets_out(0, :up))
+    and @waterway.follows(before.waterway)
+    and every n in 0..@locks.size {
+      @works(n) == before.works(n).next(@sight(before, n))
+        and @lane_follows(before, n, :down)
+        and @lane_follows(before, n, :up)
+    }
+}
+
 spec fn Canal.is_worked_in_order(self, index: Int) -> Bool {
   require 0 <= index < @locks.size
 
@@ -195,14 +265,21 @@ pub fn Canal.passages_left(self) -> Int {
 }
 
 pub fn Canal.tick(edit self) {
+  // The water, the locks and the lanes follow the rules that the packed canal's do, so a boat only
+  // goes in or out by a gate that's wide open.
+  claim @follows(old self)
+
   @waterway.flow()
   @out_at_bottom.cruise()
   @out_at_top.cruise()
   cruise_all(edit @locks)
+  spec ready = self
   for lock in 0..@locks.size {
     invariant @locks.size == old @locks.size and @has_same_boats(old self)
     invariant every i in lock..@locks.size { @has_room_beyond(i) }
+    invariant @has_worked(ready, 0, lock)
 
+    spec before = self
     match @locks[lock].stage {
       :resting => {}
       :loading => @load(lock)
@@ -211,7 +288,12 @@ pub fn Canal.tick(edit self) {
       }
       :unloading => @unload(lock)
     }
+
+    prove @has_worked(before, lock, lock + 1)
+    proof one_more_lock(ready, before, self, lock)
   }
+
+  proof all_locks(old self, ready, self)
 }
 
 spec fn Lock.follows(self, before: Lock) -> Bool {
@@ -235,6 +317,7 @@ inline fn cruise_all(edit locks: [Lock]) {
 // A latecomer is let in for as long as there's room, even if the gate has to swing back.
 inline fn Canal.load(edit self, index: Size) {
   proved require index < @locks.size and @locks[index].stage is :loading
+  claim @has_worked(old self, index, index + 1)
   claim @locks.size == old @locks.size and @has_same_boats(old self)
   claim every i in index + 1..@locks.size { @has_room_beyond(i) == (old self).has_room_beyond(i) }
 
@@ -261,6 +344,7 @@ inline fn Canal.unload(edit self, index: Size) {
   proved require index < @locks.size
     and @locks[index].stage is :unloading
     and @has_room_beyond(index)
+  claim @has_worked(old self, index, index + 1)
   claim @locks.size == old @locks.size and @has_same_boats(old self)
   claim every i in index + 1..@locks.size { @has_room_beyond(i) == (old self).has_room_beyond(i) }
 

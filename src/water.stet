@@ -106,6 +106,14 @@ pub spec fn Waterway.pond(self, n: Int) -> Pond {
   }
 }
 
+// Says that the water is what it was in `before`, a tick on, by the rule that the packed water
+// follows.
+pub spec fn Waterway.follows(self, before: Waterway) -> Bool {
+  @ponds.size == before.ponds.size
+    and @pumped == before.pumped + (if before.is_pumping() { pump_rate } else { 0 })
+    and every n in 0..@ponds.size { @pond(n) == before.next_pond(n) }
+}
+
 // Every chamber starts empty, which is level with the pond below, and with its gates shut.
 pub fn Waterway.new(lock_count: Size) -> Waterway {
   require lock_count >= 1
@@ -119,10 +127,7 @@ pub fn Waterway.new(lock_count: Size) -> Waterway {
 // Lets a tick's worth of water through the pump, the sluices and the open gates.
 pub fn Waterway.flow(edit self) {
   claim has_same_gates(@chambers, old @chambers)
-  claim @pumped == old @pumped + if (old self).is_pumping() { pump_rate } else { 0 }
-
-  // Each pond follows the rule that the packed water does.
-  claim every n in 0..@ponds.size { @pond(n) == (old self).next_pond(n) }
+  claim @follows(old self)
 
   if @is_pumping() {
     @ponds[@chambers.size] -= pump_rate

@@ -3,7 +3,7 @@
 part proofs/packed_canal
 
 import ../canal { Heading, Stage, capacity, cruise_ticks, passage_ticks }
-import ../rules/lock { Sight, Works }
+import ../rules/lock { Sight, Works, lock_before }
 import ../water { bank, draught, pond_area, usual_depth }
 import ./lanes { Lanes }
 import ./lock_set { Counts, LockCount, LockSet, Position }
@@ -95,11 +95,6 @@ pub spec fn PackedCanal.works(self, lock: Int) -> Works {
 
 pub spec fn PackedCanal.lanes(self, heading: Heading) -> Lanes {
   if heading is :down { @going_down } else { @going_up }
-}
-
-// The lock that a boat goes through before this one.
-pub spec fn lock_before(lock: Int, heading: Heading) -> Int {
-  if heading is :down { lock - 1 } else { lock + 1 }
 }
 
 // The boats with this heading that are making for the lock, moored at it or in it.

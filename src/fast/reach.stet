@@ -3,12 +3,13 @@
 part proofs/reach
 
 import ../canal { Heading, capacity, cruise_ticks, passage_ticks }
+import ../rules/lock { lock_before }
 import ../rules/pond { ticks_to_level }
 import ../timetable { Arrival, is_in_time_order }
 import ../water { wide_open }
 import ./lanes { Lanes, more_are_due_later, one_tick_later, same_are_due }
 import ./lock_set { LockSet, Position }
-import ./packed_canal { PackedCanal, lock_before }
+import ./packed_canal { PackedCanal }
 import ./packed_water { lock_levels_slowly }
 
 // No lock fills or empties in fewer ticks than this, whatever the ponds are like.

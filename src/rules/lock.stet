@@ -1,6 +1,11 @@
 // What happens at one lock in a tick. It's only for proofs.
-import ../canal { Stage, capacity, passage_ticks }
+import ../canal { Heading, Stage, capacity, passage_ticks }
 import ../water { wide_open }
+
+// The lock that a boat goes through before this one.
+pub spec fn lock_before(lock: Int, heading: Heading) -> Int {
+  if heading is :down { lock - 1 } else { lock + 1 }
+}
 
 // `passing` is the ticks until the boat in the gateway is clear of it.
 pub spec data Works { stage: Stage, is_upper: Bool, gate: Int, aboard: Int, passing: Int }

@@ -1,0 +1,91 @@
+// Why working the locks one after another is the same as working them all at once.
+part of canal
+
+// What a lock finds when the water has already flowed, and the boats have moved.
+spec fn Canal.present_sight(self, lock: Int) -> Sight {
+  require 0 <= lock < @locks.size
+
+  is_upper = @works(lock).is_upper
+  sight_of(@waterway, lock, is_upper, @lane(lock, if is_upper { :down } else { :up }).moored > 0)
+}
+
+// Says that this is `ready`, with the locks in a range worked.
+spec fn Canal.has_worked(self, ready: Canal, from: Int, to: Int) -> Bool {
+  last = @locks.size - 1
+  @locks.size == ready.locks.size
+    and @waterway.pumped == ready.waterway.pumped
+    and @boats_inside
+      == ready.boats_inside
+        - Int(from <= last < to and ready.lets_out(last, :down))
+        - Int(from <= 0 < to and ready.lets_out(0, :up))
+    and (every n in 0..=@locks.size { @waterway.pond(n) == ready.waterway.pond(n) })
+    and every n in 0..@locks.size {
+      @works(n)
+          == (if from <= n < to {
+            ready.works(n).next(ready.present_sight(n))
+          } else {
+            ready.works(n)
+          })
+        and @has_worked_lane(ready, from, to, n, :down)
+        and @has_worked_lane(ready, from, to, n, :up)
+    }
+}
+
+spec fn Canal.has_worked_lane(
+  self,
+  ready: Canal,
+  from: Int,
+  to: Int,
+  lock: Int,
+  heading: Heading,
+) -> Bool {
+  require 0 <= lock < @locks.size and @locks.size == ready.locks.size
+
+  (lane, was, works) = (@lane(lock, heading), ready.lane(lock, heading), ready.works(lock))
+  source = lock_before(lock, heading)
+  has_boarded = from <= lock < to
+    and works.takes_boat(ready.present_sight(lock))
+    and works.is_upper == (heading is :down)
+  has_set_off = from <= source < to and ready.lets_out(source, heading)
+  lane.moored == was.moored - Int(has_boarded)
+    and lane.cruising == if has_set_off { was.cruising | 1 } else { was.cruising }
+}
+
+proof fn one_more_lock(ready: Canal, before: Canal, now: Canal, lock: Int) {
+  require 0 <= lock < ready.locks.size,
+    before.has_worked(ready, 0, lock),
+    now.has_worked(before, lock, lock + 1)
+  claim now.has_worked(ready, 0, lock + 1)
+
+  prove before.works(lock) == ready.works(lock)
+    and before.present_sight(lock) == ready.present_sight(lock)
+}
+
+proof fn all_locks(before: Canal, ready: Canal, now: Canal) {
+  require ready.locks.size == before.locks.size,
+    ready.boats_inside == before.boats_inside,
+    ready.waterway.follows(before.waterway)
+  require every n in 0..ready.locks.size {
+    ready.works(n) == before.works(n) and ready.locks[n].follows(before.locks[n])
+  }
+
+  require now.has_worked(ready, 0, ready.locks.size)
+  claim now.follows(before)
+
+  prove every n in 0..now.locks.size { now.sight(before, n) == ready.present_sight(n) }
+  prove every n in 0..now.locks.size { now.lane_follows(before, n, :down) } by {
+    bits_move_on(before.lane(n, :down), ready.lane(n, :down), now.lane(n, :down))
+  }
+
+  prove every n in 0..now.locks.size { now.lane_follows(before, n, :up) } by {
+    bits_move_on(before.lane(n, :up), ready.lane(n, :up), now.lane(n, :up))
+  }
+}
+
+proof fn bits_move_on(before: Lane, ready: Lane, now: Lane) {
+  require ready.follows(before),
+    now.cruising == ready.cruising or now.cruising == ready.cruising | 1
+  claim every wait in 0..cruise_ticks - 1 { now.is_due(wait) == before.is_due(wait + 1) }
+  claim now.is_due(cruise_ticks - 1) == (now.cruising == ready.cruising | 1)
+  claim ready.cruising != ready.cruising | 1
+}
