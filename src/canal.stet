@@ -225,6 +225,14 @@ pub fn Canal.new(lock_count: Size) -> Canal {
 // A boat moors at the first lock on its way.
 pub fn Canal.arrive(edit self, heading: Heading) {
   claim every way: Heading { @boats(way) == (old self).boats(way) + Int(way == heading) }
+  claim @waterway == old @waterway and @boats_inside == old @boats_inside + 1
+  claim @locks.size == old @locks.size and every n in 0..@locks.size {
+    @works(n) == (old self).works(n) and every way: Heading {
+      (lane, was) = (@lane(n, way), (old self).lane(n, way))
+      is_first = n == if way is :down { 0 } else { @locks.size - 1 }
+      lane.cruising == was.cruising and lane.moored == was.moored + Int(way == heading and is_first)
+    }
+  }
 
   match heading {
     :down => @locks[0].above.moored += 1
@@ -237,6 +245,12 @@ pub fn Canal.arrive(edit self, heading: Heading) {
 // The keeper's only order: take in whoever is waiting at the level gate, and turn the lock.
 pub fn Canal.start(edit self, lock: Size) {
   require lock < @locks.size and @locks[lock].stage is :resting
+  claim @waterway == old @waterway and @boats_inside == old @boats_inside
+  claim @locks == (old @locks).with_item_at(lock, Lock {
+    ..(old @locks)[lock],
+    stage: :loading,
+    heading: @locks[lock].heading,
+  })
 
   @locks[lock].heading = if @side(lock) is :upper { :down } else { :up }
   @locks[lock].stage = :loading

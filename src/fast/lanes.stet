@@ -53,6 +53,10 @@ pub spec fn Lanes.is_due(self, lock: Int, tick: Int) -> Bool {
 pub spec fn Lanes.due_count(self, lock: Int, from: Int, to: Int) -> Int {
   decreases max(to - from, 0)
   claim result >= 0
+  claim if result > 0 {
+    any tick in from..to { @is_due(lock, tick) }
+  }
+
   claim every tick in from..to {
     if @is_due(lock, tick) { result > 0 }
   }
@@ -120,7 +124,11 @@ pub inline fn Lanes.with_moored(self) -> LockSet {
   @moored.above_zero().plus(@long_queues.locks)
 }
 
-pub inline fn Lanes.with_cruising(self) -> LockSet { @cruising.above_zero() }
+pub inline fn Lanes.with_cruising(self) -> LockSet {
+  claim every n: Int { result.contains(n) == (@cruising_count(n) > 0) }
+
+  @cruising.above_zero()
+}
 
 pub inline fn Lanes.with_boats(self) -> LockSet {
   claim every n: Int {

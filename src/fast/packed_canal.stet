@@ -1,13 +1,15 @@
 // The same canal as in canal.stet, and the routine of routine.stet, with every lock moved at once.
 // Where those have a field for each lock, this has the set of locks for which it's true.
-part proofs/packed_canal
+part proofs/packed_canal, proofs/same_canal
 
-import ../canal { Heading, Stage, capacity, cruise_ticks, passage_ticks }
+import ../canal { Canal, Heading, Lane, Stage, capacity, cruise_ticks, passage_ticks }
+import ../routine
 import ../rules/lock { Sight, Works, lock_before }
+import ../rules/pond { Pond, untouched }
 import ../water { bank, draught, pond_area, usual_depth }
 import ./lanes { Lanes }
 import ./lock_set { Counts, LockCount, LockSet, Position }
-import ./packed_water { PackedWater, Settings, may_change, stays_safe }
+import ./packed_water { PackedWater, Settings, may_change, same_ponds_follow, stays_safe }
 
 // This is the least power of two that's above `passage_ticks`.
 const history = 8
@@ -63,6 +65,7 @@ pub type PackedCanal {
   // This is why that stays true.
   claim every n in 0..@lock_count { @is_lane_in_order(n, :down) and @is_lane_in_order(n, :up) }
   claim every n: Int { @is_clearing_in_order(n) }
+  claim every n in 0..@lock_count { @refused.contains(n) == @is_refused(n) }
   claim @water.lock_count == @lock_count
   claim @water.is_set_for(@water.settings()) and @water.is_safe(@water.settings())
   claim every n: Int {
@@ -144,6 +147,8 @@ pub spec fn PackedCanal.sight(self, before: PackedCanal, lock: Int) -> Sight {
 pub spec fn PackedCanal.follows(self, before: PackedCanal) -> Bool {
   @lock_count == before.lock_count
     and @now == before.now + 1
+    and @water.pumped
+      == before.water.pumped + (if before.water.is_pumping { water.pump_rate } else { 0 })
     and (every n in 0..=@lock_count { @water.pond(n) == before.water.next_pond(n) })
     and every n in 0..@lock_count {
       @works(n) == before.works(n).next(@sight(before, n))
@@ -186,6 +191,8 @@ pub spec fn PackedCanal.is_joined_from(self, before: PackedCanal, heading: Headi
 pub data Moves { turned: LockSet, boarded: LockSet, left: LockSet }
 
 pub fn PackedCanal.new(lock_count: LockCount, now: Size) -> PackedCanal {
+  claim result.lock_count == lock_count and result.is_as_in_the_morning()
+
   canal = PackedCanal {
     water: PackedWater.new(lock_count),
     locks: LockSet.first_locks(lock_count),
@@ -226,10 +233,17 @@ pub inline fn PackedCanal.stalled(self) -> LockSet { @loading.among(@refused) }
 
 // The locks that there's a reason to start now.
 pub inline fn PackedCanal.wanted(self) -> LockSet {
+  claim every n in 0..@lock_count { result.contains(n) == @is_wanted(n, @is_next_to_stalled(n)) }
+
   @wanted_if(if @stalled().is_empty() { LockSet.empty() } else { @next_to_stalled() })
 }
 
 inline fn PackedCanal.wanted_if(self, needed_for_water: LockSet) -> LockSet {
+  claim @are_resting(result)
+  claim every n in 0..@lock_count {
+    result.contains(n) == @is_wanted(n, needed_for_water.contains(n))
+  }
+
   near_moored = @upper.choose(@going_down.with_moored(), @going_up.with_moored())
   near_cruising = @upper.choose(@going_down.with_cruising(), @going_up.with_cruising())
   far = @upper.choose(@going_up.with_boats(), @going_down.with_boats())
@@ -238,6 +252,8 @@ inline fn PackedCanal.wanted_if(self, needed_for_water: LockSet) -> LockSet {
 
 // The locks above those that are short of water, and below those that have nowhere to empty.
 inline fn PackedCanal.next_to_stalled(self) -> LockSet {
+  claim every n in 0..@lock_count { result.contains(n) == @is_next_to_stalled(n) }
+
   (dry, flooded) = (@stalled().minus(@upper), @stalled().among(@upper))
   var neighbors = dry.moved_up().plus(flooded.moved_down())
   if not @water.is_pumping {
@@ -368,6 +384,11 @@ pub simd fn PackedCanal.tick(edit self) -> Moves {
   }
 
   @refused = gauges.is_level.among(gauges.is_unsafe_to_turn).minus(@gates.above_zero())
+  prove every n in 0..@lock_count {
+    if turned.contains(n) { @water.head(n, @upper.contains(n)) > pond_area }
+  }
+
+  prove every n in 0..@lock_count { @refused.contains(n) == @is_refused(n) }
 
   // A boat counts as aboard from the start of its passage in, to the end of its passage out.
   entering_gateway = opening.among(wide_open).minus(@passing)

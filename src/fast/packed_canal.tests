@@ -1,5 +1,3 @@
-import ../canal { Canal }
-import ../routine
 import ./packed_water { expect_same_water }
 
 fn expect_same(packed: PackedCanal, plain: Canal) {
@@ -86,4 +84,11 @@ test "boats cross from one word of locks to the next as on the plain canal" {
   }
 
   while plain.boats_inside > 0 { tick_both(edit packed, edit plain, LockSet {}) }
+}
+
+// Its claims would hold too if it played nothing.
+test "the orders that the proof is about are really played" {
+  (packed, plain) = play_both(1, 0, [Order.arrive(:up), :start(0)] + List.filled(100, Order.tick))
+  expect_same(packed, plain)
+  expect plain.turns == 1 and plain.out_at_top.moored == 1
 }

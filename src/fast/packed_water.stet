@@ -6,7 +6,7 @@
 part proofs/packed_water
 
 import masks
-import ../water { bank, draught, lift, pond_area, pump_rate, usual_depth }
+import ../water { Waterway, bank, draught, lift, pond_area, pump_rate, usual_depth }
 import ./lock_set { LockCount, LockSet, word_bits, word_count }
 import ../rules/pond {
   Flows, Joint, Joints, Pond, heads_fall_slowly, joint, sluiced, ticks_to_level, untouched,
@@ -121,7 +121,7 @@ pub spec fn may_change(water: PackedWater, from: Settings, to: Settings, lock: I
 }
 
 pub fn PackedWater.new(lock_count: LockCount) -> PackedWater {
-  claim result.lock_count == lock_count
+  claim result.lock_count == lock_count and result.pumped == 0
   claim every n in 1..=lock_count { result.pond(n) == untouched() }
   claim result.pond(0) == Pond { ..untouched(), chamber_above: bank }
   claim result.volume() == ((lock_count + 1) * pond_area + lock_count) * usual_depth
@@ -160,6 +160,7 @@ pub inline fn PackedWater.flow(edit self, guess: Settings) -> Gauges {
   claim @lock_count == old @lock_count and @is_in_order() and @is_safe(settings)
   claim @volume() == (old self).volume()
   claim every n in 0..=@lock_count { @pond(n) == (old self).next_pond(n) }
+  claim @pumped == old @pumped + if old @is_pumping { pump_rate } else { 0 }
   claim every n in 0..@lock_count {
     is_upper = settings.upper.contains(n)
     result.is_level.contains(n) == (@head(n, is_upper) <= pond_area)
@@ -216,7 +217,7 @@ pub inline fn PackedWater.set(edit self, settings: Settings, running: LockSet) {
     running.contains(n) or @head(n, settings.upper.contains(n)) <= pond_area
   }
 
-  claim @lock_count == old @lock_count and @is_set_for(settings)
+  claim @lock_count == old @lock_count and @pumped == old @pumped and @is_set_for(settings)
   claim every n in 0..=pond_count { @pond(n) == (old self).pond(n) }
   claim @volume() == (old self).volume() and @is_safe(@settings())
 

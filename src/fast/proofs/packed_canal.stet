@@ -43,3 +43,51 @@ spec fn PackedCanal.is_lane_in_order(self, lock: Int, heading: Heading) -> Bool 
     }
   }
 }
+
+spec fn PackedCanal.is_refused(self, lock: Int) -> Bool {
+  is_upper = @upper.contains(lock)
+  @gates.value(lock) == 0
+    and @water.head(lock, is_upper) <= pond_area
+    and @water.is_unsafe_to_turn(lock, is_upper)
+}
+
+spec fn PackedCanal.is_stalled(self, lock: Int, is_upper: Bool) -> Bool {
+  @loading.contains(lock) and @refused.contains(lock) and @upper.contains(lock) == is_upper
+}
+
+spec fn PackedCanal.is_next_to_stalled(self, lock: Int) -> Bool {
+  last = @lock_count - 1
+  @is_stalled(lock + 1, false)
+    or @is_stalled(lock - 1, true)
+    or (not @water.is_pumping
+      and ((lock == last and @is_stalled(0, false)) or (lock == 0 and @is_stalled(last, true))))
+}
+
+spec fn PackedCanal.is_wanted(self, lock: Int, is_needed_for_water: Bool) -> Bool {
+  (near, far) = if @upper.contains(lock) {
+    (@going_down, @going_up)
+  } else {
+    (@going_up, @going_down)
+  }
+
+  has_boat_beyond = far.moored_count(lock) + far.cruising_count(lock) > 0
+  @works(lock).stage is :resting
+    and (near.moored_count(lock) > 0
+      or (near.cruising_count(lock) == 0 and (has_boat_beyond or is_needed_for_water)))
+}
+
+spec fn PackedCanal.is_as_in_the_morning(self) -> Bool {
+  @boats_inside == 0
+    and @water.pumped == 0
+    and @water.pond(0) == Pond { ..untouched(), chamber_above: bank }
+    and (every n in 1..=@lock_count { @water.pond(n) == untouched() })
+    and (every heading: Heading {
+      every n in 0..@lock_count {
+        @lanes(heading).moored_count(n) == 0
+          and every tick: Int { not @lanes(heading).is_due(n, tick) }
+      }
+    })
+    and every n in 0..@lock_count {
+      @works(n) == Works { stage: :resting, is_upper: false, gate: 0, aboard: 0, passing: 0 }
+    }
+}

@@ -300,3 +300,19 @@ pub proof fn lock_levels_slowly(before: PackedWater, now: PackedWater, lock: Int
     heads_fall_slowly(before.head(lock, is_upper), -before.pumped_into(n))
   }
 }
+
+// The same ponds, joined in the same way, come to the same ponds a tick later.
+pub proof fn same_ponds_follow(packed: PackedWater, plain: Waterway) {
+  require packed.is_in_order(), packed.lock_count == plain.chambers.size
+  require every n in 0..=packed.lock_count {
+    packed.pond(n) == plain.pond(n) and packed.settings().joints(n) == plain.joints(n)
+  }
+
+  claim packed.is_pumping == plain.is_pumping()
+  claim every n in 0..=packed.lock_count { packed.next_pond(n) == plain.next_pond(n) }
+
+  prove every n in -1..=packed.lock_count + 1 { packed.due_flows(n) == plain.due_flows(n) } by {
+    unfold packed.due_flows(n)
+    unfold plain.due_flows(n)
+  }
+}

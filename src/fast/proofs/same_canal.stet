@@ -1,0 +1,170 @@
+// Why the packed canal is always in the same state as the plain one, if they're given the same
+// boats and the same orders. `play_both` isn't part of the program. It's there for its claims.
+part of packed_canal
+
+pub type Order = arrive(Heading) | start(Position) | tick
+
+pub fn play_both(lock_count: LockCount, now: Size, orders: [Order]) -> (PackedCanal, Canal) {
+  // The two have the same water, gates and boats, and have pumped the same amount.
+  claim result.0.is_same_as(result.1)
+
+  // Routine has a reason to start the same locks in both.
+  claim every n in 0..lock_count {
+    result.0.wanted().contains(n) == routine.is_wanted(result.1, n)
+  }
+
+  var packed = PackedCanal.new(lock_count, now), plain = Canal.new(lock_count)
+  prove plain.locks.size == lock_count
+  prove every n in 0..=lock_count { packed.water.pond(n) == plain.waterway.pond(n) }
+  prove every n in 0..lock_count { packed.works(n) == plain.works(n) }
+  prove every wait in 0..cruise_ticks { not Lane {}.is_due(wait) }
+  prove every n in 0..lock_count {
+    packed.has_same_lane(plain, n, :down) and packed.has_same_lane(plain, n, :up)
+  }
+
+  for order in orders {
+    invariant packed.lock_count == lock_count and packed.is_same_as(plain)
+
+    spec was_packed = packed
+    spec was_plain = plain
+    match order {
+      :arrive(heading) => {
+        packed.arrive(heading)
+        plain.arrive(heading)
+        prove every n in 0..lock_count { packed.has_same_lane(plain, n, :down) } by {
+          prove was_packed.has_same_lane(was_plain, n, :down)
+        }
+
+        prove every n in 0..lock_count { packed.has_same_lane(plain, n, :up) } by {
+          prove was_packed.has_same_lane(was_plain, n, :up)
+        }
+
+        prove packed.is_same_as(plain)
+      }
+      :start(lock) => if packed.resting().has(lock) {
+        packed.start(lock)
+        plain.start(lock)
+        prove every n in 0..lock_count { packed.works(n) == plain.works(n) }
+        prove packed.is_same_as(plain)
+      }
+      :tick => {
+        _ = packed.tick()
+        plain.tick()
+        proof same_after_a_tick(was_packed, was_plain, packed, plain)
+      }
+    }
+  }
+
+  prove every n in 0..lock_count { packed.wanted().contains(n) == routine.is_wanted(plain, n) } by {
+    same_are_wanted(packed, plain, n)
+  }
+
+  (packed, plain)
+}
+
+pub spec fn PackedCanal.is_same_as(self, plain: Canal) -> Bool {
+  @lock_count == plain.locks.size
+    and @boats_inside == plain.boats_inside
+    and @water.pumped == plain.waterway.pumped
+    and (every n in 0..=@lock_count { @water.pond(n) == plain.waterway.pond(n) })
+    and every n in 0..@lock_count {
+      @works(n) == plain.works(n)
+        and @has_same_lane(plain, n, :down)
+        and @has_same_lane(plain, n, :up)
+    }
+}
+
+spec fn PackedCanal.has_same_lane(self, plain: Canal, lock: Int, heading: Heading) -> Bool {
+  require 0 <= lock < plain.locks.size
+
+  (lanes, lane) = (@lanes(heading), plain.lane(lock, heading))
+  lanes.moored_count(lock) == lane.moored and every tick in @now..@now + cruise_ticks {
+    lanes.is_due(lock, tick) == lane.is_due(tick - @now)
+  }
+}
+
+proof fn same_after_a_tick(
+  was_packed: PackedCanal,
+  was_plain: Canal,
+  packed: PackedCanal,
+  plain: Canal,
+) {
+  require was_packed.is_same_as(was_plain), packed.follows(was_packed), plain.follows(was_plain)
+  require packed.boats_inside
+    == was_packed.boats_inside
+      - Int(was_packed.lets_out(packed.lock_count - 1, :down))
+      - Int(was_packed.lets_out(0, :up))
+  claim packed.is_same_as(plain)
+
+  same_ponds_follow(was_packed.water, was_plain.waterway)
+  prove every n in 0..=packed.lock_count { packed.water.pond(n) == plain.waterway.pond(n) }
+  prove every n in 0..packed.lock_count { packed.sight(was_packed, n) == plain.sight(was_plain, n) }
+  prove every n in -1..=packed.lock_count {
+    every heading: Heading {
+      was_packed.lets_out(n, heading) == was_plain.lets_out(n, heading)
+    }
+  }
+
+  prove every n in 0..packed.lock_count { packed.has_same_lane(plain, n, :down) } by {
+    same_lane_after_a_tick(was_packed, was_plain, packed, plain, n, :down)
+  }
+
+  prove every n in 0..packed.lock_count { packed.has_same_lane(plain, n, :up) } by {
+    same_lane_after_a_tick(was_packed, was_plain, packed, plain, n, :up)
+  }
+}
+
+proof fn same_lane_after_a_tick(
+  was_packed: PackedCanal,
+  was_plain: Canal,
+  packed: PackedCanal,
+  plain: Canal,
+  lock: Int,
+  heading: Heading,
+) {
+  source = lock_before(lock, heading)
+
+  require 0 <= lock < plain.locks.size,
+    plain.locks.size == was_plain.locks.size,
+    packed.now == was_packed.now + 1
+  require was_packed.has_same_lane(was_plain, lock, heading),
+    was_packed.works(lock) == was_plain.works(lock)
+  require packed.lane_follows(was_packed, lock, heading),
+    plain.lane_follows(was_plain, lock, heading)
+  require packed.sight(was_packed, lock) == plain.sight(was_plain, lock)
+  require was_packed.lets_out(source, heading) == was_plain.lets_out(source, heading)
+
+  claim packed.has_same_lane(plain, lock, heading)
+
+  prove every tick in packed.now..packed.now + cruise_ticks - 1 {
+    plain.lane(lock, heading).is_due(tick - packed.now)
+      == was_plain.lane(lock, heading).is_due(tick - was_packed.now)
+  }
+}
+
+proof fn same_are_cruising(packed: PackedCanal, plain: Canal, lock: Int, heading: Heading) {
+  require packed.is_same_as(plain), 0 <= lock < packed.lock_count
+  claim (packed.lanes(heading).cruising_count(lock) == 0)
+    == (plain.lane(lock, heading).cruising == 0)
+
+  (lanes, lane) = (packed.lanes(heading), plain.lane(lock, heading))
+  prove lanes.is_in_order(lock, packed.now) and packed.has_same_lane(plain, lock, heading)
+  unfold lanes.is_in_order(lock, packed.now)
+  prove (lane.cruising == 0) == every wait in 0..cruise_ticks { not lane.is_due(wait) }
+  prove every wait in 0..cruise_ticks { lanes.is_due(lock, packed.now + wait) == lane.is_due(wait) }
+}
+
+proof fn same_are_wanted(packed: PackedCanal, plain: Canal, lock: Int) {
+  require packed.is_same_as(plain), 0 <= lock < packed.lock_count
+  claim packed.wanted().contains(lock) == routine.is_wanted(plain, lock)
+
+  same_are_cruising(packed, plain, lock, :down)
+  same_are_cruising(packed, plain, lock, :up)
+  prove packed.water.is_pumping == plain.waterway.is_pumping()
+  prove every n in 0..packed.lock_count {
+    (plain.stall(n) == :would_ground)
+        == (packed.stalled().contains(n) and not packed.upper.contains(n))
+      and (plain.stall(n) == :would_flood)
+        == (packed.stalled().contains(n) and packed.upper.contains(n))
+  }
+}
