@@ -1,6 +1,9 @@
 import ./canal { Heading }
 import ./clock { hour, minute }
-import ./day { Day }
+import ./day { Day, Summary }
+import ./fast/agenda
+import ./logbook { Waits }
+import ./plain_keeper { Booking, PlainDay, PlainHold }
 import ./timetable { Timetable }
 
 // Each boat's time is in minutes after 08:00.
@@ -85,4 +88,62 @@ test "on a canal too long to see the end of, putting work off doesn't pass for a
   routine_day = finished(Day.new(32, 0, timetable))
   thrifty_day = finished(Day.new(32, 255 * minute, timetable))
   expect thrifty_day.logbook.waits().total <= 3 * routine_day.logbook.waits().total
+}
+
+// Expects both keepers to choose as the plain one does. Returns the ticks that locks had holds for.
+fn compare_with_plain_keeper(lock_count: Size, patience: Size, timetable: Timetable) -> Int {
+  bookings =
+    timetable.arrivals.map(boat => Booking { due: boat.due, is_going_down: boat.heading is :down })
+  var day = Day.new(lock_count, patience, timetable), plain = PlainDay.new(lock_count, bookings)
+  var held_ticks = 0
+  while not plain.is_over() {
+    expect not day.is_over()
+    day.tick()
+    plain.tick(patience)
+    for n, hold in day.keeper.holds {
+      expect plain.holds[n] == hold.map(it => PlainHold {
+        since: it.since,
+        until: it.until,
+        turns_saved: it.turns_saved,
+      })
+
+      expect (plain.canal.locks[n].job is :idle) == (day.canal.locks[n].stage is :resting)
+      held_ticks += Int(hold is not none)
+    }
+  }
+
+  waits = plain.canal.boats.map(boat => boat.wait)
+  expected = Summary {
+    boats_arrived: bookings.size,
+    boats_through: bookings.size,
+    turns: plain.turns,
+    idle_turns: plain.idle_turns,
+    pumped: plain.canal.pumped,
+    waits: Waits { total: waits.sum(), longest: waits.max() else 0 },
+    last_departure: plain.last_departure,
+  }
+
+  expect day.is_over() and day.summary() == expected
+  expect agenda.both_days(lock_count, patience, timetable).1 == expected
+  held_ticks
+}
+
+type FewLocks = Int where 1 <= it <= 3
+type FewBoats = List<(u8, Heading)> where it.size <= 6
+
+test "both keepers choose as the plain one does" (
+  lock_count: FewLocks,
+  patience: u8,
+  boats: FewBoats,
+) {
+  arrivals = boats.map(((at, heading)) => Arrival { due: 3 * Int(at), heading })
+  _ = compare_with_plain_keeper(lock_count, patience, Timetable.new(arrivals))
+}
+
+test "so they do on a whole day" {
+  set_time_limit(120s)
+  (locks, boats, minutes, seed) =
+    each((4, 40, 30, 1), (2, 30, 255, 2), (16, 8, 60, 3), (5, 50, 10, 634))
+  expect compare_with_plain_keeper(locks, minutes * minute, Timetable.at_random(boats, u64(seed)))
+    > 0
 }

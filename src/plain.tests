@@ -38,8 +38,10 @@ pub fn PlainCanal.arrive(edit self, is_going_down: Bool) {
   })
 }
 
+pub fn PlainCanal.is_pumping(self) -> Bool { @ponds[@locks.size] - 80 >= @ponds[0] + 80 }
+
 pub fn PlainCanal.tick(edit self) {
-  if @ponds[@locks.size] - 80 >= @ponds[0] + 80 {
+  if @is_pumping() {
     @ponds[@locks.size] -= 80
     @ponds[0] += 80
     @pumped += 80
@@ -142,11 +144,14 @@ fn PlainCanal.work(edit self, n: Int) {
   }
 }
 
+pub fn PlainCanal.is_stalled(self, n: Int) -> Bool {
+  @locks[n].job is :take_in and @locks[n].gate == 0 and @drop(n) < 7 and not @is_safe_to_turn(n)
+}
+
 fn PlainCanal.is_waiting(self, boat: Boat) -> Bool {
   match boat.place {
     :moored(_) => true
-    :aboard(n) =>
-      @locks[n].job is :take_in and @locks[n].gate == 0 and @drop(n) < 7 and not @is_safe_to_turn(n)
+    :aboard(n) => @is_stalled(n)
     :cruising(_, _) | :gone => false
   }
 }
