@@ -28,6 +28,10 @@ pub data Hold { since: Int, until: Int, turns_saved: Int }
 
 // `patience` is the longest hold, in ticks. With none, the keeper just follows routine.
 pub type Keeper { patience: Size, pub readonly holds: List<Hold?> }
+  // No hold is for longer than the patience that was set.
+  claim every hold in @holds {
+    if hold is some(kept) { kept.until <= kept.since + @patience }
+  }
 
 pub fn Keeper.new(lock_count: Size, patience: Size) -> Keeper {
   Keeper { patience, holds: List.filled_by(lock_count, _ => none) }
@@ -36,8 +40,29 @@ pub fn Keeper.new(lock_count: Size, patience: Size) -> Keeper {
 // Gives this tick's orders. `expected` has the boats that have rung ahead and aren't here yet.
 // A hold stands until it runs out or another boat rings, and is then thought through again.
 pub fn Keeper.direct(edit self, edit canal: Canal, now: Int, expected: [Arrival]) {
+  require @holds.size == canal.locks.size
+  claim @patience == old @patience and canal.locks.size == old canal.locks.size
+
+  // A boat at a gate that's level is only kept waiting by a hold that hasn't run out.
+  claim every n in 0..canal.locks.size {
+    if is_keeping_a_boat(canal, n) { @holds.get(n) is some(some(hold)) and now < hold.until }
+  }
+
+  // Thinking a hold through again never starts its patience afresh.
+  claim every n in 0..canal.locks.size { keeps_count(old @holds, @holds, canal, n, now) }
+
   has_news = expected.last() is some(latest) and latest.due == now + notice
   for lock in 0..canal.locks.size {
+    invariant @patience == old @patience
+      and canal.locks.size == old canal.locks.size
+      and @holds.size == old @holds.size
+    invariant every n in lock..@holds.size { @holds[n] == (old @holds)[n] }
+    invariant every n in 0..lock {
+      if is_keeping_a_boat(canal, n) { @holds.get(n) is some(some(hold)) and now < hold.until }
+    }
+
+    invariant every n in 0..lock { keeps_count(old @holds, @holds, canal, n, now) }
+
     if not routine.is_wanted(canal, lock) {
       if canal.locks[lock].is_deserted() { @holds[lock] = none }
       continue
@@ -49,6 +74,26 @@ pub fn Keeper.direct(edit self, edit canal: Canal, now: Int, expected: [Arrival]
   }
 }
 
+spec fn is_keeping_a_boat(canal: Canal, lock: Int) -> Bool {
+  require 0 <= lock < canal.locks.size
+
+  works = canal.works(lock)
+  works.stage is :resting and canal.lane(lock, if works.is_upper { :down } else { :up }).moored > 0
+}
+
+// A hold counts from when it began, and is only forgotten once its lock has started or is deserted.
+spec fn keeps_count(before: [Hold?], after: [Hold?], canal: Canal, lock: Int, now: Int) -> Bool {
+  require 0 <= lock < canal.locks.size
+
+  if lock >= min(before.size, after.size) { return false }
+  match after[lock] {
+    some(hold) => hold.since == (before[lock]?.since else now)
+    none => before[lock] is none
+      or canal.locks[lock].stage is not :resting
+      or canal.locks[lock].is_deserted()
+  }
+}
+
 // A hold is remembered after it has run out, until its lock starts. This leaves those out.
 pub fn Keeper.hold_at(self, lock: Size, now: Int) -> Hold? {
   hold = try @holds[lock]
@@ -57,6 +102,12 @@ pub fn Keeper.hold_at(self, lock: Size, now: Int) -> Hold? {
 
 // Returns none if it's best to start the lock now.
 fn Keeper.best_hold(self, canal: Canal, lock: Size, now: Int, expected: [Arrival]) -> Hold? {
+  claim if result is some(hold) {
+    lock < @holds.size
+      and hold.since == (@holds[lock]?.since else now)
+      and now < hold.until <= hold.since + @patience
+  }
+
   since = @holds[lock]?.since else now
   deadline = since + @patience
   if now >= deadline or ready_boats(canal, lock) >= capacity { return none }
@@ -70,6 +121,9 @@ fn Keeper.best_hold(self, canal: Canal, lock: Size, now: Int, expected: [Arrival
   var waiting = copy present, at_once: Outcome? = none, best: Hold? = none, best_cost = 0
   waiting.releases[lock] = deadline
   while waiting.now < deadline and load < capacity {
+    invariant waiting.now >= now
+    invariant if best is some(hold) { hold.since == since and now < hold.until <= deadline }
+
     waiting.tick()
     if ready_boats(waiting.canal, lock) <= load { continue }
     load = ready_boats(waiting.canal, lock)
@@ -104,6 +158,8 @@ fn Outcome.cost(self) -> Int {
 }
 
 fn Trial.tick(edit self) {
+  claim @now == old @now + 1
+
   for lock in 0..@canal.locks.size {
     if routine.is_wanted(@canal, lock) and @now >= @releases[lock] { @canal.start(lock) }
   }
