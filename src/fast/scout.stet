@@ -46,30 +46,42 @@ pub fn Scout.new(lock_count: LockCount, patience: Size, arrivals: [Arrival]) -> 
 // Returns none once the day is over.
 pub simd fn Scout.next_question(edit self, arrivals: [Arrival]) -> Question? {
   while not @day.is_over(arrivals) {
-    var wanted = @day.canal.wanted()
-    to_forget = @with_holds.among(@day.canal.deserted())
-    while wanted.plus(to_forget).from(@next_lock).first() is some(lock) {
-      if not wanted.has(lock) {
-        @set_hold(lock, none)
-      } else if @has_news or @held_until(lock) is none {
-        if @question_at(lock, arrivals) is some(question) { return question }
-        @start(lock)
-        if @has_just_stalled() { wanted = @day.canal.wanted() }
-      }
-
-      @next_lock = lock + 1
-    }
-
-    @day.tick(arrivals)
-    @hear_news(arrivals)
-    @next_lock = 0
+    if @direct(arrivals) is some(question) { return question }
+    @tick(arrivals)
   }
 
   none
 }
 
+// Gives the rest of this tick's orders, unless it comes to a question.
+inline fn Scout.direct(edit self, arrivals: [Arrival]) -> Question? {
+  var wanted = @day.canal.wanted()
+  to_forget = @with_holds.among(@day.canal.deserted())
+  while wanted.plus(to_forget).from(@next_lock).first() is some(lock) {
+    if not wanted.has(lock) {
+      @set_hold(lock, none)
+    } else if @has_news or @held_until(lock) is none {
+      if @question_at(lock, arrivals) is some(question) { return question }
+      @start(lock)
+      if @has_just_stalled() { wanted = @day.canal.wanted() }
+    }
+
+    @next_lock = lock + 1
+  }
+
+  none
+}
+
+inline fn Scout.tick(edit self, arrivals: [Arrival]) {
+  @day.tick(arrivals)
+  @hear_news(arrivals)
+  @next_lock = 0
+}
+
 // Holds the lock that was asked about, or with none, starts it.
 pub fn Scout.answer(edit self, question: Question, until: Int?) {
+  require (until else question.deadline) <= question.deadline
+
   lock = question.lock
   match until {
     some(tick) => @set_hold(lock, Hold { lock, since: question.deadline - @patience, until: tick })
