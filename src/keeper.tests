@@ -147,3 +147,18 @@ test "so they do on a whole day" {
   expect compare_with_plain_keeper(locks, minutes * minute, Timetable.at_random(boats, u64(seed)))
     > 0
 }
+
+// These were found by making each slip in both keepers, and searching for a day that it then
+// changed.
+test "so they do on days that hang on a rare rule" {
+  set_time_limit(120s)
+  (locks, boats, minutes, seed) = each(
+    // Locks that are still ahead at a trial's end are charged at just their price.
+    (21, 4, 60, 9573),
+    (1, 14, 60, 5238),  // The sooner of two choices that cost the same wins.
+    (7, 52, 60, 8198),  // A hold is forgotten when its lock is deserted.
+    (22, 7, 20, 9822),  // The end locks aren't neighbors while the pump runs.
+  )
+
+  _ = compare_with_plain_keeper(locks, minutes * minute, Timetable.at_random(boats, u64(seed)))
+}

@@ -66,10 +66,13 @@ test "so does one on a long canal" {
 test "so do days that hang on a rare rule" {
   set_time_limit(120s)
   (locks, boats, minutes, seed) = each(
-    (15, 50, 10, 778),  // A hold is forgotten when nothing is left that wants its lock.
-    (4, 173, 10, 381),  // A lock stalls as it's started, and so makes a later one wanted.
-    (8, 166, 10, 382),  // The last lock has nowhere to empty, and needs the first.
-    (5, 50, 10, 634),   // The first lock is short of water, and needs the last.
+    (15, 50, 10, 778),   // A hold is forgotten when nothing is left that wants its lock.
+    (4, 173, 10, 381),   // A lock stalls as it's started, and so makes a later one wanted.
+    (8, 166, 10, 382),   // The last lock has nowhere to empty, and needs the first.
+    (5, 50, 10, 634),    // The first lock is short of water, and needs the last.
+    (9, 16, 30, 4547),   // A forecast isn't used again after a hold is ended early.
+    (24, 94, 30, 3295),  // Nor is it after a lock has stalled as it was started.
+    (24, 32, 20, 8404),  // Nor is a hold's own trial, if a lock has just stalled.
   )
 
   expect_plain_days(locks, minutes * minute, Timetable.at_random(boats, u64(seed)))
