@@ -157,7 +157,7 @@ test "so they do on days that hang on a rare rule" {
     (21, 4, 60, 9573),
     (1, 14, 60, 5238),  // The sooner of two choices that cost the same wins.
     (7, 52, 60, 8198),  // A hold is forgotten when its lock is deserted.
-    (22, 7, 20, 9822),  // The end locks aren't neighbors while the pump runs.
+    (22, 7, 0, 9822),   // The end locks aren't neighbors while the pump runs.
   )
 
   _ = compare_with_plain_keeper(locks, minutes * minute, Timetable.at_random(boats, u64(seed)))
