@@ -53,16 +53,6 @@ pub fn Keeper.direct(edit self, edit canal: Canal, now: Int, expected: [Arrival]
 
   has_news = expected.last() is some(latest) and latest.due == now + notice
   for lock in 0..canal.locks.size {
-    invariant @patience == old @patience
-      and canal.locks.size == old canal.locks.size
-      and @holds.size == old @holds.size
-    invariant every n in lock..@holds.size { @holds[n] == (old @holds)[n] }
-    invariant every n in 0..lock {
-      if is_keeping_a_boat(canal, n) { @holds.get(n) is some(some(hold)) and now < hold.until }
-    }
-
-    invariant every n in 0..lock { keeps_count(old @holds, @holds, canal, n, now) }
-
     if not routine.is_wanted(canal, lock) {
       if canal.locks[lock].is_deserted() { @holds[lock] = none }
       continue
@@ -122,7 +112,6 @@ fn Keeper.best_hold(self, canal: Canal, lock: Size, now: Int, expected: [Arrival
   waiting.releases[lock] = deadline
   while waiting.now < deadline and load < capacity {
     invariant waiting.now >= now
-    invariant if best is some(hold) { hold.since == since and now < hold.until <= deadline }
 
     waiting.tick()
     if ready_boats(waiting.canal, lock) <= load { continue }

@@ -212,8 +212,9 @@ inline fn run_sluices(edit ponds: [u16], edit chambers: [Chamber]) {
 
   for lock in 0..chambers.size {
     invariant is_safe(ponds, chambers) and are_open_pairs_level(ponds, chambers)
+
+    // Whatever leaves one side of a lock goes into the other.
     invariant volume(ponds, chambers) == volume(old ponds, old chambers)
-    invariant has_same_gates(chambers, old chambers)
     invariant has_passed(ponds, chambers, before, :sluice, lock)
 
     head = head_at(ponds, chambers, lock)
@@ -237,6 +238,8 @@ inline fn level_open_gates(edit ponds: [u16], edit chambers: [Chamber]) {
 
   for lock in 0..chambers.size {
     invariant is_safe(ponds, chambers) and are_open_pairs_level(ponds, chambers)
+
+    // Whatever leaves one side of a lock goes into the other.
     invariant volume(ponds, chambers) == volume(old ponds, old chambers)
     invariant has_same_gates(chambers, old chambers)
     invariant has_passed(ponds, chambers, before, :gate, lock)

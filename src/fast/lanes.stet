@@ -111,8 +111,6 @@ pub fn Lanes.new() -> Lanes {
 
   claim every n: Int {
     every now: Size { result.is_in_order(n, now) }
-  } by {
-    none_are_due(result, n, now, now, now + cruise_ticks)
   }
 
   Lanes {}
@@ -167,8 +165,6 @@ pub inline fn Lanes.moor(edit self, lock: Position) {
 
   claim every n: Int {
     every now: Size { @is_in_order(n, now) == (old self).is_in_order(n, now) }
-  } by {
-    same_are_due(self, old self, n, now, now + cruise_ticks)
   }
 
   @change_queues(LockSet.only(lock), LockSet.empty())
@@ -183,10 +179,6 @@ pub inline fn Lanes.tick(edit self, now: Size, bound_for: LockSet, boarded: Lock
       @follows(old self, n, now, bound_for.contains(n), boarded.contains(n))
     }
   } by {
-    prove every tick in now + 1..now + cruise_ticks {
-      @is_due(n, tick) == (old self).is_due(n, tick)
-    }
-
     one_tick_later(old self, self, n, now, now + cruise_ticks)
     few_are_due(old self, n, now, now + cruise_ticks)
   }

@@ -32,11 +32,7 @@ pub fn LockSet.first_locks(count: LockCount) -> LockSet {
   claim every n: Int { result.contains(n) == (0 <= n < count) }
 
   var set = LockSet.empty()
-  for lock in 0..count {
-    invariant every n: Int { set.contains(n) == (0 <= n < lock) }
-
-    set = set.plus(LockSet.only(lock))
-  }
+  for lock in 0..count { set = set.plus(LockSet.only(lock)) }
 
   set
 }
@@ -216,13 +212,6 @@ spec fn low_digits(digits: [LockSet], count: Int, lock: Int) -> Int {
     + if digits[count - 1].contains(lock) { 1 << (count - 1) } else { 0 }
 }
 
-proof fn same_low_digits(a: [LockSet], b: [LockSet], count: Int, lock: Int) {
-  require 0 <= count <= a.size, count <= b.size, every d in 0..count { a[d] == b[d] }
-  claim low_digits(a, count, lock) == low_digits(b, count, lock)
-
-  if count > 0 { same_low_digits(a, b, count - 1, lock) }
-}
-
 pub fn Counts.new<n>() -> Counts<n> {
   claim every lock: Int { result.value(lock) == 0 }
 
@@ -243,7 +232,7 @@ pub inline fn Counts.step<n>(edit self, up: LockSet, down: LockSet) -> LockSet {
 
   var carry = up.toggled(down)
   for d in 0..n {
-    invariant every later in d..n { @digits[later] == (old @digits)[later] }
+    // The digits that are done, with what's carried out of them, have changed by just the step.
     invariant every lock: Int {
       change = Int(up.contains(lock)) - Int(down.contains(lock))
       carried = if not carry.contains(lock) { 0 } else if change > 0 { 1 << d } else { -(1 << d) }
@@ -255,9 +244,7 @@ pub inline fn Counts.step<n>(edit self, up: LockSet, down: LockSet) -> LockSet {
     digit = copy @digits[d]
     @digits[d] = digit.toggled(carry)
     carry = carry.among(digit.toggled(down))
-    prove every lock: Int { low_digits(@digits, d, lock) == low_digits(before, d, lock) } by {
-      same_low_digits(@digits, before, d, lock)
-    }
+    prove every lock: Int { low_digits(@digits, d, lock) == low_digits(before, d, lock) }
   }
 
   carry
@@ -267,11 +254,7 @@ pub inline fn Counts.above_zero<n>(self) -> LockSet {
   claim every lock: Int { result.contains(lock) == (@value(lock) > 0) }
 
   var locks = LockSet.empty()
-  for d in 0..n {
-    invariant every lock: Int { locks.contains(lock) == (low_digits(@digits, d, lock) > 0) }
-
-    locks = locks.plus(@digits[d])
-  }
+  for d in 0..n { locks = locks.plus(@digits[d]) }
 
   locks
 }

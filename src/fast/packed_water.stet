@@ -140,14 +140,9 @@ pub fn PackedWater.new(lock_count: LockCount) -> PackedWater {
   prove every n in 0..=pond_count {
     water.stored(n)
       == exactly(if n == 0 { Pond { ..untouched(), chamber_above: bank } } else { untouched() })
-  } by {
-    unfold water.stored(n)
   }
 
-  prove every n in -1..=pond_count { water.flows(n) == Flows {} } by { unfold water.flows(n) }
-  prove every count in 0..=lock_count {
-    water.water_above(count) == count * (pond_area + 1) * usual_depth
-  }
+  prove every n in -1..=pond_count { water.flows(n) == Flows {} }
 
   water
 }
@@ -172,7 +167,6 @@ pub inline fn PackedWater.flow(edit self, guess: Settings) -> Gauges {
   proof next_ponds_are_safe(before)
   soundings = @move_water()
   prove every n in 0..=pond_count { @stored(n) == exactly(before.next_pond(n)) }
-  prove every n in 0..=@lock_count { soundings.describe(n, before.next_pond(n)) }
   if @is_pumping { @pumped += pump_rate }
 
   @run_pump()
@@ -244,8 +238,6 @@ inline fn PackedWater.plan(edit self, settings: Settings) {
   shut_out = upper.minus(open)
   awake_rows = @awake_rows
   for r in 0..@row_count() {
-    invariant every n in 0..=pond_count { @stored(n) == (old self).stored(n) }
-    invariant @is_still_where_skipped()
     invariant every n in 0..r * row_size {
       if @is_worked(n) { is_plan(@flows(n), @stored(n), settings.joints(n)) }
     }
@@ -295,7 +287,6 @@ inline fn PackedWater.move_water(edit self) -> Soundings {
     prove every n in r * row_size..(r + 1) * row_size {
       ponds.lane(n % row_size) == exactly((old self).after_flows(n))
     } by {
-      prove @after_flows(n) == (old self).after_flows(n)
       prove @stored(n) == @rows[r + 1].lane(n % row_size)
         and @flows(n) == @rows[r + 1].flows(n % row_size)
       prove @flows(n - 1).outflow

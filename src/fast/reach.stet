@@ -40,9 +40,7 @@ pub inline fn sure_load(canal: PackedCanal, lock: Position) -> Int {
     wait += 1
   }
 
-  prove every later in wait..=cruise_ticks { moored_after(canal, lock, later) >= load } by {
-    more_are_due_later(lanes, lock, canal.now, canal.now + wait, canal.now + later)
-  }
+  prove every later in wait..=cruise_ticks { moored_after(canal, lock, later) >= load }
 
   min(load, capacity)
 }
@@ -89,7 +87,6 @@ pub inline fn may_exceed(
     lanes.cruising_count(n) == lanes.due_count(n, canal.now, canal.now + cruise_ticks)
   } by {
     prove lanes.is_in_order(n, canal.now)
-    unfold lanes.is_in_order(n, canal.now)
   }
 
   proof more_are_due_later(
@@ -99,14 +96,6 @@ pub inline fn may_exceed(
     min(canal.now + cruise_ticks, deadline),
     canal.now + cruise_ticks,
   )
-  prove every n in 0..canal.lock_count {
-    if locks_between(n, lock, heading) > 0 {
-      is_too_far(canal, n, heading, locks_between(n, lock, heading), deadline)
-    }
-  } by {
-    unfold is_too_far(canal, n, heading, locks_between(n, lock, heading), deadline)
-    prove ticks_to_leave(canal, n) >= 0
-  }
 
   false
 }

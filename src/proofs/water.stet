@@ -106,12 +106,4 @@ proof fn passes_make_the_flows(start: Waterway, pumped: Levels, middle: Levels, 
   require has_same_gates(middle.chambers, start.chambers)
   claim start.due_flows(n).inflow == pumped.emptied(:sluice, n - 1) + middle.emptied(:gate, n - 1)
   claim start.due_flows(n).outflow == pumped.filled(:sluice, n) + middle.filled(:gate, n)
-
-  unfold start.due_flows(n)
-  unfold pumped.emptied(:sluice, n - 1)
-  unfold pumped.emptied(:sluice, n)
-  unfold pumped.filled(:sluice, n - 1)
-  unfold pumped.filled(:sluice, n)
-  unfold middle.emptied(:gate, n - 1)
-  unfold middle.filled(:gate, n)
 }

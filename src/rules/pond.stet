@@ -44,10 +44,6 @@ pub spec fn ticks_to_level(head: Int) -> Int {
 pub proof fn heads_fall_slowly(head: Int, added: Int) {
   require 0 <= head <= greatest_head, 0 <= added <= greatest_flow
   claim ticks_to_level(head + added - 7 * sluiced(head + added)) >= ticks_to_level(head) - 1
-
-  unfold sluiced(head + added)
-  prove sluiced(head + added) <= 2 * (head + added).isqrt()
-  cases ticks_to_level(head)
 }
 
 // A pond, and the water in the chambers at its ends.

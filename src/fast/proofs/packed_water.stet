@@ -212,8 +212,6 @@ proof fn flows_are_due(water: PackedWater, n: Int) {
       and water.is_worked(n + 1)
       and water.planned_for.joints(n).outlet is not :apart
   }
-
-  unfold water.due_flows(n)
 }
 
 proof fn next_pond_is_safe(water: PackedWater, n: Int) {
@@ -237,9 +235,7 @@ proof fn next_ponds_are_safe(water: PackedWater) {
     next_pond_is_safe(water, n)
   }
 
-  claim every n in water.lock_count + 1..=pond_count { water.next_pond(n) == untouched() } by {
-    flows_are_due(water, n - 1)
-  }
+  claim every n in water.lock_count + 1..=pond_count { water.next_pond(n) == untouched() }
 
   claim water.next_pond(0).chamber_above == bank
   claim every n in 0..=pond_count {
@@ -269,12 +265,6 @@ proof fn no_water_is_lost(before: PackedWater, now: PackedWater, count: Int) {
 pub proof fn stays_safe(water: PackedWater, from: Settings, to: Settings) {
   require water.is_safe(from), every n: Int { may_change(water, from, to, n) }
   claim water.is_safe(to)
-
-  prove every n in 0..=water.lock_count {
-    water.pond(n).is_sound(to.joints(n)) and water.pond(n).has_gates_within(to.joints(n), pond_area)
-  } by {
-    prove may_change(water, from, to, n - 1) and may_change(water, from, to, n)
-  }
 }
 
 // Only its own sluice lowers the head across a shut lock.
@@ -291,7 +281,6 @@ pub proof fn lock_levels_slowly(before: PackedWater, now: PackedWater, lock: Int
   unfold before.next_pond(n)
   unfold before.due_flows(n - 1)
   unfold before.due_flows(n)
-  unfold before.due_flows(n + 1)
   pond = before.stored(n).pond
   if is_upper {
     added = if before.planned_for.joints(n).inlet is :sluice { sluiced(pond.head_in()) } else { 0 }
@@ -312,7 +301,6 @@ pub proof fn same_ponds_follow(packed: PackedWater, plain: Waterway) {
   claim every n in 0..=packed.lock_count { packed.next_pond(n) == plain.next_pond(n) }
 
   prove every n in -1..=packed.lock_count + 1 { packed.due_flows(n) == plain.due_flows(n) } by {
-    unfold packed.due_flows(n)
     unfold plain.due_flows(n)
   }
 }

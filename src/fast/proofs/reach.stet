@@ -23,7 +23,6 @@ pub fn moored_if_held(
   is_ruled_out = not may_exceed(canal, lock, load, deadline, expected)
   var future = copy canal
   for event in events {
-    invariant future.lock_count == canal.lock_count and future.now <= deadline
     invariant future.works(lock).stage is :resting
       and future.upper.contains(lock) == canal.upper.contains(lock)
     invariant if is_ruled_out { is_out_of_reach(future, lock, load, deadline) }
@@ -173,7 +172,6 @@ proof fn stays_too_far(
   prove now.lane_follows(before, lock, heading)
   unfold is_too_far(before, lock, heading, distance, deadline)
   unfold is_too_far(before, source, heading, distance + 1, deadline)
-  unfold is_too_far(now, lock, heading, distance, deadline)
 }
 
 proof fn tick_brings_nobody(

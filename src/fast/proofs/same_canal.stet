@@ -38,14 +38,10 @@ pub fn play_both(lock_count: LockCount, now: Size, orders: [Order]) -> (PackedCa
         prove every n in 0..lock_count { packed.has_same_lane(plain, n, :up) } by {
           prove was_packed.has_same_lane(was_plain, n, :up)
         }
-
-        prove packed.is_same_as(plain)
       }
       :start(lock) => if packed.resting().has(lock) {
         packed.start(lock)
         plain.start(lock)
-        prove every n in 0..lock_count { packed.works(n) == plain.works(n) }
-        prove packed.is_same_as(plain)
       }
       :tick => {
         _ = packed.tick()
@@ -149,9 +145,7 @@ proof fn same_are_cruising(packed: PackedCanal, plain: Canal, lock: Int, heading
 
   (lanes, lane) = (packed.lanes(heading), plain.lane(lock, heading))
   prove lanes.is_in_order(lock, packed.now) and packed.has_same_lane(plain, lock, heading)
-  unfold lanes.is_in_order(lock, packed.now)
   prove (lane.cruising == 0) == every wait in 0..cruise_ticks { not lane.is_due(wait) }
-  prove every wait in 0..cruise_ticks { lanes.is_due(lock, packed.now + wait) == lane.is_due(wait) }
 }
 
 proof fn same_are_wanted(packed: PackedCanal, plain: Canal, lock: Int) {
