@@ -30,6 +30,8 @@
 - Patience applies to each turn of each lock, so a boat can be held more than once. After it runs
   out, a lock still waits up to five minutes for a boat that's crossing the pond to its level gate.
 - The keeper will delay one boat by up to 20 minutes to save one filling or emptying.
+- A hold ends just as its lock gains a boat. Each choice is judged until three hours past the limit
+  of patience, and of two that are as good, the keeper takes the sooner.
 - There are no weirs. An emptying that would flood the pond below is refused, like a filling that
   would ground a boat. The neighboring lock is then turned to pass water on, even with no boat.
 - The pump runs whenever the bottom pond is deeper than the top one. Its total leaves out any water

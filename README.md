@@ -73,9 +73,12 @@ canal. `report` runs a fast copy of it, which is described below.
 | routine.stet, keeper.stet | When a lock is wanted, and when it's worth holding |
 | day.stet, timetable.stet, logbook.stet, clock.stet | A day's traffic and its waits |
 | scene.stet, boats.stet, picture.stet, watch.stet, report.stet | What's shown |
+| rules/ | What a pond and a lock do in a tick, which both copies are proved to follow |
+| proofs/, fast/proofs/ | The longer proofs |
 
 ## The fast copy
-The copy in src/fast/ has to give exactly the same answers, so a change to a rule is made in both.
+The copy in src/fast/ has to give exactly the same answers, so a change to a rule is made in both,
+and in src/rules/ if it's there. `stet prove` fails if their water, locks or boats then differ.
 It moves the water of 32 ponds at once, works all the locks at once as sets of bits, and skips the
 trials that can't gain a boat. The other trials run on up to eight cores. Each has its own copy of
 the canal, which takes 8 KB.
@@ -83,7 +86,7 @@ the canal, which takes 8 KB.
 | In src/fast/ | What it has |
 |-|-|
 | lock_set.stet | Sets of locks, and a small count for each lock, as bits |
-| packed_water.stet, lanes.stet, packed_canal.stet | The water, the boats, the locks and routine |
+| packed_water.stet, sluice.stet, lanes.stet, packed_canal.stet | The water, the boats, the locks and routine |
 | packed_day.stet, packed_logbook.stet | A day's traffic and its waits |
 | scout.stet, reach.stet | The keeper's obvious decisions, and the questions that are left |
 | trial.stet, inquiry.stet, agenda.stet | The trials that answer those, and their order on the cores |
@@ -98,28 +101,57 @@ the canal, which takes 8 KB.
 
 These are for four cores with AVX-512. The second takes about 2.5 times as long on one core
 (`STET_CORES=1`), where it needs 1.9 MB, and about 2.2 times as long with only AVX2. Time what
-`stet build` makes, as a development build is some 50 times slower. slow/largest.sh runs the last two.
+`stet build` makes, as a development build is some 50 times slower. slow/largest.sh runs the last two,
+and slow/drawn_days.sh runs a day on each length of canal.
 
 ## What's proved
-These hold for the model that `watch` and `show` run, for any number of locks, whatever orders a
-keeper gives. They aren't yet proved of the fast copy that `report` runs.
+These hold for both the model that `watch` and `show` run and the fast copy that `report` runs, for
+any number of locks, whatever orders a keeper gives.
 - A gate is open, even by a crack, only while the water on both sides is level to within a
   hundredth of a millimetre.
 - The ponds and chambers together always hold exactly the water that they started with.
 - A filling is never started if it would leave the pond above too shallow for a boat. Every pond and
   chamber is always deep enough for one, and no pond is ever above its banks.
-- A gate stays wide open while a boat is marked as passing it, and no chamber holds more than three.
+- A boat only goes into or out of a chamber by a gate that's wide open, and no chamber holds more
+  than three.
+- No boat appears, vanishes or turns round, from when it reaches its first lock until it's out of
+  its last. Bringing each boat of the timetable to its first lock is only tested.
+- The loops that move water never panic. The fast copy's sums of water wrap, but each result that's
+  used is the exact one, and its table of square roots gives the right flow for every head.
+
+These are about the fast copy's shortcuts.
+- Given the same boats and the same orders, the two copies have the same water, gates and boats
+  after every tick, and have pumped the same amount. Routine has a reason to start the same locks in
+  both. That they're given the same orders is only tested.
+- The two bounds by which `report` skips trials are right. A resting lock that's started never turns
+  with fewer boats than was counted on. If a hold is ruled out, no more boats than that could have
+  been at its gate by the deadline, whatever the other locks did, and whichever of the expected
+  boats came. That rests on a proof that no lock turns in under 15 ticks. How the keeper uses the
+  bounds is only tested.
+
+This is about the keeper of `watch` and `show`.
+- A boat is only kept waiting at a resting lock's level gate by a hold that hasn't run out. No hold
+  is longer than the keeper's patience, counted from when it began, however often it's thought
+  through again.
+
+The proofs say nothing of a run that panics or never ends.
 
 ## What's only tested
-- The fast copy matches the proved model: its water, gates and boats tick by tick, and its totals
-  over whole days, in whatever order the cores finish their trials.
-- No boat appears or vanishes, or enters or leaves a chamber unless the gate is wide open.
-- Every boat gets through, and a lock isn't held for longer than the keeper's patience.
+- Both keepers choose as a slow, plain one does, which shares no code or constants with them. That's
+  tried on small drawn days, and on eight chosen days of up to 22 locks.
+- `report` has the totals of the day that `watch` plays, in whatever order the cores finish their
+  trials. That covers its trials and forecasts, the order in which it starts locks within a tick,
+  and its counts of turns and waits.
+- Every boat gets through, and no lock rests with a boat moored at either gate for more than five
+  minutes past the keeper's patience. For the fast copy, that's tried on drawn days of up to 255
+  locks, 255 boats and 255 minutes of patience, with a keeper who holds locks at random. With the
+  real keeper of `watch`, drawn days have up to 9 locks, or 5 for the limit on patience.
 - Flows, waits and pumping totals match a slow, plain canal that tracks each boat and each millilitre.
 - Looking ahead saves a quarter of the water or more on ten sample days. It isn't the best possible
   plan. It can lose on an unlucky day, and gains little on a canal that's jammed with boats.
 - The picture, the keys and the command line.
 
-Indexes and overflow, outside the model's loops that move water through the locks, are checked as it
-runs. The fast copy's sums of water wrap, and one range check in each tick stops it if any
-overflowed.
+## What's checked as it runs
+A failed check stops the program.
+- Only a resting lock is started, and each hold in `report` ends by its deadline.
+- Indexes and overflow, outside the loops that move water.
