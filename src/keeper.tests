@@ -82,6 +82,20 @@ test "no lock rests for long while a boat is moored at it" (
   }
 }
 
+// Lock 6 is short of water, so it needs lock 5, which is held. For a minute after 13:45 it doesn't
+// count as stalled, since its chamber is following the pond that lock 7 draws down.
+test "a lock's patience doesn't start afresh while the same neighbor is waiting for its water" {
+  patience = 8 * minute
+  var day = Day.new(9, patience, Timetable.at_random(51, 2154))
+  day.run_until(13 * hour + 45 * minute)
+  first = day.keeper.holds[4] else panic("lock 5 is held")
+  while day.canal.locks[4].stage is :resting {
+    expect day.canal.locks[5].stage is :loading
+    if day.keeper.holds[4] is some(hold) { expect hold.until <= first.since + patience }
+    day.tick()
+  }
+}
+
 test "on a canal too long to see the end of, putting work off doesn't pass for a saving" {
   set_time_limit(120s)
   timetable = Timetable.at_random(12, 1)
