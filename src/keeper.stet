@@ -48,7 +48,7 @@ pub fn Keeper.direct(edit self, edit canal: Canal, now: Int, expected: [Arrival]
     if is_keeping_a_boat(canal, n) { @holds.get(n) is some(some(hold)) and now < hold.until }
   }
 
-  // Thinking a hold through again never starts its patience afresh.
+  // A lock's patience never starts afresh until the lock has been started.
   claim every n in 0..canal.locks.size { keeps_count(old @holds, @holds, canal, n, now) }
 
   has_news = expected.last() is some(latest) and latest.due == now + notice
@@ -71,16 +71,14 @@ spec fn is_keeping_a_boat(canal: Canal, lock: Int) -> Bool {
   works.stage is :resting and canal.lane(lock, if works.is_upper { :down } else { :up }).moored > 0
 }
 
-// A hold counts from when it began, and is only forgotten once its lock has started or is deserted.
+// A hold counts from when it began, and is only forgotten once its lock has started.
 spec fn keeps_count(before: [Hold?], after: [Hold?], canal: Canal, lock: Int, now: Int) -> Bool {
   require 0 <= lock < canal.locks.size
 
   if lock >= min(before.size, after.size) { return false }
   match after[lock] {
     some(hold) => hold.since == (before[lock]?.since else now)
-    none => before[lock] is none
-      or canal.locks[lock].stage is not :resting
-      or canal.locks[lock].is_deserted()
+    none => before[lock] is none or canal.locks[lock].stage is not :resting
   }
 }
 
