@@ -78,8 +78,6 @@ pub inline fn Lock.can_admit(self, side: Side) -> Bool {
   @aboard < capacity and @lane(side).moored > 0
 }
 
-pub inline fn Lock.is_deserted(self) -> Bool { @above.is_empty() and @below.is_empty() }
-
 pub type Canal {
   pub readonly waterway: Waterway,
   pub readonly locks: List<Lock>,

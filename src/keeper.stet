@@ -53,11 +53,8 @@ pub fn Keeper.direct(edit self, edit canal: Canal, now: Int, expected: [Arrival]
 
   has_news = expected.last() is some(latest) and latest.due == now + notice
   for lock in 0..canal.locks.size {
-    if not routine.is_wanted(canal, lock) {
-      if canal.locks[lock].is_deserted() { @holds[lock] = none }
-      continue
-    }
-
+    // A lock that's no longer wanted keeps its hold, since a neighbor's stall can come and go.
+    if not routine.is_wanted(canal, lock) { continue }
     if @holds[lock] is some(hold) and now < hold.until and not has_news { continue }
     @holds[lock] = @best_hold(canal, lock, now, expected)
     if @holds[lock] is none { canal.start(lock) }

@@ -170,7 +170,7 @@ test "so they do on days that hang on a rare rule" {
     // Locks that are still ahead at a trial's end are charged at just their price.
     (21, 4, 60, 9573),
     (1, 14, 60, 5238),  // The sooner of two choices that cost the same wins.
-    (7, 52, 60, 8198),  // A hold is forgotten when its lock is deserted.
+    (7, 52, 60, 8198),  // A hold is kept while its lock isn't wanted.
     (22, 7, 0, 9822),   // The end locks aren't neighbors while the pump runs.
   )
 

@@ -33,9 +33,7 @@ pub fn PlainDay.new(lock_count: Size, take to_come: List<Booking>) -> PlainDay {
 pub fn PlainDay.tick(edit self, patience: Int) {
   has_boat_rung = @to_come.any(boat => boat.due == @now + 360)
   for n in 0..@holds.size {
-    if not @is_wanted(n) {
-      if not @canal.boats.any(boat => is_making_for(boat, n)) { @holds[n] = none }
-    } else if has_boat_rung or not @is_held(n) {
+    if @is_wanted(n) and (has_boat_rung or not @is_held(n)) {
       @holds[n] = @best_hold(n, patience)
       if @holds[n] is none { @canal.locks[n].job = :take_in }
     }

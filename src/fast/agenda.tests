@@ -66,7 +66,7 @@ test "so does one on a long canal" {
 test "so do days that hang on a rare rule" {
   set_time_limit(120s)
   (locks, boats, minutes, seed) = each(
-    (15, 50, 10, 778),   // A hold is forgotten when nothing is left that wants its lock.
+    (15, 50, 10, 778),   // A hold is kept while its lock isn't wanted.
     (4, 173, 10, 381),   // A lock stalls as it's started, and so makes a later one wanted.
     (8, 166, 10, 382),   // The last lock has nowhere to empty, and needs the first.
     (5, 50, 10, 634),    // The first lock is short of water, and needs the last.

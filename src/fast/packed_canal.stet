@@ -225,10 +225,6 @@ pub inline fn PackedCanal.resting(self) -> LockSet {
 
 pub inline fn PackedCanal.is_at_rest(self) -> Bool { @locks.minus(@resting()).is_empty() }
 
-pub inline fn PackedCanal.deserted(self) -> LockSet {
-  @locks.minus(@going_down.with_boats().plus(@going_up.with_boats()))
-}
-
 pub inline fn PackedCanal.stalled(self) -> LockSet { @loading.among(@refused) }
 
 // The locks that there's a reason to start now.

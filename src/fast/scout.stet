@@ -56,11 +56,8 @@ pub simd fn Scout.next_question(edit self, arrivals: [Arrival]) -> Question? {
 // Gives the rest of this tick's orders, unless it comes to a question.
 inline fn Scout.direct(edit self, arrivals: [Arrival]) -> Question? {
   var wanted = @day.canal.wanted()
-  to_forget = @with_holds.among(@day.canal.deserted())
-  while wanted.plus(to_forget).from(@next_lock).first() is some(lock) {
-    if not wanted.has(lock) {
-      @set_hold(lock, none)
-    } else if @has_news or @held_until(lock) is none {
+  while wanted.from(@next_lock).first() is some(lock) {
+    if @has_news or @held_until(lock) is none {
       if @question_at(lock, arrivals) is some(question) { return question }
       @start(lock)
       if @has_just_stalled() { wanted = @day.canal.wanted() }
