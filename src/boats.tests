@@ -38,3 +38,7 @@ test "a full chamber, and a queue that's too long to draw" {
     "  ▒▒▒▒▒▒▒▒▒▒██████╫█████████",
   ]
 }
+
+test "three boats that are due together sail in as three" {
+  expect drawing(3, -10).join("\n").count("◥◤") == 3
+}
