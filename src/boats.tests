@@ -42,3 +42,23 @@ test "a full chamber, and a queue that's too long to draw" {
 test "three boats that are due together sail in as three" {
   expect drawing(3, -10).join("\n").count("◥◤") == 3
 }
+
+type Step = Int where 0 <= it < 8
+type Dues = List<Step> where it.size <= 6
+
+// A boat comes into view over the first half of its pond, as it may be in file behind others.
+test "where there's room, each boat is in view until it sails away" (dues: Dues, heading: Heading) {
+  arrivals = dues.map(at => Arrival { due: cruise_ticks + at * at, heading })
+  var day = Day.new(1, 0, Timetable.new(arrivals))
+  while not day.is_over() {
+    var frame = Frame.new((80, 9))
+    draw(edit frame, Scene.fit(1, 0, 80, 9), day)
+
+    // One may be half hidden by the next.
+    hulls = max(frame.text().count("◥"), frame.text().count("◤"))
+    gone = Int(day.canal.out_at_top.moored + day.canal.out_at_bottom.moored)
+    expect hulls >= arrivals.count(boat => boat.due <= day.now + cruise_ticks / 2) - gone
+    expect hulls <= arrivals.count(boat => boat.due < day.now + cruise_ticks) - gone
+    day.tick()
+  }
+}
