@@ -26,7 +26,7 @@ pub fn draw(edit frame: Frame, view: Scene, day: Day) {
     }
 
     for heading in Heading.all {
-      Course { ..course, heading }.draw_lane(edit frame, lane_in(day, pond, heading))
+      Course { ..course, heading }.draw_traffic(edit frame, traffic_in(day, pond, heading))
     }
   }
 
@@ -43,32 +43,42 @@ pub fn draw(edit frame: Frame, view: Scene, day: Day) {
   }
 }
 
-// The boats to draw in a pond. The model doesn't have those that are still making for their first
-// lock, so they come from the timetable. Those that have finished are left out.
-fn lane_in(day: Day, pond: Size, heading: Heading) -> Lane {
+// The boats in a pond that are going one way. `ages` has the ticks since each one that's cruising
+// set off, leader first. Unlike a lane, it can have several that set off together.
+data Traffic { moored: Int, ages: List<Int> }
+
+// The model doesn't have the boats that are still making for their first lock, so they come from
+// the timetable. Those that have finished are left out.
+fn traffic_in(day: Day, pond: Size, heading: Heading) -> Traffic {
   locks = day.canal.locks
   match heading {
-    :down if pond == locks.size => Lane { cruising: day.canal.out_at_bottom.cruising }
-    :up if pond == 0 => Lane { cruising: day.canal.out_at_top.cruising }
-    :down if pond == 0 => Lane { ..locks[0].above, cruising: approaching(day, heading) }
-    :up if pond == locks.size => Lane {
-      ..locks[pond - 1].below,
-      cruising: approaching(day, heading),
+    :down if pond == locks.size => Traffic { moored: 0, ages: ages_in(day.canal.out_at_bottom) }
+    :up if pond == 0 => Traffic { moored: 0, ages: ages_in(day.canal.out_at_top) }
+    else => {
+      lane = if heading is :down { locks[pond].above } else { locks[pond - 1].below }
+      is_first = pond == 0 or pond == locks.size
+      Traffic {
+        moored: lane.moored,
+        ages: if is_first { approaching(day, heading) } else { ages_in(lane) },
+      }
     }
-    :down => locks[pond].above
-    :up => locks[pond - 1].below
   }
 }
 
-fn approaching(day: Day, heading: Heading) -> u32 {
-  var cruising: u32 = 0
-  for arrival in day.timetable.between(day.now, day.now + cruise_ticks) {
-    if arrival.heading == heading {
-      cruising |= 1 << (cruise_ticks - 1 - (arrival.due - day.now))
-    }
+fn ages_in(lane: Lane) -> List<Int> {
+  var ages = List<Int>()
+  for age in reverse 0..cruise_ticks {
+    if (lane.cruising >> age) & 1 == 1 { ages.push(age) }
   }
 
-  cruising
+  ages
+}
+
+fn approaching(day: Day, heading: Heading) -> List<Int> {
+  arrivals = day.timetable.between(day.now, day.now + cruise_ticks)
+  arrivals
+    .filter(boat => boat.heading == heading)
+    .map(boat => cruise_ticks - 1 - (boat.due - day.now))
 }
 
 // How far the stern of a boat is past the gate that it came in by. Place 0 is the leading boat.
@@ -95,15 +105,14 @@ fn between(target: Int, start: Int, ticks: Int) -> Int {
 data Course { pool: Pool, column: Int, width: Int, heading: Heading }
 
 // Boats keep in file behind the one ahead. A queue that's too long to draw is shown as a number.
-fn Course.draw_lane(self, edit frame: Frame, lane: Lane) {
+fn Course.draw_traffic(self, edit frame: Frame, traffic: Traffic) {
   far_end = @width - boat_width
-  drawn = min(Int(lane.moored), @width / 2 / boat_width)
+  drawn = min(traffic.moored, @width / 2 / boat_width)
   for place in 0..drawn { @draw_boat(edit frame, far_end - place * boat_width) }
-  if lane.moored > drawn { @draw_count(edit frame, lane.moored) }
+  if traffic.moored > drawn { @draw_count(edit frame, traffic.moored) }
 
   var limit = far_end - drawn * boat_width
-  for age in reverse 0..cruise_ticks {
-    if (lane.cruising >> age) & 1 == 0 { continue }
+  for age in traffic.ages {
     distance = max(min(far_end * age / (cruise_ticks - 1), limit), 0)
     @draw_boat(edit frame, distance)
     limit = distance - boat_width
