@@ -48,3 +48,14 @@ test "any moment can be drawn on a screen of any size" (
   day.run_until(8 * hour)
   expect draw(edit frame, day, first_lock).last_pond() <= lock_count
 }
+
+test "the water is drawn level through an open gate on the usual day" {
+  var day = Day.new(4, 30 * minute, Timetable.at_random(40, 1))
+  day.run_until(11 * hour + 43 * minute + 2)
+  expect day.canal.waterway.chambers[3] is water.Chamber { side: :lower, gate: 6, .. }
+
+  // These columns are in lock 4's chamber and in the bottom pond, clear of the boats.
+  for line in still(day, :plain).lines()[16..18] {
+    expect line.char_list().get(63) == line.char_list().get(78)
+  }
+}
