@@ -71,8 +71,17 @@ pub fn Scene.pond(self, waterway: Waterway, pond: Int) -> Pool {
   Pool { bed_row: @bed_row(pond), depth: Int(waterway.ponds[pond]) / pond_area }
 }
 
-pub fn Scene.chamber(self, waterway: Waterway, lock: Int) -> Pool {
-  Pool { bed_row: @bed_row(lock + 1), depth: waterway.chambers[lock].water }
+// A chamber that's level with a pond is given that pond's surface. Its own can be a hundredth of a
+// millimetre away, which is enough to be rounded to a different glyph.
+pub fn Scene.chamber(self, waterway: Waterway, lock: Size) -> Pool {
+  chamber = waterway.chambers[lock]
+  depth = match chamber.side {
+    _ if not waterway.is_level(lock) => Int(chamber.water)
+    :upper => lift + @pond(waterway, lock).depth
+    :lower => @pond(waterway, lock + 1).depth
+  }
+
+  Pool { bed_row: @bed_row(lock + 1), depth }
 }
 
 // The highest row that's at least half full.
