@@ -59,3 +59,10 @@ test "the water is drawn level through an open gate on the usual day" {
     expect line.char_list().get(63) == line.char_list().get(78)
   }
 }
+
+test "a gate that's shut isn't said to be closing while its chamber follows the pond down" {
+  var day = Day.new(4, 30 * minute, Timetable.at_random(40, 1))
+  day.run_until(12 * hour + 4 * minute)
+  expect day.canal.waterway.chambers[1].gate == 0 and not day.canal.waterway.is_level(1)
+  expect activity(day.canal, 1) == "leveling"
+}
