@@ -66,3 +66,30 @@ test "a gate that's shut isn't said to be closing while its chamber follows the 
   expect day.canal.waterway.chambers[1].gate == 0 and not day.canal.waterway.is_level(1)
   expect activity(day.canal, 1) == "leveling"
 }
+
+test "a caption that lasts through a tick says what the lock did in it" (
+  lock_count: LockCount,
+  boat_count: u8,
+  seed: u64,
+) {
+  var day = Day.new(lock_count, 0, Timetable.at_random(boat_count, seed))
+  day.run_until(7 * hour)
+  while day.now < 12 * hour {
+    before = copy day.canal
+    day.tick()
+    for lock, chamber in day.canal.waterway.chambers {
+      (was, caption) = (before.waterway.chambers[lock], activity(day.canal, lock))
+      if caption != activity(before, lock) { continue }
+      expect match caption {
+        "opening" => chamber.gate > was.gate
+        "closing" => chamber.gate < was.gate
+        "boats in" | "boats out" => chamber.gate == wide_open
+        "filling" => chamber.side is :upper and chamber.water > was.water
+        "emptying" => chamber.side is :lower and chamber.water < was.water
+        "leveling" => chamber.gate == 0 and chamber.water != was.water
+        "low water" | "high water" => chamber.gate == 0 and chamber.side == was.side
+        else => caption == "" and chamber.gate == was.gate
+      }
+    }
+  }
+}
