@@ -103,10 +103,12 @@ fn activity(canal: Canal, index: Size) -> Str {
   is_open = canal.waterway.chambers[index].gate == wide_open
   match lock.stage {
     :resting => ""
+    :turning => if side is :upper { "filling" } else { "emptying" }
+    // A neighbor is moving the pond, and the chamber has to catch up before anything else is done.
+    _ if not canal.waterway.is_level(index) => "leveling"
     :loading if lock.passing > 0 => "boats in"
     :loading if lock.can_admit(side) => if is_open { "boats in" } else { "opening" }
     :loading => "closing"
-    :turning => if side is :upper { "filling" } else { "emptying" }
     :unloading => if is_open { "boats out" } else { "opening" }
   }
 }
