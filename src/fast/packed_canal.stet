@@ -279,8 +279,18 @@ spec fn PackedCanal.are_resting(self, locks: LockSet) -> Bool {
   }
 }
 
+// Says that this is `before`, with nothing done but to start some resting locks that aren't held.
+spec fn PackedCanal.has_only_started(self, before: PackedCanal, held: LockSet) -> Bool {
+  self == PackedCanal { ..before, loading: @loading } and every n: Int {
+    @loading.contains(n) == before.loading.contains(n)
+      or (before.works(n).stage is :resting and not held.contains(n))
+  }
+}
+
 // Starts each lock that's wanted and isn't held, as if going down the canal.
 pub inline fn PackedCanal.start_wanted(edit self, held: LockSet) {
+  claim @has_only_started(old self, held)
+
   var starting = @wanted_if(LockSet.empty()).minus(held)
   if not @loading.plus(starting).among(@refused).is_empty() {
     starting = @start_to_last_stall(held)
@@ -292,10 +302,14 @@ pub inline fn PackedCanal.start_wanted(edit self, held: LockSet) {
 // A lock that stalls as it's started can make a later one wanted, so this starts them up to each
 // such lock in turn. It returns those that are left to start.
 inline fn PackedCanal.start_to_last_stall(edit self, held: LockSet) -> LockSet {
-  claim @are_resting(result)
+  claim @are_resting(result) and @has_only_started(old self, held)
+  claim every n: Int { not (result.contains(n) and held.contains(n)) }
 
   var left = @locks.minus(held)
   loop {
+    invariant @has_only_started(old self, held)
+    invariant every n: Int { not (left.contains(n) and held.contains(n)) }
+
     starting = @wanted_if(@next_to_stalled()).among(left)
     stalling = starting.among(@refused).first() else return starting
     left = left.from(stalling + 1)
