@@ -56,6 +56,32 @@ test "show prints the time that was asked for, even outside the opening hours" w
   })
 }
 
+test "show holds a lock for as many minutes as it's told, and no more" with scenarios {
+  (patience, is_held) = each((24, false), (25, true))
+  with_tool(() => {
+    result = run_command("show 08:00:10 --up 08:00 --up 08:25 --patience {patience}")
+    expect result.exit_code == 0 and result.stdout.contains("Holding lock 4") == is_held
+  })
+}
+
+// The right-hand figure in a row of the report.
+fn looking_ahead(report: Str, label: Str) -> Text {
+  row = report.lines().first_where(line => line.starts_with(label)) else panic("no such row")
+  row.last_bytes(16).trim()
+}
+
+test "show ends the day with the totals that report gives for the same options" with scenarios {
+  options = each("--boats 20", "--locks 3 --boats 12 --seed 7 --patience 45 --down 09:00")
+  with_tool(() => {
+    text = run_command("report {options}").stdout
+    expect run_command("show 23:59 {options}").stdout.lines()[0]
+      == "23:59   Through: {looking_ahead(text, "Boats through")}"
+        + "   Pumped: {looking_ahead(text, "Water pumped")}"
+        + "   Wait: {looking_ahead(text, "Average wait")}"
+        + ", at most {looking_ahead(text, "Longest wait")}"
+  })
+}
+
 test "watch runs on a terminal until it's told to stop" with scenarios {
   (key, exit_code) = each(("q", 0), ("\x03", 130))
   with_tool(() => {

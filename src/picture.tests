@@ -30,6 +30,21 @@ test "a refused filling is explained" {
   expect still(day, :plain).contains("low water")
 }
 
+test "so is a refused emptying" {
+  var day = Day.new(8, 10 * minute, Timetable.at_random(166, 382))
+  while not remark(day).contains("empty") and not day.is_over() { day.tick() }
+  expect remark(day).ends_with("can't empty yet: that would flood the pond below.")
+  expect still(day, :plain).contains("high water")
+}
+
+test "each pond's depth is given in millimetres" {
+  var day = Day.new(2, 0, Timetable.new([Arrival { due: 0, heading: :up }]))
+  day.run_until(9 * minute)
+
+  // Filling lock 2 has taken 7.5 mm off the middle pond.
+  expect still(day, :plain).words().list().join(" ").contains("40 mm Lock 1 32 mm Lock 2 40 mm")
+}
+
 test "a long canal shows each lock once, within 80 columns" {
   text = still(Day.new(9, 0, Timetable.new([])), :plain)
   expect text.count("Lock ") == 9 and text.lines().all(line => line.char_count() <= 80)
