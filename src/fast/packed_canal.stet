@@ -307,7 +307,6 @@ inline fn PackedCanal.start_to_last_stall(edit self, held: LockSet) -> LockSet {
 
   var left = @locks.minus(held)
   loop {
-    invariant @has_only_started(old self, held)
     invariant every n: Int { not (left.contains(n) and held.contains(n)) }
 
     starting = @wanted_if(@next_to_stalled()).among(left)

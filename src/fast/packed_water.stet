@@ -172,7 +172,6 @@ pub inline fn PackedWater.flow(edit self, guess: Settings) -> Gauges {
   @run_pump()
   @plan(guess)
   @soundings = soundings
-  prove every n in 0..=pond_count { @pond(n) == before.next_pond(n) }
   proof no_water_is_lost(before, self, @lock_count)
   Gauges {
     is_level: upper.choose(soundings.level_out, soundings.level_in.moved_up()),

@@ -300,7 +300,5 @@ pub proof fn same_ponds_follow(packed: PackedWater, plain: Waterway) {
   claim packed.is_pumping == plain.is_pumping()
   claim every n in 0..=packed.lock_count { packed.next_pond(n) == plain.next_pond(n) }
 
-  prove every n in -1..=packed.lock_count + 1 { packed.due_flows(n) == plain.due_flows(n) } by {
-    unfold plain.due_flows(n)
-  }
+  prove every n in -1..=packed.lock_count + 1 { packed.due_flows(n) == plain.due_flows(n) }
 }
