@@ -64,7 +64,8 @@ moves in whole millilitres, every ten seconds of the canal's day. The whole stat
 and a few counters, so it's cheap to copy.
 
 `watch` and `show` run this model as it's written, a lock at a time, so they're slow on a huge
-canal. `report` runs a fast copy of it, which is described below.
+canal. With 255 locks and 255 minutes of patience, `show 23:59` can take 8 s. `report` runs a fast
+copy of it, which is described below.
 
 | In src/ | What it has |
 |-|-|
@@ -102,7 +103,8 @@ the canal, which takes 8 KB.
 These are for four cores with AVX-512. The second takes about 2.5 times as long on one core
 (`STET_CORES=1`), where it needs 1.9 MB, and about 2.2 times as long with only AVX2. Time what
 `stet build` makes, as a development build is some 50 times slower. slow/largest.sh runs the last two,
-and slow/drawn_days.sh runs a day on each length of canal.
+and slow/drawn_days.sh runs a day on each length of canal. slow/same_drawn_days.stet compares such
+days with those that `watch` plays.
 
 ## What's proved
 These hold for both the model that `watch` and `show` run and the fast copy that `report` runs, for
@@ -123,6 +125,8 @@ These are about the fast copy's shortcuts.
 - Given the same boats and the same orders, the two copies have the same water, gates and boats
   after every tick, and have pumped the same amount. Routine has a reason to start the same locks in
   both. That they're given the same orders is only tested.
+- When routine starts many locks at once, it changes nothing else, and only starts ones that are
+  resting and aren't held.
 - The two bounds by which `report` skips trials are right. A resting lock that's started never turns
   with fewer boats than was counted on. If a hold is ruled out, no more boats than that could have
   been at its gate by the deadline, whatever the other locks did, and whichever of the expected
@@ -130,9 +134,10 @@ These are about the fast copy's shortcuts.
   bounds is only tested.
 
 This is about the keeper of `watch` and `show`.
-- A boat is only kept waiting at a resting lock's level gate by a hold that hasn't run out. No hold
-  is longer than the keeper's patience, counted from when it began, however often it's thought
-  through again.
+- A boat is only kept waiting at a resting lock's level gate by a hold that hasn't run out. That a
+  lock is started for a boat at its other gate, or for a neighbor that needs water, is only tested.
+- No hold runs past the keeper's patience, counted from when the lock was first held for that turn,
+  however often it's thought through again.
 
 The proofs say nothing of a run that panics or never ends.
 
@@ -145,11 +150,13 @@ The proofs say nothing of a run that panics or never ends.
 - Every boat gets through, and no lock rests with a boat moored at either gate for more than five
   minutes past the keeper's patience. For the fast copy, that's tried on drawn days of up to 255
   locks, 255 boats and 255 minutes of patience, with a keeper who holds locks at random. With the
-  real keeper of `watch`, drawn days have up to 9 locks, or 5 for the limit on patience.
+  real keeper of `watch`, drawn days have up to 9 locks, or 5 for the limit on patience. In slow/,
+  that keeper also gets up to 40 boats through each length of canal.
 - Flows, waits and pumping totals match a slow, plain canal that tracks each boat and each millilitre.
 - Looking ahead saves a quarter of the water or more on ten sample days. It isn't the best possible
   plan. It can lose on an unlucky day, and gains little on a canal that's jammed with boats.
-- The picture, the keys and the command line.
+- The picture, the keys and the command line. On drawn days, the picture has each boat that there's
+  room for, level water at each open gate, and captions that say what the locks are doing.
 
 ## What's checked as it runs
 A failed check stops the program.
