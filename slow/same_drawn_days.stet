@@ -7,6 +7,7 @@ import /src/clock
 import /src/day { Day, Summary }
 import /src/fast/agenda
 import /src/fast/lock_set { LockCount }
+import /src/layout { Layout }
 import /src/timetable { Timetable }
 
 // This is several times the longest of these days.
@@ -14,7 +15,7 @@ const time_allowed = 30 * 24 * clock.hour
 
 // Returns none if the day doesn't end.
 fn plain_summary(lock_count: Size, patience: Size, timetable: Timetable) -> Summary? {
-  var day = Day.new(lock_count, patience, timetable)
+  var day = Day.new(Layout.usual(lock_count), patience, timetable)
   while not day.is_over() and day.now < time_allowed { day.tick() }
   if day.is_over() { day.summary() } else { none }
 }

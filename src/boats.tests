@@ -1,10 +1,14 @@
 import ./clock { hour }
+import ./layout { Layout }
 import ./timetable { Arrival, Timetable }
 
 // A canal of one lock, `ticks` after some boats have reached its lower gate.
 fn drawing(boat_count: Size, ticks: Int) -> List<Text> {
-  var day =
-    Day.new(1, 0, Timetable.new(List.filled(boat_count, Arrival { due: 8 * hour, heading: :up })))
+  var day = Day.new(Layout.usual(1), 0, Timetable.new(List.filled(boat_count, Arrival {
+    due: 8 * hour,
+    heading: :up,
+  })))
+
   day.run_until(8 * hour + ticks)
 
   var frame = Frame.new((29, 9))
@@ -49,7 +53,7 @@ type Dues = List<Step> where it.size <= 6
 // A boat comes into view over the first half of its pond, as it may be in file behind others.
 test "where there's room, each boat is in view until it sails away" (dues: Dues, heading: Heading) {
   arrivals = dues.map(at => Arrival { due: cruise_ticks + at * at, heading })
-  var day = Day.new(1, 0, Timetable.new(arrivals))
+  var day = Day.new(Layout.usual(1), 0, Timetable.new(arrivals))
   while not day.is_over() {
     var frame = Frame.new((80, 9))
     draw(edit frame, Scene.fit(1, 0, 80, 9), day)

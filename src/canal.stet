@@ -3,6 +3,7 @@
 // one. That keeps the whole state to 26 bytes a lock, which the keeper copies to look ahead.
 part proofs/canal
 
+import ./layout { Layout, pond_area }
 import ./rules/lock { Sight, Works, lock_before }
 import ./water { Side, Waterway, wide_open }
 
@@ -165,7 +166,7 @@ spec fn sight_of(waterway: Waterway, lock: Int, is_upper: Bool, has_boat_at_gate
   (above, below) = (waterway.pond(lock), waterway.pond(lock + 1))
   Sight {
     has_boat_at_gate,
-    is_level: (if is_upper { above.head_out() } else { below.head_in() }) <= water.pond_area,
+    is_level: (if is_upper { above.head_out() } else { below.head_in() }) <= pond_area,
     is_unsafe_to_turn: if is_upper { below.is_full() } else { above.is_dry() },
   }
 }
@@ -213,11 +214,10 @@ spec fn Canal.has_room_beyond(self, index: Int) -> Bool {
     and (if index > 0 { @locks[index - 1].below } else { @out_at_top }).has_room()
 }
 
-pub fn Canal.new(lock_count: Size) -> Canal {
-  require lock_count >= 1
+pub fn Canal.new(take layout: Layout) -> Canal {
   claim result.boats(:down) == 0 and result.boats(:up) == 0
 
-  Canal { waterway: Waterway.new(lock_count), locks: List.filled(lock_count, Lock {}) }
+  Canal { locks: List.filled(layout.lifts.size, Lock {}), waterway: Waterway.new(layout) }
 }
 
 // A boat moors at the first lock on its way.

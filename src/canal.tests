@@ -17,7 +17,7 @@ fn Canal.wait(edit self, ticks: Int) {
 }
 
 test "a boat climbs a lock and takes five minutes to cross the pond above" {
-  var canal = Canal.new(2)
+  var canal = Canal.new(Layout.usual(2))
   canal.arrive(:up)
   expect canal.work(1) == 6 + 6 + 6 + 1 + 26 + 6 + 6
   canal.wait(29)
@@ -27,7 +27,7 @@ test "a boat climbs a lock and takes five minutes to cross the pond above" {
 }
 
 test "a lock takes three boats, and the fourth waits" {
-  var canal = Canal.new(1)
+  var canal = Canal.new(Layout.usual(1))
   for _ in 0..4 { canal.arrive(:up) }
   _ = canal.work(0)
   expect canal.out_at_top.boat_count() == 3 and canal.locks[0].below.moored == 1
@@ -35,7 +35,7 @@ test "a lock takes three boats, and the fourth waits" {
 }
 
 test "a boat at the wrong gate has to wait for the lock to turn" {
-  var canal = Canal.new(1)
+  var canal = Canal.new(Layout.usual(1))
   canal.arrive(:down)
   _ = canal.work(0)
   expect canal.locks[0].above.moored == 1
@@ -44,7 +44,7 @@ test "a boat at the wrong gate has to wait for the lock to turn" {
 }
 
 test "a closing gate swings back for a latecomer" {
-  var canal = Canal.new(1)
+  var canal = Canal.new(Layout.usual(1))
   canal.arrive(:up)
   canal.start(0)
   canal.wait(15)
@@ -55,7 +55,7 @@ test "a closing gate swings back for a latecomer" {
 }
 
 test "a lock stalls sooner than ground a boat, and goes on once there's water" {
-  var canal = Canal.new(3)
+  var canal = Canal.new(Layout.usual(3))
   for _ in 0..6 { _ = canal.work(1) }
   canal.start(1)
   canal.wait(500)
@@ -70,7 +70,7 @@ type Event = arrive(Heading) | start(Index) | wait(u8)
 test "whatever the orders, no boat is lost or is in a gateway that isn't wide open" (
   events: List<Event>,
 ) {
-  var canal = Canal.new(3), arrived = 0
+  var canal = Canal.new(Layout.usual(3)), arrived = 0
   for event in events {
     match event {
       :arrive(heading) => {
@@ -100,7 +100,7 @@ test "whatever the orders, no boat is lost or is in a gateway that isn't wide op
 // A keeper's ordinary days don't come near flooding a pond, so this one works a lock for nothing.
 test "a lock that's turned again and again stalls just when the plain canal's does" {
   (lock, refusal) = each((0, water.Refusal.would_flood), (3, water.Refusal.would_ground))
-  var canal = Canal.new(4), plain = PlainCanal.new(4)
+  var canal = Canal.new(Layout.usual(4)), plain = PlainCanal.new(4)
   for _ in 0..600 {
     if canal.locks[lock].stage is :resting {
       canal.start(lock)
@@ -116,7 +116,7 @@ test "a lock that's turned again and again stalls just when the plain canal's do
 }
 
 test "the passages that are left count down as boats come out of locks" {
-  var canal = Canal.new(3)
+  var canal = Canal.new(Layout.usual(3))
   for heading in [Heading.up, :up, :down] { canal.arrive(heading) }
   canal.start(2)
   canal.wait(40)

@@ -1,6 +1,7 @@
 // A day on the canal: boats arrive, the keeper works the locks, and the waits are logged.
 import ./canal { Canal }
 import ./keeper { Keeper }
+import ./layout { Layout }
 import ./logbook { Logbook, Waits }
 import ./timetable { Timetable }
 
@@ -15,11 +16,10 @@ pub type Day {
   pub readonly last_departure: Int? = none,
 }
 
-pub fn Day.new(lock_count: Size, patience: Size, take timetable: Timetable) -> Day {
-  require lock_count >= 1
-
+pub fn Day.new(take layout: Layout, patience: Size, take timetable: Timetable) -> Day {
+  lock_count = layout.lifts.size
   Day {
-    canal: Canal.new(lock_count),
+    canal: Canal.new(layout),
     keeper: Keeper.new(lock_count, patience),
     logbook: Logbook.new(timetable.arrivals.size),
     timetable,

@@ -6,7 +6,7 @@ import ./timetable { Arrival }
 
 fn finished_day(lock_count: Size, boats: [(Int, Heading)]) -> Day {
   arrivals = boats.map(((due, heading)) => Arrival { due, heading })
-  var day = Day.new(lock_count, 0, Timetable.new(arrivals))
+  var day = Day.new(Layout.usual(lock_count), 0, Timetable.new(arrivals))
   day.finish()
   day
 }
@@ -36,7 +36,7 @@ test "the pump returns what the locks let down" {
 type LockCount = Int where 1 <= it <= 9
 
 test "every boat gets through" (lock_count: LockCount, patience: u8, boat_count: u8, seed: u64) {
-  var day = Day.new(lock_count, patience, Timetable.at_random(boat_count, seed))
+  var day = Day.new(Layout.usual(lock_count), patience, Timetable.at_random(boat_count, seed))
   while not day.is_over() and day.now < 100 * hour { day.tick() }
   expect day.is_over()
   for (heading, out) in [
@@ -84,9 +84,9 @@ type Boats = List<(u8, Heading)> where it.size <= 20
 
 test "a day matches the plain canal" (lock_count: FewLocks, patience: u8, boats: Boats) {
   arrivals = boats.map(((at, heading)) => Arrival { due: 7 * hour + 3 * Int(at), heading })
-  _ = compare_with_plain(Day.new(lock_count, patience, Timetable.new(arrivals)))
+  _ = compare_with_plain(Day.new(Layout.usual(lock_count), patience, Timetable.new(arrivals)))
 }
 
 test "a busy day, on which locks run short of water, matches the plain canal" {
-  expect compare_with_plain(Day.new(6, 0, Timetable.at_random(60, 25))) > 0
+  expect compare_with_plain(Day.new(Layout.usual(6), 0, Timetable.at_random(60, 25))) > 0
 }

@@ -2,6 +2,7 @@ import ./canal { Heading }
 import ./clock { hour, minute }
 import ./day { Day, Summary }
 import ./fast/agenda
+import ./layout { Layout }
 import ./logbook { Waits }
 import ./plain_keeper { Booking, PlainDay, PlainHold }
 import ./timetable { Timetable }
@@ -9,7 +10,7 @@ import ./timetable { Timetable }
 // Each boat's time is in minutes after 08:00.
 fn day_with(patience_minutes: Size, boats: [(Int, Heading)]) -> Day {
   arrivals = boats.map(((at, heading)) => Arrival { due: 8 * hour + at * minute, heading })
-  Day.new(4, patience_minutes * minute, Timetable.new(arrivals))
+  Day.new(Layout.usual(4), patience_minutes * minute, Timetable.new(arrivals))
 }
 
 fn finished(take day: Day) -> Day {
@@ -29,9 +30,9 @@ test "a lock is held so that two boats can share it" {
 
 test "a filling is put off so that it can lift a boat, and its water then lowers another" {
   arrivals = [Arrival { due: 0, heading: :down }, Arrival { due: 10 * minute, heading: :up }]
-  expect finished(Day.new(1, 0, Timetable.new(arrivals))).canal.turns == 3
+  expect finished(Day.new(Layout.usual(1), 0, Timetable.new(arrivals))).canal.turns == 3
 
-  day = finished(Day.new(1, 30 * minute, Timetable.new(arrivals)))
+  day = finished(Day.new(Layout.usual(1), 30 * minute, Timetable.new(arrivals)))
   expect day.canal.turns == 2 and day.canal.idle_turns == 0
 }
 
@@ -55,8 +56,8 @@ test "a boat that hasn't rung ahead makes no difference" {
 
 test "looking ahead saves a quarter of the water or more on ordinary days" {
   timetable = Timetable.at_random(40, u64(each(0..10)))
-  routine_day = finished(Day.new(4, 0, timetable))
-  thrifty_day = finished(Day.new(4, 30 * minute, timetable))
+  routine_day = finished(Day.new(Layout.usual(4), 0, timetable))
+  thrifty_day = finished(Day.new(Layout.usual(4), 30 * minute, timetable))
   expect 4 * thrifty_day.canal.waterway.pumped <= 3 * routine_day.canal.waterway.pumped
 }
 
@@ -70,7 +71,7 @@ test "no lock rests for long while a boat is moored at it" (
   boat_count: BoatCount,
   seed: u64,
 ) {
-  var day = Day.new(lock_count, patience, Timetable.at_random(boat_count, seed))
+  var day = Day.new(Layout.usual(lock_count), patience, Timetable.at_random(boat_count, seed))
   var idle_ticks = List.filled(lock_count, 0)
   while not day.is_over() {
     day.tick()
@@ -86,7 +87,7 @@ test "no lock rests for long while a boat is moored at it" (
 // count as stalled, since its chamber is following the pond that lock 7 draws down.
 test "a lock's patience doesn't start afresh while the same neighbor is waiting for its water" {
   patience = 8 * minute
-  var day = Day.new(9, patience, Timetable.at_random(51, 2154))
+  var day = Day.new(Layout.usual(9), patience, Timetable.at_random(51, 2154))
   day.run_until(13 * hour + 45 * minute)
   first = day.keeper.holds[4] else panic("lock 5 is held")
   while day.canal.locks[4].stage is :resting {
@@ -99,8 +100,8 @@ test "a lock's patience doesn't start afresh while the same neighbor is waiting 
 test "on a canal too long to see the end of, putting work off doesn't pass for a saving" {
   set_time_limit(120s)
   timetable = Timetable.at_random(12, 1)
-  routine_day = finished(Day.new(32, 0, timetable))
-  thrifty_day = finished(Day.new(32, 255 * minute, timetable))
+  routine_day = finished(Day.new(Layout.usual(32), 0, timetable))
+  thrifty_day = finished(Day.new(Layout.usual(32), 255 * minute, timetable))
   expect thrifty_day.logbook.waits().total <= 3 * routine_day.logbook.waits().total
 }
 
@@ -108,7 +109,8 @@ test "on a canal too long to see the end of, putting work off doesn't pass for a
 fn compare_with_plain_keeper(lock_count: Size, patience: Size, timetable: Timetable) -> Int {
   bookings =
     timetable.arrivals.map(boat => Booking { due: boat.due, is_going_down: boat.heading is :down })
-  var day = Day.new(lock_count, patience, timetable), plain = PlainDay.new(lock_count, bookings)
+  var day = Day.new(Layout.usual(lock_count), patience, timetable)
+  var plain = PlainDay.new(lock_count, bookings)
   var held_ticks = 0
   while not plain.is_over() {
     expect not day.is_over()

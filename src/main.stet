@@ -10,6 +10,7 @@ import ./canal { Heading }
 import ./clock
 import ./day { Day }
 import ./fast/agenda
+import ./layout { Layout }
 import ./picture
 import ./report
 import ./timetable { Arrival, Timetable }
@@ -52,7 +53,9 @@ fn arrivals_at(times: [TimeOfDay], heading: Heading) -> List<Arrival> {
   times.map(moment => Arrival { due: clock.tick_at(moment), heading })
 }
 
-fn Options.day(self) -> Day { Day.new(@locks, Int(@patience) * clock.minute, @timetable()) }
+fn Options.day(self) -> Day {
+  Day.new(Layout.usual(@locks), Int(@patience) * clock.minute, @timetable())
+}
 
 fn animate(options: Options) -> u8 {
   var viewing = Viewing.new(options.day())

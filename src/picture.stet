@@ -5,9 +5,10 @@ import ./boats
 import ./canal { Canal }
 import ./clock
 import ./day { Day }
+import ./layout { pond_area }
 import ./report { Total }
 import ./scene { Scene, lock_width }
-import ./water { pond_area, wide_open }
+import ./water { wide_open }
 
 // Under the scene are two rows of captions and the pump's pipe.
 const rows_below = 3

@@ -1,9 +1,10 @@
 import ./clock { hour, minute }
+import ./layout { Layout }
 import ./timetable { Arrival, Timetable }
 
 test "a hold is captioned and explained" {
   arrivals = [0, 25].map(at => Arrival { due: 8 * hour + at * minute, heading: :up })
-  var day = Day.new(4, 30 * minute, Timetable.new(arrivals))
+  var day = Day.new(Layout.usual(4), 30 * minute, Timetable.new(arrivals))
   day.run_until(8 * hour + 10 * minute)
   lines = still(day, :plain)
   expect lines.starts_with("08:10   Through: 0   Pumped: 0.0 L   Wait: 10 min, at most 10 min\n")
@@ -12,7 +13,7 @@ test "a hold is captioned and explained" {
 }
 
 test "a lock's caption follows it through a passage" {
-  var day = Day.new(1, 0, Timetable.new([Arrival { due: 0, heading: :up }]))
+  var day = Day.new(Layout.usual(1), 0, Timetable.new([Arrival { due: 0, heading: :up }]))
   var captions = List<Text>()
   while not day.is_over() {
     day.tick()
@@ -24,21 +25,21 @@ test "a lock's caption follows it through a passage" {
 }
 
 test "a refused filling is explained" {
-  var day = Day.new(6, 0, Timetable.at_random(60, 25))
+  var day = Day.new(Layout.usual(6), 0, Timetable.at_random(60, 25))
   while remark(day).is_empty() { day.tick() }
   expect remark(day).ends_with("can't fill yet: that would ground boats in the pond above.")
   expect still(day, :plain).contains("low water")
 }
 
 test "so is a refused emptying" {
-  var day = Day.new(8, 10 * minute, Timetable.at_random(166, 382))
+  var day = Day.new(Layout.usual(8), 10 * minute, Timetable.at_random(166, 382))
   while not remark(day).contains("empty") and not day.is_over() { day.tick() }
   expect remark(day).ends_with("can't empty yet: that would flood the pond below.")
   expect still(day, :plain).contains("high water")
 }
 
 test "each pond's depth is given in millimetres" {
-  var day = Day.new(2, 0, Timetable.new([Arrival { due: 0, heading: :up }]))
+  var day = Day.new(Layout.usual(2), 0, Timetable.new([Arrival { due: 0, heading: :up }]))
   day.run_until(9 * minute)
 
   // Filling lock 2 has taken 7.5 mm off the middle pond.
@@ -46,7 +47,7 @@ test "each pond's depth is given in millimetres" {
 }
 
 test "a long canal shows each lock once, within 80 columns" {
-  text = still(Day.new(9, 0, Timetable.new([])), :plain)
+  text = still(Day.new(Layout.usual(9), 0, Timetable.new([])), :plain)
   expect text.count("Lock ") == 9 and text.lines().all(line => line.char_count() <= 80)
 }
 
@@ -58,14 +59,14 @@ test "any moment can be drawn on a screen of any size" (
   size: (u8, u8),
   first_lock: u8,
 ) {
-  var day = Day.new(lock_count, 0, Timetable.at_random(200, seed))
+  var day = Day.new(Layout.usual(lock_count), 0, Timetable.at_random(200, seed))
   var frame = Frame.new((Int(size.0), Int(size.1) / 4))
   day.run_until(8 * hour)
   expect draw(edit frame, day, first_lock).last_pond() <= lock_count
 }
 
 test "the water is drawn level through an open gate on the usual day" {
-  var day = Day.new(4, 30 * minute, Timetable.at_random(40, 1))
+  var day = Day.new(Layout.usual(4), 30 * minute, Timetable.at_random(40, 1))
   day.run_until(11 * hour + 43 * minute + 2)
   expect day.canal.waterway.chambers[3] is water.Chamber { side: :lower, gate: 6, .. }
 
@@ -76,7 +77,7 @@ test "the water is drawn level through an open gate on the usual day" {
 }
 
 test "a gate that's shut isn't said to be closing while its chamber follows the pond down" {
-  var day = Day.new(4, 30 * minute, Timetable.at_random(40, 1))
+  var day = Day.new(Layout.usual(4), 30 * minute, Timetable.at_random(40, 1))
   day.run_until(12 * hour + 4 * minute)
   expect day.canal.waterway.chambers[1].gate == 0 and not day.canal.waterway.is_level(1)
   expect activity(day.canal, 1) == "leveling"
@@ -87,7 +88,7 @@ test "a caption that lasts through a tick says what the lock did in it" (
   boat_count: u8,
   seed: u64,
 ) {
-  var day = Day.new(lock_count, 0, Timetable.at_random(boat_count, seed))
+  var day = Day.new(Layout.usual(lock_count), 0, Timetable.at_random(boat_count, seed))
   day.run_until(7 * hour)
   while day.now < 12 * hour {
     before = copy day.canal

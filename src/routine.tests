@@ -1,4 +1,5 @@
 import ./canal { Heading }
+import ./layout { Layout }
 
 fn follow_routine(edit canal: Canal, ticks: Int) {
   for _ in 0..ticks {
@@ -17,14 +18,14 @@ fn force_turn(edit canal: Canal, lock: Size) {
 }
 
 test "nothing is turned on an empty canal" {
-  var canal = Canal.new(3)
+  var canal = Canal.new(Layout.usual(3))
   follow_routine(edit canal, 100)
-  expect canal == Canal.new(3)
+  expect canal == Canal.new(Layout.usual(3))
 }
 
 test "a boat going up finds each lock ready, and one going down needs each filled first" {
   for (heading, turns) in [(Heading.up, 3), (Heading.down, 6)] {
-    var canal = Canal.new(3)
+    var canal = Canal.new(Layout.usual(3))
     canal.arrive(heading)
     follow_routine(edit canal, 400)
     expect canal.boats_inside == 0 and canal.turns == turns
@@ -32,7 +33,7 @@ test "a boat going up finds each lock ready, and one going down needs each fille
 }
 
 test "water is sent down to a lock that's short of it" {
-  var canal = Canal.new(3)
+  var canal = Canal.new(Layout.usual(3))
   for _ in 0..7 { force_turn(edit canal, 1) }
   expect canal.stall(1) == :would_ground
   expect is_wanted(canal, 0) and not is_wanted(canal, 2)
@@ -42,7 +43,7 @@ type Index = Int where 0 <= it < 6
 
 // Turning a lock again and again heaps the water up in some ponds and drains others.
 test "boats get through however badly the water was left" (bad_turns: List<(Index, Index)>) {
-  var canal = Canal.new(6)
+  var canal = Canal.new(Layout.usual(6))
   for (lock, times) in bad_turns.first_items(12) {
     for _ in 0..=2 * times { force_turn(edit canal, lock) }
   }

@@ -1,6 +1,7 @@
 // The side view of a stretch of the canal: its banks, water and gates. Downhill is to the right.
 import extra/tui { Color, Frame, Style }
-import ./water { Waterway, bank, lift, pond_area, wide_open }
+import ./layout { lift, pond_area }
+import ./water { Waterway, bank, wide_open }
 
 pub const sky = Color.numbered(234)
 const blue = Color.numbered(25)

@@ -1,3 +1,5 @@
+import ./layout { Layout }
+
 fn drawing(waterway: Waterway) -> Text {
   var frame = Frame.new((29, 9))
   Scene.fit(1, 0, 29, 9).draw(edit frame, waterway)
@@ -5,7 +7,7 @@ fn drawing(waterway: Waterway) -> Text {
 }
 
 test "a lock that's filling" {
-  var waterway = Waterway.new(1)
+  var waterway = Waterway.new(Layout.usual(1))
   expect waterway.turn(0)
   for _ in 0..10 { waterway.flow() }
   expect drawing(waterway).lines()[2..] == [
@@ -20,7 +22,7 @@ test "a lock that's filling" {
 }
 
 test "an open gate leaves one sheet of water" {
-  var waterway = Waterway.new(1)
+  var waterway = Waterway.new(Layout.usual(1))
   for _ in 0..wide_open { waterway.open_gate(0) }
   expect drawing(waterway).lines()[6] == "  ▒▒▒▒▒▒▒▒▒▒████████████████"
   expect drawing(waterway).lines()[2] == "           ╫      ╥"
@@ -54,7 +56,7 @@ fn expect_level_at_open_gates(waterway: Waterway) {
 
 // One lock is turned while the other stands open, so that its pond goes up and down.
 test "however the ponds move, the water is drawn level through an open gate" (turns: List<Lock>) {
-  var waterway = Waterway.new(2)
+  var waterway = Waterway.new(Layout.usual(2))
   for lock in turns.first_items(8) {
     waterway.open_gate(1 - lock)
     _ = waterway.turn(lock)

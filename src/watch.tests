@@ -1,3 +1,4 @@
+import ./layout { Layout }
 import ./timetable { Arrival, Timetable }
 
 type Screen { viewing: Viewing, session: ui.Session }
@@ -5,7 +6,7 @@ type Screen { viewing: Viewing, session: ui.Session }
 fn Screen.new(lock_count: Size) -> Screen {
   timetable = Timetable.new([Arrival { due: 8 * clock.hour, heading: :down }])
   Screen {
-    viewing: Viewing.new(Day.new(lock_count, 0, timetable)),
+    viewing: Viewing.new(Day.new(Layout.usual(lock_count), 0, timetable)),
     session: ui.Session.new((80, 24)),
   }
 }

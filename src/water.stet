@@ -5,13 +5,8 @@
 // millilitre raises a chamber, so a chamber's volume is also its depth.
 part proofs/water
 
+import ./layout { Layout, lift, pond_area }
 import ./rules/pond { Flows, Joints, Pond, joint, sluiced }
-
-// A pond has the surface of this many chambers.
-pub const pond_area = 6
-
-// Each pond's bed is this far above the next one's. A chamber's floor is level with the bed below.
-pub const lift = 6000
 
 // The depth that a boat needs, the depth of a pond in the morning, and the most that it can hold.
 pub const draught = 2000
@@ -36,10 +31,11 @@ pub type Refusal = not_ready | would_ground | would_flood
 
 // Both lists start at the top. Chamber i is between pond i and pond i + 1.
 pub type Waterway {
+  pub readonly layout: Frozen<Layout>,
   pub readonly ponds: List<u16>,
   pub readonly chambers: List<Chamber>,
   pub readonly pumped: Int = 0,
-} where chambers.size >= 1 and ponds.size == chambers.size + 1
+} where chambers.size == layout.lifts.size and ponds.size == chambers.size + 1
   // No water appears or vanishes: there's always just what was poured in.
   claim volume(@ponds, @chambers) == (@ponds.size * pond_area + @chambers.size) * usual_depth
 
@@ -115,10 +111,10 @@ pub spec fn Waterway.follows(self, before: Waterway) -> Bool {
 }
 
 // Every chamber starts empty, which is level with the pond below, and with its gates shut.
-pub fn Waterway.new(lock_count: Size) -> Waterway {
-  require lock_count >= 1
-
+pub fn Waterway.new(take layout: Layout) -> Waterway {
+  lock_count = layout.lifts.size
   Waterway {
+    layout: Frozen.of(layout),
     ponds: List.filled(lock_count + 1, u16(pond_area * usual_depth)),
     chambers: List.filled(lock_count, Chamber { water: usual_depth, side: :lower, gate: 0 }),
   }

@@ -19,7 +19,7 @@ fn Waterway.volume(self) -> Int {
 }
 
 test "a filling shares the pond's water until the two are level" {
-  var waterway = Waterway.new(3)
+  var waterway = Waterway.new(Layout.usual(3))
   expect waterway.turn(1)
   expect waterway.settle() == 27
 
@@ -29,7 +29,7 @@ test "a filling shares the pond's water until the two are level" {
 }
 
 test "a gate stays shut until the filling is over, and an open gate stops a turn" {
-  var waterway = Waterway.new(3)
+  var waterway = Waterway.new(Layout.usual(3))
   expect waterway.turn(1)
   while Int(waterway.ponds[1]) + 6 * (lift - Int(waterway.chambers[1].water)) > 6 {
     waterway.open_gate(1)
@@ -44,7 +44,7 @@ test "a gate stays shut until the filling is over, and an open gate stops a turn
 }
 
 test "a chamber with an open gate falls with its pond" {
-  var waterway = Waterway.new(3)
+  var waterway = Waterway.new(Layout.usual(3))
   waterway.open_gate(0)
   expect waterway.turn(1)
   waterway.flow()
@@ -52,7 +52,7 @@ test "a chamber with an open gate falls with its pond" {
 }
 
 test "a filling that would ground a boat is refused until the lock above sends water down" {
-  var waterway = Waterway.new(3)
+  var waterway = Waterway.new(Layout.usual(3))
   for lock in [1, 1, 1, 1, 1, 1] { waterway.turn_and_settle(lock) }
   expect waterway.refusal(1) == :would_ground and not waterway.turn(1)
   for lock in [0, 0] { waterway.turn_and_settle(lock) }
@@ -60,13 +60,13 @@ test "a filling that would ground a boat is refused until the lock above sends w
 }
 
 test "an emptying that would flood the pond below is refused" {
-  var waterway = Waterway.new(4)
+  var waterway = Waterway.new(Layout.usual(4))
   for lock in [0, 0, 0, 0, 0, 0, 0] { waterway.turn_and_settle(lock) }
   expect waterway.refusal(0) == :would_flood and not waterway.turn(0)
 }
 
 test "the pump returns a lockful to the top" {
-  var waterway = Waterway.new(1)
+  var waterway = Waterway.new(Layout.usual(1))
   for _ in 0..2 { waterway.turn_and_settle(0) }
   expect (Int(waterway.ponds[1]) - Int(waterway.ponds[0])).abs() < 2 * pump_rate
 }
@@ -75,7 +75,7 @@ type Lock = Int where 0 <= it < 3
 type Move = turn(Lock) | open(Lock) | close(Lock) | wait(u8)
 
 test "the rules hold whatever is tried" (moves: List<Move>) {
-  var waterway = Waterway.new(3)
+  var waterway = Waterway.new(Layout.usual(3))
   volume = waterway.volume()
   for move in moves {
     match move {

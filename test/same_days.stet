@@ -3,13 +3,14 @@ import cores
 import /src/clock
 import /src/day { Day, Summary }
 import /src/fast/agenda
+import /src/layout { Layout }
 import /src/timetable { Timetable }
 
 // Locks, boats and minutes of patience.
 const days = [(60, 100, 30), (97, 40, 45), (190, 12, 60), (255, 5, 40)]
 
 fn plain_summary(lock_count: Size, patience: Size, timetable: Timetable) -> Summary {
-  var day = Day.new(lock_count, patience, timetable)
+  var day = Day.new(Layout.usual(lock_count), patience, timetable)
   day.finish()
   day.summary()
 }

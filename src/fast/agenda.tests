@@ -2,9 +2,10 @@ import random
 import ../canal { Heading }
 import ../clock { hour, minute }
 import ../day { Day }
+import ../layout { Layout }
 
 fn plain_summary(lock_count: LockCount, patience: Size, timetable: Timetable) -> Summary {
-  var day = Day.new(lock_count, patience, timetable)
+  var day = Day.new(Layout.usual(lock_count), patience, timetable)
   day.finish()
   day.summary()
 }

@@ -3,10 +3,11 @@
 part proofs/packed_canal, proofs/same_canal
 
 import ../canal { Canal, Heading, Lane, Stage, capacity, cruise_ticks, passage_ticks }
+import ../layout { Layout, pond_area }
 import ../routine
 import ../rules/lock { Sight, Works, lock_before }
 import ../rules/pond { Pond, untouched }
-import ../water { bank, draught, pond_area, usual_depth }
+import ../water { bank, draught, usual_depth }
 import ./lanes { Lanes }
 import ./lock_set { Counts, LockCount, LockSet, Position }
 import ./packed_water { PackedWater, Settings, may_change, same_ponds_follow, stays_safe }

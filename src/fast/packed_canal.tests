@@ -41,7 +41,9 @@ type FewLocks = Int where 1 <= it <= 6
 type Event = arrive(Heading) | churn(u8, u8) | hold(u8) | wait(u8)
 
 test "the canal moves as the plain one does" (lock_count: FewLocks, events: List<Event>) {
-  var packed = PackedCanal.new(lock_count, 0), plain = Canal.new(lock_count), held = LockSet {}
+  var packed = PackedCanal.new(lock_count, 0)
+  var plain = Canal.new(Layout.usual(lock_count))
+  var held = LockSet {}
   for event in events.first_items(24) {
     match event {
       :arrive(heading) => {
@@ -60,7 +62,9 @@ test "the canal moves as the plain one does" (lock_count: FewLocks, events: List
 
 test "a stall is passed on from lock to lock, and round by the pump, as on the plain canal" {
   (lock_count, churned, held_lock) = each((5, 0, 3), (5, 4, 1), (5, 2, 0), (5, 1, 4), (3, 2, 0))
-  var packed = PackedCanal.new(lock_count, 0), plain = Canal.new(lock_count), stalls = 0
+  var packed = PackedCanal.new(lock_count, 0)
+  var plain = Canal.new(Layout.usual(lock_count))
+  var stalls = 0
   for now in 0..2000 {
     start_both(edit packed, edit plain, churned)
     tick_both(
@@ -75,7 +79,7 @@ test "a stall is passed on from lock to lock, and round by the pump, as on the p
 }
 
 test "boats cross from one word of locks to the next as on the plain canal" {
-  var packed = PackedCanal.new(34, 0), plain = Canal.new(34)
+  var packed = PackedCanal.new(34, 0), plain = Canal.new(Layout.usual(34))
   for heading in Heading.all {
     for _ in 0..10 {
       packed.arrive(heading)

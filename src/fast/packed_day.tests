@@ -1,7 +1,8 @@
 import ../day { Day }
+import ../layout { Layout }
 
 fn expect_plain_summary(lock_count: LockCount, timetable: Timetable) {
-  var day = Day.new(lock_count, 0, timetable)
+  var day = Day.new(Layout.usual(lock_count), 0, timetable)
   day.finish()
   expect by_routine(lock_count, timetable) == day.summary()
 }

@@ -6,7 +6,8 @@
 part proofs/packed_water
 
 import masks
-import ../water { Waterway, bank, draught, lift, pond_area, pump_rate, usual_depth }
+import ../layout { lift, pond_area }
+import ../water { Waterway, bank, draught, pump_rate, usual_depth }
 import ./lock_set { LockCount, LockSet, word_bits, word_count }
 import ../rules/pond {
   Flows, Joint, Joints, Pond, heads_fall_slowly, joint, sluiced, ticks_to_level, untouched,

@@ -1,3 +1,4 @@
+import ../layout { Layout }
 import ../water { Waterway }
 
 pub fn expect_same_water(packed: PackedWater, plain: Waterway) {
@@ -43,7 +44,7 @@ type Move = turn(Place) | open(Place) | close(Place)
 
 test "the water moves as the plain waterway's does" (moves: List<(Move, Bool, u8)>, choice: u8) {
   lock_count = [1, 2, 31, 32, 33, 37, 64][choice % 7]
-  var packed = PackedWater.new(lock_count), plain = Waterway.new(lock_count)
+  var packed = PackedWater.new(lock_count), plain = Waterway.new(Layout.usual(lock_count))
   for (move, is_at_ends, ticks) in moves {
     (:turn(place) | :open(place) | :close(place)) = move
     lock = (place + if is_at_ends { 0 } else { 32 }).floor_mod(lock_count)
@@ -58,7 +59,7 @@ test "the water moves as the plain waterway's does" (moves: List<(Move, Bool, u8
 }
 
 test "locks that are turned again and again are refused as the plain waterway's are" {
-  var packed = PackedWater.new(255), plain = Waterway.new(255)
+  var packed = PackedWater.new(255), plain = Waterway.new(Layout.usual(255))
   for _ in 0..300 {
     for lock in [0, 31, 96, 128, 129, 254] { _ = plain.turn(lock) }
     flow_both(edit packed, edit plain)

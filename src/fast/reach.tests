@@ -1,4 +1,5 @@
-import ../water { bank, draught, lift, pond_area }
+import ../layout { lift, pond_area }
+import ../water { bank, draught }
 
 test "no turn is quicker than is assumed" {
   // A filling has least to do from a chamber that's level with a brimming pond, and with only just

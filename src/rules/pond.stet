@@ -1,5 +1,6 @@
 // What happens to one pond in a tick, in exact arithmetic. It's only for proofs.
-import ../water { bank, draught, lift, pond_area, usual_depth }
+import ../layout { lift, pond_area }
+import ../water { bank, draught, usual_depth }
 
 // No head can be greater than from a brimming pond to the shallowest chamber below it.
 pub const greatest_head = pond_area * (lift + bank - draught)

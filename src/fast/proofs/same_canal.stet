@@ -13,7 +13,7 @@ pub fn play_both(lock_count: LockCount, now: Size, orders: [Order]) -> (PackedCa
     result.0.wanted().contains(n) == routine.is_wanted(result.1, n)
   }
 
-  var packed = PackedCanal.new(lock_count, now), plain = Canal.new(lock_count)
+  var packed = PackedCanal.new(lock_count, now), plain = Canal.new(Layout.usual(lock_count))
   prove plain.locks.size == lock_count
   prove every n in 0..=lock_count { packed.water.pond(n) == plain.waterway.pond(n) }
   prove every n in 0..lock_count { packed.works(n) == plain.works(n) }

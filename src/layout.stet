@@ -1,0 +1,40 @@
+// What a canal is like before any water moves: how deep each lock is, and how long each pond.
+
+// The usual pond has the surface of this many chambers. The two end ponds always do.
+pub const pond_area = 6
+
+// The usual lock's lift. Heights are in hundredths of a millimetre.
+pub const lift = 6000
+
+// How far a pond's bed is above the next one's. A chamber's floor is level with the bed below.
+pub type Lift = Int where 4000 <= it <= 10_000
+
+// A pond's length in chambers, which is also its surface.
+pub type Length = Int where 2 <= it <= 24
+
+// Both lists start at the top. Lock i is between pond i and pond i + 1.
+pub type Layout { pub readonly lifts: List<Lift>, pub readonly lengths: List<Length> }
+  where lifts.size >= 1 and lengths.size == lifts.size + 1
+  claim @lengths[0] == pond_area and @lengths[@lifts.size] == pond_area
+  claim every i in 0..@lifts.size {
+    is_long_enough(@lengths[i], @lifts[i]) and is_long_enough(@lengths[i + 1], @lifts[i])
+  }
+
+// Twenty times a pond's length has to be at least the millimetres of lift at each of its ends.
+pub fn is_long_enough(length: Length, lock_lift: Lift) -> Bool { 2000 * length >= lock_lift }
+
+// The canal that hasn't been described, whose locks and ponds are all alike.
+pub fn Layout.usual(lock_count: Size) -> Layout {
+  require lock_count >= 1
+  claim result.lifts.size == lock_count and result.is_usual()
+
+  Layout {
+    lifts: List.filled(lock_count, Lift(lift)),
+    lengths: List.filled(lock_count + 1, Length(pond_area)),
+  }
+}
+
+pub spec fn Layout.is_usual(self) -> Bool {
+  (every i in 0..@lifts.size { @lifts[i] == lift })
+    and every i in 0..@lengths.size { @lengths[i] == pond_area }
+}
