@@ -3,7 +3,7 @@
 // one. That keeps the whole state to 26 bytes a lock, which the keeper copies to look ahead.
 part proofs/canal
 
-import ./layout { Layout, pond_area }
+import ./layout { Layout }
 import ./rules/lock { Sight, Works, lock_before }
 import ./water { Side, Waterway, wide_open }
 
@@ -163,11 +163,10 @@ pub spec fn Canal.sight(self, before: Canal, lock: Int) -> Sight {
 spec fn sight_of(waterway: Waterway, lock: Int, is_upper: Bool, has_boat_at_gate: Bool) -> Sight {
   require 0 <= lock < waterway.chambers.size
 
-  (above, below) = (waterway.pond(lock), waterway.pond(lock + 1))
   Sight {
     has_boat_at_gate,
-    is_level: (if is_upper { above.head_out() } else { below.head_in() }) <= pond_area,
-    is_unsafe_to_turn: if is_upper { below.is_full() } else { above.is_dry() },
+    is_level: waterway.is_level_at(lock, is_upper),
+    is_unsafe_to_turn: waterway.is_unsafe_to_turn(lock, is_upper),
   }
 }
 

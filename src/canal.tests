@@ -100,7 +100,7 @@ test "whatever the orders, no boat is lost or is in a gateway that isn't wide op
 // A keeper's ordinary days don't come near flooding a pond, so this one works a lock for nothing.
 test "a lock that's turned again and again stalls just when the plain canal's does" {
   (lock, refusal) = each((0, water.Refusal.would_flood), (3, water.Refusal.would_ground))
-  var canal = Canal.new(Layout.usual(4)), plain = PlainCanal.new(4)
+  var canal = Canal.new(Layout.usual(4)), plain = PlainCanal.new(Layout.usual(4))
   for _ in 0..600 {
     if canal.locks[lock].stage is :resting {
       canal.start(lock)

@@ -1,5 +1,6 @@
 import ./canal { Heading }
 import ./clock { hour }
+import ./layout { drawn_layout }
 import ./logbook { Waits }
 import ./plain { PlainCanal }
 import ./timetable { Arrival }
@@ -50,7 +51,7 @@ test "every boat gets through" (lock_count: LockCount, patience: u8, boat_count:
 // Runs the day, and gives the plain canal the same boats and the same orders. Returns the ticks
 // that locks spent stalled for want of water.
 fn compare_with_plain(take day: Day) -> Int {
-  var plain = PlainCanal.new(day.canal.locks.size), dry_ticks = 0
+  var plain = PlainCanal.new(day.canal.waterway.layout.value), dry_ticks = 0
   while not day.is_over() {
     for arrival in day.timetable.arrivals {
       if arrival.due == day.now { plain.arrive(arrival.heading is :down) }
@@ -85,6 +86,16 @@ type Boats = List<(u8, Heading)> where it.size <= 20
 test "a day matches the plain canal" (lock_count: FewLocks, patience: u8, boats: Boats) {
   arrivals = boats.map(((at, heading)) => Arrival { due: 7 * hour + 3 * Int(at), heading })
   _ = compare_with_plain(Day.new(Layout.usual(lock_count), patience, Timetable.new(arrivals)))
+}
+
+test "so does one on any other canal" (
+  lock_count: FewLocks,
+  patience: u8,
+  boats: Boats,
+  seed: u64,
+) {
+  arrivals = boats.map(((at, heading)) => Arrival { due: 3 * Int(at), heading })
+  _ = compare_with_plain(Day.new(drawn_layout(lock_count, seed), patience, Timetable.new(arrivals)))
 }
 
 test "a busy day, on which locks run short of water, matches the plain canal" {

@@ -110,7 +110,7 @@ fn compare_with_plain_keeper(lock_count: Size, patience: Size, timetable: Timeta
   bookings =
     timetable.arrivals.map(boat => Booking { due: boat.due, is_going_down: boat.heading is :down })
   var day = Day.new(Layout.usual(lock_count), patience, timetable)
-  var plain = PlainDay.new(lock_count, bookings)
+  var plain = PlainDay.new(Layout.usual(lock_count), bookings)
   var held_ticks = 0
   while not plain.is_over() {
     expect not day.is_over()

@@ -23,6 +23,20 @@ pub type Layout { pub readonly lifts: List<Lift>, pub readonly lengths: List<Len
 // Twenty times a pond's length has to be at least the millimetres of lift at each of its ends.
 pub fn is_long_enough(length: Length, lock_lift: Lift) -> Bool { 2000 * length >= lock_lift }
 
+// A canal of one lock.
+pub fn Layout.new(lock_lift: Lift) -> Layout {
+  Layout { lifts: [lock_lift], lengths: [pond_area, pond_area] }
+}
+
+// Adds a pond and then a lock, at the bottom.
+pub fn Layout.extend(edit self, length: Length, lock_lift: Lift) {
+  require is_long_enough(length, @lifts[@lifts.size - 1]) and is_long_enough(length, lock_lift)
+
+  @lengths[@lifts.size] = length
+  @lengths.push(pond_area)
+  @lifts.push(lock_lift)
+}
+
 // The canal that hasn't been described, whose locks and ponds are all alike.
 pub fn Layout.usual(lock_count: Size) -> Layout {
   require lock_count >= 1

@@ -1,5 +1,7 @@
 // A slow and obvious canal, in which every boat is a record with its own place and its own wait,
-// and water moves a millilitre at a time. It uses none of the real one's code or constants.
+// and water moves a millilitre at a time. It only takes its layout from the real one, and uses none
+// of that one's code or constants.
+import ./layout { Layout }
 
 pub type Place =
   | moored(Int)         // at that lock
@@ -19,13 +21,22 @@ pub data PlainLock {
   ticks_passing: Int = 0,
 }
 
-// The boats are in order of arrival.
-pub data PlainCanal { ponds: List<Int>, locks: List<PlainLock>, boats: List<Boat>, pumped: Int }
+// The boats are in order of arrival. Lifts are in hundredths of a millimetre.
+pub data PlainCanal {
+  lifts: List<Int>,
+  lengths: List<Int>,
+  ponds: List<Int>,
+  locks: List<PlainLock>,
+  boats: List<Boat>,
+  pumped: Int,
+}
 
-pub fn PlainCanal.new(lock_count: Size) -> PlainCanal {
+pub fn PlainCanal.new(layout: Layout) -> PlainCanal {
   PlainCanal {
-    ponds: List.filled(lock_count + 1, 24_000),
-    locks: List.filled(lock_count, PlainLock {}),
+    lifts: layout.lifts.map(lift => Int(lift)),
+    lengths: layout.lengths.map(length => Int(length)),
+    ponds: layout.lengths.map(length => 4000 * length),
+    locks: List.filled(layout.lifts.size, PlainLock {}),
     boats: [],
     pumped: 0,
   }
@@ -48,7 +59,9 @@ pub fn PlainCanal.tick(edit self) {
   }
 
   for n in 0..@locks.size {
-    if @locks[n].gate == 0 { @drip(n, 2 * @drop(n).isqrt()) }
+    if @locks[n].gate == 0 {
+      @drip(n, 2 * (600 * @drop(n) / (100 * @pond_length(n))).isqrt())
+    }
   }
 
   for n in 0..@locks.size {
@@ -72,25 +85,27 @@ pub fn PlainCanal.tick(edit self) {
   }
 }
 
-// The heights of the surfaces above the last pond's bed, in sixths of a hundredth of a millimetre.
-fn PlainCanal.pond_surface(self, n: Int) -> Int { 6 * 6000 * (@locks.size - n) + @ponds[n] }
-
-fn PlainCanal.lock_surface(self, n: Int) -> Int {
-  6 * (6000 * (@locks.size - n - 1) + @locks[n].water)
+// The length of the pond that the lock's sluice is open to.
+fn PlainCanal.pond_length(self, n: Int) -> Int {
+  @lengths[if @locks[n].is_high { n } else { n + 1 }]
 }
 
+// In hundredths of a millimetre, times that length. Surfaces are measured from the chamber's floor.
 fn PlainCanal.drop(self, n: Int) -> Int {
+  lock_surface = @pond_length(n) * @locks[n].water
   if @locks[n].is_high {
-    @pond_surface(n) - @lock_surface(n)
+    @pond_length(n) * @lifts[n] + @ponds[n] - lock_surface
   } else {
-    @lock_surface(n) - @pond_surface(n + 1)
+    lock_surface - @ponds[n + 1]
   }
 }
+
+fn PlainCanal.is_level(self, n: Int) -> Bool { @drop(n) <= @pond_length(n) }
 
 // Stops when one more millilitre would leave the lower side above the higher one.
 fn PlainCanal.drip(edit self, n: Int, most: Int) {
   var moved = 0
-  while moved < most and @drop(n) >= 7 {
+  while moved < most and not @is_level(n) {
     @locks[n].water += if @locks[n].is_high { 1 } else { -1 }
     if @locks[n].is_high { @ponds[n] -= 1 } else { @ponds[n + 1] += 1 }
     moved += 1
@@ -100,15 +115,15 @@ fn PlainCanal.drip(edit self, n: Int, most: Int) {
 // Pools the chamber with the pond that it would be joined to, and measures the depth of that.
 fn PlainCanal.is_safe_to_turn(self, n: Int) -> Bool {
   if @locks[n].is_high {
-    F64(@ponds[n + 1] + @locks[n].water) / 7.0 <= 6000.0
+    F64(@ponds[n + 1] + @locks[n].water) / F64(@lengths[n + 1] + 1) <= 6000.0
   } else {
-    F64(@ponds[n] + @locks[n].water - 6000) / 7.0 >= 2000.0
+    F64(@ponds[n] + @locks[n].water - @lifts[n]) / F64(@lengths[n] + 1) >= 2000.0
   }
 }
 
 fn PlainCanal.work(edit self, n: Int) {
   lock = copy @locks[n]
-  is_level = @drop(n) < 7
+  is_level = @is_level(n)
   aboard = @boats.count(boat => boat.place == :aboard(n))
   next_in =
     @boats.find_where(boat => boat.place == :moored(n) and boat.is_going_down == lock.is_high)
@@ -145,7 +160,7 @@ fn PlainCanal.work(edit self, n: Int) {
 }
 
 pub fn PlainCanal.is_stalled(self, n: Int) -> Bool {
-  @locks[n].job is :take_in and @locks[n].gate == 0 and @drop(n) < 7 and not @is_safe_to_turn(n)
+  @locks[n].job is :take_in and @locks[n].gate == 0 and @is_level(n) and not @is_safe_to_turn(n)
 }
 
 fn PlainCanal.is_waiting(self, boat: Boat) -> Bool {

@@ -1,5 +1,6 @@
 // A slow and obvious keeper for the plain canal, who decides everything for itself. It uses none of
 // the real keepers' code or constants, so it catches a slip that's made in both of them.
+import ./layout { Layout }
 import ./plain { Boat, PlainCanal }
 
 pub data Booking { due: Int, is_going_down: Bool }
@@ -17,10 +18,10 @@ pub data PlainDay {
   last_departure: Int? = none,
 }
 
-pub fn PlainDay.new(lock_count: Size, take to_come: List<Booking>) -> PlainDay {
+pub fn PlainDay.new(layout: Layout, take to_come: List<Booking>) -> PlainDay {
   var day = PlainDay {
-    canal: PlainCanal.new(lock_count),
-    holds: List.filled_by(lock_count, _ => none),
+    canal: PlainCanal.new(layout),
+    holds: List.filled_by(layout.lifts.size, _ => none),
     to_come,
   }
 

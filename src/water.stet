@@ -5,8 +5,8 @@
 // millilitre raises a chamber, so a chamber's volume is also its depth.
 part proofs/water
 
-import ./layout { Layout, lift, pond_area }
-import ./rules/pond { Flows, Joints, Pond, joint, sluiced }
+import ./layout { Layout, Length }
+import ./rules/pond { Flows, Joints, Pond, joint }
 
 // The depth that a boat needs, the depth of a pond in the morning, and the most that it can hold.
 pub const draught = 2000
@@ -32,24 +32,26 @@ pub type Refusal = not_ready | would_ground | would_flood
 // Both lists start at the top. Chamber i is between pond i and pond i + 1.
 pub type Waterway {
   pub readonly layout: Frozen<Layout>,
-  pub readonly ponds: List<u16>,
+  pub readonly ponds: List<u32>,
   pub readonly chambers: List<Chamber>,
   pub readonly pumped: Int = 0,
 } where chambers.size == layout.lifts.size and ponds.size == chambers.size + 1
   // No water appears or vanishes: there's always just what was poured in.
-  claim volume(@ponds, @chambers) == (@ponds.size * pond_area + @chambers.size) * usual_depth
+  claim volume(@ponds, @chambers) == (@layout.lengths.sum() + @chambers.size) * usual_depth
 
   // A gate is only open while the water on both sides is level.
-  claim every i in 0..@chambers.size { is_shut_or_level(@ponds, @chambers, i) }
+  claim every i in 0..@chambers.size { is_shut_or_level(@layout.value, @ponds, @chambers, i) }
 
   // Every pond is deep enough for a boat and within its banks, and every chamber is deep enough.
-  claim every i in 0..@ponds.size { pond_area * draught <= @ponds[i] <= pond_area * bank }
+  claim every i in 0..@ponds.size {
+    @layout.lengths[i] * draught <= @ponds[i] <= @layout.lengths[i] * bank
+  }
   claim every i in 0..@chambers.size { @chambers[i].water >= draught }
 
   // This is why that stays true.
-  claim is_safe(@ponds, @chambers)
+  claim is_safe(@layout.value, @ponds, @chambers)
 
-spec fn volume(ponds: [u16], chambers: [Chamber]) -> Int {
+spec fn volume(ponds: [u32], chambers: [Chamber]) -> Int {
   ponds.sum() + chambers.sum(chamber => Int(chamber.water))
 }
 
@@ -59,35 +61,70 @@ spec fn has_same_gates(now: [Chamber], before: [Chamber]) -> Bool {
   }
 }
 
-// How far the surface drops across a gate, times `pond_area`.
-spec fn upper_drop(above: Int, chamber: Chamber) -> Int {
-  pond_area * lift + above - pond_area * Int(chamber.water)
+// How far the surface drops across a gate, times the length of the pond that it faces.
+spec fn upper_drop(length: Int, above: Int, lift: Int, chamber: Chamber) -> Int {
+  length * lift + above - length * Int(chamber.water)
 }
 
-spec fn lower_drop(chamber: Chamber, below: Int) -> Int { pond_area * Int(chamber.water) - below }
+spec fn lower_drop(chamber: Chamber, length: Int, below: Int) -> Int {
+  length * Int(chamber.water) - below
+}
 
 // Level is within a hundredth of a millimetre.
-spec fn is_shut_or_level(ponds: [u16], chambers: [Chamber], i: Int) -> Bool {
+spec fn is_shut_or_level(layout: Layout, ponds: [u32], chambers: [Chamber], i: Int) -> Bool {
+  length = layout.lengths[if chambers[i].side is :upper { i } else { i + 1 }]
   drop = match chambers[i].side {
-    :upper => upper_drop(ponds[i], chambers[i])
-    :lower => lower_drop(chambers[i], ponds[i + 1])
+    :upper => upper_drop(length, ponds[i], layout.lifts[i], chambers[i])
+    :lower => lower_drop(chambers[i], length, ponds[i + 1])
   }
 
-  chambers[i].gate == 0 or -pond_area <= drop <= pond_area
+  chambers[i].gate == 0 or -length <= drop <= length
 }
 
-spec fn is_safe(ponds: [u16], chambers: [Chamber]) -> Bool {
-  ponds.size == chambers.size + 1
-    and every i in 0..ponds.size { pond_area * draught <= ponds[i] <= pond_area * bank }
-    and every i in 0..chambers.size { is_sound(ponds[i], chambers[i], ponds[i + 1]) }
+spec fn is_safe(layout: Layout, ponds: [u32], chambers: [Chamber]) -> Bool {
+  chambers.size == layout.lifts.size
+    and ponds.size == chambers.size + 1
+    and every i in 0..ponds.size {
+      layout.lengths[i] * draught <= ponds[i] <= layout.lengths[i] * bank
+    }
+    and every i in 0..chambers.size { is_sound(layout, i, ponds[i], chambers[i], ponds[i + 1]) }
 }
 
 // The surface never steps up on the way down the canal, and the chamber can finish leveling with
 // its pond without grounding a boat or flooding a bank.
-spec fn is_sound(above: Int, chamber: Chamber, below: Int) -> Bool {
-  upper_drop(above, chamber) >= 0 and lower_drop(chamber, below) >= 0 and match chamber.side {
-    :upper => above + Int(chamber.water) - lift >= (pond_area + 1) * draught
-    :lower => below + Int(chamber.water) <= (pond_area + 1) * bank
+spec fn is_sound(layout: Layout, lock: Int, above: Int, chamber: Chamber, below: Int) -> Bool {
+  require 0 <= lock < layout.lifts.size
+
+  (length_above, length_below) = (layout.lengths[lock], layout.lengths[lock + 1])
+  upper_drop(length_above, above, layout.lifts[lock], chamber) >= 0
+    and lower_drop(chamber, length_below, below) >= 0
+    and match chamber.side {
+      :upper => above + Int(chamber.water) - layout.lifts[lock] >= (length_above + 1) * draught
+      :lower => below + Int(chamber.water) <= (length_below + 1) * bank
+    }
+}
+
+pub spec fn Waterway.is_level_at(self, lock: Int, is_upper: Bool) -> Bool {
+  require 0 <= lock < @chambers.size
+
+  (above, below) = (@layout.lengths[lock], @layout.lengths[lock + 1])
+  if is_upper {
+    upper_drop(above, @ponds[lock], @layout.lifts[lock], @chambers[lock]) <= above
+  } else {
+    lower_drop(@chambers[lock], below, @ponds[lock + 1]) <= below
+  }
+}
+
+// Says whether an emptying would flood the pond below, or a filling leave the one above too
+// shallow.
+pub spec fn Waterway.is_unsafe_to_turn(self, lock: Int, is_upper: Bool) -> Bool {
+  require 0 <= lock < @chambers.size
+
+  water = Int(@chambers[lock].water)
+  if is_upper {
+    @ponds[lock + 1] + water > (@layout.lengths[lock + 1] + 1) * bank
+  } else {
+    @ponds[lock] + water - @layout.lifts[lock] < (@layout.lengths[lock] + 1) * draught
   }
 }
 
@@ -102,21 +139,20 @@ pub spec fn Waterway.pond(self, n: Int) -> Pond {
   }
 }
 
-// Says that the water is what it was in `before`, a tick on, by the rule that the packed water
-// follows.
+// Says that the water is what it was in `before`, a tick on. On the usual canal, that's by the rule
+// that the packed water follows.
 pub spec fn Waterway.follows(self, before: Waterway) -> Bool {
-  @ponds.size == before.ponds.size
+  @layout == before.layout
     and @pumped == before.pumped + (if before.is_pumping() { pump_rate } else { 0 })
-    and every n in 0..@ponds.size { @pond(n) == before.next_pond(n) }
+    and (not @layout.is_usual() or every n in 0..@ponds.size { @pond(n) == before.next_pond(n) })
 }
 
 // Every chamber starts empty, which is level with the pond below, and with its gates shut.
 pub fn Waterway.new(take layout: Layout) -> Waterway {
-  lock_count = layout.lifts.size
   Waterway {
+    ponds: layout.lengths.map(length => u32(length * usual_depth)),
+    chambers: List.filled(layout.lifts.size, Chamber { water: usual_depth, side: :lower, gate: 0 }),
     layout: Frozen.of(layout),
-    ponds: List.filled(lock_count + 1, u16(pond_area * usual_depth)),
-    chambers: List.filled(lock_count, Chamber { water: usual_depth, side: :lower, gate: 0 }),
   }
 }
 
@@ -131,11 +167,13 @@ pub fn Waterway.flow(edit self) {
     @pumped += pump_rate
   }
 
-  spec pumped = Levels { ponds: @ponds, chambers: @chambers }
-  run_sluices(edit @ponds, edit @chambers)
-  spec sluiced_levels = Levels { ponds: @ponds, chambers: @chambers }
-  level_open_gates(edit @ponds, edit @chambers)
-  prove every n in 0..@ponds.size { @pond(n) == (old self).next_pond(n) } by {
+  spec pumped = Levels { layout: @layout.value, ponds: @ponds, chambers: @chambers }
+  run_sluices(@layout.value, edit @ponds, edit @chambers)
+  spec sluiced_levels = Levels { layout: @layout.value, ponds: @ponds, chambers: @chambers }
+  level_open_gates(@layout.value, edit @ponds, edit @chambers)
+  prove every n in 0..@ponds.size {
+    if @layout.is_usual() { @pond(n) == (old self).next_pond(n) }
+  } by {
     passes_make_the_flows(old self, pumped, sluiced_levels, n - 1)
     passes_make_the_flows(old self, pumped, sluiced_levels, n)
     passes_make_the_flows(old self, pumped, sluiced_levels, n + 1)
@@ -150,7 +188,7 @@ pub fn Waterway.is_pumping(self) -> Bool {
 
 // Says whether the water is level across the gate that can move.
 pub inline fn Waterway.is_level(self, lock: Size) -> Bool {
-  head_at(@ponds, @chambers, lock) <= pond_area
+  head_at(@layout.value, @ponds, @chambers, lock).is_level()
 }
 
 // Swings the gate one step further open, if the water is level.
@@ -170,12 +208,12 @@ pub fn Waterway.refusal(self, lock: Size) -> Refusal? {
   if chamber.gate > 0 or not @is_level(lock) { return :not_ready }
   match chamber.side {
     :lower => {
-      shared = Int(@ponds[lock]) + Int(chamber.water) - lift
-      if shared < (pond_area + 1) * draught { :would_ground } else { none }
+      shared = Int(@ponds[lock]) + Int(chamber.water) - @layout.lifts[lock]
+      if shared < (@layout.lengths[lock] + 1) * draught { :would_ground } else { none }
     }
     :upper => {
       shared = Int(@ponds[lock + 1]) + Int(chamber.water)
-      if shared > (pond_area + 1) * bank { :would_flood } else { none }
+      if shared > (@layout.lengths[lock + 1] + 1) * bank { :would_flood } else { none }
     }
   }
 }
@@ -185,7 +223,8 @@ pub fn Waterway.turn(edit self, lock: Size) -> Bool {
   // A filling is never started that would leave the pond too shallow once the two were level, and
   // one that wouldn't is always started if the lock is ready.
   claim if old @chambers[lock].side is :lower {
-    settled = (old @ponds[lock] + (Int(old @chambers[lock].water) - lift)) / (pond_area + 1)
+    shared = old @ponds[lock] + (Int(old @chambers[lock].water) - @layout.lifts[lock])
+    settled = shared / (@layout.lengths[lock] + 1)
     result == (old @chambers[lock].gate == 0 and old @is_level(lock) and settled >= draught)
   }
 
@@ -196,44 +235,44 @@ pub fn Waterway.turn(edit self, lock: Size) -> Bool {
   true
 }
 
-inline fn run_sluices(edit ponds: [u16], edit chambers: [Chamber]) {
-  spec before = Levels { ponds: old ponds, chambers: old chambers }
-  require ponds.size == chambers.size + 1
-  proved require is_safe(ponds, chambers) and are_open_pairs_level(ponds, chambers)
-  claim is_safe(ponds, chambers) and are_open_pairs_level(ponds, chambers)
+inline fn run_sluices(layout: Layout, edit ponds: [u32], edit chambers: [Chamber]) {
+  spec before = Levels { layout, ponds: old ponds, chambers: old chambers }
+  require chambers.size == layout.lifts.size and ponds.size == chambers.size + 1
+  proved require is_safe(layout, ponds, chambers) and are_open_pairs_level(layout, ponds, chambers)
+  claim is_safe(layout, ponds, chambers) and are_open_pairs_level(layout, ponds, chambers)
   claim volume(ponds, chambers) == volume(old ponds, old chambers)
   claim has_same_gates(chambers, old chambers)
   claim has_passed(ponds, chambers, before, :sluice, chambers.size)
   claim never panics
 
   for lock in 0..chambers.size {
-    invariant is_safe(ponds, chambers) and are_open_pairs_level(ponds, chambers)
+    invariant is_safe(layout, ponds, chambers) and are_open_pairs_level(layout, ponds, chambers)
 
     // Whatever leaves one side of a lock goes into the other.
     invariant volume(ponds, chambers) == volume(old ponds, old chambers)
     invariant has_passed(ponds, chambers, before, :sluice, lock)
 
-    head = head_at(ponds, chambers, lock)
-    if chambers[lock].gate == 0 and head > pond_area {
-      pass_down(edit ponds, edit chambers, lock, min(sluice_rate(head), amount_to_level(head)))
+    head = head_at(layout, ponds, chambers, lock)
+    if chambers[lock].gate == 0 and not head.is_level() {
+      pass_down(edit ponds, edit chambers, lock, min(head.sluice_rate(), head.amount_to_level()))
     }
   }
 }
 
 // An open gate makes one body of water, so its chamber follows whatever the pond has just done.
-inline fn level_open_gates(edit ponds: [u16], edit chambers: [Chamber]) {
-  spec before = Levels { ponds: old ponds, chambers: old chambers }
-  require ponds.size == chambers.size + 1
-  proved require is_safe(ponds, chambers) and are_open_pairs_level(ponds, chambers)
-  claim is_safe(ponds, chambers)
-  claim every i in 0..chambers.size { is_shut_or_level(ponds, chambers, i) }
+inline fn level_open_gates(layout: Layout, edit ponds: [u32], edit chambers: [Chamber]) {
+  spec before = Levels { layout, ponds: old ponds, chambers: old chambers }
+  require chambers.size == layout.lifts.size and ponds.size == chambers.size + 1
+  proved require is_safe(layout, ponds, chambers) and are_open_pairs_level(layout, ponds, chambers)
+  claim is_safe(layout, ponds, chambers)
+  claim every i in 0..chambers.size { is_shut_or_level(layout, ponds, chambers, i) }
   claim volume(ponds, chambers) == volume(old ponds, old chambers)
   claim has_same_gates(chambers, old chambers)
   claim has_passed(ponds, chambers, before, :gate, chambers.size)
   claim never panics
 
   for lock in 0..chambers.size {
-    invariant is_safe(ponds, chambers) and are_open_pairs_level(ponds, chambers)
+    invariant is_safe(layout, ponds, chambers) and are_open_pairs_level(layout, ponds, chambers)
 
     // Whatever leaves one side of a lock goes into the other.
     invariant volume(ponds, chambers) == volume(old ponds, old chambers)
@@ -241,50 +280,66 @@ inline fn level_open_gates(edit ponds: [u16], edit chambers: [Chamber]) {
     invariant has_passed(ponds, chambers, before, :gate, lock)
 
     // The gates that have been visited stay level, as a later one never moves their pond.
-    invariant every i in 0..lock { is_shut_or_level(ponds, chambers, i) }
+    invariant every i in 0..lock { is_shut_or_level(layout, ponds, chambers, i) }
 
     if chambers[lock].gate > 0 {
-      pass_down(edit ponds, edit chambers, lock, amount_to_level(head_at(ponds, chambers, lock)))
+      head = head_at(layout, ponds, chambers, lock)
+      if not head.is_level() {
+        pass_down(edit ponds, edit chambers, lock, head.amount_to_level())
+      }
     }
   }
 }
 
 // A pond with an open gate at each end has no sluice running, so leveling one can't upset the
 // other.
-spec fn are_open_pairs_level(ponds: [u16], chambers: [Chamber]) -> Bool {
+spec fn are_open_pairs_level(layout: Layout, ponds: [u32], chambers: [Chamber]) -> Bool {
   every i in 1..chambers.size {
     (first, second) = (chambers[i - 1], chambers[i])
     if first.side is :lower and first.gate > 0 and second.side is :upper and second.gate > 0 {
-      is_shut_or_level(ponds, chambers, i - 1) and is_shut_or_level(ponds, chambers, i)
+      is_shut_or_level(layout, ponds, chambers, i - 1)
+        and is_shut_or_level(layout, ponds, chambers, i)
     }
   }
 }
 
-// The drop in the surface across the drawn sluice, times `pond_area` so that it's a whole number.
-inline fn head_at(ponds: [u16], chambers: [Chamber], lock: Size) -> Int {
-  chamber = chambers[lock]
-  match chamber.side {
-    :upper => Int(ponds[lock]) + pond_area * (lift - Int(chamber.water))
-    :lower => pond_area * Int(chamber.water) - Int(ponds[lock + 1])
+// The surface drops by `drop / length` across a sluice, where `length` is that of its pond. The two
+// are kept apart so that the drop is exact.
+data Head { drop: Int, length: Length }
+
+inline fn head_at(layout: Layout, ponds: [u32], chambers: [Chamber], lock: Size) -> Head {
+  water = Int(chambers[lock].water)
+  match chambers[lock].side {
+    :upper => {
+      length = layout.lengths[lock]
+      Head { drop: Int(ponds[lock]) + length * (layout.lifts[lock] - water), length }
+    }
+    :lower => {
+      length = layout.lengths[lock + 1]
+      Head { drop: length * water - Int(ponds[lock + 1]), length }
+    }
   }
 }
 
 // Moves water downhill, on the side where the sluice is drawn.
-inline fn pass_down(edit ponds: [u16], edit chambers: [Chamber], lock: Size, amount: Int) {
+inline fn pass_down(edit ponds: [u32], edit chambers: [Chamber], lock: Size, amount: Int) {
   match chambers[lock].side {
     :upper => {
-      ponds[lock] -= u16(amount)
+      ponds[lock] -= u32(amount)
       chambers[lock].water += u16(amount)
     }
     :lower => {
       chambers[lock].water -= u16(amount)
-      ponds[lock + 1] += u16(amount)
+      ponds[lock + 1] += u32(amount)
     }
   }
 }
 
-// Each millilitre takes `pond_area` off the head on the chamber's side, and 1 on the pond's.
-inline fn amount_to_level(head: Int) -> Int { head / (pond_area + 1) }
+inline fn Head.is_level(self) -> Bool { @drop <= @length }
 
-// Torricelli's law: the flow through an opening goes by the square root of the head.
-inline fn sluice_rate(head: Int) -> Int { 2 * head.isqrt() }
+// Each millilitre takes `length` off the drop on the chamber's side, and 1 on the pond's.
+inline fn Head.amount_to_level(self) -> Int { @drop / (@length + 1) }
+
+// Torricelli's law: the flow through an opening goes by the square root of the head. This is 600
+// times the drop in millimetres, and rounding that down doesn't change its rounded root.
+inline fn Head.sluice_rate(self) -> Int { 2 * (6 * @drop / @length).isqrt() }

@@ -1,3 +1,5 @@
+import ./layout { drawn_layout, laid_out, lift }
+
 // Runs the water until nothing moves, and returns how many ticks that took.
 fn Waterway.settle(edit self) -> Int {
   var ticks = 0
@@ -71,11 +73,29 @@ test "the pump returns a lockful to the top" {
   expect (Int(waterway.ponds[1]) - Int(waterway.ponds[0])).abs() < 2 * pump_rate
 }
 
+test "a sluice's flow goes by the drop alone, whatever the pond's length" {
+  var waterway = Waterway.new(laid_out(40, [(each(5, 7, 24), 100)]))
+  expect waterway.turn(1)
+  waterway.flow()
+
+  // The square root of 600 times 100 mm is 244.9.
+  expect waterway.chambers[1].water == 4000 + 2 * 244
+}
+
+test "a deep lock draws a short pond down further than a long one" {
+  (length, depth) = each((5, 2571), (24, 3615))
+  var waterway = Waterway.new(laid_out(40, [(length, 100)]))
+  waterway.turn_and_settle(1)
+  expect Int(waterway.ponds[1]) / length == depth
+  expect (Int(waterway.chambers[1].water) - (10_000 + depth)).abs() <= 1
+}
+
 type Lock = Int where 0 <= it < 3
 type Move = turn(Lock) | open(Lock) | close(Lock) | wait(u8)
 
-test "the rules hold whatever is tried" (moves: List<Move>) {
-  var waterway = Waterway.new(Layout.usual(3))
+test "the rules hold whatever is tried" (moves: List<Move>, seed: u64) {
+  layout = each(Layout.usual(3), drawn_layout(3, seed))
+  var waterway = Waterway.new(layout)
   volume = waterway.volume()
   for move in moves {
     match move {
@@ -86,14 +106,19 @@ test "the rules hold whatever is tried" (moves: List<Move>) {
     }
 
     expect waterway.volume() == volume
-    expect waterway.ponds.all(pond => 6 * draught <= pond <= 6 * bank)
+    for n, length in layout.lengths {
+      expect length * draught <= waterway.ponds[n] <= length * bank
+    }
+
     for lock, chamber in waterway.chambers {
-      above = 6 * lift + Int(waterway.ponds[lock])
-      inside = 6 * Int(chamber.water)
-      below = Int(waterway.ponds[lock + 1])
+      // The surfaces are multiplied by both ponds' lengths, to make them whole.
+      (upper, lower) = (layout.lengths[lock], layout.lengths[lock + 1])
+      above = lower * (upper * layout.lifts[lock] + Int(waterway.ponds[lock]))
+      inside = upper * lower * Int(chamber.water)
+      below = upper * Int(waterway.ponds[lock + 1])
       expect above >= inside >= below
       step = if chamber.side is :upper { above - inside } else { inside - below }
-      expect chamber.gate == 0 or step <= 6
+      expect chamber.gate == 0 or step <= upper * lower
     }
   }
 }

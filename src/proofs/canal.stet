@@ -13,6 +13,7 @@ spec fn Canal.present_sight(self, lock: Int) -> Sight {
 spec fn Canal.has_worked(self, ready: Canal, from: Int, to: Int) -> Bool {
   last = @locks.size - 1
   @locks.size == ready.locks.size
+    and @waterway.layout == ready.waterway.layout
     and @waterway.pumped == ready.waterway.pumped
     and @boats_inside
       == ready.boats_inside

@@ -37,7 +37,7 @@ pub spec fn Waterway.next_pond(self, n: Int) -> Pond {
   @pumped_pond(n).after(@due_flows(n), @due_flows(n - 1).outflow, @due_flows(n + 1).inflow)
 }
 
-spec data Levels { ponds: List<u16>, chambers: List<Chamber> }
+spec data Levels { layout: Layout, ponds: List<u32>, chambers: List<Chamber> }
 
 type Pass = sluice | gate
 
@@ -45,40 +45,45 @@ type Pass = sluice | gate
 spec fn Levels.emptied(self, pass: Pass, lock: Int) -> Int {
   opaque
 
-  if not (0 <= lock < @chambers.size
+  if not (0 <= lock < min(@chambers.size, @layout.lifts.size)
       and lock + 1 < @ponds.size
       and @chambers[lock].side is :lower) {
     return 0
   }
 
-  amount(pass, @chambers[lock], lower_drop(@chambers[lock], @ponds[lock + 1]))
+  length = @layout.lengths[lock + 1]
+  amount(pass, @chambers[lock], length, lower_drop(@chambers[lock], length, @ponds[lock + 1]))
 }
 
 // What it lets into a lock from the pond above, which has just had its own inflow.
 spec fn Levels.filled(self, pass: Pass, lock: Int) -> Int {
   opaque
 
-  if not (0 <= lock < @chambers.size and lock < @ponds.size and @chambers[lock].side is :upper) {
+  if not (0 <= lock < min(@chambers.size, @layout.lifts.size)
+      and lock < @ponds.size
+      and @chambers[lock].side is :upper) {
     return 0
   }
 
-  amount(
-    pass,
-    @chambers[lock],
-    upper_drop(@ponds[lock] + @emptied(pass, lock - 1), @chambers[lock]),
-  )
+  (length, above) = (@layout.lengths[lock], @ponds[lock] + @emptied(pass, lock - 1))
+  drop = upper_drop(length, above, @layout.lifts[lock], @chambers[lock])
+  amount(pass, @chambers[lock], length, drop)
 }
 
-spec fn amount(pass: Pass, chamber: Chamber, head: Int) -> Int {
+spec fn amount(pass: Pass, chamber: Chamber, length: Int, drop: Int) -> Int {
+  require length > 0
+
+  if drop < 0 { return 0 }
+  to_level = drop / (length + 1)
   match pass {
-    :sluice => if chamber.gate == 0 { sluiced(head) } else { 0 }
-    :gate => if chamber.gate > 0 { head / 7 } else { 0 }
+    :sluice => if chamber.gate == 0 { min(2 * (6 * drop / length).isqrt(), to_level) } else { 0 }
+    :gate => if chamber.gate > 0 { to_level } else { 0 }
   }
 }
 
 // The pass has dealt with this many locks.
 spec fn has_passed(
-  ponds: [u16],
+  ponds: [u32],
   chambers: [Chamber],
   before: Levels,
   pass: Pass,
@@ -100,6 +105,9 @@ spec fn has_passed(
 }
 
 proof fn passes_make_the_flows(start: Waterway, pumped: Levels, middle: Levels, n: Int) {
+  require start.layout.is_usual(),
+    pumped.layout == start.layout.value,
+    middle.layout == pumped.layout
   require pumped.chambers == start.chambers, pumped.ponds.size == start.ponds.size
   require every i in 0..start.ponds.size { pumped.ponds[i] == start.pumped_pond(i).water }
   require has_passed(middle.ponds, middle.chambers, pumped, :sluice, start.chambers.size)

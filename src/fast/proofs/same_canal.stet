@@ -60,6 +60,7 @@ pub fn play_both(lock_count: LockCount, now: Size, orders: [Order]) -> (PackedCa
 
 pub spec fn PackedCanal.is_same_as(self, plain: Canal) -> Bool {
   @lock_count == plain.locks.size
+    and plain.waterway.layout.is_usual()
     and @boats_inside == plain.boats_inside
     and @water.pumped == plain.waterway.pumped
     and (every n in 0..=@lock_count { @water.pond(n) == plain.waterway.pond(n) })
