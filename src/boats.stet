@@ -1,6 +1,6 @@
 // Draws the boats on a scene. Each is two columns wide, with a pennant that points its way.
 import extra/tui { Color, Frame, Style }
-import ./canal { Heading, Lane, cruise_ticks, passage_ticks }
+import ./canal { Crossing, Heading, Lane, crossing, cruise_ticks, passage_ticks }
 import ./day { Day }
 import ./scene { Pool, Scene, chamber_width, lock_width, sky }
 
@@ -25,8 +25,9 @@ pub fn draw(edit frame: Frame, view: Scene, day: Day) {
       heading: :down,
     }
 
+    ticks = crossing(day.canal.waterway.layout.lengths[pond])
     for heading in Heading.all {
-      Course { ..course, heading }.draw_traffic(edit frame, traffic_in(day, pond, heading))
+      Course { ..course, heading }.draw_traffic(edit frame, traffic_in(day, pond, heading), ticks)
     }
   }
 
@@ -43,42 +44,36 @@ pub fn draw(edit frame: Frame, view: Scene, day: Day) {
   }
 }
 
-// The boats in a pond that are going one way. `ages` has the ticks since each one that's cruising
-// set off, leader first. Unlike a lane, it can have several that set off together.
-data Traffic { moored: Int, ages: List<Int> }
+// The boats in a pond that are going one way. `dues` has the ticks after the next at which each
+// one that's cruising moors, leader first. Unlike a lane, it can have several that are due
+// together.
+data Traffic { moored: Int, dues: List<Int> }
 
 // The model doesn't have the boats that are still making for their first lock, so they come from
 // the timetable. Those that have finished are left out.
 fn traffic_in(day: Day, pond: Size, heading: Heading) -> Traffic {
   locks = day.canal.locks
   match heading {
-    :down if pond == locks.size => Traffic { moored: 0, ages: ages_in(day.canal.out_at_bottom) }
-    :up if pond == 0 => Traffic { moored: 0, ages: ages_in(day.canal.out_at_top) }
+    :down if pond == locks.size => Traffic { moored: 0, dues: dues_in(day.canal.out_at_bottom) }
+    :up if pond == 0 => Traffic { moored: 0, dues: dues_in(day.canal.out_at_top) }
     else => {
       lane = if heading is :down { locks[pond].above } else { locks[pond - 1].below }
       is_first = pond == 0 or pond == locks.size
       Traffic {
         moored: lane.moored,
-        ages: if is_first { approaching(day, heading) } else { ages_in(lane) },
+        dues: if is_first { approaching(day, heading) } else { dues_in(lane) },
       }
     }
   }
 }
 
-fn ages_in(lane: Lane) -> List<Int> {
-  var ages = List<Int>()
-  for age in reverse 0..cruise_ticks {
-    if (lane.cruising >> age) & 1 == 1 { ages.push(age) }
-  }
-
-  ages
+fn dues_in(lane: Lane) -> List<Int> {
+  List.filled_by(128, wait => wait).filter(wait => lane.is_due(wait))
 }
 
 fn approaching(day: Day, heading: Heading) -> List<Int> {
   arrivals = day.timetable.between(day.now, day.now + cruise_ticks)
-  arrivals
-    .filter(boat => boat.heading == heading)
-    .map(boat => cruise_ticks - 1 - (boat.due - day.now))
+  arrivals.filter(boat => boat.heading == heading).map(boat => boat.due - day.now)
 }
 
 // How far the stern of a boat is past the gate that it came in by. Place 0 is the leading boat.
@@ -105,15 +100,15 @@ fn between(target: Int, start: Int, ticks: Int) -> Int {
 data Course { pool: Pool, column: Int, width: Int, heading: Heading }
 
 // Boats keep in file behind the one ahead. A queue that's too long to draw is shown as a number.
-fn Course.draw_traffic(self, edit frame: Frame, traffic: Traffic) {
+fn Course.draw_traffic(self, edit frame: Frame, traffic: Traffic, ticks: Crossing) {
   far_end = @width - boat_width
   drawn = min(traffic.moored, @width / 2 / boat_width)
   for place in 0..drawn { @draw_boat(edit frame, far_end - place * boat_width) }
   if traffic.moored > drawn { @draw_count(edit frame, traffic.moored) }
 
   var limit = far_end - drawn * boat_width
-  for age in traffic.ages {
-    distance = max(min(far_end * age / (cruise_ticks - 1), limit), 0)
+  for due in traffic.dues {
+    distance = max(min(far_end * (ticks - 1 - due) / (ticks - 1), limit), 0)
     @draw_boat(edit frame, distance)
     limit = distance - boat_width
   }

@@ -1,61 +1,82 @@
 // The working model: boats on the waterway, and the moves that take them through a lock once the
 // keeper gives the word. Boats never overtake, so they're stored as counts and bits and not one by
-// one. That keeps the whole state to 26 bytes a lock, which the keeper copies to look ahead.
+// one. That keeps the whole state to 64 bytes a lock, which the keeper copies to look ahead.
 part proofs/canal
 
-import ./layout { Layout }
+import ./layout { Layout, Length, pond_area }
 import ./rules/lock { Sight, Works, lock_before }
 import ./water { Side, Waterway, wide_open }
 
 // The boats that fit in a chamber.
 pub const capacity: u8 = 3
 
-// The ticks that a boat takes to pass a gate, and to cross a pond.
+// The ticks that a boat takes to pass a gate, to cruise a chamber's length, and to cross the usual
+// pond.
 pub const passage_ticks: u8 = 6
-pub const cruise_ticks = 30
+const ticks_per_length = 5
+pub const cruise_ticks = ticks_per_length * pond_area
 
 pub type Heading = down | up
 
-// The boats in one pond that are going one way. Bit n of `cruising` is a boat that set off n ticks
-// ago, so one shift moves them all. `moored` counts those that have reached the far end.
-pub data Lane { cruising: u32 = 0, moored: u32 = 0 }
+// The ticks that it takes to cross a pond.
+pub type Crossing = Int where 2 <= it <= 128
 
-pub inline fn Lane.is_empty(self) -> Bool { (@cruising | @moored) == 0 }
+pub inline fn crossing(length: Length) -> Crossing { ticks_per_length * length }
 
-pub fn Lane.boat_count(self) -> Int { @cruising.count_ones() + Int(@moored) }
+// The boats in one pond that are going one way. `near` and `far` are the halves of 128 bits, of
+// which bit n is a boat that moors n ticks after the next, so one shift moves them all. `moored`
+// counts those that have reached the end.
+pub data Lane { near: u64 = 0, far: u64 = 0, moored: u32 = 0 }
 
-// Says whether a boat moors in the tick that's this many after the next.
-pub spec fn Lane.is_due(self, wait: Int) -> Bool {
-  0 <= wait < cruise_ticks and has_bit32(@cruising, cruise_ticks - 1 - wait)
+pub fn Lane.is_cruising(self) -> Bool { (@near | @far) != 0 }
+
+// Says whether a boat moors within this many ticks.
+pub inline fn Lane.is_due_within(self, ticks: Int) -> Bool {
+  require 0 <= ticks < 64
+
+  @near & ((1 << ticks) - 1) != 0
 }
 
-spec fn Lane.is_in_pond(self) -> Bool { @cruising < 1 << cruise_ticks }
+pub fn Lane.boat_count(self) -> Int { @near.count_ones() + @far.count_ones() + Int(@moored) }
 
-spec fn Lane.has_room(self) -> Bool { @cruising & 1 == 0 }
+// Says whether a boat moors in the tick that's this many after the next.
+pub fn Lane.is_due(self, wait: Int) -> Bool {
+  match wait {
+    0..=63 => (@near >> wait) & 1 == 1
+    64..=127 => (@far >> (wait - 64)) & 1 == 1
+    else => false
+  }
+}
+
+// Every boat moors within this many ticks.
+spec fn Lane.is_within(self, ticks: Int) -> Bool {
+  every wait in 0..128 { wait < ticks or not @is_due(wait) }
+}
 
 // Says that this is `before`, with each boat a tick further on.
 spec fn Lane.follows(self, before: Lane) -> Bool {
-  @is_in_pond()
-    and @has_room()
-    and @boat_count() == before.boat_count()
+  @boat_count() == before.boat_count()
     and @moored == before.moored + Int(before.is_due(0))
-    and @cruising == (before.cruising <<% 1) & ((1 << cruise_ticks) - 1)
+    and every wait in 0..128 { @is_due(wait) == before.is_due(wait + 1) }
 }
 
-inline fn Lane.set_off(edit self) {
-  proved require @is_in_pond() and @has_room()
-  claim @is_in_pond() and @boat_count() == (old self).boat_count() + 1 by bits
-  claim self == Lane { ..old self, cruising: old @cruising | 1 }
+inline fn Lane.set_off(edit self, ticks: Crossing) {
+  proved require not @is_due(ticks - 1)
+  claim @boat_count() == (old self).boat_count() + 1 by bits
+  claim @moored == old @moored
+  claim every wait in 0..128 {
+    @is_due(wait) == (wait == ticks - 1 or (old self).is_due(wait))
+  }
 
-  @cruising |= 1
+  if ticks <= 64 { @near |= 1 << (ticks - 1) } else { @far |= 1 << (ticks - 65) }
 }
 
 inline fn Lane.cruise(edit self) {
-  claim if (old self).is_in_pond() { @follows(old self) } by bits
+  claim @follows(old self) by bits
 
-  moved = @cruising <<% 1
-  @moored += moved >> cruise_ticks
-  @cruising = moved & ((1 << cruise_ticks) - 1)
+  @moored += u32(@near & 1)
+  @near = (@near >> 1) | (@far <<% 63)
+  @far >>= 1
 }
 
 // A lock goes round these in order. It's `loading` until its gate is shut and the sluices change
@@ -100,7 +121,7 @@ pub type Canal {
 
   // This is why that stays true.
   claim every i in 0..@locks.size { @is_worked_in_order(i) }
-  claim @out_at_bottom.is_in_pond() and @out_at_top.is_in_pond()
+  claim @out_at_bottom.is_within(cruise_ticks) and @out_at_top.is_within(cruise_ticks)
 
 spec fn is_in_order(lock: Lock, gate: u8) -> Bool {
   (lock.passing == 0 or gate == wide_open) and lock.aboard <= capacity
@@ -144,6 +165,13 @@ pub spec fn Canal.lane(self, lock: Int, heading: Heading) -> Lane {
   if heading is :down { @locks[lock].above } else { @locks[lock].below }
 }
 
+// How long a boat with this heading takes to cross the pond that leads to the lock.
+spec fn Canal.crossing_to(self, lock: Int, heading: Heading) -> Crossing {
+  require 0 <= lock < @locks.size
+
+  crossing(@waterway.layout.lengths[if heading is :down { lock } else { lock + 1 }])
+}
+
 // Says whether a boat with this heading comes out of the lock in the next tick.
 pub spec fn Canal.lets_out(self, lock: Int, heading: Heading) -> Bool {
   0 <= lock < @locks.size
@@ -175,9 +203,14 @@ pub spec fn Canal.lane_follows(self, before: Canal, lock: Int, heading: Heading)
 
   (lane, was, works) = (@lane(lock, heading), before.lane(lock, heading), before.works(lock))
   has_boarded = works.takes_boat(@sight(before, lock)) and works.is_upper == (heading is :down)
-  lane.moored == was.moored + Int(was.is_due(0)) - Int(has_boarded)
-    and lane.is_due(cruise_ticks - 1) == before.lets_out(lock_before(lock, heading), heading)
-    and every wait in 0..cruise_ticks - 1 { lane.is_due(wait) == was.is_due(wait + 1) }
+  lane.moored == was.moored + Int(was.is_due(0)) - Int(has_boarded) and every wait in 0..128 {
+    lane.is_due(wait)
+      == if wait == @crossing_to(lock, heading) - 1 {
+        before.lets_out(lock_before(lock, heading), heading)
+      } else {
+        was.is_due(wait + 1)
+      }
+  }
 }
 
 // Says that this is what `before` becomes in a tick.
@@ -201,16 +234,17 @@ spec fn Canal.is_worked_in_order(self, index: Int) -> Bool {
   (lock, works) = (@locks[index], @works(index))
   works.is_in_order()
     and (lock.stage is :resting or works.is_bound_up() == (lock.heading is :up))
-    and lock.above.is_in_pond()
-    and lock.below.is_in_pond()
+    and lock.above.is_within(@crossing_to(index, :down))
+    and lock.below.is_within(@crossing_to(index, :up))
 }
 
 // No boat has yet come out of the lock in this tick.
 spec fn Canal.has_room_beyond(self, index: Int) -> Bool {
   require 0 <= index < @locks.size
 
-  (if index + 1 < @locks.size { @locks[index + 1].above } else { @out_at_bottom }).has_room()
-    and (if index > 0 { @locks[index - 1].below } else { @out_at_top }).has_room()
+  down = if index + 1 < @locks.size { @locks[index + 1].above } else { @out_at_bottom }
+  up = if index > 0 { @locks[index - 1].below } else { @out_at_top }
+  not down.is_due(@crossing_to(index, :up) - 1) and not up.is_due(@crossing_to(index, :down) - 1)
 }
 
 pub fn Canal.new(take layout: Layout) -> Canal {
@@ -227,7 +261,8 @@ pub fn Canal.arrive(edit self, heading: Heading) {
     @works(n) == (old self).works(n) and every way: Heading {
       (lane, was) = (@lane(n, way), (old self).lane(n, way))
       is_first = n == if way is :down { 0 } else { @locks.size - 1 }
-      lane.cruising == was.cruising and lane.moored == was.moored + Int(way == heading and is_first)
+      lane == Lane { ..was, moored: lane.moored }
+        and lane.moored == was.moored + Int(way == heading and is_first)
     }
   }
 
@@ -314,7 +349,6 @@ spec fn Lock.follows(self, before: Lock) -> Bool {
 }
 
 inline fn cruise_all(edit locks: [Lock]) {
-  proved require every lock in locks { lock.above.is_in_pond() and lock.below.is_in_pond() }
   claim every i in 0..locks.size { locks[i].follows((old locks)[i]) }
   claim locks.sum(lock => lock.boats(:down)) == (old locks).sum(lock => lock.boats(:down))
   claim locks.sum(lock => lock.boats(:up)) == (old locks).sum(lock => lock.boats(:up))
@@ -370,14 +404,15 @@ inline fn Canal.unload(edit self, index: Size) {
 
   // The boat is put at the start of the next pond.
   match lock.heading {
-    :down if index + 1 < @locks.size => @locks[index + 1].above.set_off()
-    :up if index > 0 => @locks[index - 1].below.set_off()
+    :down if index + 1 < @locks.size =>
+      @locks[index + 1].above.set_off(crossing(@waterway.layout.lengths[index + 1]))
+    :up if index > 0 => @locks[index - 1].below.set_off(crossing(@waterway.layout.lengths[index]))
     :down => {
-      @out_at_bottom.set_off()
+      @out_at_bottom.set_off(cruise_ticks)
       @boats_inside -= 1
     }
     :up => {
-      @out_at_top.set_off()
+      @out_at_top.set_off(cruise_ticks)
       @boats_inside -= 1
     }
   }

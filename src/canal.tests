@@ -1,3 +1,4 @@
+import ./layout { drawn_layout, laid_out }
 import ./plain { PlainCanal }
 
 // Works a lock through one turn, and returns how many ticks that took.
@@ -24,6 +25,21 @@ test "a boat climbs a lock and takes five minutes to cross the pond above" {
   expect canal.locks[0].below.moored == 0
   canal.wait(1)
   expect canal.locks[0].below == Lane { moored: 1 }
+}
+
+test "a boat takes 50 seconds for each chamber's length of a pond, either way" {
+  (length, heading) = (each(2..=24), each(Heading.all))
+  var canal = Canal.new(laid_out(40, [(length, 40)]))
+  canal.arrive(heading)
+  while canal.passages_left() == 2 {
+    _ = canal.work(if heading is :down { 0 } else { 1 })
+  }
+
+  canal.wait(5 * length - 1)
+  expect canal.locks[0].below.moored + canal.locks[1].above.moored == 0
+  expect canal.passages_left() == 1
+  canal.wait(1)
+  expect canal.locks[0].below.moored + canal.locks[1].above.moored == 1
 }
 
 test "a lock takes three boats, and the fourth waits" {
@@ -69,8 +85,9 @@ type Event = arrive(Heading) | start(Index) | wait(u8)
 
 test "whatever the orders, no boat is lost or is in a gateway that isn't wide open" (
   events: List<Event>,
+  seed: u64,
 ) {
-  var canal = Canal.new(Layout.usual(3)), arrived = 0
+  var canal = Canal.new(each(Layout.usual(3), drawn_layout(3, seed))), arrived = 0
   for event in events {
     match event {
       :arrive(heading) => {

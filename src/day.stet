@@ -46,7 +46,7 @@ pub fn Day.boats_through(self) -> Int { @boats_arrived - @canal.boats_inside }
 // The day lasts until every boat has sailed away and the pump has stopped.
 pub fn Day.is_over(self) -> Bool {
   @boats_through() == @timetable.arrivals.size
-    and (@canal.out_at_top.cruising | @canal.out_at_bottom.cruising) == 0
+    and not (@canal.out_at_top.is_cruising() or @canal.out_at_bottom.is_cruising())
     and @canal.locks.all(lock => lock.stage is :resting)
     and not @canal.waterway.is_pumping()
 }

@@ -37,7 +37,8 @@ test "the pump returns what the locks let down" {
 type LockCount = Int where 1 <= it <= 9
 
 test "every boat gets through" (lock_count: LockCount, patience: u8, boat_count: u8, seed: u64) {
-  var day = Day.new(Layout.usual(lock_count), patience, Timetable.at_random(boat_count, seed))
+  layout = each(Layout.usual(lock_count), drawn_layout(lock_count, seed))
+  var day = Day.new(layout, patience, Timetable.at_random(boat_count, seed))
   while not day.is_over() and day.now < 100 * hour { day.tick() }
   expect day.is_over()
   for (heading, out) in [

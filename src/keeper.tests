@@ -2,7 +2,7 @@ import ./canal { Heading }
 import ./clock { hour, minute }
 import ./day { Day, Summary }
 import ./fast/agenda
-import ./layout { Layout }
+import ./layout { Layout, drawn_layout }
 import ./logbook { Waits }
 import ./plain_keeper { Booking, PlainDay, PlainHold }
 import ./timetable { Timetable }
@@ -71,7 +71,8 @@ test "no lock rests for long while a boat is moored at it" (
   boat_count: BoatCount,
   seed: u64,
 ) {
-  var day = Day.new(Layout.usual(lock_count), patience, Timetable.at_random(boat_count, seed))
+  layout = each(Layout.usual(lock_count), drawn_layout(lock_count, seed))
+  var day = Day.new(layout, patience, Timetable.at_random(boat_count, seed))
   var idle_ticks = List.filled(lock_count, 0)
   while not day.is_over() {
     day.tick()
@@ -105,12 +106,13 @@ test "on a canal too long to see the end of, putting work off doesn't pass for a
   expect thrifty_day.logbook.waits().total <= 3 * routine_day.logbook.waits().total
 }
 
-// Expects both keepers to choose as the plain one does. Returns the ticks that locks had holds for.
-fn compare_with_plain_keeper(lock_count: Size, patience: Size, timetable: Timetable) -> Int {
+// Expects both keepers to choose as the plain one does, though the fast one only has the usual
+// canal. Returns the ticks that locks had holds for.
+fn compare_with_plain_keeper(layout: Layout, patience: Size, timetable: Timetable) -> Int {
   bookings =
     timetable.arrivals.map(boat => Booking { due: boat.due, is_going_down: boat.heading is :down })
-  var day = Day.new(Layout.usual(lock_count), patience, timetable)
-  var plain = PlainDay.new(Layout.usual(lock_count), bookings)
+  var day = Day.new(layout, patience, timetable)
+  var plain = PlainDay.new(layout, bookings)
   var held_ticks = 0
   while not plain.is_over() {
     expect not day.is_over()
@@ -140,7 +142,10 @@ fn compare_with_plain_keeper(lock_count: Size, patience: Size, timetable: Timeta
   }
 
   expect day.is_over() and day.summary() == expected
-  expect agenda.both_days(lock_count, patience, timetable).1 == expected
+  if layout == Layout.usual(layout.lifts.size) {
+    expect agenda.both_days(layout.lifts.size, patience, timetable).1 == expected
+  }
+
   held_ticks
 }
 
@@ -153,15 +158,18 @@ test "both keepers choose as the plain one does" (
   boats: FewBoats,
 ) {
   arrivals = boats.map(((at, heading)) => Arrival { due: 3 * Int(at), heading })
-  _ = compare_with_plain_keeper(lock_count, patience, Timetable.new(arrivals))
+  _ = compare_with_plain_keeper(Layout.usual(lock_count), patience, Timetable.new(arrivals))
 }
 
 test "so they do on a whole day" {
   set_time_limit(120s)
   (locks, boats, minutes, seed) =
     each((4, 40, 30, 1), (2, 30, 255, 2), (16, 8, 60, 3), (5, 50, 10, 634))
-  expect compare_with_plain_keeper(locks, minutes * minute, Timetable.at_random(boats, u64(seed)))
-    > 0
+  expect compare_with_plain_keeper(
+    Layout.usual(locks),
+    minutes * minute,
+    Timetable.at_random(boats, u64(seed)),
+  ) > 0
 }
 
 // These were found by making each slip in both keepers, and searching for a day that it then
@@ -176,5 +184,26 @@ test "so they do on days that hang on a rare rule" {
     (22, 7, 0, 9822),   // The end locks aren't neighbors while the pump runs.
   )
 
-  _ = compare_with_plain_keeper(locks, minutes * minute, Timetable.at_random(boats, u64(seed)))
+  _ = compare_with_plain_keeper(
+    Layout.usual(locks),
+    minutes * minute,
+    Timetable.at_random(boats, u64(seed)),
+  )
+}
+
+test "the keeper of watch chooses as the plain one does on any canal" (
+  lock_count: FewLocks,
+  patience: u8,
+  boats: FewBoats,
+  seed: u64,
+) {
+  arrivals = boats.map(((at, heading)) => Arrival { due: 3 * Int(at), heading })
+  _ = compare_with_plain_keeper(drawn_layout(lock_count, seed), patience, Timetable.new(arrivals))
+}
+
+test "so it does on a whole day" {
+  set_time_limit(120s)
+  (locks, boats, minutes, seed) = each((4, 30, 30, 1), (7, 20, 10, 2), (12, 6, 90, 3))
+  (layout, timetable) = (drawn_layout(locks, u64(seed)), Timetable.at_random(boats, u64(seed)))
+  expect compare_with_plain_keeper(layout, minutes * minute, timetable) > 0
 }

@@ -152,7 +152,8 @@ fn PlainCanal.work(edit self, n: Int) {
       @locks[n].ticks_passing += 1
     } else {
       edit boat = @boats.first_where(each_boat => each_boat.place == :aboard(n)) else panic("empty")
-      boat.place = :cruising(if boat.is_going_down { n + 1 } else { n - 1 }, 30)
+      seconds = 50 * @lengths[if boat.is_going_down { n + 1 } else { n }]
+      boat.place = :cruising(if boat.is_going_down { n + 1 } else { n - 1 }, seconds / 10)
       @locks[n].ticks_passing = 0
       if aboard == 1 { @locks[n].job = :idle }
     }

@@ -136,8 +136,9 @@ fn PlainDay.is_stuck(self, neighbor: Int, is_high: Bool) -> Bool {
   @canal.is_stalled(n) and @canal.locks[n].is_high == is_high
 }
 
+// A boat isn't heeded until five minutes before it moors.
 fn is_making_for(boat: Boat, n: Int) -> Bool {
-  boat.place is :moored(lock) | :cruising(lock, _) and lock == n
+  boat.place == :moored(n) or (boat.place is :cruising(lock, ticks) and lock == n and ticks <= 30)
 }
 
 fn PlainDay.boats_at_gate(self, n: Int) -> Int {

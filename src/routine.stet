@@ -1,5 +1,9 @@
 // How locks are worked with no thought for the water: each is turned as soon as that helps anyone.
 import ./canal { Canal }
+import ./clock
+
+// A boat that's crossing a pond is only heeded from this long before it moors.
+const heeding_time = 5 * clock.minute
 
 // Says whether there's a reason to start this lock now.
 pub inline fn is_wanted(canal: Canal, index: Size) -> Bool {
@@ -14,7 +18,8 @@ pub inline fn is_wanted(canal: Canal, index: Size) -> Bool {
   if near.moored > 0 { return true }
 
   // A lock is never turned in the face of a boat that it's ready for.
-  near.cruising == 0 and (not far.is_empty() or is_neighbor_stalled(canal, index))
+  if near.is_due_within(heeding_time) { return false }
+  far.moored > 0 or far.is_due_within(heeding_time) or is_neighbor_stalled(canal, index)
 }
 
 // A lock that's short of water needs the one above to send some down, and a lock with nowhere to

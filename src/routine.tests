@@ -1,5 +1,5 @@
 import ./canal { Heading }
-import ./layout { Layout }
+import ./layout { Layout, drawn_layout, laid_out }
 
 fn follow_routine(edit canal: Canal, ticks: Int) {
   for _ in 0..ticks {
@@ -32,6 +32,25 @@ test "a boat going up finds each lock ready, and one going down needs each fille
   }
 }
 
+test "a lock is only turned for a boat from five minutes before it moors" {
+  (length, notice) = each((2, 10), (6, 30), (7, 30), (24, 30))
+  var canal = Canal.new(laid_out(40, [(length, 40)]))
+  canal.arrive(:down)
+  while not is_wanted(canal, 1) { follow_routine(edit canal, 1) }
+  expect canal.locks[1].above.is_due(notice - 1)
+}
+
+test "nor does it wait for one before then" {
+  var canal = Canal.new(laid_out(60, [(24, 60)]))
+  for _ in 0..3 { force_turn(edit canal, 1) }
+  canal.arrive(:down)
+  while not canal.locks[1].above.is_due(30) { follow_routine(edit canal, 1) }
+  canal.arrive(:up)
+  expect canal.side(1) is :upper and is_wanted(canal, 1)
+  canal.tick()
+  expect not is_wanted(canal, 1)
+}
+
 test "water is sent down to a lock that's short of it" {
   var canal = Canal.new(Layout.usual(3))
   for _ in 0..7 { force_turn(edit canal, 1) }
@@ -42,8 +61,11 @@ test "water is sent down to a lock that's short of it" {
 type Index = Int where 0 <= it < 6
 
 // Turning a lock again and again heaps the water up in some ponds and drains others.
-test "boats get through however badly the water was left" (bad_turns: List<(Index, Index)>) {
-  var canal = Canal.new(Layout.usual(6))
+test "boats get through however badly the water was left" (
+  bad_turns: List<(Index, Index)>,
+  seed: u64,
+) {
+  var canal = Canal.new(each(Layout.usual(6), drawn_layout(6, seed)))
   for (lock, times) in bad_turns.first_items(12) {
     for _ in 0..=2 * times { force_turn(edit canal, lock) }
   }

@@ -48,8 +48,10 @@ spec fn Canal.has_worked_lane(
     and works.takes_boat(ready.present_sight(lock))
     and works.is_upper == (heading is :down)
   has_set_off = from <= source < to and ready.lets_out(source, heading)
-  lane.moored == was.moored - Int(has_boarded)
-    and lane.cruising == if has_set_off { was.cruising | 1 } else { was.cruising }
+  lane.moored == was.moored - Int(has_boarded) and every wait in 0..128 {
+    lane.is_due(wait)
+      == (was.is_due(wait) or (has_set_off and wait == @crossing_to(lock, heading) - 1))
+  }
 }
 
 proof fn one_more_lock(ready: Canal, before: Canal, now: Canal, lock: Int) {
@@ -74,19 +76,6 @@ proof fn all_locks(before: Canal, ready: Canal, now: Canal) {
   claim now.follows(before)
 
   prove every n in 0..now.locks.size { now.sight(before, n) == ready.present_sight(n) }
-  prove every n in 0..now.locks.size { now.lane_follows(before, n, :down) } by {
-    bits_move_on(before.lane(n, :down), ready.lane(n, :down), now.lane(n, :down))
-  }
-
-  prove every n in 0..now.locks.size { now.lane_follows(before, n, :up) } by {
-    bits_move_on(before.lane(n, :up), ready.lane(n, :up), now.lane(n, :up))
-  }
-}
-
-proof fn bits_move_on(before: Lane, ready: Lane, now: Lane) {
-  require ready.follows(before),
-    now.cruising == ready.cruising or now.cruising == ready.cruising | 1
-  claim every wait in 0..cruise_ticks - 1 { now.is_due(wait) == before.is_due(wait + 1) }
-  claim now.is_due(cruise_ticks - 1) == (now.cruising == ready.cruising | 1)
-  claim ready.cruising != ready.cruising | 1
+  prove every n in 0..now.locks.size { now.lane_follows(before, n, :down) }
+  prove every n in 0..now.locks.size { now.lane_follows(before, n, :up) }
 }

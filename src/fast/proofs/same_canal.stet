@@ -141,12 +141,13 @@ proof fn same_lane_after_a_tick(
 
 proof fn same_are_cruising(packed: PackedCanal, plain: Canal, lock: Int, heading: Heading) {
   require packed.is_same_as(plain), 0 <= lock < packed.lock_count
-  claim (packed.lanes(heading).cruising_count(lock) == 0)
-    == (plain.lane(lock, heading).cruising == 0)
+  claim (packed.lanes(heading).cruising_count(lock) > 0)
+    == plain.lane(lock, heading).is_due_within(cruise_ticks)
 
   (lanes, lane) = (packed.lanes(heading), plain.lane(lock, heading))
   prove lanes.is_in_order(lock, packed.now) and packed.has_same_lane(plain, lock, heading)
-  prove (lane.cruising == 0) == every wait in 0..cruise_ticks { not lane.is_due(wait) }
+  prove (not lane.is_due_within(cruise_ticks))
+    == every wait in 0..cruise_ticks { not lane.is_due(wait) }
 }
 
 proof fn same_are_wanted(packed: PackedCanal, plain: Canal, lock: Int) {
