@@ -1,4 +1,4 @@
-// What a canal is like before any water moves: how deep each lock is, and how long each pond.
+// What a canal is like before any water moves: each lock's name and lift, and each pond's length.
 
 // The usual pond has the surface of this many chambers. The two end ponds always do.
 pub const pond_area = 6
@@ -12,9 +12,12 @@ pub type Lift = Int where 4000 <= it <= 10_000
 // A pond's length in chambers, which is also its surface.
 pub type Length = Int where 2 <= it <= 24
 
-// Both lists start at the top. Lock i is between pond i and pond i + 1.
-pub type Layout { pub readonly lifts: List<Lift>, pub readonly lengths: List<Length> }
-  where lifts.size >= 1 and lengths.size == lifts.size + 1
+// The lists start at the top. Lock i is between pond i and pond i + 1.
+pub type Layout {
+  pub readonly names: List<Text?>,
+  pub readonly lifts: List<Lift>,
+  pub readonly lengths: List<Length>,
+} where lifts.size >= 1 and names.size == lifts.size and lengths.size == lifts.size + 1
   claim @lengths[0] == pond_area and @lengths[@lifts.size] == pond_area
   claim every i in 0..@lifts.size {
     is_long_enough(@lengths[i], @lifts[i]) and is_long_enough(@lengths[i + 1], @lifts[i])
@@ -24,17 +27,18 @@ pub type Layout { pub readonly lifts: List<Lift>, pub readonly lengths: List<Len
 pub fn is_long_enough(length: Length, lock_lift: Lift) -> Bool { 2000 * length >= lock_lift }
 
 // A canal of one lock.
-pub fn Layout.new(lock_lift: Lift) -> Layout {
-  Layout { lifts: [lock_lift], lengths: [pond_area, pond_area] }
+pub fn Layout.new(lock_lift: Lift, take name: Text? = none) -> Layout {
+  Layout { names: [name], lifts: [lock_lift], lengths: [pond_area, pond_area] }
 }
 
 // Adds a pond and then a lock, at the bottom.
-pub fn Layout.extend(edit self, length: Length, lock_lift: Lift) {
+pub fn Layout.extend(edit self, length: Length, lock_lift: Lift, take name: Text? = none) {
   require is_long_enough(length, @lifts[@lifts.size - 1]) and is_long_enough(length, lock_lift)
 
   @lengths[@lifts.size] = length
   @lengths.push(pond_area)
   @lifts.push(lock_lift)
+  @names.push(name)
 }
 
 // The canal that hasn't been described, whose locks and ponds are all alike.
@@ -43,6 +47,7 @@ pub fn Layout.usual(lock_count: Size) -> Layout {
   claim result.lifts.size == lock_count and result.is_usual()
 
   Layout {
+    names: List.filled_by(lock_count, _ => none),
     lifts: List.filled(lock_count, Lift(lift)),
     lengths: List.filled(lock_count + 1, Length(pond_area)),
   }
