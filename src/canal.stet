@@ -90,6 +90,7 @@ pub data Lock {
   heading: Heading = :down,  // of the boats aboard
   aboard: u8 = 0,
   passing: u8 = 0,  // ticks until the boat in the gateway is clear of it
+  turns: u32 = 0,   // fillings and emptyings since the morning
 }
 
 pub inline fn Lock.lane(self, side: Side) -> edit Lane {
@@ -118,6 +119,9 @@ pub type Canal {
   // No boat appears or vanishes, and none turns round.
   claim @boats_inside == @boats_at_locks(:down) + @boats_at_locks(:up)
   claim every pub method except [arrive] { @has_same_boats(old self) }
+
+  // The locks' turns add up to the day's.
+  claim @turns == @locks.sum(lock => Int(lock.turns))
 
   // This is why that stays true.
   claim every i in 0..@locks.size { @is_worked_in_order(i) }
@@ -352,6 +356,7 @@ inline fn cruise_all(edit locks: [Lock]) {
   claim every i in 0..locks.size { locks[i].follows((old locks)[i]) }
   claim locks.sum(lock => lock.boats(:down)) == (old locks).sum(lock => lock.boats(:down))
   claim locks.sum(lock => lock.boats(:up)) == (old locks).sum(lock => lock.boats(:up))
+  claim locks.sum(lock => Int(lock.turns)) == (old locks).sum(lock => Int(lock.turns))
 
   for edit lock in locks {
     lock.above.cruise()
@@ -379,6 +384,7 @@ inline fn Canal.load(edit self, index: Size) {
     @waterway.close_gate(index)
   } else if @waterway.turn(index) {
     lock.stage = :turning
+    lock.turns += 1
     @turns += 1
     if lock.aboard == 0 { @idle_turns += 1 }
   }

@@ -21,7 +21,7 @@ pub fn Day.new(take layout: Layout, patience: Size, take timetable: Timetable) -
   Day {
     canal: Canal.new(layout),
     keeper: Keeper.new(lock_count, patience),
-    logbook: Logbook.new(timetable.arrivals.size),
+    logbook: Logbook.new(lock_count, timetable.arrivals.size),
     timetable,
   }
 }

@@ -1,6 +1,6 @@
 import ./canal { Heading }
 import ./clock { hour }
-import ./layout { drawn_layout }
+import ./layout { drawn_layout, laid_out }
 import ./logbook { Waits }
 import ./plain { PlainCanal }
 import ./timetable { Arrival }
@@ -36,11 +36,18 @@ test "the pump returns what the locks let down" {
 
 type LockCount = Int where 1 <= it <= 9
 
-test "every boat gets through" (lock_count: LockCount, patience: u8, boat_count: u8, seed: u64) {
+test "every boat gets through, and the locks' turns and waits add up" (
+  lock_count: LockCount,
+  patience: u8,
+  boat_count: u8,
+  seed: u64,
+) {
   layout = each(Layout.usual(lock_count), drawn_layout(lock_count, seed))
   var day = Day.new(layout, patience, Timetable.at_random(boat_count, seed))
   while not day.is_over() and day.now < 100 * hour { day.tick() }
   expect day.is_over()
+  expect day.logbook.waits_at.sum() == day.logbook.waits().total
+  expect day.canal.locks.sum(lock => Int(lock.turns)) == day.canal.turns
   for (heading, out) in [
     (Heading.up, day.canal.out_at_top),
     (Heading.down, day.canal.out_at_bottom),
@@ -77,6 +84,8 @@ fn compare_with_plain(take day: Day) -> Int {
 
   waits = plain.boats.map(boat => boat.wait)
   expect day.logbook.waits() == Waits { total: waits.sum(), longest: waits.max() else 0 }
+  expect day.logbook.waits_at == plain.locks.map(lock => lock.waits)
+  expect day.canal.locks.map(lock => Int(lock.turns)) == plain.locks.map(lock => lock.turns)
   expect plain.pumped == day.canal.waterway.pumped and plain.boats.all(boat => boat.place is :gone)
   dry_ticks
 }
@@ -101,4 +110,9 @@ test "so does one on any other canal" (
 
 test "a busy day, on which locks run short of water, matches the plain canal" {
   expect compare_with_plain(Day.new(Layout.usual(6), 0, Timetable.at_random(60, 25))) > 0
+}
+
+test "so does one on which a deep lock drains a short pond" {
+  layout = laid_out(40, [(5, 100), (5, 45)])
+  expect compare_with_plain(Day.new(layout, 0, Timetable.at_random(30, 1))) > 0
 }

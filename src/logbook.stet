@@ -4,13 +4,20 @@ import ./canal { Canal, Heading }
 
 // For each heading, item n is how many more ticks boat n has waited than the boat ahead of it. That
 // way a queue of any length is charged with two additions.
-pub type Logbook { steps: [List<Int>; 2] }
+pub type Logbook {
+  steps: [List<Int>; 2],
+  // All the boats' waits at each lock, in ticks.
+  pub readonly waits_at: List<Int>,
+}
 
 // In ticks.
 pub data Waits { total: Int = 0, longest: Int = 0 }
 
-pub fn Logbook.new(boat_count: Size) -> Logbook {
-  Logbook { steps: [List.filled(boat_count + 1, 0), List.filled(boat_count + 1, 0)] }
+pub fn Logbook.new(lock_count: Size, boat_count: Size) -> Logbook {
+  Logbook {
+    steps: [List.filled(boat_count + 1, 0), List.filled(boat_count + 1, 0)],
+    waits_at: List.filled(lock_count, 0),
+  }
 }
 
 // Charges a tick to each boat that's moored at a lock, or is shut in one that has stalled.
@@ -34,10 +41,12 @@ inline fn Logbook.record_lock(
   lane = if heading is :down { lock.above } else { lock.below }
   aboard = if lock.heading == heading { Int(lock.aboard) } else { 0 }
   first_waiting = if canal.stall(index) is none { ahead + aboard } else { ahead }
+  past_waiting = ahead + aboard + lane.moored
 
   edit steps = @steps[Int(heading)]
   steps[first_waiting] += 1
-  steps[ahead + aboard + lane.moored] -= 1
+  steps[past_waiting] -= 1
+  @waits_at[index] += past_waiting - first_waiting
   ahead += aboard + lane.boat_count()
 }
 

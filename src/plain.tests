@@ -19,6 +19,8 @@ pub data PlainLock {
   gate: Int = 0,
   job: Job = :idle,
   ticks_passing: Int = 0,
+  turns: Int = 0,
+  waits: Int = 0,
 }
 
 // The boats are in order of arrival. Lifts are in hundredths of a millimetre.
@@ -81,7 +83,9 @@ pub fn PlainCanal.tick(edit self) {
 
   for n in 0..@locks.size { @work(n) }
   for number in 0..@boats.size {
-    if @is_waiting(@boats[number]) { @boats[number].wait += 1 }
+    n = @waiting_at(@boats[number]) else continue
+    @boats[number].wait += 1
+    @locks[n].waits += 1
   }
 }
 
@@ -141,7 +145,12 @@ fn PlainCanal.work(edit self, n: Int) {
     } else if lock.gate > 0 {
       @locks[n].gate -= 1
     } else if is_level and @is_safe_to_turn(n) {
-      @locks[n] = PlainLock { ..lock, is_high: not lock.is_high, job: :change_level }
+      @locks[n] = PlainLock {
+        ..lock,
+        is_high: not lock.is_high,
+        job: :change_level,
+        turns: lock.turns + 1,
+      }
     }
     :change_level => if is_level {
       @locks[n].job = if aboard > 0 { :let_out } else { :idle }
@@ -164,10 +173,10 @@ pub fn PlainCanal.is_stalled(self, n: Int) -> Bool {
   @locks[n].job is :take_in and @locks[n].gate == 0 and @is_level(n) and not @is_safe_to_turn(n)
 }
 
-fn PlainCanal.is_waiting(self, boat: Boat) -> Bool {
+fn PlainCanal.waiting_at(self, boat: Boat) -> Int? {
   match boat.place {
-    :moored(_) => true
-    :aboard(n) => @is_stalled(n)
-    :cruising(_, _) | :gone => false
+    :moored(n) => n
+    :aboard(n) => if @is_stalled(n) { n } else { none }
+    :cruising(_, _) | :gone => none
   }
 }
