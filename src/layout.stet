@@ -53,6 +53,8 @@ pub fn Layout.usual(lock_count: Size) -> Layout {
   }
 }
 
+pub fn Layout.name(self, lock: Size) -> Text { @names[lock] else "Lock {lock + 1}" }
+
 pub spec fn Layout.is_usual(self) -> Bool {
   (every i in 0..@lifts.size { @lifts[i] == lift })
     and every i in 0..@lengths.size { @lengths[i] == pond_area }

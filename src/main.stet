@@ -9,6 +9,7 @@ import extra/term_ui as ui
 import ./canal { Heading }
 import ./clock
 import ./day { Day }
+import ./description { most_locks }
 import ./fast/agenda
 import ./layout { Layout }
 import ./picture
@@ -16,23 +17,25 @@ import ./report
 import ./timetable { Arrival, Timetable }
 import ./watch { Viewing }
 
+const usual_lock_count = 4
 const usual_boat_count = 40
 
 // How long there is to put the terminal back after a signal.
 const time_to_stop = 5s
 
-type LockCount = Int where 1 <= it <= 255
+type LockCount = Int where 1 <= it <= most_locks
 
 // A model canal whose keeper tries to save water.
 data Options {
-  locks: LockCount = 4,   // how many locks are in the chain
+  locks: LockCount?,      // how many locks are in the chain (4, unless --canal is given)
+  canal: cli.File?,       // a file that describes each lock and pond
   boats: u16?,            // how many boats come at random (40, or none with --down or --up)
   seed: u64 = 1,          // which random day it is
   down: List<TimeOfDay>,  // add a boat that reaches the top lock then
   up: List<TimeOfDay>,    // add a boat that reaches the bottom lock then
   patience: u8 = 30,      // the most minutes that a lock is held to save water
   command: Command,
-}
+} where locks is none or canal is none, "--canal can't be used together with --locks"
 
 Options is cli.Cli {
   down as "--down HH:MM", up as "--up HH:MM", command as "COMMAND"
@@ -53,12 +56,19 @@ fn arrivals_at(times: [TimeOfDay], heading: Heading) -> List<Arrival> {
   times.map(moment => Arrival { due: clock.tick_at(moment), heading })
 }
 
-fn Options.day(self) -> Day {
-  Day.new(Layout.usual(@locks), Int(@patience) * clock.minute, @timetable())
+fn Options.layout(self) -> Layout {
+  file = @canal else return Layout.usual(@locks else usual_lock_count)
+  description.parse(io.read(file.path()))
 }
 
-fn animate(options: Options) -> u8 {
-  var viewing = Viewing.new(options.day())
+fn Options.patience_ticks(self) -> Size { Int(@patience) * clock.minute }
+
+fn Options.day(self, take layout: Layout) -> Day {
+  Day.new(layout, @patience_ticks(), @timetable())
+}
+
+fn animate(take day: Day) -> u8 {
+  var viewing = Viewing.new(day)
   (ending, received) = terminal.full_screen(time_to_stop, screen => with ScreenIo = screen.io() {
     ui.run_without_undo(ui.Options { uses_mouse: false }, (edit provider) => {
       with ui.View = edit provider { viewing.show() }
@@ -74,24 +84,34 @@ fn animate(options: Options) -> u8 {
   }
 }
 
-fn print_picture(options: Options, moment: TimeOfDay) {
-  var day = options.day()
+fn print_picture(take start: Day, moment: TimeOfDay) {
+  var day = start
   day.run_until(clock.tick_at(moment))
   Console.print(picture.still(day, terminal.palette(:output)))
 }
 
-fn print_report(options: Options) {
-  patience = Int(options.patience) * clock.minute
-  (routine, thrifty) = agenda.both_days(options.locks, patience, options.timetable(), cores.count())
+fn print_usual_report(options: Options, lock_count: LockCount) {
+  (routine, thrifty) =
+    agenda.both_days(lock_count, options.patience_ticks(), options.timetable(), cores.count())
   Console.print(report.comparison(routine, thrifty))
+}
+
+// The fast copy only has the usual locks and ponds, so this plays the very day that `watch` does.
+fn print_described_report(options: Options, layout: Layout) {
+  var routine = Day.new(layout, 0, options.timetable()), thrifty = options.day(layout)
+  routine.finish()
+  thrifty.finish()
+  Console.print(report.comparison_by_lock(routine, thrifty))
 }
 
 fn main() -> u8 {
   options = cli.read<Options>("canal") catch e { return cli.report(e) }
+  layout = options.layout() catch e { return io.report(2, "canal: {e}") }
   match options.command {
-    :watch => return animate(options)
-    :show(moment) => print_picture(options, moment)
-    :report => print_report(options)
+    :watch => return animate(options.day(layout))
+    :show(moment) => print_picture(options.day(layout), moment)
+    :report if options.canal is none => print_usual_report(options, layout.lifts.size)
+    :report => print_described_report(options, layout)
   }
 
   0

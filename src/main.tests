@@ -1,5 +1,5 @@
 // These tests run the real main on a simulated machine.
-import server/scenarios { CommandResult, becomes_true, run_command, start_command }
+import server/scenarios { CommandResult, becomes_true, run_command, start_command, write_file }
 
 fn with_tool(scene: fn()) { scenarios.run(main, autostart: false, scene) }
 
@@ -70,15 +70,19 @@ fn looking_ahead(report: Str, label: Str) -> Text {
   row.last_bytes(16).trim()
 }
 
+// The top line that `show` should print, once the day in this report is over.
+fn last_totals(report: Str) -> Text {
+  "23:59   Through: {looking_ahead(report, "Boats through")}"
+    + "   Pumped: {looking_ahead(report, "Water pumped")}"
+    + "   Wait: {looking_ahead(report, "Average wait")}"
+    + ", at most {looking_ahead(report, "Longest wait")}"
+}
+
 test "show ends the day with the totals that report gives for the same options" with scenarios {
   options = each("--boats 20", "--locks 3 --boats 12 --seed 7 --patience 45 --down 09:00")
   with_tool(() => {
     text = run_command("report {options}").stdout
-    expect run_command("show 23:59 {options}").stdout.lines()[0]
-      == "23:59   Through: {looking_ahead(text, "Boats through")}"
-        + "   Pumped: {looking_ahead(text, "Water pumped")}"
-        + "   Wait: {looking_ahead(text, "Average wait")}"
-        + ", at most {looking_ahead(text, "Longest wait")}"
+    expect run_command("show 23:59 {options}").stdout.lines()[0] == last_totals(text)
   })
 }
 
@@ -96,5 +100,212 @@ test "watch says so if there's no terminal" with scenarios {
   with_tool(() => {
     result = run_command("watch")
     expect result.exit_code == 1 and result.stderr.contains("can't use the terminal")
+  })
+}
+
+fn run_on_canal(description: Str, command: Str) -> CommandResult {
+  write_file("canal.txt", description)
+  run_command("{command} --canal canal.txt")
+}
+
+test "a file of the usual locks and ponds has the usual totals, and two more tables"
+    with scenarios {
+  with_tool(() => {
+    file = "lock 60 Un\npond 6\nlock 60 Deux\npond 6\nlock 60 Trois\npond 6\nlock 60 Quatre\n"
+    options = "--up 08:00 --up 08:25"
+    expect run_on_canal(file, "report {options}") == CommandResult {
+      stdout: """
+                                    By routine   Looking ahead
+        Boats through                        2               2
+        Fillings and emptyings              12               4
+          with no boat aboard                4               0
+        Water pumped                     8.8 L           3.1 L
+        Average wait                     9 min          18 min
+        Longest wait                    13 min          30 min
+        Last boat through                09:26           09:24
+
+        Looking ahead saved 5.7 L, or 65% of the pumping.
+
+        Turns at                    By routine   Looking ahead
+        Un                                   3               1
+        Deux                                 3               1
+        Trois                                3               1
+        Quatre                               3               1
+
+        Waiting at                  By routine   Looking ahead
+        Un                               4 min           2 min
+        Deux                             3 min           2 min
+        Trois                            3 min           2 min
+        Quatre                           8 min          28 min
+
+        """,
+    }
+  })
+}
+
+test "a report on a canal of different locks and ponds" with scenarios {
+  with_tool(() => {
+    file = "# From the summit down\r\nlock 50 Océan\r\npond 18\r\n\r\n  lock  95  Écluse du Pré Fleuri \r\n"
+      + "pond 5\r\nlock 45 Laval\r\npond 11\r\nlock 70 Gardouch"
+    options = "--down 08:00 --up 08:05 --down 08:10 --down 08:12 --up 08:40"
+      + " --down 09:00 --up 09:05 --up 09:06 --up 09:07 --up 09:08 --down 09:45"
+    expect run_on_canal(file, "report {options}") == CommandResult {
+      stdout: """
+                                    By routine   Looking ahead
+        Boats through                       11              11
+        Fillings and emptyings              47              30
+          with no boat aboard               15               6
+        Water pumped                    37.8 L          26.3 L
+        Average wait                    20 min          16 min
+        Longest wait                    40 min          42 min
+        Last boat through                11:16           10:57
+
+        Looking ahead saved 11.5 L, or 30% of the pumping.
+
+        Turns at                    By routine   Looking ahead
+        Océan                               13               9
+        Écluse du Pré Fleuri                10               7
+        Laval                               12               6
+        Gardouch                            12               8
+
+        Waiting at                  By routine   Looking ahead
+        Océan                           56 min          21 min
+        Écluse du Pré Fleuri            39 min          53 min
+        Laval                           35 min           7 min
+        Gardouch                        1 h 29          1 h 38
+
+        """,
+    }
+  })
+}
+
+test "a report on a shallow lock that has to feed a deep one" with scenarios {
+  with_tool(() => {
+    file = "lock 40 Petite\npond 5\nlock 100 Profonde\n"
+    options = "--down 08:00 --down 09:00 --down 10:00 --down 11:00"
+    expect run_on_canal(file, "report {options}") == CommandResult {
+      stdout: """
+                                    By routine   Looking ahead
+        Boats through                        4               4
+        Fillings and emptyings              18              18
+          with no boat aboard               10              10
+        Water pumped                    29.0 L          29.0 L
+        Average wait                    11 min          11 min
+        Longest wait                    17 min          17 min
+        Last boat through                11:30           11:30
+
+        Looking ahead made no difference to the pumping.
+
+        Turns at                    By routine   Looking ahead
+        Petite                              10              10
+        Profonde                             8               8
+
+        Waiting at                  By routine   Looking ahead
+        Petite                          24 min          24 min
+        Profonde                        20 min          20 min
+
+        """,
+    }
+  })
+}
+
+test "a report on boats that meet in a long pond" with scenarios {
+  with_tool(() => {
+    file = "lock 60 Amont\npond 24\nlock 60 Aval\n"
+    options = "--patience 0 --up 08:00 --down 08:12"
+    expect run_on_canal(file, "report {options}") == CommandResult {
+      stdout: """
+                                    By routine   Looking ahead
+        Boats through                        2               2
+        Fillings and emptyings               5               5
+          with no boat aboard                1               1
+        Water pumped                     8.8 L           8.8 L
+        Average wait                     4 min           4 min
+        Longest wait                     6 min           6 min
+        Last boat through                08:55           08:55
+
+        Looking ahead made no difference to the pumping.
+
+        Turns at                    By routine   Looking ahead
+        Amont                                3               3
+        Aval                                 2               2
+
+        Waiting at                  By routine   Looking ahead
+        Amont                            6 min           6 min
+        Aval                             1 min           1 min
+
+        """,
+    }
+  })
+}
+
+test "a report on a described canal with no boats" with scenarios {
+  with_tool(() => {
+    file = "lock 100 Seule\n"
+    options = "--boats 0"
+    expect run_on_canal(file, "report {options}") == CommandResult {
+      stdout: """
+                                    By routine   Looking ahead
+        Boats through                        0               0
+        Fillings and emptyings               0               0
+          with no boat aboard                0               0
+        Water pumped                     0.0 L           0.0 L
+        Average wait                         -               -
+        Longest wait                         -               -
+        Last boat through                    -               -
+
+        Looking ahead made no difference to the pumping.
+
+        Turns at                    By routine   Looking ahead
+        Seule                                0               0
+
+        Waiting at                  By routine   Looking ahead
+        Seule                            0 min           0 min
+
+        """,
+    }
+  })
+}
+
+test "a file of the usual locks and ponds gives the totals of --locks" with scenarios {
+  (locks, options) = each((1, "--boats 20"), (4, "--seed 3"), (6, "--boats 25 --patience 10"))
+  with_tool(() => {
+    usual = run_command("report --locks {locks} {options}").stdout
+    file = "lock 60 A" + "\npond 6\nlock 60 A".repeat(locks - 1)
+    expect run_on_canal(file, "report {options}").stdout.starts_with("{usual}\nTurns at")
+  })
+}
+
+test "show ends the day with the report's totals on a described canal too" with scenarios {
+  with_tool(() => {
+    file = "lock 50 A\npond 18\nlock 95 B\npond 5\nlock 45 C"
+    text = run_on_canal(file, "report --boats 15").stdout
+    expect run_on_canal(file, "show 23:59 --boats 15").stdout.lines()[0] == last_totals(text)
+  })
+}
+
+test "each command refuses a faulty canal, and says where and why" with scenarios {
+  command = each("report", "show 12:00", "watch")
+  (file, options, message) = each(
+    (
+      "# Too short for the lock below it\nlock 40 Petite\n\npond 4\nlock 81 Profonde\n",
+      "",
+      "line 4: this pond is too short",
+    ),
+    ("lock 60 Haute\nlock 60 Basse\n", "", "line 2: there has to be a pond"),
+    ("# Nothing yet\n", "", "no locks"),
+    ("lock 60 Seule\n", " --locks 4", "together with --locks"),
+  )
+
+  with_tool(() => {
+    result = run_on_canal(file, command + options)
+    expect result.exit_code == 2 and result.stdout == "" and result.stderr.contains(message)
+  })
+}
+
+test "a canal that can't be read is refused" with scenarios {
+  with_tool(() => {
+    result = run_command("report --canal missing.txt")
+    expect result.exit_code == 2 and result.stdout == "" and result.stderr.contains("missing.txt")
   })
 }

@@ -1,6 +1,7 @@
 // A day's totals, as text.
+import unicode
 import ./clock
-import ./day { Summary }
+import ./day { Day, Summary }
 
 pub table Total | label: Str {
   boats         | "Boats through"
@@ -28,7 +29,7 @@ pub fn Total.text(self, day: Summary) -> Text {
 
 // Sets the same day side by side, as worked by routine and by a keeper who looks ahead.
 pub fn comparison(routine: Summary, thrifty: Summary) -> Text {
-  var lines: List<Text> = [row("", "By routine", "Looking ahead")]
+  var lines: List<Text> = [heading("")]
   for total in Total.all {
     lines.push(row(total.label, total.text(routine), total.text(thrifty)))
   }
@@ -38,8 +39,43 @@ pub fn comparison(routine: Summary, thrifty: Summary) -> Text {
   lines.join("\n")
 }
 
+// Follows the comparison with the turns and the waiting at each lock.
+pub fn comparison_by_lock(routine: Day, thrifty: Day) -> Text {
+  turns = lock_table(
+    "Turns at",
+    routine,
+    thrifty,
+    (day, lock) => Int(day.canal.locks[lock].turns).with_commas(),
+  )
+  waits = lock_table(
+    "Waiting at",
+    routine,
+    thrifty,
+    (day, lock) => clock.span_text(day.logbook.waits_at[lock]),
+  )
+  [comparison(routine.summary(), thrifty.summary()), turns, waits].join("\n\n")
+}
+
+fn lock_table(title: Str, routine: Day, thrifty: Day, cell: fn(Day, Size) -> Text) -> Text {
+  var lines: List<Text> = [heading(title)]
+  for lock in 0..routine.canal.locks.size {
+    name = routine.canal.waterway.layout.name(lock)
+    lines.push(row(name, cell(routine, lock), cell(thrifty, lock)))
+  }
+
+  lines.join("\n")
+}
+
+fn heading(title: Str) -> Text { row(title, "By routine", "Looking ahead") }
+
+// A name in wide characters can take some of the first figure's room.
 fn row(label: Str, left: Str, right: Str) -> Text {
-  "{label.pad_end(22)}{left.pad_start(16)}{right.pad_start(16)}"
+  "{unicode.pad_end(label, 37 - left.size)} {left}{right.pad_start(16)}"
+}
+
+test "a row's figures line up, whatever the name is made of" {
+  name = each("Laval", "Écluse du Pré Fleuri", "Oce\u{301}an", "閘".repeat(16))
+  expect unicode.display_width(row(name, "1", "2").cut('1').0) == 37
 }
 
 // The keeper sees only an hour ahead, so it can lose on an unlucky day.
