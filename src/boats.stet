@@ -21,7 +21,7 @@ pub fn draw(edit frame: Frame, view: Scene, day: Day) {
     course = Course {
       pool: view.pond(day.canal.waterway, pond),
       column: view.pond_column(pond),
-      width: view.pond_width,
+      width: view.pond_width(pond),
       heading: :down,
     }
 

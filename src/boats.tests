@@ -1,5 +1,5 @@
 import ./clock { hour }
-import ./layout { Layout }
+import ./layout { Layout, laid_out }
 import ./timetable { Arrival, Timetable }
 
 // A canal of one lock, `ticks` after some boats have reached its lower gate.
@@ -12,7 +12,7 @@ fn drawing(boat_count: Size, ticks: Int) -> List<Text> {
   day.run_until(8 * hour + ticks)
 
   var frame = Frame.new((29, 9))
-  view = Scene.fit(1, 0, 29, 9)
+  view = Scene.fit(Layout.usual(1), 0, 29, 9)
   view.draw(edit frame, day.canal.waterway)
   draw(edit frame, view, day)
   frame.text().lines().map(line => Text(line))
@@ -56,7 +56,7 @@ test "where there's room, each boat is in view until it sails away" (dues: Dues,
   var day = Day.new(Layout.usual(1), 0, Timetable.new(arrivals))
   while not day.is_over() {
     var frame = Frame.new((80, 9))
-    draw(edit frame, Scene.fit(1, 0, 80, 9), day)
+    draw(edit frame, Scene.fit(Layout.usual(1), 0, 80, 9), day)
 
     // One may be half hidden by the next.
     hulls = max(frame.text().count("◥"), frame.text().count("◤"))
@@ -65,4 +65,21 @@ test "where there's room, each boat is in view until it sails away" (dues: Dues,
     expect hulls <= arrivals.count(boat => boat.due < day.now + cruise_ticks) - gone
     day.tick()
   }
+}
+
+test "a boat glides across a pond of any length" {
+  layout = laid_out(40, [(each(2, 7, 24), 40)])
+  var day = Day.new(layout, 0, Timetable.new([Arrival { due: 0, heading: :down }]))
+  view = Scene.fit(layout, 0, 80, 18)
+  var columns = List<Int>()
+  while day.canal.locks[1].above.moored == 0 {
+    day.tick()
+    if day.canal.locks[1].above.boat_count() == 0 { continue }
+    var frame = Frame.new((80, 18))
+    draw(edit frame, view, day)
+    columns.push(hull_column(frame.text().lines().map(line => Text(line))) else panic("no boat"))
+  }
+
+  expect columns.first() == view.pond_column(1) and columns.last() == view.lock_column(1) - 2
+  for n in 1..columns.size { expect 0 <= columns[n] - columns[n - 1] <= 2 }
 }

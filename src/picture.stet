@@ -5,32 +5,39 @@ import ./boats
 import ./canal { Canal }
 import ./clock
 import ./day { Day }
-import ./layout { pond_area }
 import ./report { Total }
 import ./scene { Scene, lock_width }
 import ./water { wide_open }
 
 // Under the scene are two rows of captions and the pump's pipe.
 const rows_below = 3
-const locks_in_80_columns = 4
+
+// The room for a scene on a screen of 80 by 24, which also has the totals, a remark and the keys.
+const usual_columns = 80
+const usual_rows = 24 - 3 - rows_below
 
 // Draws as much of the canal as fits in the frame, starting at a lock, and says what that was.
 pub fn draw(edit frame: Frame, day: Day, first_lock: Size) -> Scene {
-  view = Scene.fit(day.canal.locks.size, first_lock, frame.columns, frame.rows - rows_below)
+  view =
+    Scene.fit(day.canal.waterway.layout.value, first_lock, frame.columns, frame.rows - rows_below)
+  draw_view(edit frame, view, day)
+  view
+}
+
+fn draw_view(edit frame: Frame, view: Scene, day: Day) {
   view.draw(edit frame, day.canal.waterway)
   boats.draw(edit frame, view, day)
   draw_captions(edit frame, view, day)
   draw_pump(edit frame, view, day)
-  view
 }
 
 // The picture as text to print, 80 columns wide. A long canal is cut into several stretches.
 pub fn still(day: Day, palette: ColorSupport) -> Text {
   var lines: List<Text> = [totals(day)], first_lock: Size = 0
   while first_lock < day.canal.locks.size {
-    count = min(day.canal.locks.size - first_lock, locks_in_80_columns)
-    var frame = Frame.new((80, scene.rows_for(count) + rows_below))
-    view = draw(edit frame, day, first_lock)
+    view = Scene.starting_at(day.canal.waterway.layout.value, first_lock, usual_columns, usual_rows)
+    var frame = Frame.new((usual_columns, view.bottom() + rows_below))
+    draw_view(edit frame, view, day)
     for runs in frame.runs() { lines.push(tui.format_runs(runs, palette).trim_end()) }
 
     first_lock = view.last_pond()
@@ -76,10 +83,15 @@ pub fn remark(day: Day) -> Text {
 fn draw_captions(edit frame: Frame, view: Scene, day: Day) {
   row = view.bottom()
   for pond in view.first..=view.last_pond() {
-    depth = Int(day.canal.waterway.ponds[pond]) / pond_area / 100
-    put_centered(edit frame, view.pond_column(pond), view.pond_width, row, "{depth} mm", Style {
-      dim: true,
-    })
+    depth = day.canal.waterway.depth(pond) / 100
+    put_centered(
+      edit frame,
+      view.pond_column(pond),
+      view.pond_width(pond),
+      row,
+      "{depth} mm",
+      Style { dim: true },
+    )
   }
 
   for lock in view.first..view.last_pond() {

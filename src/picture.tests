@@ -1,5 +1,5 @@
 import ./clock { hour, minute }
-import ./layout { Layout }
+import ./layout { Layout, drawn_layout, laid_out }
 import ./timetable { Arrival, Timetable }
 
 test "a hold is captioned and explained" {
@@ -46,6 +46,12 @@ test "each pond's depth is given in millimetres" {
   expect still(day, :plain).words().list().join(" ").contains("40 mm Lock 1 32 mm Lock 2 40 mm")
 }
 
+test "so is a short pond's, which the same filling draws further down" {
+  var day = Day.new(laid_out(40, [(2, 40)]), 0, Timetable.new([Arrival { due: 0, heading: :up }]))
+  day.run_until(7 * minute)
+  expect still(day, :plain).words().list().join(" ").contains("40 mm Lock 1 30 mm Lock 2 40 mm")
+}
+
 test "a long canal shows each lock once, within 80 columns" {
   text = still(Day.new(Layout.usual(9), 0, Timetable.new([])), :plain)
   expect text.count("Lock ") == 9 and text.lines().all(line => line.char_count() <= 80)
@@ -59,7 +65,8 @@ test "any moment can be drawn on a screen of any size" (
   size: (u8, u8),
   first_lock: u8,
 ) {
-  var day = Day.new(Layout.usual(lock_count), 0, Timetable.at_random(200, seed))
+  layout = each(Layout.usual(lock_count), drawn_layout(lock_count, seed))
+  var day = Day.new(layout, 0, Timetable.at_random(200, seed))
   var frame = Frame.new((Int(size.0), Int(size.1) / 4))
   day.run_until(8 * hour)
   expect draw(edit frame, day, first_lock).last_pond() <= lock_count

@@ -1,6 +1,6 @@
 // The side view of a stretch of the canal: its banks, water and gates. Downhill is to the right.
 import extra/tui { Color, Frame, Style }
-import ./layout { lift, pond_area }
+import ./layout { Layout, Length, Lift }
 import ./water { Waterway, bank, wide_open }
 
 pub const sky = Color.numbered(234)
@@ -10,7 +10,6 @@ const earth = Style { color: :numbered(94), background: :numbered(58) }
 
 // A row of the picture is 20 mm high, and a water surface is drawn to an eighth of that.
 const row_height = 2000
-const lift_rows = lift / row_height
 const bank_rows = bank / row_height
 const eighths: [Str; 9] = [" ", "▁", "▂", "▃", "▄", "▅", "▆", "▇", "█"]
 
@@ -20,7 +19,6 @@ const gate_glyphs: [Str; 6] = ["╫", "▊", "▋", "▌", "▎", "▏"]
 // A lock is its chamber and a column for each gate.
 pub const chamber_width = 6
 pub const lock_width = chamber_width + 2
-const narrowest_pond = 9
 
 // The pump's pipe runs in the margins. Above the top pond's bank there's room for pennants and a
 // count of boats, and under the lowest bed there's a row of earth.
@@ -28,39 +26,71 @@ const left_margin = 2
 const right_margin = 1
 const sky_rows = 2
 
-// Which locks are in view, and where. Locks and ponds keep their numbers in the whole canal.
-pub data Scene { first: Size, count: Size, pond_width: Int }
+// A lift is drawn to the nearest row.
+fn rows_of(lift: Lift) -> Int { (lift + row_height / 2) / row_height }
 
-// Takes in as many locks as fit, from `first` on, but always at least one.
-pub fn Scene.fit(lock_count: Size, first: Size, columns: Int, rows: Int) -> Scene {
-  require lock_count >= 1
+// Even the shortest pond has room for its caption, and for a boat at each end.
+fn narrowest(length: Length) -> Int { length + 3 }
 
-  room = columns - left_margin - right_margin
-  by_width = (room - narrowest_pond) / (lock_width + narrowest_pond)
-  by_height = (rows - rows_for(0)) / lift_rows
-  count = min(by_width, by_height).clamp(1, lock_count)
-  pond_width = max((room - count * lock_width) / (count + 1), narrowest_pond)
-  Scene { first: min(first, lock_count - count), count, pond_width }
+// Which locks are in view, and where. Locks and ponds keep their numbers in the whole canal, but
+// the lists start with the first that's in view.
+pub data Scene { first: Size, lift_rows: List<Int>, pond_widths: List<Int> }
+
+// The locks from `first` up to `end`. The ponds are stretched in proportion, to fill the columns.
+fn Scene.of(layout: Layout, first: Size, end: Size, columns: Int) -> Scene {
+  widths = layout.lengths[first..end + 1].map(length => narrowest(length))
+  needed = widths.sum()
+  room = max(columns - left_margin - right_margin - (end - first) * lock_width, needed)
+  Scene {
+    first,
+    lift_rows: layout.lifts[first..end].map(lift => rows_of(lift)),
+    pond_widths: widths.map(width => width * room / needed),
+  }
 }
 
-// The rows that it takes to show this many locks.
-pub fn rows_for(lock_count: Int) -> Int { sky_rows + bank_rows + lock_count * lift_rows + 1 }
+fn Scene.fits(self, columns: Int, rows: Int) -> Bool {
+  @right() + right_margin <= columns and @bottom() <= rows
+}
+
+// Takes in as many locks as fit, from `first` on, but always at least one.
+pub fn Scene.starting_at(layout: Layout, first: Size, columns: Int, rows: Int) -> Scene {
+  require first < layout.lifts.size
+
+  var end = first + 1
+  while end < layout.lifts.size and Scene.of(layout, first, end + 1, columns).fits(columns, rows) {
+    end += 1
+  }
+
+  Scene.of(layout, first, end, columns)
+}
+
+// The same, but it starts further up the canal if there's room to spare at the end.
+pub fn Scene.fit(layout: Layout, first: Size, columns: Int, rows: Int) -> Scene {
+  end = layout.lifts.size
+  var start = min(first, end - 1)
+  while start > 0 and Scene.of(layout, start - 1, end, columns).fits(columns, rows) { start -= 1 }
+  Scene.starting_at(layout, start, columns, rows)
+}
 
 // The lowest pond in view, which is also one past the last lock.
-pub fn Scene.last_pond(self) -> Size { @first + @count }
+pub fn Scene.last_pond(self) -> Size { @first + @lift_rows.size }
+
+pub fn Scene.pond_width(self, pond: Int) -> Int { @pond_widths[pond - @first] }
 
 pub fn Scene.pond_column(self, pond: Int) -> Int {
-  left_margin + (pond - @first) * (@pond_width + lock_width)
+  left_margin + @pond_widths[..pond - @first].sum() + (pond - @first) * lock_width
 }
 
 // The column of the lock's upper gate.
-pub fn Scene.lock_column(self, lock: Int) -> Int { @pond_column(lock) + @pond_width }
+pub fn Scene.lock_column(self, lock: Int) -> Int { @pond_column(lock) + @pond_width(lock) }
 
 // One past the scene's last column.
 pub fn Scene.right(self) -> Int { @lock_column(@last_pond()) }
 
 // The first row of earth under a pond.
-pub fn Scene.bed_row(self, pond: Int) -> Int { sky_rows + bank_rows + (pond - @first) * lift_rows }
+pub fn Scene.bed_row(self, pond: Int) -> Int {
+  sky_rows + bank_rows + @lift_rows[..pond - @first].sum()
+}
 
 // One past the scene's last row.
 pub fn Scene.bottom(self) -> Int { @bed_row(@last_pond()) + 1 }
@@ -69,20 +99,24 @@ pub fn Scene.bottom(self) -> Int { @bed_row(@last_pond()) + 1 }
 pub data Pool { bed_row: Int, depth: Int }
 
 pub fn Scene.pond(self, waterway: Waterway, pond: Int) -> Pool {
-  Pool { bed_row: @bed_row(pond), depth: Int(waterway.ponds[pond]) / pond_area }
+  Pool { bed_row: @bed_row(pond), depth: waterway.depth(pond) }
 }
 
 // A chamber that's level with a pond is given that pond's surface. Its own can be a hundredth of a
-// millimetre away, which is enough to be rounded to a different glyph.
+// millimetre away, which is enough to be rounded to a different glyph. On its way from one pond's
+// surface to the other's, it's scaled to the lift as that's drawn.
 pub fn Scene.chamber(self, waterway: Waterway, lock: Size) -> Pool {
   chamber = waterway.chambers[lock]
-  depth = match chamber.side {
-    _ if not waterway.is_level(lock) => Int(chamber.water)
-    :upper => lift + @pond(waterway, lock).depth
-    :lower => @pond(waterway, lock + 1).depth
+  (above, below) = (waterway.depth(lock), waterway.depth(lock + 1))
+  drawn_drop = @lift_rows[lock - @first] * row_height + above - below
+  rise = match chamber.side {
+    _ if not waterway.is_level(lock) =>
+      (Int(chamber.water) - below) * drawn_drop / (waterway.layout.lifts[lock] + above - below)
+    :upper => drawn_drop
+    :lower => 0
   }
 
-  Pool { bed_row: @bed_row(lock + 1), depth }
+  Pool { bed_row: @bed_row(lock + 1), depth: below + rise }
 }
 
 // The highest row that's at least half full.

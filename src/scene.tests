@@ -1,8 +1,8 @@
-import ./layout { Layout }
+import ./layout { drawn_layout, laid_out }
 
-fn drawing(waterway: Waterway) -> Text {
-  var frame = Frame.new((29, 9))
-  Scene.fit(1, 0, 29, 9).draw(edit frame, waterway)
+fn drawing(waterway: Waterway, columns: Int = 29, rows: Int = 9) -> Text {
+  var frame = Frame.new((columns, rows))
+  Scene.fit(waterway.layout.value, 0, columns, rows).draw(edit frame, waterway)
   frame.text()
 }
 
@@ -29,16 +29,60 @@ test "an open gate leaves one sheet of water" {
 }
 
 test "the view takes in what fits, and stops at the canal's end" {
-  expect Scene.fit(4, 0, 80, 18) == Scene { first: 0, count: 4, pond_width: 9 }
-  expect Scene.fit(9, 8, 80, 15) == Scene { first: 6, count: 3, pond_width: 13 }
-  expect Scene.fit(9, 2, 1, 1).count == 1
+  expect Scene.fit(Layout.usual(4), 0, 80, 18)
+    == Scene { first: 0, lift_rows: [3, 3, 3, 3], pond_widths: [9, 9, 9, 9, 9] }
+  expect Scene.fit(Layout.usual(9), 8, 80, 15)
+    == Scene { first: 6, lift_rows: [3, 3, 3], pond_widths: [13, 13, 13, 13] }
+  expect Scene.fit(Layout.usual(9), 2, 1, 1).last_pond() == 3
+}
+
+test "a shallow lock above a long pond and a deep lock" {
+  expect drawing(Waterway.new(laid_out(40, [(12, 95)])), 52, 13).lines()[2..] == [
+    "           ╫      ╫",
+    "  █████████╫      ╫",
+    "  █████████╫      ╫               ╫      ╫",
+    "  ▒▒▒▒▒▒▒▒▒▒██████╫███████████████╫      ╫",
+    "  ▒▒▒▒▒▒▒▒▒▒██████╫███████████████╫      ╫",
+    "  ▒▒▒▒▒▒▒▒▒▒▒▒▒▒▒▒▒▒▒▒▒▒▒▒▒▒▒▒▒▒▒▒▒      ╫",
+    "  ▒▒▒▒▒▒▒▒▒▒▒▒▒▒▒▒▒▒▒▒▒▒▒▒▒▒▒▒▒▒▒▒▒      ╫",
+    "  ▒▒▒▒▒▒▒▒▒▒▒▒▒▒▒▒▒▒▒▒▒▒▒▒▒▒▒▒▒▒▒▒▒      ╫",
+    "  ▒▒▒▒▒▒▒▒▒▒▒▒▒▒▒▒▒▒▒▒▒▒▒▒▒▒▒▒▒▒▒▒▒██████╫█████████",
+    "  ▒▒▒▒▒▒▒▒▒▒▒▒▒▒▒▒▒▒▒▒▒▒▒▒▒▒▒▒▒▒▒▒▒██████╫█████████",
+    "  ▒▒▒▒▒▒▒▒▒▒▒▒▒▒▒▒▒▒▒▒▒▒▒▒▒▒▒▒▒▒▒▒▒▒▒▒▒▒▒▒▒▒▒▒▒▒▒▒▒",
+  ]
+}
+
+test "any lock can be brought into a view that fits, where longer ponds are longer" (seed: u64) {
+  layout = each(drawn_layout(9, seed), laid_out(100, List.filled(8, (24, 100))))
+  for lock in 0..9 {
+    view = Scene.fit(layout, lock, 80, 18)
+    expect view.first <= lock < view.last_pond() and view.right() < 80 and view.bottom() <= 18
+    for a in view.first..=view.last_pond() {
+      for b in view.first..=view.last_pond() {
+        expect (layout.lengths[a] < layout.lengths[b]) == (view.pond_width(a) < view.pond_width(b))
+      }
+    }
+  }
+}
+
+test "a lift that isn't whole rows is drawn filling steadily, up to the pond above" {
+  var waterway = Waterway.new(laid_out(each(49, 50, 89, 90), []))
+  view = Scene.fit(waterway.layout.value, 0, 80, 18)
+  expect waterway.turn(0)
+  while not waterway.is_level(0) {
+    before = view.chamber(waterway, 0).depth
+    waterway.flow()
+    after = view.chamber(waterway, 0).depth
+    expect before - 20 <= after <= before + 600
+    expect after <= view.lift_rows[0] * row_height + view.pond(waterway, 0).depth
+  }
 }
 
 type Lock = Int where 0 <= it < 2
 
 fn expect_level_at_open_gates(waterway: Waterway) {
-  var frame = Frame.new((46, 12))
-  view = Scene.fit(2, 0, 46, 12)
+  var frame = Frame.new((80, 18))
+  view = Scene.fit(waterway.layout.value, 0, 80, 18)
   view.draw(edit frame, waterway)
   rows = frame.text().lines().map(line => line.char_list())
   for lock, chamber in waterway.chambers {
@@ -55,8 +99,11 @@ fn expect_level_at_open_gates(waterway: Waterway) {
 }
 
 // One lock is turned while the other stands open, so that its pond goes up and down.
-test "however the ponds move, the water is drawn level through an open gate" (turns: List<Lock>) {
-  var waterway = Waterway.new(Layout.usual(2))
+test "however the ponds move, the water is drawn level through an open gate" (
+  turns: List<Lock>,
+  seed: u64,
+) {
+  var waterway = Waterway.new(each(Layout.usual(2), drawn_layout(2, seed)))
   for lock in turns.first_items(8) {
     waterway.open_gate(1 - lock)
     _ = waterway.turn(lock)

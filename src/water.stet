@@ -186,6 +186,9 @@ pub fn Waterway.is_pumping(self) -> Bool {
   Int(@ponds[@chambers.size]) - Int(@ponds[0]) >= 2 * pump_rate
 }
 
+// A pond's depth, rounded down.
+pub fn Waterway.depth(self, pond: Size) -> Int { Int(@ponds[pond]) / @layout.lengths[pond] }
+
 // Says whether the water is level across the gate that can move.
 pub inline fn Waterway.is_level(self, lock: Size) -> Bool {
   head_at(@layout.value, @ponds, @chambers, lock).is_level()
