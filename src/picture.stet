@@ -1,5 +1,6 @@
 // The whole picture of one moment: the scene and its boats, with captions, the pump and the totals.
 import colors { ColorSupport }
+import unicode
 import extra/tui { Frame, Style }
 import ./boats
 import ./canal { Canal }
@@ -11,6 +12,9 @@ import ./water { wide_open }
 
 // Under the scene are two rows of captions and the pump's pipe.
 const rows_below = 3
+
+// A pond's depth always has two digits.
+const depth_width = "40 mm".size
 
 // The room for a scene on a screen of 80 by 24, which also has the totals, a remark and the keys.
 const usual_columns = 80
@@ -56,12 +60,13 @@ pub fn totals(day: Day) -> Text {
 
 // The keeper explains whatever might look like a mistake to an onlooker.
 pub fn remark(day: Day) -> Text {
+  layout = day.canal.waterway.layout
   for lock in 0..day.canal.locks.size {
     match day.canal.stall(lock) {
       some(:would_ground) =>
-        return "Lock {lock + 1} can't fill yet: that would ground boats in the pond above."
+        return "{layout.name(lock)} can't fill yet: that would ground boats in the pond above."
       some(:would_flood) =>
-        return "Lock {lock + 1} can't empty yet: that would flood the pond below."
+        return "{layout.name(lock)} can't empty yet: that would flood the pond below."
       else => {}
     }
   }
@@ -74,7 +79,8 @@ pub fn remark(day: Day) -> Text {
       "time overall"
     }
 
-    return "Holding lock {lock + 1} for a boat due at {clock.time_text(hold.until)} should save {gain}."
+    name = layout.names[lock] else "lock {lock + 1}"
+    return "Holding {name} for a boat due at {clock.time_text(hold.until)} should save {gain}."
   }
 
   if day.is_over() { "The day's work is done." } else { "" }
@@ -84,19 +90,12 @@ fn draw_captions(edit frame: Frame, view: Scene, day: Day) {
   row = view.bottom()
   for pond in view.first..=view.last_pond() {
     depth = day.canal.waterway.depth(pond) / 100
-    put_centered(
-      edit frame,
-      view.pond_column(pond),
-      view.pond_width(pond),
-      row,
-      "{depth} mm",
-      Style { dim: true },
-    )
+    frame.put(depth_column(view, pond), row, "{depth} mm", Style { dim: true })
   }
 
   for lock in view.first..view.last_pond() {
     column = view.lock_column(lock)
-    put_centered(edit frame, column, lock_width, row, "Lock {lock + 1}", Style { bold: true })
+    draw_name(edit frame, view, lock, day.canal.waterway.layout.name(lock))
     if day.keeper.hold_at(lock, day.now) is not none {
       put_centered(edit frame, column, lock_width, row + 1, "held", Style { color: :green })
     } else {
@@ -104,6 +103,20 @@ fn draw_captions(edit frame: Frame, view: Scene, day: Day) {
       put_centered(edit frame, column, lock_width, row + 1, activity(day.canal, lock), style)
     }
   }
+}
+
+// A name is centered under its lock as far as it can be, and keeps a space from the depths on each
+// side.
+fn draw_name(edit frame: Frame, view: Scene, lock: Size, name: Str) {
+  (from, to) = (depth_column(view, lock) + depth_width + 1, depth_column(view, lock + 1) - 1)
+  text = unicode.truncate(name, to - from)
+  width = unicode.display_width(text)
+  column = (view.lock_column(lock) + (lock_width - width) / 2).clamp(from, to - width)
+  frame.put(column, view.bottom(), text, Style { bold: true })
+}
+
+fn depth_column(view: Scene, pond: Size) -> Int {
+  view.pond_column(pond) + (view.pond_width(pond) - depth_width) / 2
 }
 
 fn activity(canal: Canal, index: Size) -> Str {

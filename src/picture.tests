@@ -1,4 +1,5 @@
 import ./clock { hour, minute }
+import ./description
 import ./layout { Layout, drawn_layout, laid_out }
 import ./timetable { Arrival, Timetable }
 
@@ -115,4 +116,56 @@ test "a caption that lasts through a tick says what the lock did in it" (
       }
     }
   }
+}
+
+// The lines that have the ponds' depths and the locks' names.
+fn name_lines(file: Str) -> List<Text> {
+  text = still(Day.new(description.parse(file), 0, Timetable.new([])), :plain)
+  text.lines()
+    .filter(line => line.contains("40 mm"))
+    .map(line => Text(line.replace("│", "").trim()))
+}
+
+test "names are cut short only where they would overlap" {
+  name = "Écluse du Pré Fleuri"
+  expect name_lines("lock 50 Océan\npond 18\nlock 95 {name}\npond 5\nlock 45 Laval")
+    == ["40 mm    Océan           40 mm Écluse du Pré Fl… 40 mm   Laval    40 mm"]
+  expect name_lines("lock 50 {name}")[0].contains(" {name} ")
+}
+
+test "on any canal, each lock is named once, and clear of the depths" (seed: u64) {
+  name = each("Écluse du Pré Fleuri", "E\u{301}cluse du Pre\u{301} Fleuri", "閘".repeat(20))
+  layout = drawn_layout(9, seed)
+  var file = "lock {layout.lifts[0] / 100} {name}"
+  for n in 1..9 {
+    file.add("\npond {layout.lengths[n]}\nlock {layout.lifts[n] / 100} {name}")
+  }
+
+  var count = 0
+  for line in name_lines(file) {
+    captions = line.split_text("40 mm").list()
+    expect captions.first() == "" and captions.last() == ""
+    for caption in captions[1..captions.size - 1] {
+      expect caption.starts_with(" ") and caption.ends_with(" ")
+      expect caption.trim() == name or caption.trim().ends_with("…")
+      expect name.starts_with(caption.trim().trim_suffix("…"))
+      count += 1
+    }
+  }
+
+  expect count == 9
+}
+
+test "the keeper's remarks have the names in full" {
+  layout = description.parse("lock 40 Petite\npond 5\nlock 100 Écluse du Pré Fleuri")
+  var day = Day.new(layout, 30 * minute, Timetable.at_random(60, 1)), remarks = Set<Text>()
+  while not day.is_over() {
+    day.tick()
+    remarks.add(remark(day))
+  }
+
+  expect remarks.has(
+    "Écluse du Pré Fleuri can't fill yet: that would ground boats in the pond above."
+  )
+  expect remarks.any(text => text.starts_with("Holding Écluse du Pré Fleuri for a boat due at "))
 }
