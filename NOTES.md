@@ -47,5 +47,5 @@ These are for every canal that's accepted, whether it's described in a file or n
 - In a canal's file, a tab around a field counts as a space, a comment may be indented, and a
   byte-order mark is skipped. A name has to be UTF-8, with no control characters. A letter and its
   accents count as one character, however they're encoded.
-- The picture rounds each lift to the nearest row, which is 20 mm. Each view's ponds are stretched
-  to fill its width, so two stretches of a long canal can be at different scales.
+- The picture rounds each lift to the nearest row, which is 20 mm. Ponds are only stretched to fill
+  the screen if the whole canal is in view, or they're all as long as each other.

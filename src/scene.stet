@@ -36,11 +36,14 @@ fn narrowest(length: Length) -> Int { length + 3 }
 // the lists start with the first that's in view.
 pub data Scene { first: Size, lift_rows: List<Int>, pond_widths: List<Int> }
 
-// The locks from `first` up to `end`. The ponds are stretched in proportion, to fill the columns.
+// The locks from `first` up to `end`. The ponds are stretched in proportion to fill the columns,
+// unless that could make one look longer than a longer one in another view.
 fn Scene.of(layout: Layout, first: Size, end: Size, columns: Int) -> Scene {
   widths = layout.lengths[first..end + 1].map(length => narrowest(length))
   needed = widths.sum()
-  room = max(columns - left_margin - right_margin - (end - first) * lock_width, needed)
+  spare = columns - left_margin - right_margin - (end - first) * lock_width - needed
+  may_stretch = end - first == layout.lifts.size or layout.lengths.min() == layout.lengths.max()
+  room = if may_stretch and spare > 0 { needed + spare } else { needed }
   Scene {
     first,
     lift_rows: layout.lifts[first..end].map(lift => rows_of(lift)),

@@ -52,17 +52,16 @@ test "a shallow lock above a long pond and a deep lock" {
   ]
 }
 
-test "any lock can be brought into a view that fits, where longer ponds are longer" (seed: u64) {
+test "any lock can be brought into a view that fits, and all views have one scale" (seed: u64) {
   layout = each(drawn_layout(9, seed), laid_out(100, List.filled(8, (24, 100))))
+  var ponds = List<(Int, Int)>()
   for lock in 0..9 {
     view = Scene.fit(layout, lock, 80, 18)
     expect view.first <= lock < view.last_pond() and view.right() < 80 and view.bottom() <= 18
-    for a in view.first..=view.last_pond() {
-      for b in view.first..=view.last_pond() {
-        expect (layout.lengths[a] < layout.lengths[b]) == (view.pond_width(a) < view.pond_width(b))
-      }
-    }
+    for n in view.first..=view.last_pond() { ponds.push((layout.lengths[n], view.pond_width(n))) }
   }
+
+  for a in ponds { expect ponds.all(b => (a.0 < b.0) == (a.1 < b.1)) }
 }
 
 test "a lift that isn't whole rows is drawn filling steadily, up to the pond above" {
