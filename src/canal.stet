@@ -28,7 +28,7 @@ pub inline fn crossing(length: Length) -> Crossing { ticks_per_length * length }
 // counts those that have reached the end.
 pub data Lane { near: u64 = 0, far: u64 = 0, moored: u32 = 0 }
 
-pub fn Lane.is_cruising(self) -> Bool { (@near | @far) != 0 }
+pub inline fn Lane.is_cruising(self) -> Bool { (@near | @far) != 0 }
 
 // Says whether a boat moors within this many ticks.
 pub inline fn Lane.is_due_within(self, ticks: Int) -> Bool {
@@ -74,6 +74,7 @@ inline fn Lane.set_off(edit self, ticks: Crossing) {
 inline fn Lane.cruise(edit self) {
   claim @follows(old self) by bits
 
+  if not @is_cruising() { return }
   @moored += u32(@near & 1)
   @near = (@near >> 1) | (@far <<% 63)
   @far >>= 1

@@ -4,6 +4,7 @@
 // Before a lock is started, the keeper plays the rest of the known traffic out on copies of the
 // canal, once for starting now and once for each boat that could be waited for, and takes the
 // cheapest future.
+import parallel
 import ./canal { Canal, capacity }
 import ./clock
 import ./routine
@@ -103,27 +104,30 @@ fn Keeper.best_hold(self, canal: Canal, lock: Size, now: Int, expected: [Arrival
   var load = present.load_if_released(lock, end)
 
   // One copy keeps the lock waiting, and another branches off it whenever that has gained a boat.
-  var waiting = copy present, at_once: Outcome? = none, best: Hold? = none, best_cost = 0
+  var waiting = copy present, choices: List<Trial> = [present]
   waiting.releases[lock] = deadline
   while waiting.now < deadline and load < capacity {
-    invariant waiting.now >= now
+    invariant waiting.now >= now and choices.size >= 1
+    invariant every n in 1..choices.size { now < choices[n].now <= deadline }
 
     waiting.tick()
     if ready_boats(waiting.canal, lock) <= load { continue }
     load = ready_boats(waiting.canal, lock)
-
-    // Most often nobody comes, and then there's nothing to compare starting now with.
-    baseline = at_once else present.outcome_of_release(lock, end)
-    if at_once is none { (at_once, best_cost) = (baseline, baseline.cost()) }
-
-    outcome = waiting.outcome_of_release(lock, end)
-    if outcome.cost() < best_cost {
-      best = Hold { since, until: waiting.now, turns_saved: baseline.turns - outcome.turns }
-      best_cost = outcome.cost()
-    }
+    choices.push(waiting)
   }
 
-  best
+  // Most often nobody comes, and then there's nothing to compare starting now with.
+  if choices.size == 1 { return none }
+
+  // Playing these out is most of the work. Of two that cost the same, the sooner is taken.
+  outcomes = parallel.map(choices, choice => choice.outcome_of_release(lock, end))
+  var best = 0
+  for n in 1..choices.size {
+    if outcomes[n].cost() < outcomes[best].cost() { best = n }
+  }
+
+  if best == 0 { return none }
+  Hold { since, until: choices[best].now, turns_saved: outcomes[0].turns - outcomes[best].turns }
 }
 
 // The boats that would go in if the lock were started.

@@ -255,8 +255,9 @@ inline fn run_sluices(layout: Layout, edit ponds: [u32], edit chambers: [Chamber
     invariant volume(ponds, chambers) == volume(old ponds, old chambers)
     invariant has_passed(ponds, chambers, before, :sluice, lock)
 
+    if chambers[lock].gate > 0 { continue }
     head = head_at(layout, ponds, chambers, lock)
-    if chambers[lock].gate == 0 and not head.is_level() {
+    if not head.is_level() {
       pass_down(edit ponds, edit chambers, lock, min(head.sluice_rate(), head.amount_to_level()))
     }
   }

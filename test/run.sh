@@ -35,3 +35,27 @@ Last boat through          07:00 day 4     08:18 day 4
 Looking ahead saved 24.5 L, or 6% of the pumping.
 END
 done
+
+# Writes a canal of $1 locks, whose lifts are $2 and $3 by turns, with ponds of $4.
+describe() {
+  for lock in $(seq 1 "$1"); do
+    if [ "$lock" -gt 1 ]; then echo "pond $4"; fi
+    echo "lock $((lock % 2 ? $2 : $3)) Écluse $lock"
+  done
+}
+
+# A described canal that's the usual one has the fast copy's totals, on any number of cores.
+describe 63 60 60 6 > usual
+"$PROGRAM" report --locks 63 --boats 100 > expected
+for cores in 1 4; do
+  STET_CORES=$cores timeout 120 "$PROGRAM" report --canal usual --boats 100 > described
+  head -n 10 described | diff expected -
+done
+
+# The most locks, with deep ones under short ponds.
+describe 255 40 100 5 > uneven
+timeout 120 "$PROGRAM" report --canal uneven --boats 5 > long
+grep -q '^Boats through  *5  *5$' long
+test "$(grep -c '^Écluse' long)" = 510
+timeout 60 "$PROGRAM" show 12:00 --canal uneven > picture
+grep -q 'Écluse 255' picture
