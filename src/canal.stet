@@ -324,6 +324,15 @@ pub fn Canal.tick(edit self) {
   @out_at_bottom.cruise()
   @out_at_top.cruise()
   cruise_all(edit @locks)
+  prove @waterway.layout == old @waterway.layout
+  prove every i in 0..@locks.size { @locks[i].above.is_within(@crossing_to(i, :down) - 1) } by {
+    moves_within((old @locks)[i].above, @locks[i].above, @crossing_to(i, :down))
+  }
+
+  prove every i in 0..@locks.size { @locks[i].below.is_within(@crossing_to(i, :up) - 1) } by {
+    moves_within((old @locks)[i].below, @locks[i].below, @crossing_to(i, :up))
+  }
+
   spec ready = self
   for lock in 0..@locks.size {
     invariant @locks.size == old @locks.size and @has_same_boats(old self)
@@ -331,6 +340,7 @@ pub fn Canal.tick(edit self) {
     invariant @has_worked(ready, 0, lock)
 
     spec before = self
+    prove @waterway.is_level(lock) == @waterway.is_level_at(lock, @works(lock).is_upper)
     match @locks[lock].stage {
       :resting => {}
       :loading => @load(lock)

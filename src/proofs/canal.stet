@@ -79,3 +79,8 @@ proof fn all_locks(before: Canal, ready: Canal, now: Canal) {
   prove every n in 0..now.locks.size { now.lane_follows(before, n, :down) }
   prove every n in 0..now.locks.size { now.lane_follows(before, n, :up) }
 }
+
+proof fn moves_within(before: Lane, now: Lane, ticks: Int) {
+  require before.is_within(ticks), now.follows(before)
+  claim now.is_within(ticks - 1) and now.is_within(ticks)
+}

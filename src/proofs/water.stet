@@ -115,3 +115,35 @@ proof fn passes_make_the_flows(start: Waterway, pumped: Levels, middle: Levels, 
   claim start.due_flows(n).inflow == pumped.emptied(:sluice, n - 1) + middle.emptied(:gate, n - 1)
   claim start.due_flows(n).outflow == pumped.filled(:sluice, n) + middle.filled(:gate, n)
 }
+
+// Water that stops at level can't ground a boat or flood a bank.
+proof fn flow_is_safe(
+  layout: Layout,
+  lock: Int,
+  above: Int,
+  chamber: Chamber,
+  below: Int,
+  flow: Int,
+) {
+  require 0 <= lock < layout.lifts.size
+
+  (upper, lower, lift) = (layout.lengths[lock], layout.lengths[lock + 1], layout.lifts[lock])
+  water = Int(chamber.water)
+
+  require is_sound(layout, lock, above, chamber, below), flow >= 0
+  require above <= upper * bank and below >= lower * draught
+  require match chamber.side {
+    :upper => upper * flow + flow <= upper_drop(upper, above, lift, chamber)
+    :lower => lower * flow + flow <= lower_drop(chamber, lower, below)
+  }
+
+  claim if chamber.side is :upper {
+    above - flow >= upper * draught and water + flow <= lift + bank
+  } by {
+    cases upper
+  }
+
+  claim if chamber.side is :lower { below + flow <= lower * bank and water - flow >= draught } by {
+    cases lower
+  }
+}

@@ -124,6 +124,7 @@ proof fn same_lane_after_a_tick(
   require 0 <= lock < plain.locks.size,
     plain.locks.size == was_plain.locks.size,
     packed.now == was_packed.now + 1
+  require plain.waterway.layout.is_usual()
   require was_packed.has_same_lane(was_plain, lock, heading),
     was_packed.works(lock) == was_plain.works(lock)
   require packed.lane_follows(was_packed, lock, heading),
