@@ -3,7 +3,7 @@
 //
 // Volumes are in millilitres. Heights are in hundredths of a millimetre, which is how far one
 // millilitre raises a chamber, so a chamber's volume is also its depth.
-part proofs/water
+part proofs/water, proofs/no_deadlock
 
 import ./layout { Layout, Length }
 import ./rules/pond { Flows, Joints, Pond, joint }
