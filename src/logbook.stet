@@ -1,5 +1,7 @@
 // How long each boat has waited. The canal only counts boats, but they never overtake, so a boat's
 // place in the procession says which one it is. This is kept apart so that copies stay small.
+part proofs/logbook
+
 import ./canal { Canal, Heading }
 
 // For each heading, item n is how many more ticks boat n has waited than the boat ahead of it. That
@@ -9,15 +11,15 @@ pub type Logbook {
   // All the boats' waits at each lock, in ticks.
   pub readonly waits_at: List<Int>,
 }
+  claim @waits_at.sum() == total_wait(@steps[0]) + total_wait(@steps[1])
 
 // In ticks.
 pub data Waits { total: Int = 0, longest: Int = 0 }
 
 pub fn Logbook.new(lock_count: Size, boat_count: Size) -> Logbook {
-  Logbook {
-    steps: [List.filled(boat_count + 1, 0), List.filled(boat_count + 1, 0)],
-    waits_at: List.filled(lock_count, 0),
-  }
+  steps = List.filled(boat_count + 1, 0)
+  proof nobody_has_waited(steps)
+  Logbook { steps: [steps, steps], waits_at: List.filled(lock_count, 0) }
 }
 
 // Charges a tick to each boat that's moored at a lock, or is shut in one that has stalled.
@@ -44,17 +46,27 @@ inline fn Logbook.record_lock(
   past_waiting = ahead + aboard + lane.moored
 
   edit steps = @steps[Int(heading)]
+  spec before = steps
   steps[first_waiting] += 1
+  spec between = steps
   steps[past_waiting] -= 1
+  proof charges_those_behind(before, first_waiting, 1)
+  proof charges_those_behind(between, past_waiting, -1)
   @waits_at[index] += past_waiting - first_waiting
   ahead += aboard + lane.boat_count()
 }
 
 pub fn Logbook.waits(self) -> Waits {
+  // The locks' waits add up to the day's.
+  claim result.total == @waits_at.sum()
+
   var waits = Waits {}
   for steps in @steps {
+    spec earlier = waits.total
     var wait = 0
-    for step in steps {
+    for boat, step in steps {
+      invariant wait == steps[..boat].sum() and waits.total == earlier + total_wait(steps[..boat])
+
       wait += step
       waits = Waits { total: waits.total + wait, longest: max(waits.longest, wait) }
     }
