@@ -18,7 +18,6 @@ pub data Waits { total: Int = 0, longest: Int = 0 }
 
 pub fn Logbook.new(lock_count: Size, boat_count: Size) -> Logbook {
   steps = List.filled(boat_count + 1, 0)
-  proof nobody_has_waited(steps)
   Logbook { steps: [steps, steps], waits_at: List.filled(lock_count, 0) }
 }
 

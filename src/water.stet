@@ -259,18 +259,10 @@ inline fn run_sluices(layout: Layout, edit ponds: [u32], edit chambers: [Chamber
     head = head_at(layout, ponds, chambers, lock)
     if not head.is_level() {
       flow = min(head.sluice_rate(), head.amount_to_level())
-      prove 0 <= flow and head.length * flow + flow <= head.drop
       prove flow == before.filled(:sluice, lock) + before.emptied(:sluice, lock)
-      spec was = Levels { layout, ponds, chambers }
       proof flow_is_safe(layout, lock, ponds[lock], chambers[lock], ponds[lock + 1], flow)
       pass_down(edit ponds, edit chambers, lock, flow)
       prove is_sound(layout, lock, ponds[lock], chambers[lock], ponds[lock + 1])
-      prove every i in 0..chambers.size {
-        is_sound(layout, i, ponds[i], chambers[i], ponds[i + 1])
-      } by {
-        prove is_sound(layout, i, was.ponds[i], was.chambers[i], was.ponds[i + 1])
-        cases i == lock
-      }
     }
   }
 }

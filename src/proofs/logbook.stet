@@ -6,13 +6,6 @@ spec fn total_wait(steps: [Int]) -> Int {
   if steps.is_empty() { 0 } else { total_wait(steps[..steps.size - 1]) + steps.sum() }
 }
 
-proof fn nobody_has_waited(steps: [Int]) {
-  require every step in steps { step == 0 }
-  claim total_wait(steps) == 0
-
-  if not steps.is_empty() { nobody_has_waited(steps[..steps.size - 1]) }
-}
-
 // A change to one step is a change to that boat's wait, and to those of all the boats behind it.
 proof fn charges_those_behind(steps: [Int], boat: Int, ticks: Int) {
   require 0 <= boat < steps.size

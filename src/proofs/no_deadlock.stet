@@ -25,8 +25,6 @@ pub proof fn refusals_have_reasons(waterway: Waterway, lock: Size) {
 pub proof fn neighbors_never_wait_for_each_other(waterway: Waterway, lock: Int) {
   require 1 <= lock < waterway.chambers.size
   claim not (waterway.is_flooded(lock - 1) and waterway.is_dry(lock))
-
-  chamber_is_within_banks(waterway, lock - 1)
 }
 
 // Nor do the end locks, once the pump has done what it can.
@@ -34,8 +32,6 @@ pub proof fn ends_never_wait_for_each_other(waterway: Waterway) {
   last = waterway.chambers.size - 1
 
   claim waterway.is_pumping() or not (waterway.is_flooded(last) and waterway.is_dry(0))
-
-  chamber_is_within_banks(waterway, last)
 }
 
 // Nor can the wait go right round the canal, since that would take less water than there is, or
@@ -45,10 +41,7 @@ pub proof fn locks_are_never_all_dry(waterway: Waterway) {
 
   claim waterway.is_pumping() or not every lock in 0..count { waterway.is_dry(lock) }
 
-  if every lock in 0..count { waterway.is_dry(lock) } {
-    prove waterway.is_dry(0)
-    dry_locks_hold_little(waterway, count)
-  }
+  if every lock in 0..count { waterway.is_dry(lock) } { dry_locks_hold_little(waterway, count) }
 }
 
 pub proof fn locks_are_never_all_flooded(waterway: Waterway) {
@@ -57,7 +50,6 @@ pub proof fn locks_are_never_all_flooded(waterway: Waterway) {
   claim waterway.is_pumping() or not every lock in 0..count { waterway.is_flooded(lock) }
 
   if every lock in 0..count { waterway.is_flooded(lock) } {
-    prove waterway.is_flooded(count - 1)
     chamber_is_within_banks(waterway, count - 1)
     flooded_locks_hold_much(waterway, count)
   }
@@ -65,9 +57,7 @@ pub proof fn locks_are_never_all_flooded(waterway: Waterway) {
 
 proof fn chamber_is_within_banks(waterway: Waterway, lock: Int) {
   require 0 <= lock < waterway.chambers.size
-  claim waterway.chambers[lock].water <= waterway.layout.lifts[lock] + bank by {
-    cases waterway.layout.lengths[lock]
-  }
+  claim waterway.chambers[lock].water <= waterway.layout.lifts[lock] + bank
 }
 
 // How much more water there is than in the morning, in this many ponds and chambers from the top.
@@ -82,10 +72,7 @@ proof fn dry_locks_hold_little(waterway: Waterway, count: Int) {
   require 0 <= count <= waterway.chambers.size, every lock in 0..count { waterway.is_dry(lock) }
   claim waterway.surplus(count, count) <= -2000 * count
 
-  if count > 0 {
-    dry_locks_hold_little(waterway, count - 1)
-    prove waterway.is_dry(count - 1)
-  }
+  if count > 0 { dry_locks_hold_little(waterway, count - 1) }
 }
 
 proof fn flooded_locks_hold_much(waterway: Waterway, count: Int) {

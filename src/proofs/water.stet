@@ -139,11 +139,7 @@ proof fn flow_is_safe(
 
   claim if chamber.side is :upper {
     above - flow >= upper * draught and water + flow <= lift + bank
-  } by {
-    cases upper
   }
 
-  claim if chamber.side is :lower { below + flow <= lower * bank and water - flow >= draught } by {
-    cases lower
-  }
+  claim if chamber.side is :lower { below + flow <= lower * bank and water - flow >= draught }
 }

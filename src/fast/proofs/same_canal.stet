@@ -133,11 +133,6 @@ proof fn same_lane_after_a_tick(
   require was_packed.lets_out(source, heading) == was_plain.lets_out(source, heading)
 
   claim packed.has_same_lane(plain, lock, heading)
-
-  prove every tick in packed.now..packed.now + cruise_ticks - 1 {
-    plain.lane(lock, heading).is_due(tick - packed.now)
-      == was_plain.lane(lock, heading).is_due(tick - was_packed.now)
-  }
 }
 
 proof fn same_are_cruising(packed: PackedCanal, plain: Canal, lock: Int, heading: Heading) {
