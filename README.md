@@ -40,6 +40,7 @@ Build it with `stet build -o canal`.
     ./canal watch --up 08:00 --up 08:25    # stage a lesson: the first boat is held for the second
     ./canal watch --patience 0             # a keeper who never holds a lock
     ./canal report --locks 8 --seed 2      # another canal, on another day
+    ./canal watch --canal midi.txt         # your own canal, as described below
 
 While you watch, Space pauses, + and - change the pace, the left and right arrows scroll a long
 canal, and q quits. It's best on a terminal of at least 80 by 24, with 256 colors. `report` prints:
@@ -57,18 +58,70 @@ Last boat through                19:52           20:04
 Looking ahead saved 48.1 L, or 35% of the pumping.
 ```
 
+## Your own canal
+`watch`, `show` and `report` take `--canal FILE` in place of `--locks`. Save this as midi.txt:
+
+```
+# From the summit down
+lock 50 Océan
+pond 18
+lock 95 Écluse du Pré Fleuri
+pond 5
+lock 45 Laval
+```
+
+The file lists 1 to 255 locks from the top, with one pond between each two. The end ponds aren't
+listed, and are 6 long.
+- `lock LIFT NAME`: the lift is 40 to 100 whole millimetres. The name is the rest of the line, and
+  has 1 to 20 characters.
+- `pond LENGTH`: a whole number of chamber lengths, at most 24. Twenty times the length has to be at
+  least the lift of each of its two locks.
+- Blank lines, lines that begin with #, extra spaces and Windows line ends are ignored. Anything
+  else is refused with exit code 2, and a message that gives the first faulty line.
+
+The picture then has the locks' names, and draws deeper locks deeper and longer ponds longer. The
+report ends with two more tables, of the turns and of all the boats' waits at each lock:
+
+```
+Turns at                    By routine   Looking ahead
+Océan                               45              27
+Écluse du Pré Fleuri                45              25
+Laval                               56              34
+
+Waiting at                  By routine   Looking ahead
+Océan                           2 h 48          2 h 56
+Écluse du Pré Fleuri            4 h 46          4 h 51
+Laval                           3 h 42          2 h 48
+```
+
+A report on a described canal plays the day as `watch` does, so it's some 40 times slower than one
+with `--locks` on 63 locks, and 1,000 times on a long, crowded canal. These are for four cores, and
+one core takes about twice as long.
+
+| Locks | Boats | With the usual patience | With 255 minutes |
+|-|-|-|-|
+| 63 | 100 | 0.5 to 1 s | 2 to 5 s |
+| 127 | 100 | 1 to 2.5 s | about 10 s |
+| 255 | 100 | 4 to 8 s | about 30 s |
+| 63 | 1,000 | about 6 s | about 30 s |
+| 255 | 1,000 | over 2 min | not timed |
+| 5 | 65,535 | about 4 s | about 8 s |
+
 ## The model
-Each lock lifts 60 mm and holds three boats, and a filling takes about 5 litres. A pond has the
-surface of six chambers. It starts 40 mm deep and overflows at 60 mm, and a boat needs 20 mm. Water
-moves in whole millilitres, every ten seconds of the canal's day. The whole state is 26 bytes a lock
-and a few counters, so it's cheap to copy.
+The usual lock lifts 60 mm, and a filling takes about 5 litres. Any lock holds three boats. A pond
+has the surface of as many chambers as it's long, which is usually six. It starts 40 mm deep and
+overflows at 60 mm, and a boat needs 20 mm. A boat crosses it at 50 seconds a chamber's length, and
+routine only heeds the boat for the last five minutes. Water moves in whole millilitres, every ten
+seconds of the canal's day. The whole state is 64 bytes a lock and a few counters, so it's cheap to
+copy.
 
 `watch` and `show` run this model as it's written, a lock at a time, so they're slow on a huge
-canal. With 255 locks and 255 minutes of patience, `show 23:59` can take 8 s. `report` runs a fast
-copy of it, which is described below.
+canal. With 255 locks and 255 minutes of patience, `show 23:59` can take 8 s. Without `--canal`,
+`report` runs a fast copy of it, which is described below.
 
 | In src/ | What it has |
 |-|-|
+| layout.stet, description.stet | The locks' lifts and the ponds' lengths, and the file that gives them |
 | water.stet | Ponds, sluices, gates and the pump, which refuse any unsafe move |
 | canal.stet | Boats, and the moves that take them through a lock |
 | routine.stet, keeper.stet | When a lock is wanted, and when it's worth holding |
@@ -78,8 +131,9 @@ copy of it, which is described below.
 | proofs/, fast/proofs/ | The longer proofs |
 
 ## The fast copy
-The copy in src/fast/ has to give exactly the same answers, so a change to a rule is made in both,
-and in src/rules/ if it's there. `stet prove` fails if their water, locks or boats then differ.
+The copy in src/fast/ only has the usual locks and ponds. On those it has to give exactly the same
+answers, so a change to a rule is made in both, and in src/rules/ if it's there. `stet prove` fails
+if their water, locks or boats then differ.
 It moves the water of 32 ponds at once, works all the locks at once as sets of bits, and skips the
 trials that can't gain a boat. The other trials run on up to eight cores. Each has its own copy of
 the canal, which takes 8 KB.
@@ -92,7 +146,7 @@ the canal, which takes 8 KB.
 | scout.stet, reach.stet | The keeper's obvious decisions, and the questions that are left |
 | trial.stet, inquiry.stet, agenda.stet | The trials that answer those, and their order on the cores |
 
-| A report on | Time | Memory |
+| A report without `--canal` on | Time | Memory |
 |-|-|-|
 | 4 locks and 40 boats, as above | 4 ms | 2.4 MB |
 | 60 to 190 locks, 100 to 200 boats, and 30 to 60 minutes of patience | 15 to 30 ms | 3 MB |
@@ -104,11 +158,11 @@ These are for four cores with AVX-512. The second takes about 2.5 times as long 
 (`STET_CORES=1`), where it needs 1.9 MB, and about 2.2 times as long with only AVX2. Time what
 `stet build` makes, as a development build is some 50 times slower. slow/largest.sh runs the last two,
 and slow/drawn_days.sh runs a day on each length of canal. slow/same_drawn_days.stet compares such
-days with those that `watch` plays.
+days with those that `watch` plays, and slow/described.sh runs and times described canals.
 
 ## What's proved
-These hold for both the model that `watch` and `show` run and the fast copy that `report` runs, for
-any number of locks, whatever orders a keeper gives.
+These hold whatever orders a keeper gives, for the model on every canal that's accepted, and for the
+fast copy on any number of locks.
 - A gate is open, even by a crack, only while the water on both sides is level to within a
   hundredth of a millimetre.
 - The ponds and chambers together always hold exactly the water that they started with.
@@ -121,10 +175,18 @@ any number of locks, whatever orders a keeper gives.
 - The loops that move water never panic. The fast copy's sums of water wrap, but each result that's
   used is the exact one, and its table of square roots gives the right flow for every head.
 
+These are about the model on any canal.
+- Locks never all wait for each other's water. No pond is at once too full for the lock above and
+  too shallow for the lock below. Once the pump has stopped, the end locks don't wait for each other
+  either, and the locks aren't all short of water, or all short of room for it. That routine then
+  gets every boat through is only tested.
+- The locks' turns add up to the day's, and so do their waits before rounding. That each is put down
+  to the right lock, and printed in its row, is only tested.
+
 These are about the fast copy's shortcuts.
-- Given the same boats and the same orders, the two copies have the same water, gates and boats
-  after every tick, and have pumped the same amount. Routine has a reason to start the same locks in
-  both. That they're given the same orders is only tested.
+- On the usual canal, given the same boats and the same orders, the two copies have the same water,
+  gates and boats after every tick, and have pumped the same amount. Routine has a reason to start
+  the same locks in both. That they're given the same orders is only tested.
 - When routine starts many locks at once, it changes nothing else, and only starts ones that are
   resting and aren't held.
 - The two bounds by which `report` skips trials are right. A resting lock that's started never turns
@@ -133,7 +195,7 @@ These are about the fast copy's shortcuts.
   boats came. That rests on a proof that no lock turns in under 15 ticks. How the keeper uses the
   bounds is only tested.
 
-This is about the keeper of `watch` and `show`.
+This is about the keeper of `watch`, `show` and the reports on described canals.
 - A boat is only kept waiting at a resting lock's level gate by a hold that hasn't run out. That a
   lock is started for a boat at its other gate, or for a neighbor that needs water, is only tested.
 - No hold runs past the keeper's patience, counted from when the lock was first held for that turn,
@@ -143,7 +205,10 @@ The proofs say nothing of a run that panics or never ends.
 
 ## What's only tested
 - Both keepers choose as a slow, plain one does, which shares no code or constants with them. That's
-  tried on small drawn days, and on eight chosen days of up to 22 locks.
+  tried on small drawn days, and on eight chosen days of up to 22 locks. On uneven canals, it's
+  tried on small drawn days and three longer ones.
+- A file is read as it's written, or refused at its first faulty line. One of 60 mm locks and ponds
+  of 6 gives the totals of `--locks`.
 - `report` has the totals of the day that `watch` plays, in whatever order the cores finish their
   trials. That covers its trials and forecasts, the order in which it starts locks within a tick,
   and its counts of turns and waits.
@@ -151,14 +216,17 @@ The proofs say nothing of a run that panics or never ends.
   minutes past the keeper's patience. For the fast copy, that's tried on drawn days of up to 255
   locks, 255 boats and 255 minutes of patience, with a keeper who holds locks at random. With the
   real keeper of `watch`, drawn days have up to 9 locks, or 5 for the limit on patience. In slow/,
-  that keeper also gets up to 40 boats through each length of canal.
-- Flows, waits and pumping totals match a slow, plain canal that tracks each boat and each millilitre.
+  that keeper also gets up to 40 boats through each length of canal. Its drawn days are on uneven
+  canals too, with up to 30 boats for each length in slow/.
+- Flows, waits and pumping totals match a slow, plain canal that tracks each boat and each
+  millilitre, on usual and uneven canals. So do the turns and waits at each lock.
 - Looking ahead saves a quarter of the water or more on ten sample days. It isn't the best possible
   plan. It can lose on an unlucky day, and gains little on a canal that's jammed with boats.
 - The picture, the keys and the command line. On drawn days, the picture has each boat that there's
-  room for, level water at each open gate, and captions that say what the locks are doing.
+  room for, level water at each open gate, and captions that say what the locks are doing. On drawn
+  canals, each lock can be brought into view on 80 by 24, and its name is clear of the depths.
 
 ## What's checked as it runs
 A failed check stops the program.
-- Only a resting lock is started, and each hold in `report` ends by its deadline.
+- Only a resting lock is started, and each hold in the fast copy ends by its deadline.
 - Indexes and overflow, outside the loops that move water.
