@@ -176,10 +176,10 @@ fast copy on any number of locks.
   used is the exact one, and its table of square roots gives the right flow for every head.
 
 These are about the model on any canal.
-- Locks never all wait for each other's water. No pond is at once too full for the lock above and
-  too shallow for the lock below. Once the pump has stopped, the end locks don't wait for each other
-  either, and the locks aren't all short of water, or all short of room for it. That routine then
-  gets every boat through is only tested.
+- No pond is at once too full for the lock above and too shallow for the lock below. Once the pump
+  has stopped, the end locks don't wait for each other's water either, and the locks aren't all
+  short of water, or all short of room for it. That routine then gets every boat through is only
+  tested.
 - The locks' turns add up to the day's, and so do their waits before rounding. That each is put down
   to the right lock, and printed in its row, is only tested.
 
