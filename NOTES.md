@@ -1,11 +1,15 @@
 # Notes
 
 ## Open questions
-- **When does routine heed a boat in a pond that takes under five minutes to cross?** Five minutes
-  before it moors, it's still in the lock before. It's heeded as it enters the pond, and no sooner.
+- **What should happen on a day that's too dry for its boats to get through?** `--depth` goes down
+  to 20 mm, but under 29 mm no usual lock can fill without grounding a boat. Rules 3 and 6 outrank
+  that range, so such a day is refused like a bad depth, with a depth that's always enough. Only a
+  day that really strands a boat is refused, so 20 mm will do with no boats, and on an uneven canal
+  it can depend on the boats and the keeper. `show` refuses it whatever time is asked for. `report`
+  is refused if either column strands a boat, even if that's only routine's and `watch` would play.
 
 ## Rules that must always hold
-These are for every canal that's accepted, whether it's described in a file or not.
+These are for every day that's accepted, at any depth, whether its canal is described or not.
 1. A gate is only ever open, even by a crack, while the water on both sides of it is level.
 2. No water appears or vanishes.
 3. The keeper never starts a filling that would ground a boat in the pond above, and no boat is ever
@@ -16,7 +20,8 @@ These are for every canal that's accepted, whether it's described in a file or n
    patience that was set.
 7. `report` gives exactly the totals of the day that `watch` plays, on any number of cores. The
    locks' turns and waits are that day's too, and add up to its totals before they're rounded.
-8. A file of 60 mm locks and ponds of 6 gives exactly the totals that `--locks` gives for that many.
+8. A file of 60 mm locks and ponds of 6 gives exactly the totals that `--locks` gives for that many,
+   at the same depth.
 
 ## Other rules
 - Random boats reach their first lock between 07:00 and 19:00. Nobody is turned away: the day goes
@@ -25,7 +30,8 @@ These are for every canal that's accepted, whether it's described in a file or n
 - The keeper knows of every boat in the canal, and of those that ring ahead, which is by an hour.
 - Water comes in whole millilitres, so two surfaces count as level within a hundredth of a
   millimetre, when one more millilitre would overshoot.
-- Every pond is kept deep enough for a boat even when it's empty.
+- Every pond starts the day at `--depth`, and is kept deep enough for a boat even when it's empty.
+- In a pond that takes under five minutes to cross, routine heeds a boat as it enters, and no sooner.
 - Every lock starts the day empty, with its gates shut. A gate is left open after boats leave by it.
 - Boats that are going the same way never overtake, and a pond has room for any number.
 - A boat is waiting while it's moored at a lock, even as the gate opens for it, and while it's shut
