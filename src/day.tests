@@ -116,3 +116,8 @@ test "so does one on which a deep lock drains a short pond" {
   layout = laid_out(40, [(5, 100), (5, 45)])
   expect compare_with_plain(Day.new(layout, 0, Timetable.at_random(30, 1))) > 0
 }
+
+test "so does a dry day" {
+  layout = each(Layout.usual(4), laid_out(40, [(5, 100), (18, 45)])).at_depth(2900)
+  expect compare_with_plain(Day.new(layout, each(0, hour), Timetable.at_random(20, 1))) > 0
+}

@@ -207,3 +207,10 @@ test "so it does on a whole day" {
   (layout, timetable) = (drawn_layout(locks, u64(seed)), Timetable.at_random(boats, u64(seed)))
   expect compare_with_plain_keeper(layout, minutes * minute, timetable) > 0
 }
+
+test "so it does on a dry day" {
+  set_time_limit(120s)
+  (locks, boats, minutes, seed) = each((4, 20, 30, 1), (9, 10, 10, 2), (16, 6, 90, 3))
+  (layout, timetable) = (Layout.usual(locks).at_depth(2900), Timetable.at_random(boats, u64(seed)))
+  expect compare_with_plain_keeper(layout, minutes * minute, timetable) > 0
+}

@@ -1,4 +1,6 @@
-// What a canal is like before any water moves: each lock's name and lift, and each pond's length.
+// What a canal is like before any water moves: each lock's name and lift, each pond's length, and
+// how deep the ponds are.
+import ./water { draught, usual_depth }
 
 // The usual pond has the surface of this many chambers. The two end ponds always do.
 pub const pond_area = 6
@@ -12,11 +14,15 @@ pub type Lift = Int where 4000 <= it <= 10_000
 // A pond's length in chambers, which is also its surface.
 pub type Length = Int where 2 <= it <= 24
 
+// How deep every pond is in the morning.
+pub type Depth = Int where draught <= it <= usual_depth
+
 // The lists start at the top. Lock i is between pond i and pond i + 1.
 pub type Layout {
   pub readonly names: List<Text?>,
   pub readonly lifts: List<Lift>,
   pub readonly lengths: List<Length>,
+  pub readonly depth: Depth = usual_depth,
 } where lifts.size >= 1 and names.size == lifts.size and lengths.size == lifts.size + 1
   claim @lengths[0] == pond_area and @lengths[@lifts.size] == pond_area
   claim every i in 0..@lifts.size {
@@ -44,7 +50,7 @@ pub fn Layout.extend(edit self, length: Length, lock_lift: Lift, take name: Text
 // The canal that hasn't been described, whose locks and ponds are all alike.
 pub fn Layout.usual(lock_count: Size) -> Layout {
   require lock_count >= 1
-  claim result.lifts.size == lock_count and result.is_usual()
+  claim result.lifts.size == lock_count and result.is_usual() and result.depth == usual_depth
 
   Layout {
     names: List.filled_by(lock_count, _ => none),
@@ -52,6 +58,8 @@ pub fn Layout.usual(lock_count: Size) -> Layout {
     lengths: List.filled(lock_count + 1, Length(pond_area)),
   }
 }
+
+pub fn Layout.at_depth(take self, depth: Depth) -> Layout { Layout { ..self, depth } }
 
 pub fn Layout.name(self, lock: Size) -> Text { @names[lock] else "Lock {lock + 1}" }
 

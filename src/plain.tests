@@ -14,7 +14,7 @@ pub data Boat { is_going_down: Bool, place: Place, wait: Int = 0 }
 pub type Job = idle | take_in | change_level | let_out
 
 pub data PlainLock {
-  water: Int = 4000,
+  water: Int,
   is_high: Bool = false,
   gate: Int = 0,
   job: Job = :idle,
@@ -37,8 +37,8 @@ pub fn PlainCanal.new(layout: Layout) -> PlainCanal {
   PlainCanal {
     lifts: layout.lifts.map(lift => Int(lift)),
     lengths: layout.lengths.map(length => Int(length)),
-    ponds: layout.lengths.map(length => 4000 * length),
-    locks: List.filled(layout.lifts.size, PlainLock {}),
+    ponds: layout.lengths.map(length => layout.depth * length),
+    locks: List.filled(layout.lifts.size, PlainLock { water: layout.depth }),
     boats: [],
     pumped: 0,
   }

@@ -8,7 +8,7 @@ part proofs/water, proofs/no_deadlock
 import ./layout { Layout, Length }
 import ./rules/pond { Flows, Joints, Pond, joint }
 
-// The depth that a boat needs, the depth of a pond in the morning, and the most that it can hold.
+// The depth that a boat needs, a pond's depth on a usual morning, and the most that it can hold.
 pub const draught = 2000
 pub const usual_depth = 4000
 pub const bank = 6000
@@ -37,7 +37,7 @@ pub type Waterway {
   pub readonly pumped: Int = 0,
 } where chambers.size == layout.lifts.size and ponds.size == chambers.size + 1
   // No water appears or vanishes: there's always just what was poured in.
-  claim volume(@ponds, @chambers) == (@layout.lengths.sum() + @chambers.size) * usual_depth
+  claim volume(@ponds, @chambers) == (@layout.lengths.sum() + @chambers.size) * @layout.depth
 
   // A gate is only open while the water on both sides is level.
   claim every i in 0..@chambers.size { is_shut_or_level(@layout.value, @ponds, @chambers, i) }
@@ -149,9 +149,10 @@ pub spec fn Waterway.follows(self, before: Waterway) -> Bool {
 
 // Every chamber starts empty, which is level with the pond below, and with its gates shut.
 pub fn Waterway.new(take layout: Layout) -> Waterway {
+  empty = Chamber { water: u16(layout.depth), side: :lower, gate: 0 }
   Waterway {
-    ponds: layout.lengths.map(length => u32(length * usual_depth)),
-    chambers: List.filled(layout.lifts.size, Chamber { water: usual_depth, side: :lower, gate: 0 }),
+    ponds: layout.lengths.map(length => u32(length * layout.depth)),
+    chambers: List.filled(layout.lifts.size, empty),
     layout: Frozen.of(layout),
   }
 }

@@ -1,4 +1,4 @@
-import ./layout { drawn_layout, laid_out, lift }
+import ./layout { Depth, drawn_layout, laid_out, lift }
 
 // Runs the water until nothing moves, and returns how many ticks that took.
 fn Waterway.settle(edit self) -> Int {
@@ -90,11 +90,17 @@ test "a deep lock draws a short pond down further than a long one" {
   expect (Int(waterway.chambers[1].water) - (10_000 + depth)).abs() <= 1
 }
 
+test "a dry day starts with every pond at its depth, and each lock shut and level with the one below" {
+  waterway = Waterway.new(laid_out(40, [(5, 100)]).at_depth(2600))
+  expect waterway.ponds == [6 * 2600, 5 * 2600, 6 * 2600]
+  expect waterway.chambers == [Chamber { water: 2600, side: :lower, gate: 0 }; 2]
+}
+
 type Lock = Int where 0 <= it < 3
 type Move = turn(Lock) | open(Lock) | close(Lock) | wait(u8)
 
-test "the rules hold whatever is tried" (moves: List<Move>, seed: u64) {
-  layout = each(Layout.usual(3), drawn_layout(3, seed))
+test "the rules hold whatever is tried" (moves: List<Move>, seed: u64, depth: Depth) {
+  layout = each(Layout.usual(3), drawn_layout(3, seed)).at_depth(each(usual_depth, depth))
   var waterway = Waterway.new(layout)
   volume = waterway.volume()
   for move in moves {
