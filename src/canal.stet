@@ -303,6 +303,12 @@ pub inline fn Canal.stall(self, lock: Size) -> water.Refusal? {
   if refusal is :not_ready { none } else { refusal }
 }
 
+// Says whether every lock is waiting for water that neither another lock nor the pump will send.
+// No boat gets through after that.
+pub fn Canal.has_run_dry(self) -> Bool {
+  not @waterway.is_pumping() and every lock in 0..@locks.size { @stall(lock) == :would_ground }
+}
+
 // The locks that the boats inside have yet to come out of, added up.
 pub fn Canal.passages_left(self) -> Int {
   var passages = 0

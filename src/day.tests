@@ -1,8 +1,9 @@
 import ./canal { Heading }
-import ./clock { hour }
-import ./layout { drawn_layout, laid_out }
+import ./clock { hour, minute }
+import ./layout { Depth, drawn_layout, laid_out }
 import ./logbook { Waits }
 import ./plain { PlainCanal }
+import ./plain_keeper { Booking, PlainDay }
 import ./timetable { Arrival }
 
 fn finished_day(lock_count: Size, boats: [(Int, Heading)]) -> Day {
@@ -120,4 +121,60 @@ test "so does one on which a deep lock drains a short pond" {
 test "so does a dry day" {
   layout = each(Layout.usual(4), laid_out(40, [(5, 100), (18, 45)])).at_depth(2900)
   expect compare_with_plain(Day.new(layout, each(0, hour), Timetable.at_random(20, 1))) > 0
+}
+
+fn boats_stranded(edit day: Day) -> Int {
+  day.finish() catch stranding { return stranding.boats }
+  0
+}
+
+test "under 29 mm no usual lock can fill, which only matters if there's a boat" {
+  (lock_count, depth, boat_count) = (each(1, 2, 5), each(2000, 2800, 2900), each(0, 1, 7))
+  layout = Layout.usual(lock_count).at_depth(depth)
+  var day = Day.new(layout, each(0, hour), Timetable.at_random(boat_count, 1))
+  expect boats_stranded(edit day) == if depth < 2900 { boat_count } else { 0 }
+}
+
+test "a day is given up just when the plain keeper's never ends" (
+  lock_count: FewLocks,
+  depth: Depth,
+  patience: u8,
+  boats: Boats,
+  seed: u64,
+) {
+  layout = drawn_layout(lock_count, seed).at_depth(depth)
+  arrivals = boats.first_items(6).map(((at, heading)) => Arrival { due: 3 * Int(at), heading })
+  _ = compare_stranding_with_plain(Day.new(layout, patience, Timetable.new(arrivals)))
+}
+
+// The plain keeper never gives up, so it's given ten hours more. Returns the boats that are left.
+fn compare_stranding_with_plain(take day: Day) -> Int {
+  bookings = day.timetable.arrivals.map(boat => Booking {
+    due: boat.due,
+    is_going_down: boat.heading is :down,
+  })
+
+  var plain = PlainDay.new(day.canal.waterway.layout.value, bookings)
+  stranded = boats_stranded(edit day)
+  while not plain.is_over() and plain.now < day.now + 10 * hour { plain.tick(day.keeper.patience) }
+
+  expect plain.canal.boats.count(boat => boat.place is not :gone) == stranded
+  expect plain.is_over() == day.is_over() and day.is_over() == (stranded == 0)
+  expect (plain.turns, plain.last_departure) == (day.canal.turns, day.last_departure)
+  stranded
+}
+
+// These were found by a search of drawn days.
+test "whether an uneven canal runs dry can depend on its keeper" {
+  (layout, boats, seed, minutes, expected) = each(
+    (laid_out(100, [(5, 95)]).at_depth(3500), 3, 80007, 33, (false, false)),
+    (laid_out(56, [(3, 40), (4, 63)]).at_depth(2900), 6, 80368, 47, (true, false)),
+    (laid_out(74, [(6, 40)]).at_depth(2900), 4, 80677, 36, (false, true)),
+    (laid_out(40, [(10, 100)]).at_depth(2700), 4, 120_028, 2, (true, true)),
+  )
+
+  timetable = Timetable.at_random(boats, u64(seed))
+  by_routine = compare_stranding_with_plain(Day.new(layout, 0, timetable))
+  looking_ahead = compare_stranding_with_plain(Day.new(layout, minutes * minute, timetable))
+  expect (by_routine > 0, looking_ahead > 0) == expected
 }

@@ -28,7 +28,7 @@ pub const passage_price = 15 * clock.minute + 2 * turn_price
 pub data Hold { since: Int, until: Int, turns_saved: Int }
 
 // `patience` is the longest hold, in ticks. With none, the keeper just follows routine.
-pub type Keeper { patience: Size, pub readonly holds: List<Hold?> }
+pub type Keeper { pub readonly patience: Size, pub readonly holds: List<Hold?> }
   // No hold is for longer than the patience that was set.
   claim every hold in @holds {
     if hold is some(kept) { kept.until <= kept.since + @patience }
