@@ -5,6 +5,7 @@ import ./logbook { Waits }
 import ./plain { PlainCanal }
 import ./plain_keeper { Booking, PlainDay }
 import ./timetable { Arrival }
+import ./water { ample_depth }
 
 fn finished_day(lock_count: Size, boats: [(Int, Heading)]) -> Day {
   arrivals = boats.map(((due, heading)) => Arrival { due, heading })
@@ -133,6 +134,19 @@ test "under 29 mm no usual lock can fill, which only matters if there's a boat" 
   layout = Layout.usual(lock_count).at_depth(depth)
   var day = Day.new(layout, each(0, hour), Timetable.at_random(boat_count, 1))
   expect boats_stranded(edit day) == if depth < 2900 { boat_count } else { 0 }
+}
+
+test "every boat gets through at an ample depth" (
+  lock_count: LockCount,
+  patience: u8,
+  boat_count: u8,
+  seed: u64,
+) {
+  layout = each(Layout.usual(lock_count), drawn_layout(lock_count, seed))
+  timetable = Timetable.at_random(boat_count, seed)
+  var day = Day.new(layout.at_depth(ample_depth(layout)), patience, timetable)
+  while not day.is_over() and day.now < 1000 * hour { day.tick() }
+  expect day.is_over()
 }
 
 test "a day is given up just when the plain keeper's never ends" (

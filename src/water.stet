@@ -157,6 +157,15 @@ pub fn Waterway.new(take layout: Layout) -> Waterway {
   }
 }
 
+// A depth, of whole millimetres, from which the locks can never all be short of water at once. Over
+// the draught, a lock that's short holds less than its lift, together with the pond above it. Once
+// the pump has stopped, the bottom pond holds little more than the top one.
+pub fn ample_depth(layout: Layout) -> Int {
+  most_when_dry = layout.lifts.sum(lift => Int(lift)) + layout.lifts[0] + 2 * pump_rate
+  surface = layout.lengths.sum(length => Int(length)) + layout.lifts.size
+  (draught + most_when_dry.ceil_div(surface)).round_up(100)
+}
+
 // Lets a tick's worth of water through the pump, the sluices and the open gates.
 pub fn Waterway.flow(edit self) {
   claim has_same_gates(@chambers, old @chambers)

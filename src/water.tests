@@ -96,6 +96,13 @@ test "a dry day starts with every pond at its depth, and each lock shut and leve
   expect waterway.chambers == [Chamber { water: 2600, side: :lower, gate: 0 }; 2]
 }
 
+test ample_depth {
+  Layout.usual(4)          => 2900
+  Layout.usual(255)        => 2900
+  laid_out(40, [(24, 40)]) => 2400
+  laid_out(100, [])        => 3600
+}
+
 type Lock = Int where 0 <= it < 3
 type Move = turn(Lock) | open(Lock) | close(Lock) | wait(u8)
 
