@@ -8,7 +8,7 @@ import time { TimeOfDay }
 import extra/term_ui as ui
 import ./canal { Heading }
 import ./clock
-import ./day { Day }
+import ./day { Day, Stranding }
 import ./description { most_locks }
 import ./fast/agenda
 import ./layout { Layout }
@@ -16,6 +16,7 @@ import ./picture
 import ./report
 import ./timetable { Arrival, Timetable }
 import ./watch { Viewing }
+import ./water { ample_depth, draught, usual_depth }
 
 const usual_lock_count = 4
 const usual_boat_count = 40
@@ -24,21 +25,23 @@ const usual_boat_count = 40
 const time_to_stop = 5s
 
 type LockCount = Int where 1 <= it <= most_locks
+type Millimetres = Int where draught / 100 <= it <= usual_depth / 100
 
 // A model canal whose keeper tries to save water.
 data Options {
-  locks: LockCount?,      // how many locks are in the chain (4, unless --canal is given)
-  canal: cli.File?,       // a file that describes each lock and pond
-  boats: u16?,            // how many boats come at random (40, or none with --down or --up)
-  seed: u64 = 1,          // which random day it is
-  down: List<TimeOfDay>,  // add a boat that reaches the top lock then
-  up: List<TimeOfDay>,    // add a boat that reaches the bottom lock then
-  patience: u8 = 30,      // the most minutes that a lock is held to save water
+  locks: LockCount?,        // how many locks are in the chain (4, unless --canal is given)
+  canal: cli.File?,         // a file that describes each lock and pond
+  depth: Millimetres = 40,  // how deep each pond is in the morning
+  boats: u16?,              // how many boats come at random (40, or none with --down or --up)
+  seed: u64 = 1,            // which random day it is
+  down: List<TimeOfDay>,    // add a boat that reaches the top lock then
+  up: List<TimeOfDay>,      // add a boat that reaches the bottom lock then
+  patience: u8 = 30,        // the most minutes that a lock is held to save water
   command: Command,
 } where locks is none or canal is none, "--canal can't be used together with --locks"
 
 Options is cli.Cli {
-  down as "--down HH:MM", up as "--up HH:MM", command as "COMMAND"
+  depth as "--depth MM", down as "--down HH:MM", up as "--up HH:MM", command as "COMMAND"
 }
 
 type Command =
@@ -57,14 +60,28 @@ fn arrivals_at(times: [TimeOfDay], heading: Heading) -> List<Arrival> {
 }
 
 fn Options.layout(self) -> Layout {
-  file = @canal else return Layout.usual(@locks else usual_lock_count)
-  description.parse(io.read(file.path()))
+  layout = match @canal {
+    some(file) => description.parse(io.read(file.path()))
+    none => Layout.usual(@locks else usual_lock_count)
+  }
+
+  layout.at_depth(100 * @depth)
 }
 
 fn Options.patience_ticks(self) -> Size { Int(@patience) * clock.minute }
 
 fn Options.day(self, take layout: Layout) -> Day {
   Day.new(layout, @patience_ticks(), @timetable())
+}
+
+// A day that could run dry is played through first, so that it fails before any of it is shown.
+fn Options.day_to_show(self, layout: Layout) -> Day {
+  if layout.depth < ample_depth(layout) {
+    var rehearsal = @day(layout)
+    rehearsal.finish()
+  }
+
+  @day(layout)
 }
 
 fn animate(take day: Day) -> u8 {
@@ -96,23 +113,44 @@ fn print_usual_report(options: Options, lock_count: LockCount) {
   Console.print(report.comparison(routine, thrifty))
 }
 
-// The fast copy only has the usual locks and ponds, so this plays the very day that `watch` does.
-fn print_described_report(options: Options, layout: Layout) {
+// The fast copy only has the usual locks, ponds and depth, so this plays the very day that `watch`
+// does.
+fn print_played_report(options: Options, layout: Layout) {
   var routine = Day.new(layout, 0, options.timetable()), thrifty = options.day(layout)
   routine.finish()
   thrifty.finish()
-  Console.print(report.comparison_by_lock(routine, thrifty))
+  if options.canal is none {
+    Console.print(report.comparison(routine.summary(), thrifty.summary()))
+  } else {
+    Console.print(report.comparison_by_lock(routine, thrifty))
+  }
+}
+
+fn refuse_depth(layout: Layout, stranding: Stranding) -> u8 {
+  method = if stranding.is_by_routine { "By routine" } else { "Looking ahead" }
+  io.print_error(
+    "canal: --depth {layout.depth / 100} is too shallow for this day, but"
+      + " {ample_depth(layout) / 100} is always enough on this canal.\n"
+      + "{method}, every lock would be short of water by {clock.time_text(stranding.at)},"
+      + " and {stranding.boats.with_noun("boat", "boats")} would never get through."
+  )
+  2
+}
+
+fn run(options: Options, layout: Layout) -> u8 {
+  match options.command {
+    :watch => return animate(options.day_to_show(layout))
+    :show(moment) => print_picture(options.day_to_show(layout), moment)
+    :report if options.canal is none and layout.depth == usual_depth =>
+      print_usual_report(options, layout.lifts.size)
+    :report => print_played_report(options, layout)
+  }
+
+  0
 }
 
 fn main() -> u8 {
   options = cli.read<Options>("canal") catch e { return cli.report(e) }
   layout = options.layout() catch e { return io.report(2, "canal: {e}") }
-  match options.command {
-    :watch => return animate(options.day(layout))
-    :show(moment) => print_picture(options.day(layout), moment)
-    :report if options.canal is none => print_usual_report(options, layout.lifts.size)
-    :report => print_described_report(options, layout)
-  }
-
-  0
+  run(options, layout) catch stranding { refuse_depth(layout, stranding) }
 }

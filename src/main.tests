@@ -309,3 +309,202 @@ test "a canal that can't be read is refused" with scenarios {
     expect result.exit_code == 2 and result.stdout == "" and result.stderr.contains("missing.txt")
   })
 }
+
+test "a report at the usual depth" with scenarios {
+  with_tool(() => {
+    boats = "--up 08:00 --down 08:05 --up 08:25 --down 08:40"
+      + " --up 09:00 --up 09:05 --down 09:30 --up 10:15"
+    expect run_command("report --depth 40 {boats}") == CommandResult {
+      stdout: """
+                                    By routine   Looking ahead
+        Boats through                        8               8
+        Fillings and emptyings              35              27
+          with no boat aboard                7               5
+        Water pumped                    29.0 L          23.0 L
+        Average wait                    13 min          19 min
+        Longest wait                    23 min          51 min
+        Last boat through                11:07           11:07
+
+        Looking ahead saved 6.0 L, or 21% of the pumping.
+
+        """,
+    }
+  })
+}
+
+test "the same boats in a dry summer, with no tables by lock" with scenarios {
+  with_tool(() => {
+    boats = "--up 08:00 --down 08:05 --up 08:25 --down 08:40"
+      + " --up 09:00 --up 09:05 --down 09:30 --up 10:15"
+    expect run_command("report --depth 30 {boats}") == CommandResult {
+      stdout: """
+                                    By routine   Looking ahead
+        Boats through                        8               8
+        Fillings and emptyings              46              24
+          with no boat aboard               18               3
+        Water pumped                    37.6 L          20.9 L
+        Average wait                    30 min          23 min
+        Longest wait                    46 min          1 h 01
+        Last boat through                11:08           11:05
+
+        Looking ahead saved 16.7 L, or 44% of the pumping.
+
+        """,
+    }
+  })
+}
+
+test "a dry report on a longer canal" with scenarios {
+  with_tool(() => {
+    boats = "--up 08:00 --up 08:45 --down 09:00 --down 09:02 --up 09:30 --down 11:00"
+    expect run_command("report --locks 7 --patience 60 --depth 32 {boats}") == CommandResult {
+      stdout: """
+                                    By routine   Looking ahead
+        Boats through                        6               6
+        Fillings and emptyings              49              36
+          with no boat aboard               14               8
+        Water pumped                    23.6 L          18.2 L
+        Average wait                    15 min          29 min
+        Longest wait                    22 min          51 min
+        Last boat through                12:36           12:36
+
+        Looking ahead saved 5.4 L, or 23% of the pumping.
+
+        """,
+    }
+  })
+}
+
+test "a dry report on a shallow lock that has to feed a deep one" with scenarios {
+  with_tool(() => {
+    file = "lock 40 Petite\npond 5\nlock 100 Profonde\n"
+    boats = "--up 08:00 --up 09:00 --down 09:20"
+    expect run_on_canal(file, "report --depth 34 {boats}") == CommandResult {
+      stdout: """
+                                    By routine   Looking ahead
+        Boats through                        3               3
+        Fillings and emptyings              13              11
+          with no boat aboard                7               5
+        Water pumped                    20.2 L          18.0 L
+        Average wait                    15 min          18 min
+        Longest wait                    26 min          34 min
+        Last boat through                09:54           09:56
+
+        Looking ahead saved 2.2 L, or 11% of the pumping.
+
+        Turns at                    By routine   Looking ahead
+        Petite                               9               7
+        Profonde                             4               4
+
+        Waiting at                  By routine   Looking ahead
+        Petite                          21 min           2 min
+        Profonde                        26 min          50 min
+
+        """,
+    }
+  })
+}
+
+test "shallow locks and long ponds work at a depth that the usual canal can't" with scenarios {
+  with_tool(() => {
+    file = "lock 40 Océan\npond 24\nlock 45 Laval\npond 20\nlock 40 Gay\n"
+    boats = "--down 08:00 --up 08:10 --down 08:20 --up 09:00 --down 09:40"
+    expect run_on_canal(file, "report --depth 26 {boats}") == CommandResult {
+      stdout: """
+                                    By routine   Looking ahead
+        Boats through                        5               5
+        Fillings and emptyings              21              15
+          with no boat aboard                6               3
+        Water pumped                    15.8 L          12.0 L
+        Average wait                     7 min           7 min
+        Longest wait                    10 min          21 min
+        Last boat through                10:42           10:42
+
+        Looking ahead saved 3.8 L, or 24% of the pumping.
+
+        Turns at                    By routine   Looking ahead
+        Océan                                7               5
+        Laval                                6               4
+        Gay                                  8               6
+
+        Waiting at                  By routine   Looking ahead
+        Océan                           15 min          23 min
+        Laval                            8 min           2 min
+        Gay                             12 min           9 min
+
+        """,
+    }
+  })
+}
+
+test "each command refuses a bad depth, and says why" with scenarios {
+  command = each("report", "show 12:00", "watch")
+  (depth, why) = each(("19", "20 to 40"), ("41", "20 to 40"), ("32.5", "an integer"))
+  with_tool(() => {
+    result = run_command("{command} --depth {depth}")
+    expect result.exit_code == 2 and result.stdout == ""
+    expect result.stderr.contains("--depth") and result.stderr.contains(why)
+  })
+}
+
+test "each command refuses a day that's too dry for its boats" with scenarios {
+  command = each("report", "show 00:00 --patience 0", "watch --patience 0")
+  with_tool(() => {
+    expect run_command("{command} --depth 28 --up 08:00 --down 09:00") == CommandResult {
+      exit_code: 2,
+      stderr: """
+        canal: --depth 28 is too shallow for this day, but 29 is always enough on this canal.
+        By routine, every lock would be short of water by 08:03, and 2 boats would never get through.
+
+        """,
+    }
+  })
+}
+
+test "any depth will do for a day with no boats, and every pond starts at it" with scenarios {
+  with_tool(() => {
+    expect run_command("report --boats 0 --depth 20") == run_command("report --boats 0")
+    expect run_command("show 12:00 --boats 0 --depth 20").stdout.count("20 mm") == 5
+  })
+}
+
+test "a command is only refused if a keeper that it shows would strand a boat" with scenarios {
+  (file, options, stranded_by) = each(
+    (
+      "lock 56 A\npond 3\nlock 40 B\npond 4\nlock 63 C",
+      "--boats 6 --seed 80368 --patience 47",
+      "By routine",
+    ),
+    ("lock 74 A\npond 6\nlock 40 B", "--boats 4 --seed 80677 --patience 36", "Looking ahead"),
+  )
+
+  with_tool(() => {
+    result = run_on_canal(file, "report --depth 29 {options}")
+    expect result.exit_code == 2 and result.stdout == "" and result.stderr.contains(stranded_by)
+    shown = run_on_canal(file, "show 23:59 --depth 29 {options}")
+    if stranded_by == "By routine" {
+      expect shown.exit_code == 0 and shown.stdout.ends_with("The day's work is done.\n")
+    } else {
+      expect shown == result
+    }
+  })
+}
+
+test "at any depth, show and a file of usual locks have the totals of report" with scenarios {
+  options = "--boats 15 --depth {each(29, 34, 39)}"
+  with_tool(() => {
+    text = run_command("report --locks 2 {options}").stdout
+    expect run_command("show 23:59 --locks 2 {options}").stdout.lines()[0] == last_totals(text)
+    described = run_on_canal("lock 60 A\npond 6\nlock 60 B", "report {options}")
+    expect described.stdout.starts_with("{text}\nTurns at")
+  })
+}
+
+test "watch starts at the depth that it's given" with scenarios {
+  with_tool(() => {
+    process = start_command("watch --locks 2 --depth 29", has_terminal: true)
+    expect becomes_true(1s, () => process.terminal_output().contains("29 mm"))
+    process.type_text("q")
+    expect process.wait_for_exit(1s) == 0
+  })
+}
