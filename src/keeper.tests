@@ -6,6 +6,7 @@ import ./layout { Layout, drawn_layout }
 import ./logbook { Waits }
 import ./plain_keeper { Booking, PlainDay, PlainHold }
 import ./timetable { Timetable }
+import ./water { ample_depth }
 
 // Each boat's time is in minutes after 08:00.
 fn day_with(patience_minutes: Size, boats: [(Int, Heading)]) -> Day {
@@ -213,4 +214,12 @@ test "so it does on a dry day" {
   (locks, boats, minutes, seed) = each((4, 20, 30, 1), (9, 10, 10, 2), (16, 6, 90, 3))
   (layout, timetable) = (Layout.usual(locks).at_depth(2900), Timetable.at_random(boats, u64(seed)))
   expect compare_with_plain_keeper(layout, minutes * minute, timetable) > 0
+}
+
+// A lock that's waiting for water still lets boats in, so holding it for them gains nothing.
+test "so it does when a lock would wait over an hour for its water" {
+  set_time_limit(120s)
+  layout = drawn_layout(5, 26)
+  dry = layout.at_depth(ample_depth(layout))
+  expect compare_with_plain_keeper(dry, 120 * minute, Timetable.at_random(12, 26)) > 0
 }

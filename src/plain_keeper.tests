@@ -51,7 +51,7 @@ fn PlainDay.best_hold(self, n: Int, patience: Int) -> PlainHold? {
   known = PlainDay { ..self, to_come: @to_come.filter(boat => boat.due <= @now + 360) }
 
   var choices: List<PlainDay> = [known]
-  var held = copy known, load = known.load_if_started(n)
+  var held = copy known, load = known.load_if_started(n, end)
   held.holds[n] = PlainHold { since, until: deadline }
   while held.now < deadline {
     held.tick_by_routine()
@@ -98,12 +98,10 @@ fn PlainDay.played_out(self, n: Int, end: Int) -> PlainDay {
   future
 }
 
-fn PlainDay.load_if_started(self, n: Int) -> Int {
+fn PlainDay.load_if_started(self, n: Int, end: Int) -> Int {
   var future = copy self
   future.canal.locks[n].job = :take_in
-  while future.canal.locks[n].job is :take_in and future.now < @now + 360 {
-    future.tick_by_routine()
-  }
+  while future.canal.locks[n].job is :take_in and future.now < end { future.tick_by_routine() }
 
   future.boats_aboard(n)
 }
