@@ -326,6 +326,9 @@ pub fn Canal.tick(edit self) {
   // goes in or out by a gate that's wide open.
   claim @follows(old self)
 
+  // A canal that has run dry stays so, and no more boats get through.
+  claim if (old self).is_spent() { @is_spent() and @boats_inside == old @boats_inside }
+
   @waterway.flow()
   @out_at_bottom.cruise()
   @out_at_top.cruise()

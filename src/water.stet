@@ -161,8 +161,8 @@ pub fn Waterway.new(take layout: Layout) -> Waterway {
 // the draught, a lock that's short holds less than its lift, together with the pond above it. Once
 // the pump has stopped, the bottom pond holds little more than the top one.
 pub fn ample_depth(layout: Layout) -> Int {
-  most_when_dry = layout.lifts.sum(lift => Int(lift)) + layout.lifts[0] + 2 * pump_rate
-  surface = layout.lengths.sum(length => Int(length)) + layout.lifts.size
+  most_when_dry = layout.lifts.sum() + layout.lifts[0] + 2 * pump_rate
+  surface = layout.lengths.sum() + layout.lifts.size
   (draught + most_when_dry.ceil_div(surface)).round_up(100)
 }
 
@@ -170,6 +170,7 @@ pub fn ample_depth(layout: Layout) -> Int {
 pub fn Waterway.flow(edit self) {
   claim has_same_gates(@chambers, old @chambers)
   claim @follows(old self)
+  claim if (old self).is_spent() { @is_spent() }
 
   if @is_pumping() {
     @ponds[@chambers.size] -= pump_rate
@@ -181,6 +182,11 @@ pub fn Waterway.flow(edit self) {
   run_sluices(@layout.value, edit @ponds, edit @chambers)
   spec sluiced_levels = Levels { layout: @layout.value, ponds: @ponds, chambers: @chambers }
   level_open_gates(@layout.value, edit @ponds, edit @chambers)
+  prove if (old self).is_spent() { @ponds == old @ponds and @chambers == old @chambers } by {
+    spent_water_stays(old self, pumped, :sluice)
+    spent_water_stays(old self, sluiced_levels, :gate)
+  }
+
   prove every n in 0..@ponds.size {
     if @layout.is_usual() { @pond(n) == (old self).next_pond(n) }
   } by {

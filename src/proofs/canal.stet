@@ -84,3 +84,20 @@ proof fn moves_within(before: Lane, now: Lane, ticks: Int) {
   require before.is_within(ticks), now.follows(before)
   claim now.is_within(ticks - 1) and now.is_within(ticks)
 }
+
+// Every lock is waiting for water, though its gate may open to let a boat in.
+spec fn Canal.is_spent(self) -> Bool {
+  @waterway.is_spent() and every n in 0..@locks.size { @locks[n].stage is :loading }
+}
+
+pub proof fn dry_canal_is_spent(canal: Canal) {
+  require canal.has_run_dry()
+  claim canal.is_spent()
+
+  // That takes less than an ample depth.
+  claim canal.waterway.layout.depth < water.ample_depth(canal.waterway.layout.value)
+
+  if canal.waterway.layout.depth >= water.ample_depth(canal.waterway.layout.value) {
+    water.locks_are_never_all_dry(canal.waterway)
+  }
+}
