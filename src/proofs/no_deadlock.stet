@@ -58,16 +58,7 @@ pub proof fn locks_are_never_all_dry(waterway: Waterway) {
   claim waterway.is_pumping() or not every lock in 0..count { waterway.is_dry(lock) }
 
   ample_means_water_to_spare(waterway.layout.value, waterway.layout.depth)
-  if every lock in 0..count { waterway.is_dry(lock) } {
-    dry_locks_hold_little(waterway, count)
-    prove waterway.is_dry(0)
-    prove waterway.surplus(count + 1, count, draught)
-      == (waterway.layout.lengths.sum() + count) * (waterway.layout.depth - draught)
-    prove waterway.surplus(count + 1, count, draught)
-      == waterway.surplus(count, count, draught)
-        + waterway.ponds[count]
-        - waterway.layout.lengths[count] * draught
-  }
+  if every lock in 0..count { waterway.is_dry(lock) } { dry_locks_hold_little(waterway, count) }
 }
 
 proof fn ample_means_water_to_spare(layout: Layout, depth: Int) {
@@ -76,7 +67,6 @@ proof fn ample_means_water_to_spare(layout: Layout, depth: Int) {
 
   claim if depth >= ample_depth(layout) { surface * (depth - draught) >= most_when_dry }
 
-  prove surface > 0 and most_when_dry >= 0
   share_is_enough(most_when_dry, surface, depth - draught)
 }
 
