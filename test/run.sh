@@ -59,3 +59,19 @@ grep -q '^Boats through  *5  *5$' long
 test "$(grep -c '^Écluse' long)" = 510
 timeout 60 "$PROGRAM" show 12:00 --canal uneven > picture
 grep -q 'Écluse 255' picture
+
+# A dry day has the same totals on a file of usual locks, and on any number of cores.
+describe 20 60 60 6 > usual
+STET_CORES=1 timeout 120 "$PROGRAM" report --locks 20 --depth 29 > expected
+grep -q '^Boats through  *40  *40$' expected
+STET_CORES=4 timeout 120 "$PROGRAM" report --canal usual --depth 29 > described
+head -n 10 described | diff expected -
+
+# The largest day, with the least water, is refused and doesn't go on forever.
+for command in report "show 12:00" watch; do
+  status=0
+  timeout 120 "$PROGRAM" $command --locks 255 --boats 65535 --depth 20 > out 2> message || status=$?
+  test "$status" = 2
+  test ! -s out
+  grep -q -- '--depth 20 is too shallow' message
+done
