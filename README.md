@@ -41,6 +41,7 @@ Build it with `stet build -o canal`.
     ./canal watch --patience 0             # a keeper who never holds a lock
     ./canal report --locks 8 --seed 2      # another canal, on another day
     ./canal watch --canal midi.txt         # your own canal, as described below
+    ./canal watch --depth 30               # a dry August, with locks standing at low water
 
 While you watch, Space pauses, + and - change the pace, the left and right arrows scroll a long
 canal, and q quits. It's best on a terminal of at least 80 by 24, with 256 colors. `report` prints:
@@ -107,21 +108,58 @@ one core takes about twice as long.
 | 255 | 1,000 | over 2 min | not timed |
 | 5 | 65,535 | about 4 s | about 8 s |
 
+## A dry summer
+`watch`, `show` and `report` take `--depth MM`, with or without `--canal`. Every pond starts the day
+that deep, from 20 mm up to the usual 40. `./canal report --depth 30` has the same boats as the
+first report above:
+
+```
+                            By routine   Looking ahead
+Boats through                       40              40
+Fillings and emptyings             190             135
+  with no boat aboard               74              31
+Water pumped                   144.9 L         104.0 L
+Average wait                    24 min          23 min
+Longest wait                    1 h 01          56 min
+Last boat through                20:06           20:15
+
+Looking ahead saved 40.9 L, or 28% of the pumping.
+```
+
+With too little water the canal runs dry: no lock can fill without grounding a boat, and they all
+wait for each other. A day that would strand a boat like that is refused, with exit code 2:
+
+```
+canal: --depth 20 is too shallow for this day, but 29 is always enough on this canal.
+By routine, every lock would be short of water by 07:11, and 40 boats would never get through.
+```
+
+The usual locks need 29 mm, and shallower locks or longer ponds need less. Just under the depth
+that's always enough, an uneven canal may run dry with some boats and not others, or with only one
+of the two keepers. `report` needs both to get every boat through, and `watch` and `show` only the
+one that they play.
+
+A report with a depth under 40 mm is as slow as one on a described canal. A long canal with barely
+enough water is slower still, as its boats take months to get through: 255 usual locks and 100 boats
+take 9 s at 30 mm, and 70 s at 29 mm. Under the depth that's always enough, `watch` and `show` play
+the whole day through before they draw anything. That can take 2 s for 40 boats on 63 uneven locks,
+and minutes on 255.
+
 ## The model
 The usual lock lifts 60 mm, and a filling takes about 5 litres. Any lock holds three boats. A pond
-has the surface of as many chambers as it's long, which is usually six. It starts 40 mm deep and
-overflows at 60 mm, and a boat needs 20 mm. A boat crosses it at 50 seconds a chamber's length, and
-routine only heeds the boat for the last five minutes. Water moves in whole millilitres, every ten
-seconds of the canal's day. The whole state is 64 bytes a lock and a few counters, so it's cheap to
-copy.
+has the surface of as many chambers as it's long, which is usually six. It starts 40 mm deep, or at
+`--depth`, and overflows at 60 mm, and a boat needs 20 mm. A boat crosses it at 50 seconds a
+chamber's length, and routine only heeds the boat for the last five minutes. Water moves in whole
+millilitres, every ten seconds of the canal's day. The whole state is 64 bytes a lock and a few
+counters, so it's cheap to copy.
 
 `watch` and `show` run this model as it's written, a lock at a time, so they're slow on a huge
-canal. With 255 locks and 255 minutes of patience, `show 23:59` can take 8 s. Without `--canal`,
-`report` runs a fast copy of it, which is described below.
+canal. With 255 locks and 255 minutes of patience, `show 23:59` can take 8 s. At 40 mm and without
+`--canal`, `report` runs a fast copy of it, which is described below.
 
 | In src/ | What it has |
 |-|-|
-| layout.stet, description.stet | The locks' lifts and the ponds' lengths, and the file that gives them |
+| layout.stet, description.stet | The lifts, the ponds' lengths and depth, and a canal's file |
 | water.stet | Ponds, sluices, gates and the pump, which refuse any unsafe move |
 | canal.stet | Boats, and the moves that take them through a lock |
 | routine.stet, keeper.stet | When a lock is wanted, and when it's worth holding |
@@ -131,9 +169,9 @@ canal. With 255 locks and 255 minutes of patience, `show 23:59` can take 8 s. Wi
 | proofs/, fast/proofs/ | The longer proofs |
 
 ## The fast copy
-The copy in src/fast/ only has the usual locks and ponds. On those it has to give exactly the same
-answers, so a change to a rule is made in both, and in src/rules/ if it's there. `stet prove` fails
-if their water, locks or boats then differ.
+The copy in src/fast/ only has the usual locks, ponds and depth. On those it has to give exactly the
+same answers, so a change to a rule is made in both, and in src/rules/ if it's there. `stet prove`
+fails if their water, locks or boats then differ.
 It moves the water of 32 ponds at once, works all the locks at once as sets of bits, and skips the
 trials that can't gain a boat. The other trials run on up to eight cores. Each has its own copy of
 the canal, which takes 8 KB.
@@ -146,7 +184,7 @@ the canal, which takes 8 KB.
 | scout.stet, reach.stet | The keeper's obvious decisions, and the questions that are left |
 | trial.stet, inquiry.stet, agenda.stet | The trials that answer those, and their order on the cores |
 
-| A report without `--canal` on | Time | Memory |
+| A report at 40 mm, without `--canal`, on | Time | Memory |
 |-|-|-|
 | 4 locks and 40 boats, as above | 4 ms | 2.4 MB |
 | 60 to 190 locks, 100 to 200 boats, and 30 to 60 minutes of patience | 15 to 30 ms | 3 MB |
@@ -161,8 +199,8 @@ and slow/drawn_days.sh runs a day on each length of canal. slow/same_drawn_days.
 days with those that `watch` plays, and slow/described.sh runs and times described canals.
 
 ## What's proved
-These hold whatever orders a keeper gives, for the model on every canal that's accepted, and for the
-fast copy on any number of locks.
+These hold whatever orders a keeper gives, for the model on every canal that's accepted, at any
+depth, and for the fast copy on any number of locks.
 - A gate is open, even by a crack, only while the water on both sides is level to within a
   hundredth of a millimetre.
 - The ponds and chambers together always hold exactly the water that they started with.
@@ -178,8 +216,10 @@ fast copy on any number of locks.
 These are about the model on any canal.
 - No pond is at once too full for the lock above and too shallow for the lock below. Once the pump
   has stopped, the end locks don't wait for each other's water either, and the locks aren't all
-  short of water, or all short of room for it. That routine then gets every boat through is only
-  tested.
+  short of room for it. Nor are they all short of water, from the depth that a refusal calls always
+  enough, which is never over 40 mm. That routine then gets every boat through is only tested.
+- A canal that has run dry stays so as time passes, and no more boats get through. That the commands
+  refuse just the days that strand a boat is only tested.
 - The locks' turns add up to the day's, and so do their waits before rounding. That each is put down
   to the right lock, and printed in its row, is only tested.
 
@@ -195,7 +235,7 @@ These are about the fast copy's shortcuts.
   boats came. That rests on a proof that no lock turns in under 15 ticks. How the keeper uses the
   bounds is only tested.
 
-This is about the keeper of `watch`, `show` and the reports on described canals.
+This is about the keeper of `watch`, `show` and the reports on described canals or under 40 mm.
 - A boat is only kept waiting at a resting lock's level gate by a hold that hasn't run out. That a
   lock is started for a boat at its other gate, or for a neighbor that needs water, is only tested.
 - No hold runs past the keeper's patience, counted from when the lock was first held for that turn,
@@ -206,9 +246,11 @@ The proofs say nothing of a run that panics or never ends.
 ## What's only tested
 - Both keepers choose as a slow, plain one does, which shares no code or constants with them. That's
   tried on small drawn days, and on eight chosen days of up to 22 locks. On uneven canals, it's
-  tried on small drawn days and three longer ones.
+  tried on small drawn days and three longer ones, and under 40 mm on four chosen days.
 - A file is read as it's written, or refused at its first faulty line. One of 60 mm locks and ponds
-  of 6 gives the totals of `--locks`.
+  of 6 gives the totals of `--locks` at the same depth.
+- Every boat gets through at the depth that's always enough, on drawn days of up to 9 locks. At any
+  depth, a small drawn day is given up just when the plain keeper can't get its boats through.
 - `report` has the totals of the day that `watch` plays, in whatever order the cores finish their
   trials. That covers its trials and forecasts, the order in which it starts locks within a tick,
   and its counts of turns and waits.
@@ -219,7 +261,8 @@ The proofs say nothing of a run that panics or never ends.
   that keeper also gets up to 40 boats through each length of canal. Its drawn days are on uneven
   canals too, with up to 30 boats for each length in slow/.
 - Flows, waits and pumping totals match a slow, plain canal that tracks each boat and each
-  millilitre, on usual and uneven canals. So do the turns and waits at each lock.
+  millilitre, on usual and uneven canals and on a few dry days. So do the turns and waits at each
+  lock.
 - Looking ahead saves a quarter of the water or more on ten sample days. It isn't the best possible
   plan. It can lose on an unlucky day, and gains little on a canal that's jammed with boats.
 - The picture, the keys and the command line. On drawn days, the picture has each boat that there's
