@@ -199,8 +199,12 @@ and slow/drawn_days.sh runs a day on each length of canal. slow/same_drawn_days.
 days with those that `watch` plays, and slow/described.sh runs and times described canals.
 
 ## What's proved
-These hold whatever orders a keeper gives, for the model on every canal that's accepted, at any
-depth, and for the fast copy on any number of locks.
+The proofs are about the model and its fast copy. That your options, file and timetable reach them
+unchanged, and that the picture and the report show them truly, is only tested. The proofs also say
+nothing of a run that panics or never ends, so **that every boat gets through is only tested**.
+
+### Safety
+These hold for every command, on any canal and at any depth, whatever orders the keeper gives.
 - A gate is open, even by a crack, only while the water on both sides is level to within a
   hundredth of a millimetre.
 - The ponds and chambers together always hold exactly the water that they started with.
@@ -209,39 +213,40 @@ depth, and for the fast copy on any number of locks.
 - A boat only goes into or out of a chamber by a gate that's wide open, and no chamber holds more
   than three.
 - No boat appears, vanishes or turns round, from when it reaches its first lock until it's out of
-  its last. Bringing each boat of the timetable to its first lock is only tested.
-- The loops that move water never panic. The fast copy's sums of water wrap, but each result that's
-  used is the exact one, and its table of square roots gives the right flow for every head.
+  its last.
+- The loops that move water never panic.
 
-These are about the model on any canal.
-- No pond is at once too full for the lock above and too shallow for the lock below. Once the pump
-  has stopped, the end locks don't wait for each other's water either, and the locks aren't all
-  short of room for it. Nor are they all short of water, from the depth that a refusal calls always
-  enough, which is never over 40 mm. That routine then gets every boat through is only tested.
-- A canal that has run dry stays so as time passes, and no more boats get through. That the commands
-  refuse just the days that strand a boat is only tested.
-- The locks' turns add up to the day's, and so do their waits before rounding. That each is put down
-  to the right lock, and printed in its row, is only tested.
+### Locks that wait for water
+A lock waits if filling would ground a boat, or if emptying would flood the pond below.
+- Two neighboring locks never wait for each other's water. Nor do the top and bottom locks, once the
+  pump has stopped.
+- With the pump stopped, the locks are never all waiting to empty.
+- A canal never runs dry if it starts at the depth that a refusal calls always enough, or deeper.
+  That depth is never over 40 mm.
+- A canal that has run dry stays so, and no more boats get through. That the commands refuse just
+  the days that strand a boat is only tested.
 
-These are about the fast copy's shortcuts.
-- On the usual canal, given the same boats and the same orders, the two copies have the same water,
-  gates and boats after every tick, and have pumped the same amount. Routine has a reason to start
-  the same locks in both. That they're given the same orders is only tested.
-- When routine starts many locks at once, it changes nothing else, and only starts ones that are
-  resting and aren't held.
-- The two bounds by which `report` skips trials are right. A resting lock that's started never turns
-  with fewer boats than was counted on. If a hold is ruled out, no more boats than that could have
-  been at its gate by the deadline, whatever the other locks did, and whichever of the expected
-  boats came. That rests on a proof that no lock turns in under 15 ticks. How the keeper uses the
-  bounds is only tested.
+### Holds and totals
+These are for `watch`, `show` and the reports with `--canal` or under 40 mm. They aren't proved for
+other reports, which use the fast copy.
+- A lock that's resting and ready for a moored boat is started at once, unless the keeper is holding
+  it. That a lock is started for a boat at its other gate, or for a neighbor that needs water, is
+  only tested.
+- No hold runs past the keeper's patience, counted from when the lock was first held for that turn.
+  A boat can still wait longer than that, as it may be held again, or be waiting for water.
+- The locks' turns add up to the day's, and so do their waits before rounding. That each is counted
+  rightly, and put down to the right lock, is only tested.
 
-This is about the keeper of `watch`, `show` and the reports on described canals or under 40 mm.
-- A boat is only kept waiting at a resting lock's level gate by a hold that hasn't run out. That a
-  lock is started for a boat at its other gate, or for a neighbor that needs water, is only tested.
-- No hold runs past the keeper's patience, counted from when the lock was first held for that turn,
-  however often it's thought through again.
-
-The proofs say nothing of a run that panics or never ends.
+### The fast copy
+Only these parts of its agreement with `watch` are proved. That a whole report has the totals of the
+day that `watch` plays is only tested.
+- Given the same boats and the same orders, the two copies have the same water, gates and boats at
+  every step, and have pumped the same amount. Routine has a reason to start the same locks in both.
+- When routine starts many locks at once, it only starts ones that are resting and aren't held, and
+  changes nothing else.
+- `report` skips the trials of a hold that can't gain a boat, and its two estimates for that are
+  safe. It never overcounts the boats that a lock would carry if it were started now, and never
+  misses a known boat that could reach the gate in time. How the keeper uses them is only tested.
 
 ## What's only tested
 - Both keepers choose as a slow, plain one does, which shares no code or constants with them. That's
