@@ -34,3 +34,54 @@ with the ponds' lengths in brackets.
    --boats 2 --seed 7` has 22 turns against routine's 24, and says "Looking ahead cost 0.3 L more".
    The pump's total leaves out what the ponds are still short of. It was under a litre in the cases
    that I looked at.
+
+## 2027-01-09, again, where that review didn't look (21bf38c)
+**One small bug, in the picture.** I found none in the water, the keeper or the report.
+
+### Bug: two queues in a short pond are shown as one wrong number
+Save this as short.txt, and run `canal watch --canal short.txt --boats 1000` on 80 by 24. Press +
+twice, and pause near 11:16 on day 3, which takes under a minute.
+
+```
+lock 40 A
+pond 2
+lock 40 B
+pond 5
+lock 78 C
+pond 4
+lock 40 D
+```
+
+- **The right answer:** between A and B, 101 boats are moored to go down and 2 to go up. The picture
+  should give a true count, or none. NOTES.md lets boats hide each other in a short pond, but it
+  doesn't allow a false number.
+- **What it did:** it showed `×2101` over that pond, on a day of 1,000 boats. It came back through
+  the afternoon as `×3102`, `×2104` and so on. Only the colors of the digits hint at two numbers.
+- **How often:** on 6 of 2,500 drawn days, each with 1,000 boats and a pond of 2, and never before
+  day 3. I didn't see it in `show`.
+
+### What I tried
+- 20,600 pictures from `show`, of busy, uneven canals. None counted more boats than the day had. The
+  2,500 days above were searched at every tick by a caller that isn't committed, and two of its
+  finds were then seen in `watch`.
+- 425,000 dry days with up to 14 given boats, on 2 to 50 uneven locks, at or just under the depth
+  that's always enough. None hung or panicked, and none of the 88,000 refusals was for 0 boats.
+- 746 days on 31 to 255 locks, with up to 255 minutes of patience and boats given to the second.
+  Each had the same report with `--locks` as with a file of usual locks.
+- Nine extreme canals of 63 locks and 100 boats, wet and dry. The slowest report took 7 s, which is
+  within the ten that are allowed.
+- `watch` on a terminal: each pace against a real clock, pausing, Ctrl-Z, Ctrl-C, and input or
+  output that's redirected. Odd times of day, and wide or accented names in the picture.
+
+### For the owner to decide
+README.md or NOTES.md names the first two. They come from 76,800 drawn reports, and both are at the
+depth that's always enough.
+1. **On a dry day, looking ahead can lose on every count.** On 60 (5) 100 (5) 100 (5) 40, with
+   `--boats 10 --seed 17 --depth 32`, it makes 114 turns to routine's 102, pumps 9.8 L more, and
+   has an average wait of 49 minutes to 34. A dry day is meant to show visitors why water is saved.
+   It pumped more in 310 of the reports, by up to 14.8 L, so this goes beyond gap 5 above.
+2. **Half an hour of patience can add hours to the longest wait.** On 100 (24) 80 (12) 80 (12) 60,
+   with `--depth 27`, that's 1 h 40 by routine and 4 h 07 looking ahead. Should a boat's whole delay
+   have a limit?
+3. **On 80 columns, `watch` cuts off the longest wait on a very busy day.** With README's midi.txt
+   and `--boats 1500`, its top line ends `at most 110 h…` on day 6.
