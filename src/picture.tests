@@ -169,3 +169,24 @@ test "the keeper's remarks have the names in full" {
   )
   expect remarks.any(text => text.starts_with("Holding Écluse du Pré Fleuri for a boat due at "))
 }
+
+test "two long queues in a short pond aren't shown as one number" {
+  layout = laid_out(40, [(2, 40), (5, 78), (4, 40)])
+  var day = Day.new(layout, 30 * minute, Timetable.at_random(1000, 1))
+  day.run_until(59 * hour + 16 * minute)
+  expect (day.canal.locks[1].above.moored, day.canal.locks[0].below.moored) == (101, 2)
+
+  var frame = Frame.new((usual_columns, usual_rows + rows_below))
+  _ = draw(edit frame, day, 0)
+  expect frame.text().contains("×101") and not frame.text().contains("×2101")
+}
+
+test "a narrow screen doesn't show the first digits of a count" {
+  (columns, expected) = each((21, ""), (22, ""), (23, "150"))
+  var day = Day.new(Layout.usual(1), 0, Timetable.new([Arrival { due: 0, heading: :up }; 150]))
+  day.tick()
+
+  var frame = Frame.new((columns, usual_rows + rows_below))
+  _ = draw(edit frame, day, 0)
+  expect (frame.text().cut_text("×").1 else "").cut('\n').0 == expected
+}
