@@ -141,3 +141,9 @@ test "the passages that are left count down as boats come out of locks" {
   canal.wait(40)
   expect canal.passages_left() == 7
 }
+
+// Lengthens the queue at one of a lock's gates, for the picture's tests.
+pub fn moor(edit canal: Canal, lock: Size, heading: Heading, boats: u16) {
+  canal.locks[lock].lane(if heading is :down { :upper } else { :lower }).moored += u32(boats)
+  canal.boats_inside += Int(boats)
+}

@@ -1,4 +1,4 @@
-import ./canal { Heading }
+import ./canal { Heading, moor }
 import ./clock { hour, minute }
 import ./layout { Depth, drawn_layout, laid_out }
 import ./logbook { Waits }
@@ -191,4 +191,9 @@ test "whether an uneven canal runs dry can depend on its keeper" {
   by_routine = compare_stranding_with_plain(Day.new(layout, 0, timetable))
   looking_ahead = compare_stranding_with_plain(Day.new(layout, minutes * minute, timetable))
   expect (by_routine > 0, looking_ahead > 0) == expected
+}
+
+// For the picture's tests. The logbook doesn't know of these boats, so the day can't go on.
+pub fn lengthen_queue(edit day: Day, lock: Size, heading: Heading, boats: u16) {
+  moor(edit day.canal, lock, heading, boats)
 }

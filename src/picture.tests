@@ -1,4 +1,7 @@
+import random
+import ./canal { Heading }
 import ./clock { hour, minute }
+import ./day { lengthen_queue }
 import ./description
 import ./layout { Layout, drawn_layout, laid_out }
 import ./timetable { Arrival, Timetable }
@@ -189,4 +192,91 @@ test "a narrow screen doesn't show the first digits of a count" {
   var frame = Frame.new((columns, usual_rows + rows_below))
   _ = draw(edit frame, day, 0)
   expect (frame.text().cut_text("×").1 else "").cut('\n').0 == expected
+}
+
+// A busy moment, with boats passing the gates. Its queues are then lengthened to have any number of
+// digits, which a real day would take weeks to do.
+fn crowded_day(lock_count: Size, seed: u64) -> Day {
+  var rng = random.new(seed)
+  layout = if rng.below(2) == 0 {
+    drawn_layout(lock_count, seed)
+  } else {
+    laid_out(40, List.filled_by(lock_count - 1, lock => (2 + lock % 4, 40)))
+  }
+
+  var day = Day.new(layout, 0, Timetable.at_random(200, seed))
+  day.run_until(8 * hour + rng.below(hour))
+  for lock in 0..lock_count {
+    for heading in Heading.all {
+      lengthen_queue(edit day, lock, heading, u16(rng.below(5 * 10.pow(rng.below(5)))))
+    }
+  }
+
+  day
+}
+
+// The boats that are moored in a pond to go down, and those to go up.
+fn queues_in(day: Day, pond: Size) -> [Int; 2] {
+  locks = day.canal.locks
+  [Int(locks.get(pond)?.above.moored else 0), Int(locks.get(pond - 1)?.below.moored else 0)]
+}
+
+// Reads the numbers over a pond as an onlooker would: each is a × and all the digits after it.
+fn counts_over(pond: Size, view: Scene, frame: Frame) -> List<Int> {
+  var counts = List<Int>()
+  for line in frame.text().lines() {
+    cells = line.char_list()
+    for column, cell in cells {
+      // A long count can reach over a gate.
+      if cell != '×' or not (view.pond_column(pond) - 1 <= column < view.lock_column(pond)) {
+        continue
+      }
+
+      var digits = ""
+      while cells.get(column + 1 + digits.size) is some(digit) and digit.is_digit() {
+        digits.push_char(digit)
+      }
+
+      counts.push(digits.to_int() else panic("a × with no number"))
+    }
+  }
+
+  counts
+}
+
+test "on any screen, every count is the size of one queue in its pond" (
+  lock_count: LockCount,
+  seed: u64,
+  first_lock: u8,
+) {
+  day = crowded_day(lock_count, seed)
+  for columns in 0..=usual_columns {
+    var frame = Frame.new((columns, usual_rows + rows_below))
+    view = draw(edit frame, day, Int(first_lock) % lock_count)
+    var read = 0
+    for pond in view.first..=view.last_pond() {
+      counts = counts_over(pond, view, frame)
+      expect counts.all(count => queues_in(day, pond).has(count))
+      read += counts.size
+    }
+
+    expect read == frame.text().count("×")
+  }
+}
+
+test "a long queue is always counted, unless a count that's no smaller leaves it no room" (
+  lock_count: LockCount,
+  seed: u64,
+  first_lock: u8,
+) {
+  day = crowded_day(lock_count, seed)
+  var frame = Frame.new((usual_columns, usual_rows + rows_below))
+  view = draw(edit frame, day, Int(first_lock) % lock_count)
+  for pond in view.first..=view.last_pond() {
+    // Each queue has half the pond, at two columns a boat.
+    width = view.pond_width(pond)
+    long = queues_in(day, pond).filter(boats => 4 * boats > width).sorted()
+    has_room = long.sum(boats => "×{boats}".char_count()) <= width
+    expect counts_over(pond, view, frame).sorted() == long.last_items(if has_room { 2 } else { 1 })
+  }
 }
