@@ -22,6 +22,7 @@ These are for every day that's accepted, at any depth, whether its canal is desc
    locks' turns and waits are that day's too, and add up to its totals before they're rounded.
 8. A file of 60 mm locks and ponds of 6 gives exactly the totals that `--locks` gives for that many,
    at the same depth.
+9. Every count in the picture is the true size of one queue.
 
 ## Other rules
 - Random boats reach their first lock between 07:00 and 19:00. Nobody is turned away: the day goes
@@ -50,6 +51,9 @@ These are for every day that's accepted, at any depth, whether its canal is desc
 - The pump runs whenever the bottom pond is deeper than the top one. Its total leaves out any water
   that the ponds are still short of at the day's end.
 - In the picture, boats can hide each other as they pass, or in a pond that's too short for them.
+- A queue that's too long to draw has a count. Where a pond's two counts would overlap, only the
+  larger is shown, or on a tie that of the boats going down. Counts may touch, as in `×2×10`. One
+  that the edge of a narrow terminal would cut off is left out.
 - In a canal's file, a tab around a field counts as a space, a comment may be indented, and a
   byte-order mark is skipped. A name has to be UTF-8, with no control characters. A letter and its
   accents count as one character, however they're encoded.

@@ -26,9 +26,9 @@ pub fn draw(edit frame: Frame, view: Scene, day: Day) {
     }
 
     ticks = crossing(day.canal.waterway.layout.lengths[pond])
-    for heading in Heading.all {
-      Course { ..course, heading }.draw_traffic(edit frame, traffic_in(day, pond, heading), ticks)
-    }
+    (down, up) = (traffic_in(day, pond, :down), traffic_in(day, pond, :up))
+    course.draw_traffic(edit frame, down, up, ticks)
+    Course { ..course, heading: :up }.draw_traffic(edit frame, up, down, ticks)
   }
 
   for index in view.first..view.last_pond() {
@@ -100,11 +100,19 @@ fn between(target: Int, start: Int, ticks: Int) -> Int {
 data Course { pool: Pool, column: Int, width: Int, heading: Heading }
 
 // Boats keep in file behind the one ahead. A queue that's too long to draw is shown as a number.
-fn Course.draw_traffic(self, edit frame: Frame, traffic: Traffic, ticks: Crossing) {
+fn Course.draw_traffic(
+  self,
+  edit frame: Frame,
+  traffic: Traffic,
+  oncoming: Traffic,
+  ticks: Crossing,
+) {
   far_end = @width - boat_width
   drawn = min(traffic.moored, @width / 2 / boat_width)
   for place in 0..drawn { @draw_boat(edit frame, far_end - place * boat_width) }
-  if traffic.moored > drawn { @draw_count(edit frame, traffic.moored) }
+  if traffic.moored > drawn and not @gives_way(traffic.moored, oncoming.moored) {
+    @draw_count(edit frame, traffic.moored)
+  }
 
   var limit = far_end - drawn * boat_width
   for due in traffic.dues {
@@ -122,11 +130,25 @@ fn Course.draw_boat(self, edit frame: Frame, distance: Int) {
   frame.put(column, row, "◥◤", Style { color, background: @pool.backdrop(row) })
 }
 
+fn count_text(count: Int) -> Text { "×{count}" }
+
+// Two counts that overlap would read as one number, so the smaller is left out. On a tie, that's
+// the count of the boats going up.
+fn Course.gives_way(self, count: Int, oncoming: Int) -> Bool {
+  count_text(count).char_count() + count_text(oncoming).char_count() > @width
+    and (count < oncoming or (count == oncoming and @heading is :up))
+}
+
 fn Course.draw_count(self, edit frame: Frame, count: Int) {
-  text = "×{count}"
+  text = count_text(count)
   width = text.char_count()
+  column = @column_of(@width - width, width)
+
+  // Cut off by the edge of the screen, it would read as a smaller number.
+  if column + width > frame.columns { return }
+
   style = Style { color: paint(@heading), background: sky }
-  frame.put(@column_of(@width - width, width), @pool.surface_row() - 2, text, style)
+  frame.put(column, @pool.surface_row() - 2, text, style)
 }
 
 // The left edge of something whose back is `distance` along the course.

@@ -1,4 +1,5 @@
 import ./clock { hour }
+import ./day { lengthen_queue }
 import ./layout { Layout, laid_out }
 import ./timetable { Arrival, Timetable }
 
@@ -41,6 +42,31 @@ test "a full chamber, and a queue that's too long to draw" {
     "  ▒▒▒▒▒▒▒▒▒▒◥◤◥◤◥◤╫◥◤◥◤█████",
     "  ▒▒▒▒▒▒▒▒▒▒██████╫█████████",
   ]
+}
+
+// The counts over a pond of 2, which is five columns wide here.
+fn short_pond_counts(down: u16, up: u16) -> Text {
+  layout = laid_out(40, [(2, 40)])
+  var day = Day.new(layout, 0, Timetable.new([]))
+  lengthen_queue(edit day, 1, :down, down)
+  lengthen_queue(edit day, 0, :up, up)
+
+  var frame = Frame.new((42, 12))
+  view = Scene.fit(layout, 0, 42, 12)
+  draw(edit frame, view, day)
+  row = view.pond(day.canal.waterway, 1).surface_row() - 2
+  frame.text().lines()[row][view.pond_column(1)..].pad_end(5)
+}
+
+test short_pond_counts {
+  2, 2   => "×2 ×2"
+  10, 2  => "×2×10"
+  2, 10  => "×10×2"
+  101, 2 => " ×101"
+  2, 101 => "×101 "
+  10, 11 => "×11  "
+  10, 10 => "  ×10"
+  101, 1 => " ×101"
 }
 
 test "three boats that are due together sail in as three" {

@@ -508,3 +508,35 @@ test "watch starts at the depth that it's given" with scenarios {
     expect process.wait_for_exit(1s) == 0
   })
 }
+
+test "show keeps two counts that only touch" with scenarios {
+  with_tool(() => {
+    file = "lock 40 A\npond 2\nlock 40 B\npond 5\nlock 78 C\npond 4\nlock 40 D\n"
+    expect run_on_canal(file, "show 14:13 --boats 1000") == CommandResult {
+      stdout: """
+        14:13   Through: 81   Pumped: 76.7 L   Wait: 3 h 01, at most 6 h 06
+
+                ×232
+        ┌─  |>|>|>|>╫      ╥
+        │ ▇▇◥◤◥◤◥◤◥◤╫       ×2×10
+        │ ██████████╫▃▃▃▃▃<|<|>|>╫      ╥
+        │ ▒▒▒▒▒▒▒▒▒▒▒█████◥◤◥◤◤◥◤╫
+        │ ▒▒▒▒▒▒▒▒▒▒▒████████████╫              ×3╥      ╫
+        │ ▒▒▒▒▒▒▒▒▒▒▒▒▒▒▒▒▒▒▒▒▒▒▒▒▁|>|>▁|>▁▁▁▁|>|<|▁<|<|▁╫
+        │ ▒▒▒▒▒▒▒▒▒▒▒▒▒▒▒▒▒▒▒▒▒▒▒▒█◥◤◥◤█◥◤████◥◤◥◥◤█◥◤◥◤█╫
+        │ ▒▒▒▒▒▒▒▒▒▒▒▒▒▒▒▒▒▒▒▒▒▒▒▒▒▒▒▒▒▒▒▒▒▒▒▒▒▒▒▒▒██████╫×3
+        │ ▒▒▒▒▒▒▒▒▒▒▒▒▒▒▒▒▒▒▒▒▒▒▒▒▒▒▒▒▒▒▒▒▒▒▒▒▒▒▒▒▒██████╫<|<|▄▄▄▄╫      ╥
+        │ ▒▒▒▒▒▒▒▒▒▒▒▒▒▒▒▒▒▒▒▒▒▒▒▒▒▒▒▒▒▒▒▒▒▒▒▒▒▒▒▒▒██████╫◥◤◥◤████╫       ×281
+        │ ▒▒▒▒▒▒▒▒▒▒▒▒▒▒▒▒▒▒▒▒▒▒▒▒▒▒▒▒▒▒▒▒▒▒▒▒▒▒▒▒▒██████╫████████╫       <|<|<|<|<|
+        │ ▒▒▒▒▒▒▒▒▒▒▒▒▒▒▒▒▒▒▒▒▒▒▒▒▒▒▒▒▒▒▒▒▒▒▒▒▒▒▒▒▒▒▒▒▒▒▒▒▒▒▒▒▒▒▒▒▒███████◥◤◥◤◥◤◥◤◥◤
+        │ ▒▒▒▒▒▒▒▒▒▒▒▒▒▒▒▒▒▒▒▒▒▒▒▒▒▒▒▒▒▒▒▒▒▒▒▒▒▒▒▒▒▒▒▒▒▒▒▒▒▒▒▒▒▒▒▒▒█████████████████┐
+        │ ▒▒▒▒▒▒▒▒▒▒▒▒▒▒▒▒▒▒▒▒▒▒▒▒▒▒▒▒▒▒▒▒▒▒▒▒▒▒▒▒▒▒▒▒▒▒▒▒▒▒▒▒▒▒▒▒▒▒▒▒▒▒▒▒▒▒▒▒▒▒▒▒▒▒│
+        │   38 mm      A    46 mm   B      22 mm     C     49 mm     D      38 mm   │
+        │           boats in     boats out        boats out                         │
+        └──────────────────────────────── pump off ─────────────────────────────────┘
+
+
+        """,
+    }
+  })
+}
