@@ -540,3 +540,34 @@ test "show keeps two counts that only touch" with scenarios {
     }
   })
 }
+
+const try_watch = "Looking ahead, every boat would get through: try watch.\n"
+const try_routine = "By routine, every boat would get through: try --patience 0.\n"
+
+test "a report that only routine is too dry for points to watch" with scenarios {
+  given = "--down 08:30 --up 08:35 --down 08:50 --down 08:55"
+    + " --down 09:30 --down 09:55 --down 10:00 --up 10:50"
+  (boats, stranding) = each((Text("--seed 4"), "12:07, and 25 boats"), (given, "11:01, and 1 boat"))
+  with_tool(() => {
+    file = "lock 50 Haute\npond 12\nlock 60 Basse\n"
+    expect run_on_canal(file, "report --depth 25 {boats}") == CommandResult {
+      exit_code: 2,
+      stderr: "canal: --depth 25 is too shallow for this day, but 27 is always enough on this canal.\n"
+        + "By routine, every lock would be short of water by {stranding} would never get through.\n"
+        + try_watch,
+    }
+  })
+}
+
+test "a day that only looking ahead is too dry for points to routine" with scenarios {
+  command = each("report", "show 09:00", "watch")
+  with_tool(() => {
+    file = "lock 100 Haute\npond 5\nlock 80 Moyenne\npond 12\nlock 60 Basse\n"
+    expect run_on_canal(file, "{command} --seed 4 --depth 30") == CommandResult {
+      exit_code: 2,
+      stderr: "canal: --depth 30 is too shallow for this day, but 31 is always enough on this canal.\n"
+        + "Looking ahead, every lock would be short of water by 16:10, and 14 boats would never get through.\n"
+        + try_routine,
+    }
+  })
+}
