@@ -1,5 +1,8 @@
 // These tests run the real main on a simulated machine.
+import random
+import extra/tui
 import server/scenarios { CommandResult, becomes_true, run_command, start_command, write_file }
+import ./layout { drawn_layout }
 
 fn with_tool(scene: fn()) { scenarios.run(main, autostart: false, scene) }
 
@@ -569,5 +572,98 @@ test "a day that only looking ahead is too dry for points to routine" with scena
         + "Looking ahead, every lock would be short of water by 16:10, and 14 boats would never get through.\n"
         + try_routine,
     }
+  })
+}
+
+fn file_of(layout: Layout) -> Text {
+  var file = "lock {layout.lifts[0] / 100} A"
+  for n in 1..layout.lifts.size {
+    file.add("\npond {layout.lengths[n]}\nlock {layout.lifts[n] / 100} A")
+  }
+
+  file
+}
+
+fn strands_a_boat(layout: Layout, minutes: Size, timetable: Timetable) -> Bool {
+  var day = Day.new(layout, minutes * clock.minute, timetable)
+  day.finish() catch _ { return true }
+  false
+}
+
+// Few days strand a boat with just one keeper, so this draws until it has the kind that's asked
+// for. Returns the canal's file and the options, for a day of 12 boats.
+fn drawn_dry_day(seed: u64, routine_strands: Bool, thrifty_strands: Bool) -> (Text, Text) {
+  var rng = random.new(seed)
+  loop {
+    day_seed = u64(rng.below(1_000_000))
+    canal = drawn_layout(2 + rng.below(2), day_seed)
+    layout = canal.at_depth(ample_depth(canal) - 100)
+    (minutes, timetable) = (10 + rng.below(60), Timetable.at_random(12, day_seed))
+    if strands_a_boat(layout, 0, timetable) == routine_strands
+        and strands_a_boat(layout, minutes, timetable) == thrifty_strands {
+      options = "--boats 12 --seed {day_seed} --depth {layout.depth / 100} --patience {minutes}"
+      return (file_of(layout), options)
+    }
+  }
+}
+
+// What a refusal says after the line on the boats that are stranded.
+fn advice_in(result: CommandResult) -> Text {
+  expect result.exit_code == 2 and result.stdout == ""
+  result.stderr.cut_text("would never get through.\n").1 else panic("no boats were stranded")
+}
+
+test "a refusal suggests the other keeper just if that would get every boat through" (seed: u64)
+    with scenarios {
+  (routine_strands, thrifty_strands, advice) =
+    each((true, false, try_watch), (false, true, try_routine), (true, true, ""))
+  (file, options) = drawn_dry_day(seed, routine_strands, thrifty_strands)
+  with_tool(() => {
+    for command in ["report", "show 12:00", "watch"] {
+      if thrifty_strands or command == "report" {
+        expect advice_in(run_on_canal(file, "{command} {options}")) == advice
+      }
+
+      // With no patience, there's no other keeper to suggest.
+      if routine_strands {
+        expect advice_in(run_on_canal(file, "{command} {options} --patience 0")) == ""
+      }
+    }
+
+    // `show` plays the day that `watch` would, and is much quicker.
+    if advice == try_watch {
+      expect run_on_canal(file, "show 12:00 {options}").exit_code == 0
+    }
+
+    if advice == try_routine {
+      expect run_on_canal(file, "show 12:00 {options} --patience 0").exit_code == 0
+      text = run_on_canal(file, "report {options} --patience 0").stdout
+      expect looking_ahead(text, "Boats through") == "12"
+    }
+  })
+}
+
+// Plays the day at the fastest pace, and returns the screen once it's over.
+fn watch_to_the_end(description: Str, options: Str) -> Text {
+  write_file("canal.txt", description)
+  process = start_command("watch {options} --canal canal.txt", has_terminal: true)
+  process.type_text("++")
+  expect becomes_true(60s, () => process.terminal_output().contains("done."))
+
+  var pane = tui.Pane.new(80, 24, 0)
+  _ = pane.push(process.terminal_output().bytes)
+  process.type_text("q")
+  expect process.wait_for_exit(1s) == 0
+  pane.frame(0).text()
+}
+
+test "watch gets every boat through when a refusal's advice is followed" with scenarios {
+  (file, options) = each(
+    ("lock 50 A\npond 12\nlock 60 B", "--seed 4 --depth 25"),
+    ("lock 100 A\npond 5\nlock 80 B\npond 12\nlock 60 C", "--seed 4 --depth 30 --patience 0"),
+  )
+
+  with_tool(() => {
+    expect watch_to_the_end(file, options).contains("Through: 40 ")
   })
 }
