@@ -1,12 +1,7 @@
 # Notes
 
 ## Open questions
-- **What should happen on a day that's too dry for its boats to get through?** `--depth` goes down
-  to 20 mm, but under 29 mm no usual lock can fill without grounding a boat. Rules 3 and 6 outrank
-  that range, so such a day is refused like a bad depth, with a depth that's always enough. Only a
-  day that really strands a boat is refused, so 20 mm will do with no boats, and on an uneven canal
-  it can depend on the boats and the keeper. `show` refuses it whatever time is asked for. `report`
-  is refused if either column strands a boat, even if that's only routine's and `watch` would play.
+None.
 
 ## Rules that must always hold
 These are for every day that's accepted, at any depth, whether its canal is described or not.
@@ -23,6 +18,10 @@ These are for every day that's accepted, at any depth, whether its canal is desc
 8. A file of 60 mm locks and ponds of 6 gives exactly the totals that `--locks` gives for that many,
    at the same depth.
 9. Every count in the picture is the true size of one queue.
+10. A day is refused for want of water, with exit code 2 and no output, just when it strands a boat.
+    `report` needs both keepers to get every boat through, and `watch` and `show` only their own.
+11. A refusal suggests the other keeper just when that one strands no boat, so following its advice
+    gets every boat through.
 
 ## Other rules
 - Random boats reach their first lock between 07:00 and 19:00. Nobody is turned away: the day goes
@@ -32,6 +31,8 @@ These are for every day that's accepted, at any depth, whether its canal is desc
 - Water comes in whole millilitres, so two surfaces count as level within a hundredth of a
   millimetre, when one more millilitre would overshoot.
 - Every pond starts the day at `--depth`, and is kept deep enough for a boat even when it's empty.
+- Any depth will do for a day with no boats. `show` refuses a day that strands a boat, whatever time
+  is asked for. With `--patience 0` both keepers follow routine, so a refusal suggests neither.
 - In a pond that takes under five minutes to cross, routine heeds a boat as it enters, and no sooner.
 - Every lock starts the day empty, with its gates shut. A gate is left open after boats leave by it.
 - Boats that are going the same way never overtake, and a pond has room for any number.

@@ -137,7 +137,13 @@ By routine, every lock would be short of water by 07:11, and 40 boats would neve
 The usual locks need 29 mm, and shallower locks or longer ponds need less. Just under the depth
 that's always enough, an uneven canal may run dry with some boats and not others, or with only one
 of the two keepers. `report` needs both to get every boat through, and `watch` and `show` only the
-one that they play.
+one that they play. If only one keeper strands a boat, the refusal ends with one of these lines, and
+finding that out can take as long as playing both keepers' days:
+
+```
+Looking ahead, every boat would get through: try watch.
+By routine, every boat would get through: try --patience 0.
+```
 
 A report with a depth under 40 mm is as slow as one on a described canal. A long canal with barely
 enough water is slower still, as its boats take months to get through: 255 usual locks and 100 boats

@@ -74,11 +74,23 @@ fn Options.day(self, take layout: Layout) -> Day {
   Day.new(layout, @patience_ticks(), @timetable())
 }
 
+fn Options.routine_day(self, take layout: Layout) -> Day { Day.new(layout, 0, @timetable()) }
+
+// Why a day is refused, and whether the other of the two keepers would get every boat through.
+data TooDry { stranding: Stranding, other_would_manage: Bool }
+
+fn would_manage(take day: Day) -> Bool {
+  day.finish() catch _ { return false }
+  true
+}
+
 // A day that could run dry is played through first, so that it fails before any of it is shown.
 fn Options.day_to_show(self, layout: Layout) -> Day {
   if layout.depth < ample_depth(layout) {
     var rehearsal = @day(layout)
-    rehearsal.finish()
+    rehearsal.finish() catch stranding {
+      fail TooDry { stranding, other_would_manage: would_manage(@routine_day(layout)) }
+    }
   }
 
   @day(layout)
@@ -116,9 +128,12 @@ fn print_usual_report(options: Options, lock_count: LockCount) {
 // The fast copy only has the usual locks, ponds and depth, so this plays the very day that `watch`
 // does.
 fn print_played_report(options: Options, layout: Layout) {
-  var routine = Day.new(layout, 0, options.timetable()), thrifty = options.day(layout)
-  routine.finish()
-  thrifty.finish()
+  var routine = options.routine_day(layout), thrifty = options.day(layout)
+  routine.finish() catch stranding {
+    fail TooDry { stranding, other_would_manage: would_manage(thrifty) }
+  }
+
+  thrifty.finish() catch stranding { fail TooDry { stranding, other_would_manage: true } }
   if options.canal is none {
     Console.print(report.comparison(routine.summary(), thrifty.summary()))
   } else {
@@ -126,14 +141,21 @@ fn print_played_report(options: Options, layout: Layout) {
   }
 }
 
-fn refuse_depth(layout: Layout, stranding: Stranding) -> u8 {
-  method = if stranding.is_by_routine { "By routine" } else { "Looking ahead" }
+fn refuse_depth(layout: Layout, refusal: TooDry) -> u8 {
+  stranding = refusal.stranding
+  (method, advice) = if stranding.is_by_routine {
+    ("By routine", "Looking ahead, every boat would get through: try watch.")
+  } else {
+    ("Looking ahead", "By routine, every boat would get through: try --patience 0.")
+  }
+
   io.print_error(
     "canal: --depth {layout.depth / 100} is too shallow for this day, but"
       + " {ample_depth(layout) / 100} is always enough on this canal.\n"
       + "{method}, every lock would be short of water by {clock.time_text(stranding.at)},"
       + " and {stranding.boats.with_noun("boat", "boats")} would never get through."
   )
+  if refusal.other_would_manage { io.print_error(advice) }
   2
 }
 
@@ -152,5 +174,5 @@ fn run(options: Options, layout: Layout) -> u8 {
 fn main() -> u8 {
   options = cli.read<Options>("canal") catch e { return cli.report(e) }
   layout = options.layout() catch e { return io.report(2, "canal: {e}") }
-  run(options, layout) catch stranding { refuse_depth(layout, stranding) }
+  run(options, layout) catch refusal { refuse_depth(layout, refusal) }
 }
