@@ -59,6 +59,14 @@ Last boat through                19:52           20:04
 Looking ahead saved 48.1 L, or 35% of the pumping.
 ```
 
+The keeper counts turns, which are fillings and emptyings, and not litres. If the printed litres
+differ, but the turns are equal or differ the other way, the closing sentence gives both:
+
+```
+Looking ahead made 1 fewer turn, but pumped 2.7 L more.
+Pumping also depends on which locks turn, and where the day leaves the water.
+```
+
 ## Your own canal
 `watch`, `show` and `report` take `--canal FILE` in place of `--locks`. Save this as midi.txt:
 

@@ -35,7 +35,7 @@ pub fn comparison(routine: Summary, thrifty: Summary) -> Text {
   }
 
   lines.push("")
-  lines.push(verdict(routine.pumped, thrifty.pumped))
+  lines.push(verdict(routine.pumped, thrifty.pumped, routine.turns - thrifty.turns))
   lines.join("\n")
 }
 
@@ -79,18 +79,40 @@ test "a row's figures line up, whatever the name is made of" {
 }
 
 // The keeper sees only an hour ahead, so it can lose on an unlucky day.
-fn verdict(routine: Int, thrifty: Int) -> Text {
+fn verdict(routine: Int, thrifty: Int, turns_saved: Int) -> Text {
   // This is the difference of the figures as they're printed, so that it adds up for the reader.
   saved = 100 * (tenths_of_a_litre(routine) - tenths_of_a_litre(thrifty))
   if saved == 0 { return "Looking ahead made no difference to the pumping." }
+
+  // The keeper counts turns, so the litres alone would mislead when the turns don't go with them.
+  if turns_saved.sign() != saved.sign() {
+    pumped = "{litres_text(saved.abs())} {if saved < 0 { "more" } else { "less" }}"
+    return "Looking ahead made {turns_text(turns_saved)}, but pumped {pumped}.\n"
+      + "Pumping also depends on which locks turn, and where the day leaves the water."
+  }
+
   if saved < 0 { return "Looking ahead cost {litres_text(-saved)} more." }
   "Looking ahead saved {litres_text(saved)}, or {(100 * (routine - thrifty) + routine / 2) / routine}% of the pumping."
 }
 
 test verdict {
-  0, 0       => "Looking ahead made no difference to the pumping."
-  3000, 1000 => "Looking ahead saved 2.0 L, or 67% of the pumping."
-  0, 80      => "Looking ahead cost 0.1 L more."
+  0, 0, 0       => "Looking ahead made no difference to the pumping."
+  1000, 1040, 2 => "Looking ahead made no difference to the pumping."
+  3000, 1000, 1 => "Looking ahead saved 2.0 L, or 67% of the pumping."
+  0, 80, -1     => "Looking ahead cost 0.1 L more."
+}
+
+fn turns_text(saved: Int) -> Text {
+  if saved == 0 { return "as many turns" }
+  saved.abs().with_noun(if saved > 0 { "fewer turn" } else { "more turn" })
+}
+
+test turns_text {
+  1234 => "1,234 fewer turns"
+  1    => "1 fewer turn"
+  0    => "as many turns"
+  -1   => "1 more turn"
+  -2   => "2 more turns"
 }
 
 fn tenths_of_a_litre(millilitres: Int) -> Int { (millilitres + 50) / 100 }
