@@ -750,3 +750,36 @@ test "both closing lines come before the tables by lock" with scenarios {
     }
   })
 }
+
+fn checking(depth: Int) -> Text {
+  "canal: checking that --depth {depth} is enough. On a long canal, that can take minutes.\n"
+}
+
+test "show says that it's checking a doubtful depth, and then prints the picture" with scenarios {
+  with_tool(() => {
+    file = "lock 50 Haute\npond 12\nlock 60 Basse\n"
+    expect run_on_canal(file, "show 12:00 --seed 4 --depth 25") == CommandResult {
+      stderr: checking(25),
+      stdout: """
+        12:00   Through: 15   Pumped: 35.4 L   Wait: 14 min, at most 34 min
+
+
+        ┌─                ╫      ╥
+        │ ▄▄▄▄▄▄▄▄▄▄▄▄▄▄▄▄╫
+        │ ████████████████╫
+        │ ▒▒▒▒▒▒▒▒▒▒▒▒▒▒▒▒▒                                  ╫      ╥
+        │ ▒▒▒▒▒▒▒▒▒▒▒▒▒▒▒▒▒                                  ╫
+        │ ▒▒▒▒▒▒▒▒▒▒▒▒▒▒▒▒▒██████████████████████████████████╫
+        │ ▒▒▒▒▒▒▒▒▒▒▒▒▒▒▒▒▒▒▒▒▒▒▒▒▒▒▒▒▒▒▒▒▒▒▒▒▒▒▒▒▒▒▒▒▒▒▒▒▒▒▒▒
+        │ ▒▒▒▒▒▒▒▒▒▒▒▒▒▒▒▒▒▒▒▒▒▒▒▒▒▒▒▒▒▒▒▒▒▒▒▒▒▒▒▒▒▒▒▒▒▒▒▒▒▒▒▒▄▄▄▄▄▄▄<|▄▄▄▄▄▄▄▄▄▄▄▄▄▄
+        │ ▒▒▒▒▒▒▒▒▒▒▒▒▒▒▒▒▒▒▒▒▒▒▒▒▒▒▒▒▒▒▒▒▒▒▒▒▒▒▒▒▒▒▒▒▒▒▒▒▒▒▒▒███████◥◤██████████████┐
+        │ ▒▒▒▒▒▒▒▒▒▒▒▒▒▒▒▒▒▒▒▒▒▒▒▒▒▒▒▒▒▒▒▒▒▒▒▒▒▒▒▒▒▒▒▒▒▒▒▒▒▒▒▒▒▒▒▒▒▒▒▒▒▒▒▒▒▒▒▒▒▒▒▒▒▒▒│
+        │      29 mm       Haute             20 mm            Basse       29 mm      │
+        │                                                      held                  │
+        └──────────────────────────────── pump off ──────────────────────────────────┘
+        Holding Basse for a boat due at 12:19 should save 8 turns.
+
+        """,
+    }
+  })
+}

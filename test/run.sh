@@ -75,3 +75,12 @@ for command in report "show 12:00" watch; do
   test ! -s out
   grep -q -- '--depth 20 is too shallow' message
 done
+
+# Checking this depth takes about a minute, so the line has to come well before that's done.
+describe 255 40 100 12 > long_and_dry
+for command in "show 00:00" watch; do
+  timeout 3 "$PROGRAM" $command --canal long_and_dry --depth 25 > out 2> message || true
+  diff - message <<END
+canal: checking that --depth 25 is enough. On a long canal, that can take minutes.
+END
+done
