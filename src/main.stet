@@ -160,6 +160,9 @@ fn refuse_depth(layout: Layout, refusal: TooDry) -> u8 {
 }
 
 fn run(options: Options, layout: Layout) -> u8 {
+  // `watch` and `show` never play a whole day through without saying something first.
+  claim before Day.finish(_) { options.command is :report or io.print_error called }
+
   match options.command {
     :watch => return animate(options.day_to_show(layout))
     :show(moment) => print_picture(options.day_to_show(layout), moment)

@@ -783,3 +783,25 @@ test "show says that it's checking a doubtful depth, and then prints the picture
     }
   })
 }
+
+type FewLocks = Int where 1 <= it <= 4
+
+test "watch and show say that they're checking just the depths that aren't always enough" (
+  lock_count: FewLocks,
+  seed: u64,
+) with scenarios {
+  file = file_of(drawn_layout(lock_count, seed))
+  options = "--boats {seed % 3} --seed {seed}"
+  with_tool(() => {
+    refusal = run_on_canal(file, "report --depth 20").stderr
+    enough = refusal.words().filter_map(word => word.to_int())[1]
+    for depth in [20, enough - 1, enough, 40] {
+      for command in ["show 00:00", "watch", "report"] {
+        stderr = run_on_canal(file, "{command} {options} --depth {depth}").stderr
+        is_checking = command != "report" and depth < enough
+        expect stderr.starts_with(checking(depth)) == is_checking
+        expect stderr.count("checking") == Int(is_checking)
+      }
+    }
+  })
+}
