@@ -157,7 +157,11 @@ A report with a depth under 40 mm is as slow as one on a described canal. A long
 enough water is slower still, as its boats take months to get through: 255 usual locks and 100 boats
 take 9 s at 30 mm, and 70 s at 29 mm. Under the depth that's always enough, `watch` and `show` play
 the whole day through before they draw anything. That can take 2 s for 40 boats on 63 uneven locks,
-and minutes on 255.
+and minutes on 255, so they start by writing this to standard error:
+
+```
+canal: checking that --depth 25 is enough. On a long canal, that can take minutes.
+```
 
 ## The model
 The usual lock lifts 60 mm, and a filling takes about 5 litres. Any lock holds three boats. A pond

@@ -87,6 +87,11 @@ fn would_manage(take day: Day) -> Bool {
 // A day that could run dry is played through first, so that it fails before any of it is shown.
 fn Options.day_to_show(self, layout: Layout) -> Day {
   if layout.depth < ample_depth(layout) {
+    io.print_error(
+      "canal: checking that --depth {layout.depth / 100} is enough."
+        + " On a long canal, that can take minutes."
+    )
+
     var rehearsal = @day(layout)
     rehearsal.finish() catch stranding {
       fail TooDry { stranding, other_would_manage: would_manage(@routine_day(layout)) }

@@ -455,7 +455,7 @@ test "each command refuses a day that's too dry for its boats" with scenarios {
   with_tool(() => {
     expect run_command("{command} --depth 28 --up 08:00 --down 09:00") == CommandResult {
       exit_code: 2,
-      stderr: """
+      stderr: (if command == "report" { "" } else { checking(28) }) + """
         canal: --depth 28 is too shallow for this day, but 29 is always enough on this canal.
         By routine, every lock would be short of water by 08:03, and 2 boats would never get through.
 
@@ -488,7 +488,7 @@ test "a command is only refused if a keeper that it shows would strand a boat" w
     if stranded_by == "By routine" {
       expect shown.exit_code == 0 and shown.stdout.ends_with("The day's work is done.\n")
     } else {
-      expect shown == result
+      expect shown == CommandResult { ..result, stderr: checking(29) + result.stderr }
     }
   })
 }
@@ -568,7 +568,8 @@ test "a day that only looking ahead is too dry for points to routine" with scena
     file = "lock 100 Haute\npond 5\nlock 80 Moyenne\npond 12\nlock 60 Basse\n"
     expect run_on_canal(file, "{command} --seed 4 --depth 30") == CommandResult {
       exit_code: 2,
-      stderr: "canal: --depth 30 is too shallow for this day, but 31 is always enough on this canal.\n"
+      stderr: (if command == "report" { "" } else { checking(30) })
+        + "canal: --depth 30 is too shallow for this day, but 31 is always enough on this canal.\n"
         + "Looking ahead, every lock would be short of water by 16:10, and 14 boats would never get through.\n"
         + try_routine,
     }
