@@ -153,6 +153,10 @@ Looking ahead, every boat would get through: try watch.
 By routine, every boat would get through: try --patience 0.
 ```
 
+Under the depth that's always enough, a day can work at one depth and be refused at a deeper one.
+With lifts of 100, 50 and 100 mm and ponds of 5, `report --seed 2` works at 32 mm and is refused at
+33. So lowering the depth until a day is refused may not find the least that works.
+
 A report with a depth under 40 mm is as slow as one on a described canal. A long canal with barely
 enough water is slower still, as its boats take months to get through: 255 usual locks and 100 boats
 take 9 s at 30 mm, and 70 s at 29 mm. Under the depth that's always enough, `watch` and `show` play
@@ -243,6 +247,8 @@ A lock waits if filling would ground a boat, or if emptying would flood the pond
   That depth is never over 40 mm.
 - A canal that has run dry stays so, and no more boats get through. That the commands refuse just
   the days that strand a boat is only tested.
+- `watch` and `show` write to standard error before they start checking that a depth is enough. What
+  they write, and at which depths, is only tested.
 
 ### Holds and totals
 These are for `watch`, `show` and the reports with `--canal` or under 40 mm. They aren't proved for
@@ -274,6 +280,9 @@ day that `watch` plays is only tested.
   of 6 gives the totals of `--locks` at the same depth.
 - Every boat gets through at the depth that's always enough, on drawn days of up to 9 locks. At any
   depth, a small drawn day is given up just when the plain keeper can't get its boats through.
+- A refusal suggests the other keeper just when that one gets every boat through. That's tried on
+  drawn days of 2 or 3 locks, on which either keeper or both strand a boat.
+- The report's closing words agree with the turns and litres in its table, on drawn totals.
 - `report` has the totals of the day that `watch` plays, in whatever order the cores finish their
   trials. That covers its trials and forecasts, the order in which it starts locks within a tick,
   and its counts of turns and waits.
@@ -290,7 +299,8 @@ day that `watch` plays is only tested.
   plan. It can lose on an unlucky day, and gains little on a canal that's jammed with boats.
 - The picture, the keys and the command line. On drawn days, the picture has each boat that there's
   room for, level water at each open gate, and captions that say what the locks are doing. On drawn
-  canals, each lock can be brought into view on 80 by 24, and its name is clear of the depths.
+  canals, each lock can be brought into view on 80 by 24, and its name is clear of the depths. With
+  drawn queues, on screens up to 80 columns wide, every count is the size of one queue.
 
 ## What's checked as it runs
 A failed check stops the program.

@@ -806,3 +806,11 @@ test "watch and show say that they're checking just the depths that aren't alway
     }
   })
 }
+
+test "under the depth that's always enough, more water can get a day refused" with scenarios {
+  (depth, exit_code) = each((32, 0), (33, 2), (34, 0))
+  with_tool(() => {
+    file = "lock 100 A\npond 5\nlock 50 B\npond 5\nlock 100 C"
+    expect run_on_canal(file, "report --seed 2 --depth {depth}").exit_code == exit_code
+  })
+}
