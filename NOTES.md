@@ -4,7 +4,7 @@
 None.
 
 ## Rules that must always hold
-These are for every day that's accepted, at any depth, whether its canal is described or not.
+These hold at any depth, on any canal. Rules 1 to 9 are for every day that's accepted.
 1. A gate is only ever open, even by a crack, while the water on both sides of it is level.
 2. No water appears or vanishes.
 3. The keeper never starts a filling that would ground a boat in the pond above, and no boat is ever

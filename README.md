@@ -155,7 +155,7 @@ By routine, every boat would get through: try --patience 0.
 
 Under the depth that's always enough, a day can work at one depth and be refused at a deeper one.
 With lifts of 100, 50 and 100 mm and ponds of 5, `report --seed 2` works at 32 mm and is refused at
-33. So lowering the depth until a day is refused may not find the least that works.
+33 mm. So lowering the depth until a day is refused may not find the least that works.
 
 A report with a depth under 40 mm is as slow as one on a described canal. A long canal with barely
 enough water is slower still, as its boats take months to get through: 255 usual locks and 100 boats
