@@ -79,14 +79,13 @@ pub fn Day.run_until(edit self, tick: Int) {
 }
 
 // The canal ran dry at this tick, and so this many of the day's boats can't get through.
-pub data Stranding { at: Int, boats: Int, is_by_routine: Bool }
+pub data Stranding { at: Int, boats: Int }
 
 // Fails with a Stranding if the day would never be over, for want of water.
 pub fn Day.finish(edit self) {
   while not @is_over() {
     if @canal.has_run_dry() {
-      boats = @timetable.arrivals.size - @boats_through()
-      fail Stranding { at: @now, boats, is_by_routine: @keeper.patience == 0 }
+      fail Stranding { at: @now, boats: @timetable.arrivals.size - @boats_through() }
     }
 
     @tick()

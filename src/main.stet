@@ -8,15 +8,17 @@ import time { TimeOfDay }
 import extra/term_ui as ui
 import ./canal { Heading }
 import ./clock
-import ./day { Day, Stranding }
+import ./day { Day }
 import ./description { most_locks }
+import ./dry_day
 import ./fast/agenda
 import ./layout { Layout }
 import ./picture
+import ./plan { Plan }
 import ./report
 import ./timetable { Arrival, Timetable }
 import ./watch { Viewing }
-import ./water { ample_depth, draught, usual_depth }
+import ./water { draught, usual_depth }
 
 const usual_lock_count = 4
 const usual_boat_count = 40
@@ -68,37 +70,8 @@ fn Options.layout(self) -> Layout {
   layout.at_depth(100 * @depth)
 }
 
-fn Options.patience_ticks(self) -> Size { Int(@patience) * clock.minute }
-
-fn Options.day(self, take layout: Layout) -> Day {
-  Day.new(layout, @patience_ticks(), @timetable())
-}
-
-fn Options.routine_day(self, take layout: Layout) -> Day { Day.new(layout, 0, @timetable()) }
-
-// Why a day is refused, and whether the other of the two keepers would get every boat through.
-data TooDry { stranding: Stranding, other_would_manage: Bool }
-
-fn would_manage(take day: Day) -> Bool {
-  day.finish() catch _ { return false }
-  true
-}
-
-// A day that could run dry is played through first, so that it fails before any of it is shown.
-fn Options.day_to_show(self, layout: Layout) -> Day {
-  if layout.depth < ample_depth(layout) {
-    io.print_error(
-      "canal: checking that --depth {layout.depth / 100} is enough."
-        + " On a long canal, that can take minutes."
-    )
-
-    var rehearsal = @day(layout)
-    rehearsal.finish() catch stranding {
-      fail TooDry { stranding, other_would_manage: would_manage(@routine_day(layout)) }
-    }
-  }
-
-  @day(layout)
+fn Options.plan(self) -> Plan {
+  Plan { layout: @layout(), patience: Int(@patience) * clock.minute, timetable: @timetable() }
 }
 
 fn animate(take day: Day) -> u8 {
@@ -124,56 +97,40 @@ fn print_picture(take start: Day, moment: TimeOfDay) {
   Console.print(picture.still(day, terminal.palette(:output)))
 }
 
-fn print_usual_report(options: Options, lock_count: LockCount) {
+// The fast copy only has the usual locks, ponds and depth, on which a canal never runs dry.
+fn print_usual_report(plan: Plan) {
   (routine, thrifty) =
-    agenda.both_days(lock_count, options.patience_ticks(), options.timetable(), cores.count())
+    agenda.both_days(plan.layout.lifts.size, plan.patience, plan.timetable, cores.count())
   Console.print(report.comparison(routine, thrifty))
 }
 
-// The fast copy only has the usual locks, ponds and depth, so this plays the very day that `watch`
-// does.
-fn print_played_report(options: Options, layout: Layout) {
-  var routine = options.routine_day(layout), thrifty = options.day(layout)
-  routine.finish() catch stranding {
-    fail TooDry { stranding, other_would_manage: would_manage(thrifty) }
-  }
-
-  thrifty.finish() catch stranding { fail TooDry { stranding, other_would_manage: true } }
-  if options.canal is none {
-    Console.print(report.comparison(routine.summary(), thrifty.summary()))
-  } else {
+// Any other report plays the very day that `watch` does.
+fn print_played_report(plan: Plan, is_described: Bool) {
+  (routine, thrifty) = dry_day.play_both(plan)
+  if is_described {
     Console.print(report.comparison_by_lock(routine, thrifty))
-  }
-}
-
-fn refuse_depth(layout: Layout, refusal: TooDry) -> u8 {
-  stranding = refusal.stranding
-  (method, advice) = if stranding.is_by_routine {
-    ("By routine", "Looking ahead, every boat would get through: try watch.")
   } else {
-    ("Looking ahead", "By routine, every boat would get through: try --patience 0.")
+    Console.print(report.comparison(routine.summary(), thrifty.summary()))
   }
-
-  io.print_error(
-    "canal: --depth {layout.depth / 100} is too shallow for this day, but"
-      + " {ample_depth(layout) / 100} is always enough on this canal.\n"
-      + "{method}, every lock would be short of water by {clock.time_text(stranding.at)},"
-      + " and {stranding.boats.with_noun("boat", "boats")} would never get through."
-  )
-  if refusal.other_would_manage { io.print_error(advice) }
-  2
 }
 
-fn run(options: Options, layout: Layout) -> u8 {
+fn run(options: Options, plan: Plan) -> u8 {
   // `watch` and `show` never play a whole day through without saying something first.
   claim before Day.finish(_) { options.command is :report or io.print_error called }
 
+  shown = plan.shown_method()
   match options.command {
-    :watch => return animate(options.day_to_show(layout))
-    :show(moment) => print_picture(options.day_to_show(layout), moment)
-    :report if options.canal is none and layout.depth == usual_depth =>
-      print_usual_report(options, layout.lifts.size)
-    :report => print_played_report(options, layout)
+    :watch => {
+      dry_day.rehearse(plan, shown)
+      return animate(plan.day(shown))
+    }
+    :show(moment) => {
+      dry_day.rehearse(plan, shown)
+      print_picture(plan.day(shown), moment)
+    }
+    :report if options.canal is none and plan.layout.depth == usual_depth =>
+      print_usual_report(plan)
+    :report => print_played_report(plan, is_described: options.canal is not none)
   }
 
   0
@@ -181,6 +138,9 @@ fn run(options: Options, layout: Layout) -> u8 {
 
 fn main() -> u8 {
   options = cli.read<Options>("canal") catch e { return cli.report(e) }
-  layout = options.layout() catch e { return io.report(2, "canal: {e}") }
-  run(options, layout) catch refusal { refuse_depth(layout, refusal) }
+  plan = options.plan() catch e { return io.report(2, "canal: {e}") }
+  run(options, plan) catch too_dry {
+    io.print_error(too_dry.message())
+    2
+  }
 }

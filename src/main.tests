@@ -3,6 +3,7 @@ import random
 import extra/tui
 import server/scenarios { CommandResult, becomes_true, run_command, start_command, write_file }
 import ./layout { drawn_layout }
+import ./water { ample_depth }
 
 fn with_tool(scene: fn()) { scenarios.run(main, autostart: false, scene) }
 
