@@ -4,6 +4,27 @@ import ../main { run_on_canal, with_tool }
 
 const on_pumping = "Pumping also depends on which locks turn, and where the day leaves the water."
 
+test "a report with more turns and more pumping" with scenarios {
+  with_tool(() => {
+    boats = "--up 08:05 --down 09:30 --up 10:10 --down 11:40"
+    expect run_command("report --locks 8 {boats}") == CommandResult {
+      stdout: """
+                                    By routine   Looking ahead
+        Boats through                        4               4
+        Fillings and emptyings              37              39
+          with no boat aboard                5               7
+        Water pumped                    17.9 L          18.2 L
+        Average wait                    11 min          17 min
+        Longest wait                    19 min          30 min
+        Last boat through                13:33           13:36
+
+        Looking ahead cost 0.3 L more.
+
+        """,
+    }
+  })
+}
+
 test "a keeper who made fewer turns isn't just said to have cost water" with scenarios {
   with_tool(() => {
     expect run_command("report --boats 5 --seed 37").stdout
@@ -46,6 +67,28 @@ test "a report with as many turns and less pumping" with scenarios {
         Last boat through                11:26           11:28
 
         Looking ahead made as many turns, but pumped 0.1 L less.
+        Pumping also depends on which locks turn, and where the day leaves the water.
+
+        """,
+    }
+  })
+}
+
+test "a report with more turns and less pumping" with scenarios {
+  with_tool(() => {
+    boats = "--up 09:05 --down 10:10 --up 10:55 --down 11:25"
+    expect run_command("report --locks 6 {boats}") == CommandResult {
+      stdout: """
+                                    By routine   Looking ahead
+        Boats through                        4               4
+        Fillings and emptyings              28              29
+          with no boat aboard                4               5
+        Water pumped                    17.9 L          17.8 L
+        Average wait                    12 min          18 min
+        Longest wait                    15 min          33 min
+        Last boat through                12:51           13:14
+
+        Looking ahead made 1 more turn, but pumped 0.1 L less.
         Pumping also depends on which locks turn, and where the day leaves the water.
 
         """,

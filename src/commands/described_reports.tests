@@ -161,6 +161,36 @@ test "a report on a described canal with no boats" with scenarios {
   })
 }
 
+test "a report on a file with a byte-order mark, tabs and the shortest pond" with scenarios {
+  with_tool(() => {
+    file = "\u{feff}lock\t40\tPetite\n  # The shortest pond that there can be\n"
+      + "\tpond\t2\t\nlock 40 Pont # 2"
+    expect run_on_canal(file, "report --down 08:00 --down 08:10 --up 08:20") == CommandResult {
+      stdout: """
+                                    By routine   Looking ahead
+        Boats through                        3               3
+        Fillings and emptyings               9               4
+          with no boat aboard                3               0
+        Water pumped                     9.8 L           4.3 L
+        Average wait                     9 min          24 min
+        Longest wait                    14 min          39 min
+        Last boat through                08:42           08:59
+
+        Looking ahead saved 5.5 L, or 56% of the pumping.
+
+        Turns at                    By routine   Looking ahead
+        Petite                               5               2
+        Pont # 2                             4               2
+
+        Waiting at                  By routine   Looking ahead
+        Petite                          15 min          1 h 11
+        Pont # 2                        12 min           1 min
+
+        """,
+    }
+  })
+}
+
 test "a dry report on a shallow lock that has to feed a deep one" with scenarios {
   with_tool(() => {
     file = "lock 40 Petite\npond 5\nlock 100 Profonde\n"

@@ -125,6 +125,56 @@ test "any depth will do for a day with no boats, and every pond starts at it" wi
   })
 }
 
+test "show checks the least depth even with no boats, and then prints the whole canal"
+    with scenarios {
+  with_tool(() => {
+    expect run_command("show 12:00 --locks 6 --boats 0 --depth 20") == CommandResult {
+      stderr: checking(20),
+      stdout: """
+        12:00   Through: 0   Pumped: 0.0 L   Wait: -, at most -
+
+
+        ┌─         ╫      ╫
+        │          ╫      ╫
+        │ █████████╫      ╫
+        │ ▒▒▒▒▒▒▒▒▒▒      ╫         ╫      ╫
+        │ ▒▒▒▒▒▒▒▒▒▒      ╫         ╫      ╫
+        │ ▒▒▒▒▒▒▒▒▒▒██████╫█████████╫      ╫
+        │ ▒▒▒▒▒▒▒▒▒▒▒▒▒▒▒▒▒▒▒▒▒▒▒▒▒▒▒      ╫         ╫      ╫
+        │ ▒▒▒▒▒▒▒▒▒▒▒▒▒▒▒▒▒▒▒▒▒▒▒▒▒▒▒      ╫         ╫      ╫
+        │ ▒▒▒▒▒▒▒▒▒▒▒▒▒▒▒▒▒▒▒▒▒▒▒▒▒▒▒██████╫█████████╫      ╫
+        │ ▒▒▒▒▒▒▒▒▒▒▒▒▒▒▒▒▒▒▒▒▒▒▒▒▒▒▒▒▒▒▒▒▒▒▒▒▒▒▒▒▒▒▒▒      ╫         ╫      ╫
+        │ ▒▒▒▒▒▒▒▒▒▒▒▒▒▒▒▒▒▒▒▒▒▒▒▒▒▒▒▒▒▒▒▒▒▒▒▒▒▒▒▒▒▒▒▒      ╫         ╫      ╫
+        │ ▒▒▒▒▒▒▒▒▒▒▒▒▒▒▒▒▒▒▒▒▒▒▒▒▒▒▒▒▒▒▒▒▒▒▒▒▒▒▒▒▒▒▒▒██████╫█████████╫      ╫
+        │ ▒▒▒▒▒▒▒▒▒▒▒▒▒▒▒▒▒▒▒▒▒▒▒▒▒▒▒▒▒▒▒▒▒▒▒▒▒▒▒▒▒▒▒▒▒▒▒▒▒▒▒▒▒▒▒▒▒▒▒▒▒      ╫
+        │ ▒▒▒▒▒▒▒▒▒▒▒▒▒▒▒▒▒▒▒▒▒▒▒▒▒▒▒▒▒▒▒▒▒▒▒▒▒▒▒▒▒▒▒▒▒▒▒▒▒▒▒▒▒▒▒▒▒▒▒▒▒      ╫
+        │ ▒▒▒▒▒▒▒▒▒▒▒▒▒▒▒▒▒▒▒▒▒▒▒▒▒▒▒▒▒▒▒▒▒▒▒▒▒▒▒▒▒▒▒▒▒▒▒▒▒▒▒▒▒▒▒▒▒▒▒▒▒██████╫█████████
+        │ ▒▒▒▒▒▒▒▒▒▒▒▒▒▒▒▒▒▒▒▒▒▒▒▒▒▒▒▒▒▒▒▒▒▒▒▒▒▒▒▒▒▒▒▒▒▒▒▒▒▒▒▒▒▒▒▒▒▒▒▒▒▒▒▒▒▒▒▒▒▒▒▒▒▒▒▒▒
+        │   20 mm   Lock 1   20 mm   Lock 2   20 mm   Lock 3   20 mm   Lock 4   20 mm
+        │
+        └───────────────────────────────── pump off ────────────────────────────────────
+
+
+                              ╫      ╫
+                              ╫      ╫
+          ████████████████████╫      ╫
+          ▒▒▒▒▒▒▒▒▒▒▒▒▒▒▒▒▒▒▒▒▒      ╫                    ╫      ╫
+          ▒▒▒▒▒▒▒▒▒▒▒▒▒▒▒▒▒▒▒▒▒      ╫                    ╫      ╫
+          ▒▒▒▒▒▒▒▒▒▒▒▒▒▒▒▒▒▒▒▒▒██████╫████████████████████╫      ╫
+          ▒▒▒▒▒▒▒▒▒▒▒▒▒▒▒▒▒▒▒▒▒▒▒▒▒▒▒▒▒▒▒▒▒▒▒▒▒▒▒▒▒▒▒▒▒▒▒▒▒      ╫
+          ▒▒▒▒▒▒▒▒▒▒▒▒▒▒▒▒▒▒▒▒▒▒▒▒▒▒▒▒▒▒▒▒▒▒▒▒▒▒▒▒▒▒▒▒▒▒▒▒▒      ╫
+          ▒▒▒▒▒▒▒▒▒▒▒▒▒▒▒▒▒▒▒▒▒▒▒▒▒▒▒▒▒▒▒▒▒▒▒▒▒▒▒▒▒▒▒▒▒▒▒▒▒██████╫████████████████████┐
+          ▒▒▒▒▒▒▒▒▒▒▒▒▒▒▒▒▒▒▒▒▒▒▒▒▒▒▒▒▒▒▒▒▒▒▒▒▒▒▒▒▒▒▒▒▒▒▒▒▒▒▒▒▒▒▒▒▒▒▒▒▒▒▒▒▒▒▒▒▒▒▒▒▒▒▒▒│
+                 20 mm         Lock 5        20 mm         Lock 6        20 mm        │
+                                                                                      │
+        ────────────────────────────────── pump off ──────────────────────────────────┘
+        The day's work is done.
+
+        """,
+    }
+  })
+}
+
 test "a command is only refused if a keeper that it shows would strand a boat" with scenarios {
   (file, options, stranded_by) = each(
     (

@@ -11,6 +11,39 @@ test "show prints the time that was asked for, even outside the opening hours" w
   })
 }
 
+test "show prints the picture of a lock that's held, and says why it is" with scenarios {
+  with_tool(() => {
+    expect run_command("show 08:10 --up 08:00 --up 08:25") == CommandResult {
+      stdout: """
+        08:10   Through: 0   Pumped: 0.0 L   Wait: 10 min, at most 10 min
+
+
+        ┌─         ╫      ╫
+        │ █████████╫      ╫
+        │ █████████╫      ╫
+        │ ▒▒▒▒▒▒▒▒▒▒      ╫         ╫      ╫
+        │ ▒▒▒▒▒▒▒▒▒▒██████╫█████████╫      ╫
+        │ ▒▒▒▒▒▒▒▒▒▒██████╫█████████╫      ╫
+        │ ▒▒▒▒▒▒▒▒▒▒▒▒▒▒▒▒▒▒▒▒▒▒▒▒▒▒▒      ╫         ╫      ╫
+        │ ▒▒▒▒▒▒▒▒▒▒▒▒▒▒▒▒▒▒▒▒▒▒▒▒▒▒▒██████╫█████████╫      ╫
+        │ ▒▒▒▒▒▒▒▒▒▒▒▒▒▒▒▒▒▒▒▒▒▒▒▒▒▒▒██████╫█████████╫      ╫
+        │ ▒▒▒▒▒▒▒▒▒▒▒▒▒▒▒▒▒▒▒▒▒▒▒▒▒▒▒▒▒▒▒▒▒▒▒▒▒▒▒▒▒▒▒▒      ╫         ╫      ╫
+        │ ▒▒▒▒▒▒▒▒▒▒▒▒▒▒▒▒▒▒▒▒▒▒▒▒▒▒▒▒▒▒▒▒▒▒▒▒▒▒▒▒▒▒▒▒██████╫█████████╫      ╫
+        │ ▒▒▒▒▒▒▒▒▒▒▒▒▒▒▒▒▒▒▒▒▒▒▒▒▒▒▒▒▒▒▒▒▒▒▒▒▒▒▒▒▒▒▒▒██████╫█████████╫      ╫
+        │ ▒▒▒▒▒▒▒▒▒▒▒▒▒▒▒▒▒▒▒▒▒▒▒▒▒▒▒▒▒▒▒▒▒▒▒▒▒▒▒▒▒▒▒▒▒▒▒▒▒▒▒▒▒▒▒▒▒▒▒▒▒      ╫<|
+        │ ▒▒▒▒▒▒▒▒▒▒▒▒▒▒▒▒▒▒▒▒▒▒▒▒▒▒▒▒▒▒▒▒▒▒▒▒▒▒▒▒▒▒▒▒▒▒▒▒▒▒▒▒▒▒▒▒▒▒▒▒▒██████╫◥◤███████
+        │ ▒▒▒▒▒▒▒▒▒▒▒▒▒▒▒▒▒▒▒▒▒▒▒▒▒▒▒▒▒▒▒▒▒▒▒▒▒▒▒▒▒▒▒▒▒▒▒▒▒▒▒▒▒▒▒▒▒▒▒▒▒██████╫█████████┐
+        │ ▒▒▒▒▒▒▒▒▒▒▒▒▒▒▒▒▒▒▒▒▒▒▒▒▒▒▒▒▒▒▒▒▒▒▒▒▒▒▒▒▒▒▒▒▒▒▒▒▒▒▒▒▒▒▒▒▒▒▒▒▒▒▒▒▒▒▒▒▒▒▒▒▒▒▒▒▒│
+        │   40 mm   Lock 1   40 mm   Lock 2   40 mm   Lock 3   40 mm   Lock 4   40 mm  │
+        │                                                               held           │
+        └───────────────────────────────── pump off ───────────────────────────────────┘
+        Holding lock 4 for a boat due at 08:25 should save 8 turns.
+
+        """,
+    }
+  })
+}
+
 test "show keeps two counts that only touch" with scenarios {
   with_tool(() => {
     file = "lock 40 A\npond 2\nlock 40 B\npond 5\nlock 78 C\npond 4\nlock 40 D\n"

@@ -29,6 +29,48 @@ test "a day with no boats has no waits" with scenarios {
   })
 }
 
+test "a report on a day that goes on past midnight" with scenarios {
+  with_tool(() => {
+    boats = "--up 23:30 --up 23:50 --down 23:59"
+    expect run_command("report --locks 2 {boats}") == CommandResult {
+      stdout: """
+                                    By routine   Looking ahead
+        Boats through                        3               3
+        Fillings and emptyings               7               4
+          with no boat aboard                1               0
+        Water pumped                    11.9 L           6.1 L
+        Average wait                     3 min          15 min
+        Longest wait                     7 min          22 min
+        Last boat through          00:21 day 2     00:40 day 2
+
+        Looking ahead saved 5.8 L, or 49% of the pumping.
+
+        """,
+    }
+  })
+}
+
+test "a report on two boats that are a minute too far apart for the keeper's patience"
+    with scenarios {
+  with_tool(() => {
+    expect run_command("report --patience 24 --up 08:00 --up 08:25") == CommandResult {
+      stdout: """
+                                    By routine   Looking ahead
+        Boats through                        2               2
+        Fillings and emptyings              12              12
+          with no boat aboard                4               4
+        Water pumped                     8.8 L           8.8 L
+        Average wait                     9 min           9 min
+        Longest wait                    13 min          13 min
+        Last boat through                09:26           09:26
+
+        Looking ahead made no difference to the pumping.
+
+        """,
+    }
+  })
+}
+
 test "a report at the usual depth" with scenarios {
   with_tool(() => {
     boats = "--up 08:00 --down 08:05 --up 08:25 --down 08:40"
