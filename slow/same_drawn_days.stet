@@ -4,29 +4,17 @@
 import cores
 import random
 import /src/clock
-import /src/day { Day, Summary }
 import /src/fast/agenda
 import /src/fast/lock_set { LockCount }
-import /src/layout { Layout }
 import /src/timetable { Timetable }
-
-// This is several times the longest of these days.
-const time_allowed = 30 * 24 * clock.hour
-
-// Returns none if the day doesn't end.
-fn plain_summary(lock_count: Size, patience: Size, timetable: Timetable) -> Summary? {
-  var day = Day.new(Layout.usual(lock_count), patience, timetable)
-  while not day.is_over() and day.now < time_allowed { day.tick() }
-  if day.is_over() { day.summary() } else { none }
-}
+import /test/real_days
 
 fn is_same_day(locks: LockCount, most_boats: Size, seed: u64) -> Bool {
   var rng = random.new(seed)
   (boats, minutes) = (rng.below(most_boats + 1), rng.below(256) >> rng.below(4))
   (patience, timetable) = (minutes * clock.minute, Timetable.at_random(boats, seed))
-  if plain_summary(locks, 0, timetable) is some(routine)
-      and plain_summary(locks, patience, timetable) is some(thrifty)
-      and agenda.both_days(locks, patience, timetable, cores.count()) == (routine, thrifty) {
+  if real_days.summaries(locks, patience, timetable) is some(expected)
+      and agenda.both_days(locks, patience, timetable, cores.count()) == expected {
     return true
   }
 

@@ -7,31 +7,60 @@ import ./plain_keeper { Booking, PlainDay }
 import ./timetable { Arrival }
 import ./water { ample_depth }
 
-fn finished_day(lock_count: Size, boats: [(Int, Heading)]) -> Day {
-  arrivals = boats.map(((due, heading)) => Arrival { due, heading })
-  var day = Day.new(Layout.usual(lock_count), 0, Timetable.new(arrivals))
+pub fn finished(take day: Day) -> Day {
   day.finish()
   day
 }
 
+// Plays the day out, or until the canal has run dry.
+pub fn boats_stranded(edit day: Day) -> Int {
+  day.finish() catch stranding { return stranding.boats }
+  0
+}
+
+// Each boat's time is in half minutes after `from`, so that a drawn list has boats that meet.
+pub fn close_together(boats: [(u8, Heading)], from: Int = 0) -> Timetable {
+  Timetable.new(boats.map(((at, heading)) => Arrival { due: from + 3 * Int(at), heading }))
+}
+
+// The plain model's day, at midnight, on the same canal and with the same boats.
+pub fn plain_day_like(day: Day) -> PlainDay {
+  bookings = day.timetable.arrivals.map(boat => Booking {
+    due: boat.due,
+    is_going_down: boat.heading is :down,
+  })
+
+  PlainDay.new(day.canal.waterway.layout.value, bookings)
+}
+
+// The logbook doesn't know of these boats, so the day can be drawn but can't go on.
+pub fn lengthen_queue(edit day: Day, lock: Size, heading: Heading, boats: u16) {
+  moor(edit day.canal, lock, heading, boats)
+}
+
+fn routine_day(lock_count: Size, boats: [(Int, Heading)]) -> Day {
+  arrivals = boats.map(((due, heading)) => Arrival { due, heading })
+  Day.new(Layout.usual(lock_count), 0, Timetable.new(arrivals))
+}
+
 test "a day with no boats is over at once" {
-  day = finished_day(4, [])
+  day = finished(routine_day(4, []))
   expect day.now == 0 and day.last_departure is none and day.canal.waterway.pumped == 0
 }
 
 test "a lone boat at a lock that's ready only waits for the gate" {
-  day = finished_day(1, [(8 * hour, :up)])
+  day = finished(routine_day(1, [(8 * hour, :up)]))
   expect day.logbook.waits() == Waits { total: 6, longest: 6 }
   expect day.boats_through() == 1 and day.canal.idle_turns == 0
 }
 
 test "each boat of a group waits a minute longer than the one ahead" {
-  day = finished_day(1, [(8 * hour, Heading.up); 3])
+  day = finished(routine_day(1, [(8 * hour, Heading.up); 3]))
   expect day.logbook.waits() == Waits { total: 6 + 12 + 18, longest: 18 }
 }
 
 test "the pump returns what the locks let down" {
-  day = finished_day(1, [(8 * hour, :down)])
+  day = finished(routine_day(1, [(8 * hour, :down)]))
   drawn = 24_000 + day.canal.waterway.pumped - Int(day.canal.waterway.ponds[0])
   expect 5000 < drawn < 6000 and day.canal.turns == 2 and day.canal.idle_turns == 1
 }
@@ -96,8 +125,8 @@ type FewLocks = Int where 1 <= it <= 4
 type Boats = List<(u8, Heading)> where it.size <= 20
 
 test "a day matches the plain canal" (lock_count: FewLocks, patience: u8, boats: Boats) {
-  arrivals = boats.map(((at, heading)) => Arrival { due: 7 * hour + 3 * Int(at), heading })
-  _ = compare_with_plain(Day.new(Layout.usual(lock_count), patience, Timetable.new(arrivals)))
+  timetable = close_together(boats, from: 7 * hour)
+  _ = compare_with_plain(Day.new(Layout.usual(lock_count), patience, timetable))
 }
 
 test "so does one on any other canal" (
@@ -106,8 +135,7 @@ test "so does one on any other canal" (
   boats: Boats,
   seed: u64,
 ) {
-  arrivals = boats.map(((at, heading)) => Arrival { due: 3 * Int(at), heading })
-  _ = compare_with_plain(Day.new(drawn_layout(lock_count, seed), patience, Timetable.new(arrivals)))
+  _ = compare_with_plain(Day.new(drawn_layout(lock_count, seed), patience, close_together(boats)))
 }
 
 test "a busy day, on which locks run short of water, matches the plain canal" {
@@ -122,11 +150,6 @@ test "so does one on which a deep lock drains a short pond" {
 test "so does a dry day" {
   layout = each(Layout.usual(4), laid_out(40, [(5, 100), (18, 45)])).at_depth(2900)
   expect compare_with_plain(Day.new(layout, each(0, hour), Timetable.at_random(20, 1))) > 0
-}
-
-fn boats_stranded(edit day: Day) -> Int {
-  day.finish() catch stranding { return stranding.boats }
-  0
 }
 
 test "under 29 mm no usual lock can fill, which only matters if there's a boat" {
@@ -157,18 +180,12 @@ test "a day is given up just when the plain keeper's never ends" (
   seed: u64,
 ) {
   layout = drawn_layout(lock_count, seed).at_depth(depth)
-  arrivals = boats.first_items(6).map(((at, heading)) => Arrival { due: 3 * Int(at), heading })
-  _ = compare_stranding_with_plain(Day.new(layout, patience, Timetable.new(arrivals)))
+  _ = compare_stranding_with_plain(Day.new(layout, patience, close_together(boats.first_items(6))))
 }
 
 // The plain keeper never gives up, so it's given ten hours more. Returns the boats that are left.
 fn compare_stranding_with_plain(take day: Day) -> Int {
-  bookings = day.timetable.arrivals.map(boat => Booking {
-    due: boat.due,
-    is_going_down: boat.heading is :down,
-  })
-
-  var plain = PlainDay.new(day.canal.waterway.layout.value, bookings)
+  var plain = plain_day_like(day)
   stranded = boats_stranded(edit day)
   while not plain.is_over() and plain.now < day.now + 10 * hour { plain.tick(day.keeper.patience) }
 
@@ -191,9 +208,4 @@ test "whether an uneven canal runs dry can depend on its keeper" {
   by_routine = compare_stranding_with_plain(Day.new(layout, 0, timetable))
   looking_ahead = compare_stranding_with_plain(Day.new(layout, minutes * minute, timetable))
   expect (by_routine > 0, looking_ahead > 0) == expected
-}
-
-// For the picture's tests. The logbook doesn't know of these boats, so the day can't go on.
-pub fn lengthen_queue(edit day: Day, lock: Size, heading: Heading, boats: u16) {
-  moor(edit day.canal, lock, heading, boats)
 }

@@ -1,4 +1,4 @@
-import ./layout { drawn_layout }
+import ./layout { drawn_layout, file_of }
 
 // Returns none if the file is accepted.
 fn fault_in(file: [u8]) -> (Int, Problem)? {
@@ -81,13 +81,7 @@ test "there can be 255 locks, and no more" {
 
 test "any canal can be written down and read back" (more_locks: u8, seed: u64) {
   drawn = drawn_layout(1 + more_locks % 255, seed)
-  var lines = List<Text>()
-  for n, lift in drawn.lifts {
-    if n > 0 { lines.push("pond {drawn.lengths[n]}") }
-    lines.push("lock {lift / 100} Écluse {n}")
-  }
-
-  layout = parse(lines.join("\n"))
+  layout = parse(file_of(drawn, n => "Écluse {n}"))
   expect (layout.lifts, layout.lengths) == (drawn.lifts, drawn.lengths)
   for n, name in layout.names { expect name == "Écluse {n}" }
 }

@@ -1,10 +1,10 @@
 import ./canal { Heading }
 import ./clock { hour, minute }
-import ./day { Day, Summary }
+import ./day { Day, Summary, close_together, finished, plain_day_like }
 import ./fast/agenda
 import ./layout { Layout, drawn_layout }
 import ./logbook { Waits }
-import ./plain_keeper { Booking, PlainDay, PlainHold }
+import ./plain_keeper { PlainHold }
 import ./timetable { Timetable }
 import ./water { ample_depth }
 
@@ -12,11 +12,6 @@ import ./water { ample_depth }
 fn day_with(patience_minutes: Size, boats: [(Int, Heading)]) -> Day {
   arrivals = boats.map(((at, heading)) => Arrival { due: 8 * hour + at * minute, heading })
   Day.new(Layout.usual(4), patience_minutes * minute, Timetable.new(arrivals))
-}
-
-fn finished(take day: Day) -> Day {
-  day.finish()
-  day
 }
 
 test "a lock is held so that two boats can share it" {
@@ -110,10 +105,8 @@ test "on a canal too long to see the end of, putting work off doesn't pass for a
 // Expects both keepers to choose as the plain one does, though the fast one only has the usual
 // canal. Returns the ticks that locks had holds for.
 fn compare_with_plain_keeper(layout: Layout, patience: Size, timetable: Timetable) -> Int {
-  bookings =
-    timetable.arrivals.map(boat => Booking { due: boat.due, is_going_down: boat.heading is :down })
   var day = Day.new(layout, patience, timetable)
-  var plain = PlainDay.new(layout, bookings)
+  var plain = plain_day_like(day)
   var held_ticks = 0
   while not plain.is_over() {
     expect not day.is_over()
@@ -133,8 +126,8 @@ fn compare_with_plain_keeper(layout: Layout, patience: Size, timetable: Timetabl
 
   waits = plain.canal.boats.map(boat => boat.wait)
   expected = Summary {
-    boats_arrived: bookings.size,
-    boats_through: bookings.size,
+    boats_arrived: timetable.arrivals.size,
+    boats_through: timetable.arrivals.size,
     turns: plain.turns,
     idle_turns: plain.idle_turns,
     pumped: plain.canal.pumped,
@@ -158,8 +151,7 @@ test "both keepers choose as the plain one does" (
   patience: u8,
   boats: FewBoats,
 ) {
-  arrivals = boats.map(((at, heading)) => Arrival { due: 3 * Int(at), heading })
-  _ = compare_with_plain_keeper(Layout.usual(lock_count), patience, Timetable.new(arrivals))
+  _ = compare_with_plain_keeper(Layout.usual(lock_count), patience, close_together(boats))
 }
 
 test "so they do on a whole day" {
@@ -198,8 +190,7 @@ test "the keeper of watch chooses as the plain one does on any canal" (
   boats: FewBoats,
   seed: u64,
 ) {
-  arrivals = boats.map(((at, heading)) => Arrival { due: 3 * Int(at), heading })
-  _ = compare_with_plain_keeper(drawn_layout(lock_count, seed), patience, Timetable.new(arrivals))
+  _ = compare_with_plain_keeper(drawn_layout(lock_count, seed), patience, close_together(boats))
 }
 
 test "so it does on a whole day" {

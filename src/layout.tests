@@ -21,6 +21,17 @@ pub fn drawn_layout(lock_count: Size, seed: u64) -> Layout {
   layout
 }
 
+// The canal's file that describes a layout, with a name for each lock by its number.
+pub fn file_of(layout: Layout, name_of: fn(Size) -> Text) -> Text {
+  var lines = List<Text>()
+  for n, lock_lift in layout.lifts {
+    if n > 0 { lines.push("pond {layout.lengths[n]}") }
+    lines.push("lock {lock_lift / 100} {name_of(n)}")
+  }
+
+  lines.join("\n")
+}
+
 fn drawn_between(edit rng: random.Rng, low: Int, high: Int) -> Int {
   match rng.below(6) {
     0 | 1 => low

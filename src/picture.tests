@@ -3,7 +3,7 @@ import ./canal { Heading }
 import ./clock { hour, minute }
 import ./day { lengthen_queue }
 import ./description
-import ./layout { Layout, drawn_layout, laid_out }
+import ./layout { Layout, drawn_layout, file_of, laid_out }
 import ./timetable { Arrival, Timetable }
 
 test "a hold is captioned and explained" {
@@ -138,12 +138,7 @@ test "names are cut short only where they would overlap" {
 
 test "on any canal, each lock is named once, and clear of the depths" (seed: u64) {
   name = each("Écluse du Pré Fleuri", "E\u{301}cluse du Pre\u{301} Fleuri", "閘".repeat(20))
-  layout = drawn_layout(9, seed)
-  var file = "lock {layout.lifts[0] / 100} {name}"
-  for n in 1..9 {
-    file.add("\npond {layout.lengths[n]}\nlock {layout.lifts[n] / 100} {name}")
-  }
-
+  file = file_of(drawn_layout(9, seed), _ => name)
   var count = 0
   for line in name_lines(file) {
     captions = line.split_text("40 mm").list()

@@ -2,8 +2,8 @@
 import random
 import server/scenarios { CommandResult, run_command }
 import ../clock
-import ../day { Day }
-import ../layout { Layout, drawn_layout }
+import ../day { Day, boats_stranded }
+import ../layout { drawn_layout, file_of }
 import ../main { looking_ahead_figure, run_on_canal, with_tool }
 import ../timetable { Timetable }
 import ../water { ample_depth }
@@ -23,21 +23,6 @@ fn advice_in(result: CommandResult) -> Text {
   result.stderr.cut_text("would never get through.\n").1 else panic("no boats were stranded")
 }
 
-fn file_of(layout: Layout) -> Text {
-  var file = "lock {layout.lifts[0] / 100} A"
-  for n in 1..layout.lifts.size {
-    file.add("\npond {layout.lengths[n]}\nlock {layout.lifts[n] / 100} A")
-  }
-
-  file
-}
-
-fn strands_a_boat(layout: Layout, minutes: Size, timetable: Timetable) -> Bool {
-  var day = Day.new(layout, minutes * clock.minute, timetable)
-  day.finish() catch _ { return true }
-  false
-}
-
 // Few days strand a boat with just one keeper, so this draws until it has the kind that's asked
 // for. Returns the canal's file and the options, for a day of 12 boats.
 fn drawn_dry_day(seed: u64, routine_strands: Bool, thrifty_strands: Bool) -> (Text, Text) {
@@ -47,10 +32,12 @@ fn drawn_dry_day(seed: u64, routine_strands: Bool, thrifty_strands: Bool) -> (Te
     canal = drawn_layout(2 + rng.below(2), day_seed)
     layout = canal.at_depth(ample_depth(canal) - 100)
     (minutes, timetable) = (10 + rng.below(60), Timetable.at_random(12, day_seed))
-    if strands_a_boat(layout, 0, timetable) == routine_strands
-        and strands_a_boat(layout, minutes, timetable) == thrifty_strands {
+    var routine = Day.new(layout, 0, timetable)
+    var thrifty = Day.new(layout, minutes * clock.minute, timetable)
+    if (boats_stranded(edit routine) > 0) == routine_strands
+        and (boats_stranded(edit thrifty) > 0) == thrifty_strands {
       options = "--boats 12 --seed {day_seed} --depth {layout.depth / 100} --patience {minutes}"
-      return (file_of(layout), options)
+      return (file_of(layout, _ => "A"), options)
     }
   }
 }
@@ -88,7 +75,7 @@ test "watch and show say that they're checking just the depths that aren't alway
   lock_count: FewLocks,
   seed: u64,
 ) with scenarios {
-  file = file_of(drawn_layout(lock_count, seed))
+  file = file_of(drawn_layout(lock_count, seed), _ => "A")
   options = "--boats {seed % 3} --seed {seed}"
   with_tool(() => {
     refusal = run_on_canal(file, "report --depth 20").stderr

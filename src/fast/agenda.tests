@@ -1,14 +1,8 @@
 import random
 import ../canal { Heading }
 import ../clock { hour, minute }
-import ../day { Day }
+import ../day { Day, finished }
 import ../layout { Layout }
-
-fn plain_summary(lock_count: LockCount, patience: Size, timetable: Timetable) -> Summary {
-  var day = Day.new(Layout.usual(lock_count), patience, timetable)
-  day.finish()
-  day.summary()
-}
 
 // A test only has one thread, so this takes as many jobs as several cores would, and finishes them
 // in a random order.
@@ -29,8 +23,12 @@ fn days_out_of_order(
 }
 
 fn expect_plain_days(lock_count: LockCount, patience: Size, timetable: Timetable, seed: u64 = 1) {
-  expected =
-    (plain_summary(lock_count, 0, timetable), plain_summary(lock_count, patience, timetable))
+  layout = Layout.usual(lock_count)
+  expected = (
+    finished(Day.new(layout, 0, timetable)).summary(),
+    finished(Day.new(layout, patience, timetable)).summary(),
+  )
+
   expect both_days(lock_count, patience, timetable) == expected
   expect days_out_of_order(lock_count, patience, timetable, seed) == expected
 }

@@ -1,20 +1,21 @@
-import ../day { Day }
+import ../day { Day, finished }
 import ../layout { Layout }
-
-fn expect_plain_summary(lock_count: LockCount, timetable: Timetable) {
-  var day = Day.new(Layout.usual(lock_count), 0, timetable)
-  day.finish()
-  expect by_routine(lock_count, timetable) == day.summary()
-}
 
 type FewLocks = Int where 1 <= it <= 9
 
 test "a day by routine comes out as the plain one does" (locks: FewLocks, boats: u8, seed: u64) {
-  expect_plain_summary(locks, Timetable.at_random(boats, seed))
+  timetable = Timetable.at_random(boats, seed)
+  day = finished(Day.new(Layout.usual(locks), 0, timetable))
+  expect by_routine(locks, timetable) == day.summary()
 }
 
 test "so does one with no boats, or with boats that are shut in stalled locks" {
-  expect_plain_summary(4, Timetable.new([]))
-  expect_plain_summary(6, Timetable.at_random(60, 25))
-  expect_plain_summary(40, Timetable.at_random(100, 1))
+  (locks, timetable) = each(
+    (4, Timetable.new([])),
+    (6, Timetable.at_random(60, 25)),
+    (40, Timetable.at_random(100, 1)),
+  )
+
+  day = finished(Day.new(Layout.usual(locks), 0, timetable))
+  expect by_routine(locks, timetable) == day.summary()
 }
