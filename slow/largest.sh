@@ -3,7 +3,7 @@
 # seconds then, but many minutes on the development build that `stet test --scripts` makes.
 set -eu
 
-# These totals are the plain keeper's.
+# These totals are the real model's.
 expected=$(cat <<END
                             By routine   Looking ahead
 Boats through                    1,000           1,000

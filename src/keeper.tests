@@ -52,9 +52,9 @@ test "a boat that hasn't rung ahead makes no difference" {
 
 test "looking ahead saves a quarter of the water or more on ordinary days" {
   timetable = Timetable.at_random(40, u64(each(0..10)))
-  routine_day = finished(Day.new(Layout.usual(4), 0, timetable))
-  thrifty_day = finished(Day.new(Layout.usual(4), 30 * minute, timetable))
-  expect 4 * thrifty_day.canal.waterway.pumped <= 3 * routine_day.canal.waterway.pumped
+  by_routine = finished(Day.new(Layout.usual(4), 0, timetable))
+  looking_ahead = finished(Day.new(Layout.usual(4), 30 * minute, timetable))
+  expect 4 * looking_ahead.canal.waterway.pumped <= 3 * by_routine.canal.waterway.pumped
 }
 
 type LockCount = Int where 1 <= it <= 5
@@ -97,13 +97,13 @@ test "a lock's patience doesn't start afresh while the same neighbor is waiting 
 test "on a canal too long to see the end of, putting work off doesn't pass for a saving" {
   set_time_limit(120s)
   timetable = Timetable.at_random(12, 1)
-  routine_day = finished(Day.new(Layout.usual(32), 0, timetable))
-  thrifty_day = finished(Day.new(Layout.usual(32), 255 * minute, timetable))
-  expect thrifty_day.logbook.waits().total <= 3 * routine_day.logbook.waits().total
+  by_routine = finished(Day.new(Layout.usual(32), 0, timetable))
+  looking_ahead = finished(Day.new(Layout.usual(32), 255 * minute, timetable))
+  expect looking_ahead.logbook.waits().total <= 3 * by_routine.logbook.waits().total
 }
 
-// Expects both keepers to choose as the plain one does, though the fast one only has the usual
-// canal. Returns the ticks that locks had holds for.
+// Expects the real model's keeper to choose as the plain one does, and the fast copy's too if the
+// canal is the usual one. Returns the ticks that locks had holds for.
 fn compare_with_plain_keeper(layout: Layout, patience: Size, timetable: Timetable) -> Int {
   var day = Day.new(layout, patience, timetable)
   var plain = plain_day_like(day)

@@ -99,18 +99,18 @@ fn print_picture(take start: Day, moment: TimeOfDay) {
 
 // The fast copy only has the usual locks, ponds and depth, on which a canal never runs dry.
 fn print_usual_report(plan: Plan) {
-  (routine, thrifty) =
+  (routine, looking_ahead) =
     agenda.both_days(plan.layout.lifts.size, plan.patience, plan.timetable, cores.count())
-  Console.print(report.comparison(routine, thrifty))
+  Console.print(report.comparison(routine, looking_ahead))
 }
 
 // Any other report plays the very day that `watch` does.
 fn print_played_report(plan: Plan, is_described: Bool) {
-  (routine, thrifty) = dry_day.play_both(plan)
+  (routine, looking_ahead) = dry_day.play_both(plan)
   if is_described {
-    Console.print(report.comparison_by_lock(routine, thrifty))
+    Console.print(report.comparison_by_lock(routine, looking_ahead))
   } else {
-    Console.print(report.comparison(routine.summary(), thrifty.summary()))
+    Console.print(report.comparison(routine.summary(), looking_ahead.summary()))
   }
 }
 

@@ -1,6 +1,7 @@
-// A slow and obvious canal, in which every boat is a record with its own place and its own wait,
-// and water moves a millilitre at a time. It only takes its layout from the real one, and uses none
-// of that one's code or constants.
+// The plain model is a slow and obvious one, which only the tests use, to check the real model that
+// `watch` plays. This is its canal, in which every boat is a record with its own place and its own
+// wait, and water moves a millilitre at a time. It only takes its layout from the real one, and
+// uses none of that one's code or constants.
 import ./layout { Layout }
 
 pub type Place =

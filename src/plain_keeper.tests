@@ -1,5 +1,5 @@
-// A slow and obvious keeper for the plain canal, who decides everything for itself. It uses none of
-// the real keepers' code or constants, so it catches a slip that's made in both of them.
+// The plain model's keeper, who decides everything for itself. It uses none of the code or
+// constants of the real model or the fast copy, so it catches a slip that's made in both of them.
 import ./layout { Layout }
 import ./plain { Boat, PlainCanal }
 

@@ -28,39 +28,39 @@ pub fn Total.text(self, day: Summary) -> Text {
 }
 
 // Sets the same day side by side, as worked by routine and by a keeper who looks ahead.
-pub fn comparison(routine: Summary, thrifty: Summary) -> Text {
+pub fn comparison(routine: Summary, looking_ahead: Summary) -> Text {
   var lines: List<Text> = [heading("")]
   for total in Total.all {
-    lines.push(row(total.label, total.text(routine), total.text(thrifty)))
+    lines.push(row(total.label, total.text(routine), total.text(looking_ahead)))
   }
 
   lines.push("")
-  lines.push(verdict(routine.pumped, thrifty.pumped, routine.turns - thrifty.turns))
+  lines.push(verdict(routine.pumped, looking_ahead.pumped, routine.turns - looking_ahead.turns))
   lines.join("\n")
 }
 
 // Follows the comparison with the turns and the waiting at each lock.
-pub fn comparison_by_lock(routine: Day, thrifty: Day) -> Text {
+pub fn comparison_by_lock(routine: Day, looking_ahead: Day) -> Text {
   turns = lock_table(
     "Turns at",
     routine,
-    thrifty,
+    looking_ahead,
     (day, lock) => Int(day.canal.locks[lock].turns).with_commas(),
   )
   waits = lock_table(
     "Waiting at",
     routine,
-    thrifty,
+    looking_ahead,
     (day, lock) => clock.span_text(day.logbook.waits_at[lock]),
   )
-  [comparison(routine.summary(), thrifty.summary()), turns, waits].join("\n\n")
+  [comparison(routine.summary(), looking_ahead.summary()), turns, waits].join("\n\n")
 }
 
-fn lock_table(title: Str, routine: Day, thrifty: Day, cell: fn(Day, Size) -> Text) -> Text {
+fn lock_table(title: Str, routine: Day, looking_ahead: Day, cell: fn(Day, Size) -> Text) -> Text {
   var lines: List<Text> = [heading(title)]
   for lock in 0..routine.canal.locks.size {
     name = routine.canal.waterway.layout.name(lock)
-    lines.push(row(name, cell(routine, lock), cell(thrifty, lock)))
+    lines.push(row(name, cell(routine, lock), cell(looking_ahead, lock)))
   }
 
   lines.join("\n")
@@ -79,9 +79,9 @@ test "a row's figures line up, whatever the name is made of" {
 }
 
 // The keeper sees only an hour ahead, so it can lose on an unlucky day.
-fn verdict(routine: Int, thrifty: Int, turns_saved: Int) -> Text {
+fn verdict(routine: Int, looking_ahead: Int, turns_saved: Int) -> Text {
   // This is the difference of the figures as they're printed, so that it adds up for the reader.
-  saved = 100 * (tenths_of_a_litre(routine) - tenths_of_a_litre(thrifty))
+  saved = 100 * (tenths_of_a_litre(routine) - tenths_of_a_litre(looking_ahead))
   if saved == 0 { return "Looking ahead made no difference to the pumping." }
 
   // The keeper counts turns, so the litres alone would mislead when the turns don't go with them.
@@ -92,7 +92,7 @@ fn verdict(routine: Int, thrifty: Int, turns_saved: Int) -> Text {
   }
 
   if saved < 0 { return "Looking ahead cost {litres_text(-saved)} more." }
-  "Looking ahead saved {litres_text(saved)}, or {(100 * (routine - thrifty) + routine / 2) / routine}% of the pumping."
+  "Looking ahead saved {litres_text(saved)}, or {(100 * (routine - looking_ahead) + routine / 2) / routine}% of the pumping."
 }
 
 test verdict {

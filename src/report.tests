@@ -26,8 +26,8 @@ test "the closing words agree with the table's turns and litres" (
   (turns, pumped) = (Int(routine.0), Int(routine.1))
   (more_turns, more_pumped) =
     each((Int(changes.0), Int(changes.1)), (changes.0 % 3, changes.1 % 200))
-  thrifty = summary_of((turns + more_turns).abs(), (pumped + more_pumped).abs())
-  text = comparison(summary_of(turns, pumped), thrifty)
+  looking_ahead = summary_of((turns + more_turns).abs(), (pumped + more_pumped).abs())
+  text = comparison(summary_of(turns, pumped), looking_ahead)
   lines = text.lines()
   (turn_change, tenths) = (change_in(lines[2]), change_in(lines[4]))
   litres = "{(tenths.abs() / 10).with_commas()}.{tenths.abs() % 10} L"

@@ -18,7 +18,7 @@ grep -q '^Boats through  *5  *5$' long
 timeout 60 "$PROGRAM" show 23:59 --locks 255 --boats 65535 > picture
 grep -q 'Lock 255' picture
 
-# A busy day on a long canal has the totals that the plain keeper gives, on any number of cores.
+# A busy day on a long canal has the totals that the real model gives, on any number of cores.
 for cores in 1 4; do
   STET_CORES=$cores timeout 120 "$PROGRAM" report \
     --locks 190 --boats 200 --patience 60 --seed 3 > busy

@@ -1,4 +1,4 @@
-// Compares the report's days with the plain ones, at full size and on real threads.
+// Compares the fast copy's days with the real model's, at full size and on real threads.
 import cores
 import /src/clock
 import /src/fast/agenda
@@ -16,7 +16,7 @@ fn main() -> u8 {
     // The jobs finish in a different order each time.
     for _ in 0..3 {
       if agenda.both_days(locks, patience, timetable, cores.count()) != expected {
-        Log.line("the day with {locks} locks and {boats} boats isn't the plain one")
+        Log.line("the day with {locks} locks and {boats} boats isn't the real model's")
         return 1
       }
     }

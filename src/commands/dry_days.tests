@@ -25,7 +25,7 @@ fn advice_in(result: CommandResult) -> Text {
 
 // Few days strand a boat with just one keeper, so this draws until it has the kind that's asked
 // for. Returns the canal's file and the options, for a day of 12 boats.
-fn drawn_dry_day(seed: u64, routine_strands: Bool, thrifty_strands: Bool) -> (Text, Text) {
+fn drawn_dry_day(seed: u64, routine_strands: Bool, looking_ahead_strands: Bool) -> (Text, Text) {
   var rng = random.new(seed)
   loop {
     day_seed = u64(rng.below(1_000_000))
@@ -33,9 +33,9 @@ fn drawn_dry_day(seed: u64, routine_strands: Bool, thrifty_strands: Bool) -> (Te
     layout = canal.at_depth(ample_depth(canal) - 100)
     (minutes, timetable) = (10 + rng.below(60), Timetable.at_random(12, day_seed))
     var routine = Day.new(layout, 0, timetable)
-    var thrifty = Day.new(layout, minutes * clock.minute, timetable)
+    var looking_ahead = Day.new(layout, minutes * clock.minute, timetable)
     if (boats_stranded(edit routine) > 0) == routine_strands
-        and (boats_stranded(edit thrifty) > 0) == thrifty_strands {
+        and (boats_stranded(edit looking_ahead) > 0) == looking_ahead_strands {
       options = "--boats 12 --seed {day_seed} --depth {layout.depth / 100} --patience {minutes}"
       return (file_of(layout, _ => "A"), options)
     }
@@ -223,12 +223,12 @@ test "a day that only looking ahead is too dry for points to routine" with scena
 
 test "a refusal suggests the other keeper just if that would get every boat through" (seed: u64)
     with scenarios {
-  (routine_strands, thrifty_strands, advice) =
+  (routine_strands, looking_ahead_strands, advice) =
     each((true, false, try_watch), (false, true, try_routine), (true, true, ""))
-  (file, options) = drawn_dry_day(seed, routine_strands, thrifty_strands)
+  (file, options) = drawn_dry_day(seed, routine_strands, looking_ahead_strands)
   with_tool(() => {
     for command in ["report", "show 12:00", "watch"] {
-      if thrifty_strands or command == "report" {
+      if looking_ahead_strands or command == "report" {
         expect advice_in(run_on_canal(file, "{command} {options}")) == advice
       }
 

@@ -41,7 +41,7 @@ type Agenda {
   routine: Summary? = none,
   // This is none while the scout is out, and after it has reached the end of the day.
   scout: Scout?,
-  thrifty: Summary? = none,
+  looking_ahead: Summary? = none,
   inquiries: Deque<Inquiry> = Deque(),
   // The number of the first of those. Numbers aren't used again after the day goes back, so the
   // results of jobs that were out then are ignored.
@@ -117,7 +117,7 @@ fn Agenda.record(edit self, take result: Result) {
       @inquiries.push_back(inquiry)
       @scout = scout
     }
-    :ended(number, summary) => if number == @next_number() { @thrifty = summary }
+    :ended(number, summary) => if number == @next_number() { @looking_ahead = summary }
     :found(number, finding) => if edit @inquiries.get(number - @first_number) is some(inquiry) {
       if inquiry.record(finding) is some(forecast) {
         @forecasts[inquiry.question.outlook] = forecast
@@ -142,13 +142,14 @@ fn Agenda.go_back_to(edit self, take inquiry: Inquiry) {
   @first_number = @next_number() + 1
   @inquiries.clear()
   @forecasts.clear()
-  @thrifty = none
+  @looking_ahead = none
   (scout, forecast) = inquiry.conclude()
   if take forecast is some(trial) { @forecasts[scout.outlook] = trial }
   @scout = scout
 }
 
 fn Agenda.summaries(self) -> (Summary, Summary) {
-  (some(routine), some(thrifty)) = (@routine, @thrifty) else panic("the agenda ran out of jobs")
-  (routine, thrifty)
+  (some(routine), some(looking_ahead)) =
+    (@routine, @looking_ahead) else panic("the agenda ran out of jobs")
+  (routine, looking_ahead)
 }

@@ -22,7 +22,7 @@ fn days_out_of_order(
   }
 }
 
-fn expect_plain_days(lock_count: LockCount, patience: Size, timetable: Timetable, seed: u64 = 1) {
+fn expect_real_days(lock_count: LockCount, patience: Size, timetable: Timetable, seed: u64 = 1) {
   layout = Layout.usual(lock_count)
   expected = (
     finished(Day.new(layout, 0, timetable)).summary(),
@@ -36,13 +36,13 @@ fn expect_plain_days(lock_count: LockCount, patience: Size, timetable: Timetable
 type FewLocks = Int where 1 <= it <= 7
 type BoatCount = Int where 0 <= it <= 90
 
-test "a day comes out as the plain one does" (
+test "a day comes out as the real one does" (
   locks: FewLocks,
   patience: u8,
   boats: BoatCount,
   seed: u64,
 ) {
-  expect_plain_days(locks, patience, Timetable.at_random(boats, seed), seed)
+  expect_real_days(locks, patience, Timetable.at_random(boats, seed), seed)
 }
 
 type Boats = List<(u8, Heading)> where it.size <= 20
@@ -53,12 +53,12 @@ test "so does one whose boats come together, soon after midnight" (
   boats: Boats,
 ) {
   arrivals = boats.map(((at, heading)) => Arrival { due: Int(at) / 4 * 2 * minute, heading })
-  expect_plain_days(locks, patience, Timetable.new(arrivals))
+  expect_real_days(locks, patience, Timetable.new(arrivals))
 }
 
 test "so does one on a long canal" {
   set_time_limit(120s)
-  expect_plain_days(34, hour / 2, Timetable.at_random(30, 1))
+  expect_real_days(34, hour / 2, Timetable.at_random(30, 1))
 }
 
 // These were found by leaving each rule out, and searching for a day that it then changed.
@@ -74,5 +74,5 @@ test "so do days that hang on a rare rule" {
     (24, 32, 20, 8404),  // Nor is a hold's own trial, if a lock has just stalled.
   )
 
-  expect_plain_days(locks, minutes * minute, Timetable.at_random(boats, u64(seed)))
+  expect_real_days(locks, minutes * minute, Timetable.at_random(boats, u64(seed)))
 }

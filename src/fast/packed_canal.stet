@@ -1,4 +1,7 @@
-// The same canal as in canal.stet, and the routine of routine.stet, with every lock moved at once.
+// The fast copy's canal. The fast copy is all of this folder, and its parts are called "packed"
+// where they have the same job as a part of the real model, which is the one that `watch` plays.
+//
+// This is the canal of canal.stet, and the routine of routine.stet, with every lock moved at once.
 // Where those have a field for each lock, this has the set of locks for which it's true.
 part proofs/packed_canal, proofs/same_canal
 

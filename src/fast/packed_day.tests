@@ -3,7 +3,7 @@ import ../layout { Layout }
 
 type FewLocks = Int where 1 <= it <= 9
 
-test "a day by routine comes out as the plain one does" (locks: FewLocks, boats: u8, seed: u64) {
+test "a day by routine comes out as the real one does" (locks: FewLocks, boats: u8, seed: u64) {
   timetable = Timetable.at_random(boats, seed)
   day = finished(Day.new(Layout.usual(locks), 0, timetable))
   expect by_routine(locks, timetable) == day.summary()

@@ -418,7 +418,7 @@ inline fn Ponds.add_water(edit self, lane: Int, amount: i16) {
   (@water, @head_in, @head_out) = (water, head_in, head_out)
 }
 
-// Each pond takes its turns in the plain canal's order: the sluice into it, the sluice out of it,
+// Each pond takes its turns in the real canal's order: the sluice into it, the sluice out of it,
 // and then any open gate. If both gates are open the pond is already level, and nothing moves.
 inline fn Ponds.find_flows(edit self, shut_in: u32, open_in: u32, any_out: u32, shut_out: u32) {
   claim every k in 0..row_size { @lane(k) == (old self).lane(k) }

@@ -41,7 +41,8 @@ fn Trial.run_toward(edit self, end: Int, arrivals: [Arrival], stops_when_empty: 
 }
 
 // Plays the trial out, and returns its cost. That counts from the morning, so it's only the
-// differences between costs that are the plain keeper's. A trial can be played on to a later end.
+// differences between costs that are the same as in keeper.stet. A trial can be played on to a
+// later end.
 pub fn Trial.cost_at(edit self, end: Int, arrivals: [Arrival]) -> Int {
   require @canal.now <= end
 

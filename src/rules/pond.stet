@@ -92,7 +92,7 @@ pub spec fn Pond.has_gates_within(self, joints: Joints, head: Int) -> Bool {
 
 pub spec data Flows { inflow: Int = 0, outflow: Int = 0 }
 
-// The pond takes its turns in the plain canal's order.
+// The pond takes its turns in the real canal's order.
 pub spec fn Pond.flows(self, joints: Joints) -> Flows {
   sluiced_in = if joints.inlet is :sluice { sluiced(@head_in()) } else { 0 }
   outflow = match joints.outlet {

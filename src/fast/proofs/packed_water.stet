@@ -291,14 +291,14 @@ pub proof fn lock_levels_slowly(before: PackedWater, now: PackedWater, lock: Int
 }
 
 // The same ponds, joined in the same way, come to the same ponds a tick later.
-pub proof fn same_ponds_follow(packed: PackedWater, plain: Waterway) {
-  require packed.is_in_order(), packed.lock_count == plain.chambers.size
+pub proof fn same_ponds_follow(packed: PackedWater, real: Waterway) {
+  require packed.is_in_order(), packed.lock_count == real.chambers.size
   require every n in 0..=packed.lock_count {
-    packed.pond(n) == plain.pond(n) and packed.settings().joints(n) == plain.joints(n)
+    packed.pond(n) == real.pond(n) and packed.settings().joints(n) == real.joints(n)
   }
 
-  claim packed.is_pumping == plain.is_pumping()
-  claim every n in 0..=packed.lock_count { packed.next_pond(n) == plain.next_pond(n) }
+  claim packed.is_pumping == real.is_pumping()
+  claim every n in 0..=packed.lock_count { packed.next_pond(n) == real.next_pond(n) }
 
-  prove every n in -1..=packed.lock_count + 1 { packed.due_flows(n) == plain.due_flows(n) }
+  prove every n in -1..=packed.lock_count + 1 { packed.due_flows(n) == real.due_flows(n) }
 }

@@ -1,4 +1,4 @@
-// Why the packed canal is always in the same state as the plain one, if they're given the same
+// Why the packed canal is always in the same state as the real one, if they're given the same
 // boats and the same orders. `play_both` isn't part of the program. It's there for its claims.
 part of packed_canal
 
@@ -13,68 +13,66 @@ pub fn play_both(lock_count: LockCount, now: Size, orders: [Order]) -> (PackedCa
     result.0.wanted().contains(n) == routine.is_wanted(result.1, n)
   }
 
-  var packed = PackedCanal.new(lock_count, now), plain = Canal.new(Layout.usual(lock_count))
-  prove plain.locks.size == lock_count
-  prove every n in 0..=lock_count { packed.water.pond(n) == plain.waterway.pond(n) }
-  prove every n in 0..lock_count { packed.works(n) == plain.works(n) }
+  var packed = PackedCanal.new(lock_count, now), real = Canal.new(Layout.usual(lock_count))
+  prove real.locks.size == lock_count
+  prove every n in 0..=lock_count { packed.water.pond(n) == real.waterway.pond(n) }
+  prove every n in 0..lock_count { packed.works(n) == real.works(n) }
   prove every wait in 0..cruise_ticks { not Lane {}.is_due(wait) }
   prove every n in 0..lock_count {
-    packed.has_same_lane(plain, n, :down) and packed.has_same_lane(plain, n, :up)
+    packed.has_same_lane(real, n, :down) and packed.has_same_lane(real, n, :up)
   }
 
   for order in orders {
-    invariant packed.lock_count == lock_count and packed.is_same_as(plain)
+    invariant packed.lock_count == lock_count and packed.is_same_as(real)
 
     spec was_packed = packed
-    spec was_plain = plain
+    spec was_real = real
     match order {
       :arrive(heading) => {
         packed.arrive(heading)
-        plain.arrive(heading)
-        prove every n in 0..lock_count { packed.has_same_lane(plain, n, :down) } by {
-          prove was_packed.has_same_lane(was_plain, n, :down)
+        real.arrive(heading)
+        prove every n in 0..lock_count { packed.has_same_lane(real, n, :down) } by {
+          prove was_packed.has_same_lane(was_real, n, :down)
         }
 
-        prove every n in 0..lock_count { packed.has_same_lane(plain, n, :up) } by {
-          prove was_packed.has_same_lane(was_plain, n, :up)
+        prove every n in 0..lock_count { packed.has_same_lane(real, n, :up) } by {
+          prove was_packed.has_same_lane(was_real, n, :up)
         }
       }
       :start(lock) => if packed.resting().has(lock) {
         packed.start(lock)
-        plain.start(lock)
+        real.start(lock)
       }
       :tick => {
         _ = packed.tick()
-        plain.tick()
-        proof same_after_a_tick(was_packed, was_plain, packed, plain)
+        real.tick()
+        proof same_after_a_tick(was_packed, was_real, packed, real)
       }
     }
   }
 
-  prove every n in 0..lock_count { packed.wanted().contains(n) == routine.is_wanted(plain, n) } by {
-    same_are_wanted(packed, plain, n)
+  prove every n in 0..lock_count { packed.wanted().contains(n) == routine.is_wanted(real, n) } by {
+    same_are_wanted(packed, real, n)
   }
 
-  (packed, plain)
+  (packed, real)
 }
 
-pub spec fn PackedCanal.is_same_as(self, plain: Canal) -> Bool {
-  @lock_count == plain.locks.size
-    and plain.waterway.layout.is_usual()
-    and @boats_inside == plain.boats_inside
-    and @water.pumped == plain.waterway.pumped
-    and (every n in 0..=@lock_count { @water.pond(n) == plain.waterway.pond(n) })
+pub spec fn PackedCanal.is_same_as(self, real: Canal) -> Bool {
+  @lock_count == real.locks.size
+    and real.waterway.layout.is_usual()
+    and @boats_inside == real.boats_inside
+    and @water.pumped == real.waterway.pumped
+    and (every n in 0..=@lock_count { @water.pond(n) == real.waterway.pond(n) })
     and every n in 0..@lock_count {
-      @works(n) == plain.works(n)
-        and @has_same_lane(plain, n, :down)
-        and @has_same_lane(plain, n, :up)
+      @works(n) == real.works(n) and @has_same_lane(real, n, :down) and @has_same_lane(real, n, :up)
     }
 }
 
-spec fn PackedCanal.has_same_lane(self, plain: Canal, lock: Int, heading: Heading) -> Bool {
-  require 0 <= lock < plain.locks.size
+spec fn PackedCanal.has_same_lane(self, real: Canal, lock: Int, heading: Heading) -> Bool {
+  require 0 <= lock < real.locks.size
 
-  (lanes, lane) = (@lanes(heading), plain.lane(lock, heading))
+  (lanes, lane) = (@lanes(heading), real.lane(lock, heading))
   lanes.moored_count(lock) == lane.moored and every tick in @now..@now + cruise_ticks {
     lanes.is_due(lock, tick) == lane.is_due(tick - @now)
   }
@@ -82,81 +80,80 @@ spec fn PackedCanal.has_same_lane(self, plain: Canal, lock: Int, heading: Headin
 
 proof fn same_after_a_tick(
   was_packed: PackedCanal,
-  was_plain: Canal,
+  was_real: Canal,
   packed: PackedCanal,
-  plain: Canal,
+  real: Canal,
 ) {
-  require was_packed.is_same_as(was_plain), packed.follows(was_packed), plain.follows(was_plain)
+  require was_packed.is_same_as(was_real), packed.follows(was_packed), real.follows(was_real)
   require packed.boats_inside
     == was_packed.boats_inside
       - Int(was_packed.lets_out(packed.lock_count - 1, :down))
       - Int(was_packed.lets_out(0, :up))
-  claim packed.is_same_as(plain)
+  claim packed.is_same_as(real)
 
-  same_ponds_follow(was_packed.water, was_plain.waterway)
-  prove every n in 0..=packed.lock_count { packed.water.pond(n) == plain.waterway.pond(n) }
-  prove every n in 0..packed.lock_count { packed.sight(was_packed, n) == plain.sight(was_plain, n) }
+  same_ponds_follow(was_packed.water, was_real.waterway)
+  prove every n in 0..=packed.lock_count { packed.water.pond(n) == real.waterway.pond(n) }
+  prove every n in 0..packed.lock_count { packed.sight(was_packed, n) == real.sight(was_real, n) }
   prove every n in -1..=packed.lock_count {
     every heading: Heading {
-      was_packed.lets_out(n, heading) == was_plain.lets_out(n, heading)
+      was_packed.lets_out(n, heading) == was_real.lets_out(n, heading)
     }
   }
 
-  prove every n in 0..packed.lock_count { packed.has_same_lane(plain, n, :down) } by {
-    same_lane_after_a_tick(was_packed, was_plain, packed, plain, n, :down)
+  prove every n in 0..packed.lock_count { packed.has_same_lane(real, n, :down) } by {
+    same_lane_after_a_tick(was_packed, was_real, packed, real, n, :down)
   }
 
-  prove every n in 0..packed.lock_count { packed.has_same_lane(plain, n, :up) } by {
-    same_lane_after_a_tick(was_packed, was_plain, packed, plain, n, :up)
+  prove every n in 0..packed.lock_count { packed.has_same_lane(real, n, :up) } by {
+    same_lane_after_a_tick(was_packed, was_real, packed, real, n, :up)
   }
 }
 
 proof fn same_lane_after_a_tick(
   was_packed: PackedCanal,
-  was_plain: Canal,
+  was_real: Canal,
   packed: PackedCanal,
-  plain: Canal,
+  real: Canal,
   lock: Int,
   heading: Heading,
 ) {
   source = lock_before(lock, heading)
 
-  require 0 <= lock < plain.locks.size,
-    plain.locks.size == was_plain.locks.size,
+  require 0 <= lock < real.locks.size,
+    real.locks.size == was_real.locks.size,
     packed.now == was_packed.now + 1
-  require plain.waterway.layout.is_usual()
-  require was_packed.has_same_lane(was_plain, lock, heading),
-    was_packed.works(lock) == was_plain.works(lock)
-  require packed.lane_follows(was_packed, lock, heading),
-    plain.lane_follows(was_plain, lock, heading)
-  require packed.sight(was_packed, lock) == plain.sight(was_plain, lock)
-  require was_packed.lets_out(source, heading) == was_plain.lets_out(source, heading)
+  require real.waterway.layout.is_usual()
+  require was_packed.has_same_lane(was_real, lock, heading),
+    was_packed.works(lock) == was_real.works(lock)
+  require packed.lane_follows(was_packed, lock, heading), real.lane_follows(was_real, lock, heading)
+  require packed.sight(was_packed, lock) == real.sight(was_real, lock)
+  require was_packed.lets_out(source, heading) == was_real.lets_out(source, heading)
 
-  claim packed.has_same_lane(plain, lock, heading)
+  claim packed.has_same_lane(real, lock, heading)
 }
 
-proof fn same_are_cruising(packed: PackedCanal, plain: Canal, lock: Int, heading: Heading) {
-  require packed.is_same_as(plain), 0 <= lock < packed.lock_count
+proof fn same_are_cruising(packed: PackedCanal, real: Canal, lock: Int, heading: Heading) {
+  require packed.is_same_as(real), 0 <= lock < packed.lock_count
   claim (packed.lanes(heading).cruising_count(lock) > 0)
-    == plain.lane(lock, heading).is_due_within(cruise_ticks)
+    == real.lane(lock, heading).is_due_within(cruise_ticks)
 
-  (lanes, lane) = (packed.lanes(heading), plain.lane(lock, heading))
-  prove lanes.is_in_order(lock, packed.now) and packed.has_same_lane(plain, lock, heading)
+  (lanes, lane) = (packed.lanes(heading), real.lane(lock, heading))
+  prove lanes.is_in_order(lock, packed.now) and packed.has_same_lane(real, lock, heading)
   prove (not lane.is_due_within(cruise_ticks))
     == every wait in 0..cruise_ticks { not lane.is_due(wait) }
 }
 
-proof fn same_are_wanted(packed: PackedCanal, plain: Canal, lock: Int) {
-  require packed.is_same_as(plain), 0 <= lock < packed.lock_count
-  claim packed.wanted().contains(lock) == routine.is_wanted(plain, lock)
+proof fn same_are_wanted(packed: PackedCanal, real: Canal, lock: Int) {
+  require packed.is_same_as(real), 0 <= lock < packed.lock_count
+  claim packed.wanted().contains(lock) == routine.is_wanted(real, lock)
 
-  same_are_cruising(packed, plain, lock, :down)
-  same_are_cruising(packed, plain, lock, :up)
-  prove packed.water.is_pumping == plain.waterway.is_pumping()
+  same_are_cruising(packed, real, lock, :down)
+  same_are_cruising(packed, real, lock, :up)
+  prove packed.water.is_pumping == real.waterway.is_pumping()
   prove every n in 0..packed.lock_count {
-    (plain.stall(n) == :would_ground)
+    (real.stall(n) == :would_ground)
         == (packed.stalled().contains(n) and not packed.upper.contains(n))
-      and (plain.stall(n) == :would_flood)
+      and (real.stall(n) == :would_flood)
         == (packed.stalled().contains(n) and packed.upper.contains(n))
   }
 }
