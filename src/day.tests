@@ -124,12 +124,16 @@ fn compare_with_plain(take day: Day) -> Int {
 type FewLocks = Int where 1 <= it <= 4
 type Boats = List<(u8, Heading)> where it.size <= 20
 
-test "a day matches the plain canal" (lock_count: FewLocks, patience: u8, boats: Boats) {
+test "a day on the usual canal matches the plain canal" (
+  lock_count: FewLocks,
+  patience: u8,
+  boats: Boats,
+) {
   timetable = close_together(boats, from: 7 * hour)
   _ = compare_with_plain(Day.new(Layout.usual(lock_count), patience, timetable))
 }
 
-test "so does one on any other canal" (
+test "a day on any canal matches the plain canal" (
   lock_count: FewLocks,
   patience: u8,
   boats: Boats,
@@ -142,12 +146,12 @@ test "a busy day, on which locks run short of water, matches the plain canal" {
   expect compare_with_plain(Day.new(Layout.usual(6), 0, Timetable.at_random(60, 25))) > 0
 }
 
-test "so does one on which a deep lock drains a short pond" {
+test "a day on which a deep lock drains a short pond matches the plain canal" {
   layout = laid_out(40, [(5, 100), (5, 45)])
   expect compare_with_plain(Day.new(layout, 0, Timetable.at_random(30, 1))) > 0
 }
 
-test "so does a dry day" {
+test "a dry day matches the plain canal" {
   layout = each(Layout.usual(4), laid_out(40, [(5, 100), (18, 45)])).at_depth(2900)
   expect compare_with_plain(Day.new(layout, each(0, hour), Timetable.at_random(20, 1))) > 0
 }

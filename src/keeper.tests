@@ -146,7 +146,7 @@ fn compare_with_plain_keeper(layout: Layout, patience: Size, timetable: Timetabl
 type FewLocks = Int where 1 <= it <= 3
 type FewBoats = List<(u8, Heading)> where it.size <= 6
 
-test "both keepers choose as the plain one does" (
+test "the real and fast keepers choose as the plain one does" (
   lock_count: FewLocks,
   patience: u8,
   boats: FewBoats,
@@ -154,7 +154,7 @@ test "both keepers choose as the plain one does" (
   _ = compare_with_plain_keeper(Layout.usual(lock_count), patience, close_together(boats))
 }
 
-test "so they do on a whole day" {
+test "the real and fast keepers choose as the plain one does on a whole day" {
   set_time_limit(120s)
   (locks, boats, minutes, seed) =
     each((4, 40, 30, 1), (2, 30, 255, 2), (16, 8, 60, 3), (5, 50, 10, 634))
@@ -165,9 +165,9 @@ test "so they do on a whole day" {
   ) > 0
 }
 
-// These were found by making each slip in both keepers, and searching for a day that it then
-// changed.
-test "so they do on days that hang on a rare rule" {
+// These were found by making each slip in the real and fast keepers, and searching for a day that
+// it then changed.
+test "the real and fast keepers choose as the plain one does on days that hang on a rare rule" {
   set_time_limit(120s)
   (locks, boats, minutes, seed) = each(
     // Locks that are still ahead at a trial's end are charged at just their price.
@@ -184,7 +184,7 @@ test "so they do on days that hang on a rare rule" {
   )
 }
 
-test "the keeper of watch chooses as the plain one does on any canal" (
+test "the real keeper chooses as the plain one does on any canal" (
   lock_count: FewLocks,
   patience: u8,
   boats: FewBoats,
@@ -193,14 +193,14 @@ test "the keeper of watch chooses as the plain one does on any canal" (
   _ = compare_with_plain_keeper(drawn_layout(lock_count, seed), patience, close_together(boats))
 }
 
-test "so it does on a whole day" {
+test "the real keeper chooses as the plain one does on an uneven canal's whole day" {
   set_time_limit(120s)
   (locks, boats, minutes, seed) = each((4, 30, 30, 1), (7, 20, 10, 2), (12, 6, 90, 3))
   (layout, timetable) = (drawn_layout(locks, u64(seed)), Timetable.at_random(boats, u64(seed)))
   expect compare_with_plain_keeper(layout, minutes * minute, timetable) > 0
 }
 
-test "so it does on a dry day" {
+test "the real keeper chooses as the plain one does on a dry day" {
   set_time_limit(120s)
   (locks, boats, minutes, seed) = each((4, 20, 30, 1), (9, 10, 10, 2), (16, 6, 90, 3))
   (layout, timetable) = (Layout.usual(locks).at_depth(2900), Timetable.at_random(boats, u64(seed)))
@@ -208,7 +208,7 @@ test "so it does on a dry day" {
 }
 
 // A lock that's waiting for water still lets boats in, so holding it for them gains nothing.
-test "so it does when a lock would wait over an hour for its water" {
+test "the real keeper chooses as the plain one does when a lock would wait over an hour for water" {
   set_time_limit(120s)
   layout = drawn_layout(5, 26)
   dry = layout.at_depth(ample_depth(layout))

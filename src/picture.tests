@@ -35,7 +35,7 @@ test "a refused filling is explained" {
   expect still(day, :plain).contains("low water")
 }
 
-test "so is a refused emptying" {
+test "a refused emptying is explained" {
   var day = Day.new(Layout.usual(8), 10 * minute, Timetable.at_random(166, 382))
   while not remark(day).contains("empty") and not day.is_over() { day.tick() }
   expect remark(day).ends_with("can't empty yet: that would flood the pond below.")
@@ -50,7 +50,7 @@ test "each pond's depth is given in millimetres" {
   expect still(day, :plain).words().list().join(" ").contains("40 mm Lock 1 32 mm Lock 2 40 mm")
 }
 
-test "so is a short pond's, which the same filling draws further down" {
+test "a short pond's depth is shown as a filling draws it far down" {
   var day = Day.new(laid_out(40, [(2, 40)]), 0, Timetable.new([Arrival { due: 0, heading: :up }]))
   day.run_until(7 * minute)
   expect still(day, :plain).words().list().join(" ").contains("40 mm Lock 1 30 mm Lock 2 40 mm")

@@ -40,7 +40,7 @@ test "a lock is only turned for a boat from five minutes before it moors" {
   expect canal.locks[1].above.is_due(notice - 1)
 }
 
-test "nor does it wait for one before then" {
+test "a lock doesn't wait for a boat until five minutes before it moors" {
   var canal = Canal.new(laid_out(60, [(24, 60)]))
   for _ in 0..3 { force_turn(edit canal, 1) }
   canal.arrive(:down)

@@ -18,7 +18,7 @@ test "show ends the day with the totals that report gives for the same options" 
   })
 }
 
-test "show ends the day with the report's totals on a described canal too" with scenarios {
+test "show ends the day with the report's totals on a described canal" with scenarios {
   with_tool(() => {
     file = "lock 50 A\npond 18\nlock 95 B\npond 5\nlock 45 C"
     text = run_on_canal(file, "report --boats 15").stdout

@@ -93,7 +93,7 @@ test "a report at the usual depth" with scenarios {
   })
 }
 
-test "the same boats in a dry summer, with no tables by lock" with scenarios {
+test "a report in a dry summer has no tables by lock" with scenarios {
   with_tool(() => {
     boats = "--up 08:00 --down 08:05 --up 08:25 --down 08:40"
       + " --up 09:00 --up 09:05 --down 09:30 --up 10:15"

@@ -36,7 +36,7 @@ fn expect_real_days(lock_count: LockCount, patience: Size, timetable: Timetable,
 type FewLocks = Int where 1 <= it <= 7
 type BoatCount = Int where 0 <= it <= 90
 
-test "a day comes out as the real one does" (
+test "a drawn day comes out as in the real model" (
   locks: FewLocks,
   patience: u8,
   boats: BoatCount,
@@ -47,7 +47,7 @@ test "a day comes out as the real one does" (
 
 type Boats = List<(u8, Heading)> where it.size <= 20
 
-test "so does one whose boats come together, soon after midnight" (
+test "a day whose boats come together, soon after midnight, comes out as in the real model" (
   locks: FewLocks,
   patience: u8,
   boats: Boats,
@@ -56,13 +56,13 @@ test "so does one whose boats come together, soon after midnight" (
   expect_real_days(locks, patience, Timetable.new(arrivals))
 }
 
-test "so does one on a long canal" {
+test "a day on a long canal comes out as in the real model" {
   set_time_limit(120s)
   expect_real_days(34, hour / 2, Timetable.at_random(30, 1))
 }
 
 // These were found by leaving each rule out, and searching for a day that it then changed.
-test "so do days that hang on a rare rule" {
+test "days that hang on a rare rule come out as in the real model" {
   set_time_limit(120s)
   (locks, boats, minutes, seed) = each(
     (15, 50, 10, 778),   // A hold is kept while its lock isn't wanted.

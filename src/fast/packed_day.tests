@@ -3,13 +3,13 @@ import ../layout { Layout }
 
 type FewLocks = Int where 1 <= it <= 9
 
-test "a day by routine comes out as the real one does" (locks: FewLocks, boats: u8, seed: u64) {
+test "a day by routine comes out as in the real model" (locks: FewLocks, boats: u8, seed: u64) {
   timetable = Timetable.at_random(boats, seed)
   day = finished(Day.new(Layout.usual(locks), 0, timetable))
   expect by_routine(locks, timetable) == day.summary()
 }
 
-test "so does one with no boats, or with boats that are shut in stalled locks" {
+test "a day by routine with no boats, or with some in stalled locks, comes out as in the real model" {
   (locks, timetable) = each(
     (4, Timetable.new([])),
     (6, Timetable.at_random(60, 25)),

@@ -75,7 +75,7 @@ test "on a canal of any length, every boat gets through and no hold outlasts pat
   expect_boats_through_in_time(lock_count, Int(minutes) * minute, boat_count, seed)
 }
 
-test "so it is on the longest canal, and on a crowded one" {
+test "on the longest canal and a crowded one, every boat gets through and no hold outlasts patience" {
   set_time_limit(120s)
   (lock_count, minutes, boat_count) = each((255, 255, 100), (255, 30, 300), (33, 10, 3000))
   expect_boats_through_in_time(lock_count, minutes * minute, boat_count, 1)
