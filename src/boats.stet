@@ -1,6 +1,6 @@
 // Draws the boats on a scene. Each is two columns wide, with a pennant that points its way.
 import extra/tui { Color, Frame, Style }
-import ./canal { Crossing, Heading, Lane, crossing, cruise_ticks, passage_ticks }
+import ./canal { Crossing, Heading, Lane, crossing, usual_crossing, passage_ticks }
 import ./day { Day }
 import ./scene { Pool, Scene, chamber_width, lock_width, sky }
 
@@ -72,7 +72,7 @@ fn dues_in(lane: Lane) -> List<Int> {
 }
 
 fn approaching(day: Day, heading: Heading) -> List<Int> {
-  arrivals = day.timetable.between(day.now, day.now + cruise_ticks)
+  arrivals = day.timetable.between(day.now, day.now + usual_crossing)
   arrivals.filter(boat => boat.heading == heading).map(boat => boat.due - day.now)
 }
 

@@ -78,7 +78,7 @@ type Dues = List<Step> where it.size <= 6
 
 // A boat comes into view over the first half of its pond, as it may be in file behind others.
 test "where there's room, each boat is in view until it sails away" (dues: Dues, heading: Heading) {
-  arrivals = dues.map(at => Arrival { due: cruise_ticks + at * at, heading })
+  arrivals = dues.map(at => Arrival { due: usual_crossing + at * at, heading })
   var day = Day.new(Layout.usual(1), 0, Timetable.new(arrivals))
   while not day.is_over() {
     var frame = Frame.new((80, 9))
@@ -87,8 +87,8 @@ test "where there's room, each boat is in view until it sails away" (dues: Dues,
     // One may be half hidden by the next.
     hulls = max(frame.text().count("◥"), frame.text().count("◤"))
     gone = Int(day.canal.out_at_top.moored + day.canal.out_at_bottom.moored)
-    expect hulls >= arrivals.count(boat => boat.due <= day.now + cruise_ticks / 2) - gone
-    expect hulls <= arrivals.count(boat => boat.due < day.now + cruise_ticks) - gone
+    expect hulls >= arrivals.count(boat => boat.due <= day.now + usual_crossing / 2) - gone
+    expect hulls <= arrivals.count(boat => boat.due < day.now + usual_crossing) - gone
     day.tick()
   }
 }

@@ -3,7 +3,7 @@
 // one. That keeps the whole state to 64 bytes a lock, which the keeper copies to look ahead.
 part proofs/canal
 
-import ./layout { Layout, Length, pond_area }
+import ./layout { Layout, Length, usual_length }
 import ./rules/lock { Sight, Works, lock_before }
 import ./water { Side, Waterway, wide_open }
 
@@ -14,7 +14,7 @@ pub const capacity: u8 = 3
 // pond.
 pub const passage_ticks: u8 = 6
 const ticks_per_length = 5
-pub const cruise_ticks = ticks_per_length * pond_area
+pub const usual_crossing = ticks_per_length * usual_length
 
 pub type Heading = down | up
 
@@ -126,7 +126,7 @@ pub type Canal {
 
   // This is why that stays true.
   claim every i in 0..@locks.size { @is_worked_in_order(i) }
-  claim @out_at_bottom.is_within(cruise_ticks) and @out_at_top.is_within(cruise_ticks)
+  claim @out_at_bottom.is_within(usual_crossing) and @out_at_top.is_within(usual_crossing)
 
 spec fn is_in_order(lock: Lock, gate: u8) -> Bool {
   (lock.passing == 0 or gate == wide_open) and lock.aboard <= capacity
@@ -434,11 +434,11 @@ inline fn Canal.unload(edit self, index: Size) {
       @locks[index + 1].above.set_off(crossing(@waterway.layout.lengths[index + 1]))
     :up if index > 0 => @locks[index - 1].below.set_off(crossing(@waterway.layout.lengths[index]))
     :down => {
-      @out_at_bottom.set_off(cruise_ticks)
+      @out_at_bottom.set_off(usual_crossing)
       @boats_inside -= 1
     }
     :up => {
-      @out_at_top.set_off(cruise_ticks)
+      @out_at_top.set_off(usual_crossing)
       @boats_inside -= 1
     }
   }

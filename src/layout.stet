@@ -3,10 +3,10 @@
 import ./water { draught, usual_depth }
 
 // The usual pond has the surface of this many chambers. The two end ponds always do.
-pub const pond_area = 6
+pub const usual_length = 6
 
 // The usual lock's lift. Heights are in hundredths of a millimetre.
-pub const lift = 6000
+pub const usual_lift = 6000
 
 // How far a pond's bed is above the next one's. A chamber's floor is level with the bed below.
 pub type Lift = Int where 4000 <= it <= 10_000
@@ -24,7 +24,7 @@ pub type Layout {
   pub readonly lengths: List<Length>,
   pub readonly depth: Depth = usual_depth,
 } where lifts.size >= 1 and names.size == lifts.size and lengths.size == lifts.size + 1
-  claim @lengths[0] == pond_area and @lengths[@lifts.size] == pond_area
+  claim @lengths[0] == usual_length and @lengths[@lifts.size] == usual_length
   claim every i in 0..@lifts.size {
     is_long_enough(@lengths[i], @lifts[i]) and is_long_enough(@lengths[i + 1], @lifts[i])
   }
@@ -34,7 +34,7 @@ pub fn is_long_enough(length: Length, lock_lift: Lift) -> Bool { 2000 * length >
 
 // A canal of one lock.
 pub fn Layout.new(lock_lift: Lift, take name: Text? = none) -> Layout {
-  Layout { names: [name], lifts: [lock_lift], lengths: [pond_area, pond_area] }
+  Layout { names: [name], lifts: [lock_lift], lengths: [usual_length, usual_length] }
 }
 
 // Adds a pond and then a lock, at the bottom.
@@ -42,7 +42,7 @@ pub fn Layout.extend(edit self, length: Length, lock_lift: Lift, take name: Text
   require is_long_enough(length, @lifts[@lifts.size - 1]) and is_long_enough(length, lock_lift)
 
   @lengths[@lifts.size] = length
-  @lengths.push(pond_area)
+  @lengths.push(usual_length)
   @lifts.push(lock_lift)
   @names.push(name)
 }
@@ -54,8 +54,8 @@ pub fn Layout.usual(lock_count: Size) -> Layout {
 
   Layout {
     names: List.filled_by(lock_count, _ => none),
-    lifts: List.filled(lock_count, Lift(lift)),
-    lengths: List.filled(lock_count + 1, Length(pond_area)),
+    lifts: List.filled(lock_count, Lift(usual_lift)),
+    lengths: List.filled(lock_count + 1, Length(usual_length)),
   }
 }
 
@@ -64,6 +64,6 @@ pub fn Layout.at_depth(take self, depth: Depth) -> Layout { Layout { ..self, dep
 pub fn Layout.name(self, lock: Size) -> Text { @names[lock] else "Lock {lock + 1}" }
 
 pub spec fn Layout.is_usual(self) -> Bool {
-  (every i in 0..@lifts.size { @lifts[i] == lift })
-    and every i in 0..@lengths.size { @lengths[i] == pond_area }
+  (every i in 0..@lifts.size { @lifts[i] == usual_lift })
+    and every i in 0..@lengths.size { @lengths[i] == usual_length }
 }

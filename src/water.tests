@@ -1,4 +1,4 @@
-import ./layout { Depth, drawn_layout, laid_out, lift }
+import ./layout { Depth, drawn_layout, laid_out, usual_lift }
 
 // Runs the water until nothing moves, and returns how many ticks that took.
 fn Waterway.settle(edit self) -> Int {
@@ -33,7 +33,7 @@ test "a filling shares the pond's water until the two are level" {
 test "a gate stays shut until the filling is over, and an open gate stops a turn" {
   var waterway = Waterway.new(Layout.usual(3))
   expect waterway.turn(1)
-  while Int(waterway.ponds[1]) + 6 * (lift - Int(waterway.chambers[1].water)) > 6 {
+  while Int(waterway.ponds[1]) + 6 * (usual_lift - Int(waterway.chambers[1].water)) > 6 {
     waterway.open_gate(1)
     expect waterway.chambers[1].gate == 0 and waterway.refusal(1) == :not_ready
     waterway.flow()

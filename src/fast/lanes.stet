@@ -2,10 +2,10 @@
 // for.
 part proofs/lanes
 
-import ../canal { cruise_ticks, passage_ticks }
+import ../canal { usual_crossing, passage_ticks }
 import ./lock_set { Counts, LockSet, Position }
 
-// This is the least power of two that's above `cruise_ticks`.
+// This is the least power of two that's above `usual_crossing`.
 const history = 32
 
 const short_digits = 3
@@ -70,14 +70,14 @@ pub spec fn Lanes.cruising_count(self, lock: Int) -> Int { @cruising.value(lock)
 pub spec fn Lanes.is_in_order(self, lock: Int, now: Int) -> Bool {
   opaque
 
-  @cruising_count(lock) == @due_count(lock, now, now + cruise_ticks)
-    and @is_spaced(lock, now, now + cruise_ticks)
+  @cruising_count(lock) == @due_count(lock, now, now + usual_crossing)
+    and @is_spaced(lock, now, now + usual_crossing)
 }
 
 // Says that a boat which sets off now would be a passage behind the one ahead.
 pub spec fn Lanes.has_room(self, lock: Int, now: Int) -> Bool {
-  every tick in now..now + cruise_ticks {
-    if @is_due(lock, tick) { tick + passage_ticks <= now + cruise_ticks }
+  every tick in now..now + usual_crossing {
+    if @is_due(lock, tick) { tick + passage_ticks <= now + usual_crossing }
   }
 }
 
@@ -93,8 +93,8 @@ pub spec fn Lanes.follows(
   mooring = Int(before.is_due(lock, now))
   @moored_count(lock) == before.moored_count(lock) + mooring - Int(has_boarded)
     and @cruising_count(lock) == before.cruising_count(lock) + Int(has_set_off) - mooring
-    and @is_due(lock, now + cruise_ticks) == has_set_off
-    and (every tick in now + 1..now + cruise_ticks {
+    and @is_due(lock, now + usual_crossing) == has_set_off
+    and (every tick in now + 1..now + usual_crossing {
       @is_due(lock, tick) == before.is_due(lock, tick)
     })
     and @is_in_order(lock, now + 1)
@@ -136,7 +136,7 @@ pub inline fn Lanes.with_boats(self) -> LockSet {
   @with_moored().plus(@with_cruising())
 }
 
-// The locks where a boat moors in this tick, which has to be one of the next `cruise_ticks`.
+// The locks where a boat moors in this tick, which has to be one of the next `usual_crossing`.
 pub inline fn Lanes.mooring_in(self, tick: Size) -> LockSet { @due[tick % history] }
 
 pub inline fn Lanes.moored_at(self, lock: Position) -> Int {
@@ -179,12 +179,12 @@ pub inline fn Lanes.tick(edit self, now: Size, bound_for: LockSet, boarded: Lock
       @follows(old self, n, now, bound_for.contains(n), boarded.contains(n))
     }
   } by {
-    one_tick_later(old self, self, n, now, now + cruise_ticks)
-    few_are_due(old self, n, now, now + cruise_ticks)
+    one_tick_later(old self, self, n, now, now + usual_crossing)
+    few_are_due(old self, n, now, now + usual_crossing)
   }
 
   mooring = copy @due[now % history]
-  @due[(now + cruise_ticks) % history] = bound_for
+  @due[(now + usual_crossing) % history] = bound_for
   _ = @cruising.step(bound_for, mooring)
   @change_queues(mooring, boarded)
 }

@@ -5,8 +5,8 @@
 // Where those have a field for each lock, this has the set of locks for which it's true.
 part proofs/packed_canal, proofs/same_canal
 
-import ../canal { Canal, Heading, Lane, Stage, capacity, cruise_ticks, passage_ticks }
-import ../layout { Layout, pond_area }
+import ../canal { Canal, Heading, Lane, Stage, capacity, usual_crossing, passage_ticks }
+import ../layout { Layout, usual_length }
 import ../routine
 import ../rules/lock { Sight, Works, lock_before }
 import ../rules/pond { Pond, untouched }
@@ -46,16 +46,16 @@ pub type PackedCanal {
   pub readonly boat_ticks: Int = 0,
 }
   // No water appears or vanishes: there's always just what was poured in.
-  claim @water.volume() == ((@lock_count + 1) * pond_area + @lock_count) * usual_depth
+  claim @water.volume() == ((@lock_count + 1) * usual_length + @lock_count) * usual_depth
 
   // A gate is only open while the water on both sides is level.
   claim every n in 0..@lock_count {
-    @gates.value(n) == 0 or 0 <= @water.head(n, @upper.contains(n)) <= pond_area
+    @gates.value(n) == 0 or 0 <= @water.head(n, @upper.contains(n)) <= usual_length
   }
 
   // Every pond is deep enough for a boat and within its banks, and every chamber is deep enough.
   claim every n in 0..=@lock_count {
-    pond_area * draught <= @water.pond(n).water <= pond_area * bank
+    usual_length * draught <= @water.pond(n).water <= usual_length * bank
   }
   claim every n in 0..@lock_count { @water.pond(n).chamber_below >= draught }
 
@@ -142,7 +142,7 @@ pub spec fn PackedCanal.sight(self, before: PackedCanal, lock: Int) -> Sight {
   lanes = if is_upper { before.going_down } else { before.going_up }
   Sight {
     has_boat_at_gate: lanes.moored_count(lock) > 0 or lanes.is_due(lock, before.now),
-    is_level: @water.head(lock, is_upper) <= pond_area,
+    is_level: @water.head(lock, is_upper) <= usual_length,
     is_unsafe_to_turn: @water.is_unsafe_to_turn(lock, is_upper),
   }
 }
@@ -184,7 +184,7 @@ pub spec fn PackedCanal.is_joined_from(self, before: PackedCanal, heading: Headi
       every n in 0..@lock_count {
         (lanes, was) = (@lanes(way), before.lanes(way))
         lanes.moored_count(n) == was.moored_count(n) + Int(way == heading and n == @first_lock(way))
-          and every tick in @now..@now + cruise_ticks {
+          and every tick in @now..@now + usual_crossing {
             lanes.is_due(n, tick) == was.is_due(n, tick)
           }
       }
@@ -393,12 +393,12 @@ pub simd fn PackedCanal.tick(edit self) -> Moves {
   proof stays_safe(@water, (old @water).settings(), settings)
   @water.set(settings, @running)
   prove every n in 0..@lock_count {
-    @gates.value(n) == 0 or 0 <= @water.head(n, @upper.contains(n)) <= pond_area
+    @gates.value(n) == 0 or 0 <= @water.head(n, @upper.contains(n)) <= usual_length
   }
 
   @refused = gauges.is_level.among(gauges.is_unsafe_to_turn).minus(@gates.above_zero())
   prove every n in 0..@lock_count {
-    if turned.contains(n) { @water.head(n, @upper.contains(n)) > pond_area }
+    if turned.contains(n) { @water.head(n, @upper.contains(n)) > usual_length }
   }
 
   prove every n in 0..@lock_count { @refused.contains(n) == @is_refused(n) }

@@ -1,5 +1,5 @@
 // The same day as in day.stet, on the packed canal.
-import ../canal { cruise_ticks }
+import ../canal { usual_crossing }
 import ../day { Summary }
 import ../timetable { Arrival, Timetable }
 import ./lock_set { LockCount, LockSet, Position }
@@ -42,7 +42,7 @@ inline fn PackedDay.let_boats_arrive(edit self, arrivals: [Arrival]) {
 // The day lasts until every boat has sailed away and the pump has stopped.
 pub inline fn PackedDay.is_over(self, arrivals: [Arrival]) -> Bool {
   if @logbook.boats_through < arrivals.size { return false }
-  if @logbook.last_departure is some(tick) and @canal.now < tick + cruise_ticks { return false }
+  if @logbook.last_departure is some(tick) and @canal.now < tick + usual_crossing { return false }
   @canal.is_at_rest() and not @canal.water.is_pumping
 }
 

@@ -1,6 +1,6 @@
 // The same waits as in logbook.stet. That charges every queue in every tick, and this only notes
 // when a boat goes into a lock or comes out of one.
-import ../canal { Heading, cruise_ticks }
+import ../canal { Heading, usual_crossing }
 import ../logbook { Waits }
 import ../timetable { Arrival }
 import ./lock_set { LockCount, Position }
@@ -95,7 +95,7 @@ inline fn Procession.leave(edit self, lock: Position, tick: Int) -> Int? {
   place = Int(@tallies[lock].left) - @boats_through
   @tallies[lock].left += 1
   if lock != @last_lock {
-    @waits[place] -= tick + cruise_ticks
+    @waits[place] -= tick + usual_crossing
     return none
   }
 

@@ -6,7 +6,7 @@
 part proofs/packed_water
 
 import masks
-import ../layout { lift, pond_area }
+import ../layout { usual_lift, usual_length }
 import ../water { Waterway, bank, draught, pump_rate, usual_depth }
 import ./lock_set { LockCount, LockSet, word_bits, word_count }
 import ../rules/pond {
@@ -27,11 +27,11 @@ const ticks_between_naps = 100
 // A row of ponds, each with what it can exchange water with, so that its lane needs no other to
 // work out its flows. Every chamber is therefore here twice. The heads are those of water.stet.
 data Ponds {
-  water: Row = [pond_area * usual_depth; row_size],
+  water: Row = [usual_length * usual_depth; row_size],
   chamber_above: Row = [usual_depth; row_size],
   chamber_below: Row = [usual_depth; row_size],
   head_in: Row = [0; row_size],
-  head_out: Row = [pond_area * lift; row_size],
+  head_out: Row = [usual_length * usual_lift; row_size],
   // What's to pass in the next tick.
   inflow: Row = [0; row_size],
   outflow: Row = [0; row_size],
@@ -102,7 +102,7 @@ pub spec fn PackedWater.is_unsafe_to_turn(self, lock: Int, is_upper: Bool) -> Bo
 pub spec fn PackedWater.is_safe(self, settings: Settings) -> Bool {
   (every n in 0..=@lock_count {
     @pond(n).is_sound(settings.joints(n))
-      and @pond(n).has_gates_within(settings.joints(n), pond_area)
+      and @pond(n).has_gates_within(settings.joints(n), usual_length)
   })
     and (every n in 0..@lock_count { @pond(n).chamber_below == @pond(n + 1).chamber_above })
     and every n: Int {
@@ -113,7 +113,7 @@ pub spec fn PackedWater.is_safe(self, settings: Settings) -> Bool {
 // A lock has to be level to turn or to open, and it only turns if it's shut and that's safe.
 pub spec fn may_change(water: PackedWater, from: Settings, to: Settings, lock: Int) -> Bool {
   is_upper = from.upper.contains(lock)
-  is_level = lock < water.lock_count and water.head(lock, is_upper) <= pond_area
+  is_level = lock < water.lock_count and water.head(lock, is_upper) <= usual_length
   if to.upper.contains(lock) != is_upper {
     is_level and not to.open.contains(lock) and not water.is_unsafe_to_turn(lock, is_upper)
   } else {
@@ -125,7 +125,7 @@ pub fn PackedWater.new(lock_count: LockCount) -> PackedWater {
   claim result.lock_count == lock_count and result.pumped == 0
   claim every n in 1..=lock_count { result.pond(n) == untouched() }
   claim result.pond(0) == Pond { ..untouched(), chamber_above: bank }
-  claim result.volume() == ((lock_count + 1) * pond_area + lock_count) * usual_depth
+  claim result.volume() == ((lock_count + 1) * usual_length + lock_count) * usual_depth
   claim result.is_set_for(result.settings())
   claim every n: Int {
     not result.settings().upper.contains(n) and not result.settings().open.contains(n)
@@ -135,7 +135,7 @@ pub fn PackedWater.new(lock_count: LockCount) -> PackedWater {
 
   // The top pond has no chamber above it. This stand-in is too high for its head to go negative.
   rows[1].chamber_above[0] = bank
-  rows[1].head_in[0] = pond_area * (bank - usual_depth)
+  rows[1].head_in[0] = usual_length * (bank - usual_depth)
   end_locks = LockSet.only(0).plus(LockSet.only(lock_count - 1))
   water = PackedWater { rows, lock_count, end_locks }
   prove every n in 0..=pond_count {
@@ -159,7 +159,7 @@ pub inline fn PackedWater.flow(edit self, guess: Settings) -> Gauges {
   claim @pumped == old @pumped + if old @is_pumping { pump_rate } else { 0 }
   claim every n in 0..@lock_count {
     is_upper = settings.upper.contains(n)
-    result.is_level.contains(n) == (@head(n, is_upper) <= pond_area)
+    result.is_level.contains(n) == (@head(n, is_upper) <= usual_length)
       and result.is_unsafe_to_turn.contains(n) == @is_unsafe_to_turn(n, is_upper)
   }
 
@@ -208,7 +208,7 @@ inline fn PackedWater.run_pump(edit self) {
 pub inline fn PackedWater.set(edit self, settings: Settings, running: LockSet) {
   proved require @is_in_order() and @is_safe(settings)
   proved require every n in 0..@lock_count {
-    running.contains(n) or @head(n, settings.upper.contains(n)) <= pond_area
+    running.contains(n) or @head(n, settings.upper.contains(n)) <= usual_length
   }
 
   claim @lock_count == old @lock_count and @pumped == old @pumped and @is_set_for(settings)
@@ -326,14 +326,14 @@ inline fn Soundings.take_row(edit self, r: Size, ponds: Ponds) {
     }
   }
 
-  @level_in.words[r] = masks.bitmask_x32(k => ponds.head_in[k] <= pond_area)
-  @level_out.words[r] = masks.bitmask_x32(k => ponds.head_out[k] <= pond_area)
+  @level_in.words[r] = masks.bitmask_x32(k => ponds.head_in[k] <= usual_length)
+  @level_out.words[r] = masks.bitmask_x32(k => ponds.head_out[k] <= usual_length)
   @dry.words[r] = masks.bitmask_x32(k => {
-    ponds.water[k] +% ponds.chamber_below[k] < (pond_area + 1) * draught + lift
+    ponds.water[k] +% ponds.chamber_below[k] < (usual_length + 1) * draught + usual_lift
   })
 
   @full.words[r] = masks.bitmask_x32(k => {
-    ponds.water[k] +% ponds.chamber_above[k] > (pond_area + 1) * bank
+    ponds.water[k] +% ponds.chamber_above[k] > (usual_length + 1) * bank
   })
 }
 
@@ -482,8 +482,9 @@ inline fn Ponds.after_flows(self, outflow_before: u16, inflow_after: u16) -> Pon
     next.water[k] = next.water[k] +% next.inflow[k] -% next.outflow[k]
     next.chamber_above[k] = next.chamber_above[k] -% next.inflow[k] +% filling[k]
     next.chamber_below[k] = next.chamber_below[k] +% next.outflow[k] -% emptying[k]
-    next.head_in[k] = pond_area *% next.chamber_above[k] -% next.water[k]
-    next.head_out[k] = next.water[k] +% pond_area * lift -% pond_area *% next.chamber_below[k]
+    next.head_in[k] = usual_length *% next.chamber_above[k] -% next.water[k]
+    next.head_out[k] =
+      next.water[k] +% usual_length * usual_lift -% usual_length *% next.chamber_below[k]
   }
 
   next

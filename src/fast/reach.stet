@@ -2,7 +2,7 @@
 // of the keeper's decisions with no trial. Both err on the side of holding a trial.
 part proofs/reach
 
-import ../canal { Heading, capacity, cruise_ticks, passage_ticks }
+import ../canal { Heading, capacity, usual_crossing, passage_ticks }
 import ../rules/lock { lock_before }
 import ../rules/pond { ticks_to_level }
 import ../timetable { Arrival, is_in_time_order }
@@ -16,7 +16,7 @@ import ./packed_water { lock_levels_slowly }
 const quickest_turn = 15
 
 // From going into one lock to mooring at the next.
-const quickest_transit = 2 * (Int(passage_ticks) + Int(wide_open)) + quickest_turn + cruise_ticks
+const quickest_transit = 2 * (Int(passage_ticks) + Int(wide_open)) + quickest_turn + usual_crossing
 
 // The boats that can go in by the gate that's level.
 pub inline fn near_lanes(canal: PackedCanal, lock: Position) -> read Lanes {
@@ -31,7 +31,7 @@ pub inline fn sure_load(canal: PackedCanal, lock: Position) -> Int {
   lanes = near_lanes(canal, lock)
   var load = lanes.moored_at(lock), wait = 0
   while 0 < load < capacity and wait <= load * passage_ticks + wide_open {
-    invariant 0 <= wait <= cruise_ticks and load == moored_after(canal, lock, wait)
+    invariant 0 <= wait <= usual_crossing and load == moored_after(canal, lock, wait)
     invariant every earlier in 0..wait {
       is_still_loading(moored_after(canal, lock, earlier), earlier)
     }
@@ -40,7 +40,7 @@ pub inline fn sure_load(canal: PackedCanal, lock: Position) -> Int {
     wait += 1
   }
 
-  prove every later in wait..=cruise_ticks { moored_after(canal, lock, later) >= load }
+  prove every later in wait..=usual_crossing { moored_after(canal, lock, later) >= load }
 
   min(load, capacity)
 }
@@ -70,7 +70,7 @@ pub inline fn may_exceed(
 
   // A boat that's in a lock may be just about to leave it.
   if locks_to_nearest(canal.carrying(heading), lock, heading) is some(locks)
-      and (locks - 1) * quickest_transit + cruise_ticks <= time_left {
+      and (locks - 1) * quickest_transit + usual_crossing <= time_left {
     return true
   }
 
@@ -84,7 +84,7 @@ pub inline fn may_exceed(
   }
 
   prove every n in 0..canal.lock_count {
-    lanes.cruising_count(n) == lanes.due_count(n, canal.now, canal.now + cruise_ticks)
+    lanes.cruising_count(n) == lanes.due_count(n, canal.now, canal.now + usual_crossing)
   } by {
     prove lanes.is_in_order(n, canal.now)
   }
@@ -93,8 +93,8 @@ pub inline fn may_exceed(
     lanes,
     lock,
     canal.now,
-    min(canal.now + cruise_ticks, deadline),
-    canal.now + cruise_ticks,
+    min(canal.now + usual_crossing, deadline),
+    canal.now + usual_crossing,
   )
 
   false

@@ -1,11 +1,11 @@
-import ../layout { lift, pond_area }
+import ../layout { usual_lift, usual_length }
 import ../water { bank, draught }
 
 test "no turn is quicker than is assumed" {
   // A filling has least to do from a chamber that's level with a brimming pond, and with only just
   // enough water above. An emptying is the mirror of that.
-  shallowest_pond = (pond_area + 1) * draught + lift - (bank + 1)
-  least_head = shallowest_pond + pond_area * (lift - (bank + 1))
+  shallowest_pond = (usual_length + 1) * draught + usual_lift - (bank + 1)
+  least_head = shallowest_pond + usual_length * (usual_lift - (bank + 1))
   expect least_head == 13_993
 
   // A neighbor can add to a head, and one that's just past a square falls further, so this follows
@@ -17,7 +17,7 @@ test "no turn is quicker than is assumed" {
     lowest = next
   }
 
-  expect lowest > pond_area
+  expect lowest > usual_length
 }
 
 type Boats = List<(u8, Heading)> where it.size <= 16

@@ -1,5 +1,5 @@
 // The same trials as in keeper.stet, on copies of the packed canal.
-import ../canal { capacity, cruise_ticks }
+import ../canal { capacity, usual_crossing }
 import ../keeper { passage_price, turn_price }
 import ../timetable { Arrival }
 import ./lock_set { LockSet, Position }
@@ -83,11 +83,11 @@ pub fn Trial.branches(
 // The soonest that another boat from the next pond could be moored at the level gate.
 fn Trial.next_chance(self, lock: Position) -> Int {
   lanes = reach.near_lanes(@canal, lock)
-  for tick in @canal.now..@canal.now + cruise_ticks {
+  for tick in @canal.now..@canal.now + usual_crossing {
     if lanes.mooring_in(tick).has(lock) { return tick + 1 }
   }
 
-  @canal.now + cruise_ticks + 1
+  @canal.now + usual_crossing + 1
 }
 
 // The boats that the lock would carry if it were started now.

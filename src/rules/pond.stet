@@ -1,9 +1,11 @@
-// What happens to one pond in a tick, in exact arithmetic. It's only for proofs.
-import ../layout { lift, pond_area }
+// What happens to one pond in a tick, in exact arithmetic. It's only for proofs, and only for a
+// pond of the usual length between locks of the usual lift, since that's all that the fast copy
+// has.
+import ../layout { usual_lift, usual_length }
 import ../water { bank, draught, usual_depth }
 
 // No head can be greater than from a brimming pond to the shallowest chamber below it.
-pub const greatest_head = pond_area * (lift + bank - draught)
+pub const greatest_head = usual_length * (usual_lift + bank - draught)
 
 // No sluice passes more than this in a tick. It can add that much to the head at the next one.
 pub const greatest_flow = 500
@@ -50,18 +52,21 @@ pub proof fn heads_fall_slowly(head: Int, added: Int) {
 // A pond, and the water in the chambers at its ends.
 pub spec data Pond { water: Int, chamber_above: Int, chamber_below: Int }
 
-// How far the surface drops into the pond and out of it, times `pond_area`.
-pub spec fn Pond.head_in(self) -> Int { pond_area * @chamber_above - @water }
-pub spec fn Pond.head_out(self) -> Int { @water + pond_area * (lift - @chamber_below) }
+// How far the surface drops into the pond and out of it, times `usual_length`.
+pub spec fn Pond.head_in(self) -> Int { usual_length * @chamber_above - @water }
+pub spec fn Pond.head_out(self) -> Int { @water + usual_length * (usual_lift - @chamber_below) }
 
 pub spec fn Pond.plus(self, water: Int) -> Pond { Pond { ..self, water: @water + water } }
 
 // Says whether a filling from this pond would leave it too shallow, or an emptying too deep.
-pub spec fn Pond.is_dry(self) -> Bool { @water + @chamber_below - lift < (pond_area + 1) * draught }
-pub spec fn Pond.is_full(self) -> Bool { @water + @chamber_above > (pond_area + 1) * bank }
+pub spec fn Pond.is_dry(self) -> Bool {
+  @water + @chamber_below - usual_lift < (usual_length + 1) * draught
+}
+
+pub spec fn Pond.is_full(self) -> Bool { @water + @chamber_above > (usual_length + 1) * bank }
 
 pub spec fn untouched() -> Pond {
-  Pond { water: pond_area * usual_depth, chamber_above: usual_depth, chamber_below: usual_depth }
+  Pond { water: usual_length * usual_depth, chamber_above: usual_depth, chamber_below: usual_depth }
 }
 
 // How a pond is joined to the chamber at one end.
@@ -75,8 +80,8 @@ pub spec fn joint(is_drawn: Bool, is_open: Bool) -> Joint {
 
 // The pond is within its depths, the surface never steps up, and both chambers can finish leveling.
 pub spec fn Pond.is_sound(self, joints: Joints) -> Bool {
-  pond_area * draught <= @water <= pond_area * bank
-    and @chamber_above <= lift + bank
+  usual_length * draught <= @water <= usual_length * bank
+    and @chamber_above <= usual_lift + bank
     and @chamber_below >= draught
     and @head_in() >= 0
     and @head_out() >= 0
@@ -116,9 +121,9 @@ pub spec fn Pond.after(self, flows: Flows, filling: Int, emptying: Int) -> Pond 
 
 // All five of the numbers that are stored for it fit in 16 bits.
 pub spec fn Pond.fits(self) -> Bool {
-  0 <= @water <= pond_area * bank
-    and 0 <= @chamber_above <= lift + bank
-    and 0 <= @chamber_below <= lift + bank
+  0 <= @water <= usual_length * bank
+    and 0 <= @chamber_above <= usual_lift + bank
+    and 0 <= @chamber_below <= usual_lift + bank
     and 0 <= @head_in() <= greatest_head
     and 0 <= @head_out() <= greatest_head
 }

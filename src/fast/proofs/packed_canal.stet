@@ -37,9 +37,10 @@ spec fn PackedCanal.ticks_to_next_boat(self, lock: Int) -> Int {
 
 // No boat can come out of the lock before until it would be a passage behind those in the lane.
 spec fn PackedCanal.is_lane_in_order(self, lock: Int, heading: Heading) -> Bool {
-  @lanes(heading).is_in_order(lock, @now) and every tick in @now..@now + cruise_ticks {
+  @lanes(heading).is_in_order(lock, @now) and every tick in @now..@now + usual_crossing {
     if @lanes(heading).is_due(lock, tick) {
-      tick + passage_ticks <= @now + @ticks_to_next_boat(lock_before(lock, heading)) + cruise_ticks
+      tick + passage_ticks
+        <= @now + @ticks_to_next_boat(lock_before(lock, heading)) + usual_crossing
     }
   }
 }
@@ -47,7 +48,7 @@ spec fn PackedCanal.is_lane_in_order(self, lock: Int, heading: Heading) -> Bool 
 spec fn PackedCanal.is_refused(self, lock: Int) -> Bool {
   is_upper = @upper.contains(lock)
   @gates.value(lock) == 0
-    and @water.head(lock, is_upper) <= pond_area
+    and @water.head(lock, is_upper) <= usual_length
     and @water.is_unsafe_to_turn(lock, is_upper)
 }
 

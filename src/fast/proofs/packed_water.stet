@@ -40,14 +40,14 @@ spec fn joints_of(shut_in: Bool, open_in: Bool, any_out: Bool, shut_out: Bool) -
 
 // A guess may open a gate that's far from level, and then it doesn't matter what's planned.
 spec fn is_plan(flows: Flows, lane: Stored, joints: Joints) -> Bool {
-  if lane.is_exact() and lane.pond.has_gates_within(joints, pond_area + pump_rate) {
+  if lane.is_exact() and lane.pond.has_gates_within(joints, usual_length + pump_rate) {
     flows == lane.pond.flows(joints)
   }
 }
 
 spec fn Soundings.describe(self, n: Int, pond: Pond) -> Bool {
-  (n == 0 or @level_in.contains(n) == (pond.head_in() <= pond_area))
-    and @level_out.contains(n) == (pond.head_out() <= pond_area)
+  (n == 0 or @level_in.contains(n) == (pond.head_in() <= usual_length))
+    and @level_out.contains(n) == (pond.head_out() <= usual_length)
     and @dry.contains(n) == pond.is_dry()
     and @full.contains(n) == pond.is_full()
 }
@@ -159,7 +159,7 @@ pub spec fn PackedWater.is_set_for(self, settings: Settings) -> Bool {
     })
     and (not @is_pumping or (@served.contains(0) and @served.contains(@lock_count - 1)))
     and every n in 0..@lock_count {
-      @served.contains(n) or @head(n, settings.upper.contains(n)) <= pond_area
+      @served.contains(n) or @head(n, settings.upper.contains(n)) <= usual_length
     }
 }
 
@@ -217,7 +217,7 @@ proof fn flows_are_due(water: PackedWater, n: Int) {
 proof fn next_pond_is_safe(water: PackedWater, n: Int) {
   require water.is_ready(), 0 <= n <= water.lock_count
   claim water.next_pond(n).is_sound(water.planned_for.joints(n))
-  claim water.next_pond(n).has_gates_within(water.planned_for.joints(n), pond_area)
+  claim water.next_pond(n).has_gates_within(water.planned_for.joints(n), usual_length)
   claim water.next_pond(n).chamber_below == water.next_pond(n + 1).chamber_above
 
   flows_are_due(water, n - 1)
@@ -229,7 +229,7 @@ proof fn next_ponds_are_safe(water: PackedWater) {
   require water.is_ready()
   claim every n in 0..=water.lock_count {
     water.next_pond(n).is_sound(water.planned_for.joints(n))
-      and water.next_pond(n).has_gates_within(water.planned_for.joints(n), pond_area)
+      and water.next_pond(n).has_gates_within(water.planned_for.joints(n), usual_length)
       and water.next_pond(n).chamber_below == water.next_pond(n + 1).chamber_above
   } by {
     next_pond_is_safe(water, n)

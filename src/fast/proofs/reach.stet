@@ -116,19 +116,19 @@ spec fn is_too_far(
   (lanes, works) = (canal.lanes(heading), canal.works(lock))
   last_chance = deadline - distance * quickest_transit
   (lanes.moored_count(lock) == 0 or canal.now > last_chance)
-    and (every tick in canal.now..canal.now + cruise_ticks {
+    and (every tick in canal.now..canal.now + usual_crossing {
       if lanes.is_due(lock, tick) { tick > last_chance }
     })
     and (works.aboard == 0
       or works.is_bound_up() != (heading is :up)
-      or canal.now + ticks_to_leave(canal, lock) + cruise_ticks > last_chance + quickest_transit)
+      or canal.now + ticks_to_leave(canal, lock) + usual_crossing > last_chance + quickest_transit)
 }
 
 spec fn is_out_of_reach(canal: PackedCanal, lock: Int, load: Int, deadline: Int) -> Bool {
   heading = heading_into(canal, lock)
   lanes = canal.lanes(heading)
   lanes.moored_count(lock)
-        + lanes.due_count(lock, canal.now, min(canal.now + cruise_ticks, deadline))
+        + lanes.due_count(lock, canal.now, min(canal.now + usual_crossing, deadline))
       <= load
     and every n in 0..canal.lock_count {
       distance = locks_between(n, lock, heading)
@@ -198,7 +198,7 @@ proof fn tick_brings_nobody(
 
   unfold is_too_far(before, lock_before(lock, heading), heading, 1, deadline)
   prove if before.lets_out(lock_before(lock, heading), heading) {
-    before.now + cruise_ticks > deadline
+    before.now + usual_crossing > deadline
   }
 
   one_tick_later(
@@ -206,7 +206,7 @@ proof fn tick_brings_nobody(
     now.lanes(heading),
     lock,
     before.now,
-    min(before.now + cruise_ticks, deadline),
+    min(before.now + usual_crossing, deadline),
   )
 }
 
@@ -245,7 +245,7 @@ proof fn late_boat_is_no_gain(
     now.lanes(heading),
     lock,
     now.now,
-    min(now.now + cruise_ticks, deadline),
+    min(now.now + usual_crossing, deadline),
   )
 }
 
@@ -261,7 +261,7 @@ spec fn is_still_loading(boats: Int, wait: Int) -> Bool {
 
 // Until this many boats have come, those that have come keep the gate from shutting.
 spec fn is_sure(canal: PackedCanal, lock: Int, load: Int) -> Bool {
-  load <= capacity and every wait in 0..=cruise_ticks {
+  load <= capacity and every wait in 0..=usual_crossing {
     moored_after(canal, lock, wait) >= load
       or is_still_loading(moored_after(canal, lock, wait), wait)
   }
@@ -276,11 +276,11 @@ spec fn is_loading_since(start: PackedCanal, canal: PackedCanal, lock: Int) -> B
     and works.stage is :loading
     and heading_into(canal, lock) == heading
     and works.aboard + canal.lanes(heading).moored_count(lock)
-      >= moored_after(start, lock, min(wait, cruise_ticks))
+      >= moored_after(start, lock, min(wait, usual_crossing))
     and wait + works.passing >= works.aboard * passage_ticks
     and (works.aboard == 0
       or wait + works.passing + works.gate >= works.aboard * passage_ticks + wide_open)
-    and every tick in canal.now..start.now + cruise_ticks {
+    and every tick in canal.now..start.now + usual_crossing {
       canal.lanes(heading).is_due(lock, tick) == start.lanes(heading).is_due(lock, tick)
     }
 }
@@ -303,5 +303,5 @@ proof fn loading_goes_on(
   heading = heading_into(start, lock)
   prove now.lane_follows(before, lock, heading)
   prove now.works(lock).aboard + now.lanes(heading).moored_count(lock)
-    >= moored_after(start, lock, min(now.now - start.now, cruise_ticks))
+    >= moored_after(start, lock, min(now.now - start.now, usual_crossing))
 }

@@ -17,7 +17,7 @@ pub fn play_both(lock_count: LockCount, now: Size, orders: [Order]) -> (PackedCa
   prove real.locks.size == lock_count
   prove every n in 0..=lock_count { packed.water.pond(n) == real.waterway.pond(n) }
   prove every n in 0..lock_count { packed.works(n) == real.works(n) }
-  prove every wait in 0..cruise_ticks { not Lane {}.is_due(wait) }
+  prove every wait in 0..usual_crossing { not Lane {}.is_due(wait) }
   prove every n in 0..lock_count {
     packed.has_same_lane(real, n, :down) and packed.has_same_lane(real, n, :up)
   }
@@ -73,7 +73,7 @@ spec fn PackedCanal.has_same_lane(self, real: Canal, lock: Int, heading: Heading
   require 0 <= lock < real.locks.size
 
   (lanes, lane) = (@lanes(heading), real.lane(lock, heading))
-  lanes.moored_count(lock) == lane.moored and every tick in @now..@now + cruise_ticks {
+  lanes.moored_count(lock) == lane.moored and every tick in @now..@now + usual_crossing {
     lanes.is_due(lock, tick) == lane.is_due(tick - @now)
   }
 }
@@ -135,12 +135,12 @@ proof fn same_lane_after_a_tick(
 proof fn same_are_cruising(packed: PackedCanal, real: Canal, lock: Int, heading: Heading) {
   require packed.is_same_as(real), 0 <= lock < packed.lock_count
   claim (packed.lanes(heading).cruising_count(lock) > 0)
-    == real.lane(lock, heading).is_due_within(cruise_ticks)
+    == real.lane(lock, heading).is_due_within(usual_crossing)
 
   (lanes, lane) = (packed.lanes(heading), real.lane(lock, heading))
   prove lanes.is_in_order(lock, packed.now) and packed.has_same_lane(real, lock, heading)
-  prove (not lane.is_due_within(cruise_ticks))
-    == every wait in 0..cruise_ticks { not lane.is_due(wait) }
+  prove (not lane.is_due_within(usual_crossing))
+    == every wait in 0..usual_crossing { not lane.is_due(wait) }
 }
 
 proof fn same_are_wanted(packed: PackedCanal, real: Canal, lock: Int) {
