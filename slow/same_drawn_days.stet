@@ -5,7 +5,7 @@ import cores
 import random
 import /src/clock
 import /src/fast/agenda
-import /src/fast/lock_set { LockCount }
+import /src/figures { LockCount }
 import /src/timetable { Timetable }
 import /test/real_days
 

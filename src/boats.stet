@@ -1,7 +1,8 @@
 // Draws the boats on a scene. Each is two columns wide, with a pennant that points its way.
 import extra/tui { Color, Frame, Style }
-import ./canal { Crossing, Heading, Lane, crossing, usual_crossing, passage_ticks }
+import ./canal { Crossing, Heading, Lane, crossing }
 import ./day { Day }
+import ./figures { passage_ticks, usual_crossing }
 import ./scene { Pool, Scene, chamber_width, lock_width, sky }
 
 const boat_width = 2

@@ -3,18 +3,10 @@
 // one. That keeps the whole state to 64 bytes a lock, which the keeper copies to look ahead.
 part proofs/canal
 
-import ./layout { Layout, Length, usual_length }
+import ./figures { Length, capacity, passage_ticks, ticks_per_length, usual_crossing, wide_open }
+import ./layout { Layout }
 import ./rules/lock { Sight, Works, lock_before }
-import ./water { Side, Waterway, wide_open }
-
-// The boats that fit in a chamber.
-pub const capacity: u8 = 3
-
-// The ticks that a boat takes to pass a gate, to cruise a chamber's length, and to cross the usual
-// pond.
-pub const passage_ticks: u8 = 6
-const ticks_per_length = 5
-pub const usual_crossing = ticks_per_length * usual_length
+import ./water { Side, Waterway }
 
 pub type Heading = down | up
 

@@ -1,6 +1,7 @@
 import ./canal { Heading, moor }
 import ./clock { hour, minute }
-import ./layout { Depth, drawn_layout, laid_out }
+import ./figures { Depth }
+import ./layout { drawn_layout, laid_out }
 import ./logbook { Waits }
 import ./plain { PlainCanal }
 import ./plain_keeper { Booking, PlainDay }
@@ -65,10 +66,10 @@ test "the pump returns what the locks let down" {
   expect 5000 < drawn < 6000 and day.canal.turns == 2 and day.canal.idle_turns == 1
 }
 
-type LockCount = Int where 1 <= it <= 9
+type UpToNineLocks = Int where 1 <= it <= 9
 
 test "every boat gets through, and the locks' turns and waits add up" (
-  lock_count: LockCount,
+  lock_count: UpToNineLocks,
   patience: u8,
   boat_count: u8,
   seed: u64,
@@ -164,7 +165,7 @@ test "under 29 mm no usual lock can fill, which only matters if there's a boat" 
 }
 
 test "every boat gets through at an ample depth" (
-  lock_count: LockCount,
+  lock_count: UpToNineLocks,
   patience: u8,
   boat_count: u8,
   seed: u64,

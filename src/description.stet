@@ -1,11 +1,10 @@
 // Reads the file in which a keeper describes a canal: its locks from the top, and the ponds
 // between.
 import unicode
-import ./layout { Layout, Length, Lift, is_long_enough }
+import ./figures { Length, Lift, longest_pond, millimetre, most_locks }
+import ./layout { Layout, is_long_enough }
 
-pub const most_locks = 255
 const longest_name = 20
-const longest_pond = 24
 
 const blank = ascii_set(" \t")
 const byte_order_mark = "\u{feff}"
@@ -86,7 +85,7 @@ fn add_lock(edit layout: Layout?, pond: Pond?, line: Int, fields: [u8]) {
 
 fn read_lift(digits: [u8]) -> Lift? {
   millimetres = try u8.of(try digits.parse_digits(10))
-  Lift.of(100 * Int(millimetres))
+  Lift.of(Int(millimetres) * millimetre)
 }
 
 fn read_name(line: Int, bytes: [u8]) -> Text {

@@ -5,6 +5,7 @@
 import io
 import ./clock
 import ./day { Day, Stranding }
+import ./figures { millimetre }
 import ./layout { Layout }
 import ./plan { Method, Plan }
 import ./water { ample_depth }
@@ -24,7 +25,7 @@ pub fn play_both(plan: Plan) -> (Day, Day) {
 pub fn rehearse(plan: Plan, method: Method) {
   if plan.layout.depth >= ample_depth(plan.layout) { return }
   io.print_error(
-    "canal: checking that --depth {plan.layout.depth / 100} is enough."
+    "canal: checking that --depth {plan.layout.depth / millimetre} is enough."
       + " On a long canal, that can take minutes."
   )
 
@@ -67,8 +68,8 @@ pub type TooDry {
 }
 
 pub fn TooDry.message(self) -> Text {
-  reason = "canal: --depth {@depth / 100} is too shallow for this day, but"
-    + " {@ample_depth / 100} is always enough on this canal.\n"
+  reason = "canal: --depth {@depth / millimetre} is too shallow for this day, but"
+    + " {@ample_depth / millimetre} is always enough on this canal.\n"
     + "{title(@stranded_by)}, every lock would be short of water by {clock.time_text(@stranding.at)},"
     + " and {@stranding.boats.with_noun("boat", "boats")} would never get through."
   if not @other_would_manage { return reason }

@@ -5,8 +5,9 @@
 // canal, once for starting now and once for each boat that could be waited for, and takes the
 // cheapest future.
 import parallel
-import ./canal { Canal, capacity }
+import ./canal { Canal }
 import ./clock
+import ./figures { capacity }
 import ./routine
 import ./timetable { Arrival }
 

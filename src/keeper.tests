@@ -57,12 +57,12 @@ test "looking ahead saves a quarter of the water or more on ordinary days" {
   expect 4 * looking_ahead.canal.waterway.pumped <= 3 * by_routine.canal.waterway.pumped
 }
 
-type LockCount = Int where 1 <= it <= 5
+type UpToFiveLocks = Int where 1 <= it <= 5
 type BoatCount = Int where 0 <= it <= 60
 
 // Once patience is out, a lock may still wait for a boat that's already crossing the pond to it.
 test "no lock rests for long while a boat is moored at it" (
-  lock_count: LockCount,
+  lock_count: UpToFiveLocks,
   patience: u8,
   boat_count: BoatCount,
   seed: u64,

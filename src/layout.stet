@@ -1,21 +1,6 @@
 // What a canal is like before any water moves: each lock's name and lift, each pond's length, and
 // how deep the ponds are.
-import ./water { draught, usual_depth }
-
-// The usual pond has the surface of this many chambers. The two end ponds always do.
-pub const usual_length = 6
-
-// The usual lock's lift. Heights are in hundredths of a millimetre.
-pub const usual_lift = 6000
-
-// How far a pond's bed is above the next one's. A chamber's floor is level with the bed below.
-pub type Lift = Int where 4000 <= it <= 10_000
-
-// A pond's length in chambers, which is also its surface.
-pub type Length = Int where 2 <= it <= 24
-
-// How deep every pond is in the morning.
-pub type Depth = Int where draught <= it <= usual_depth
+import ./figures { Depth, Length, Lift, millimetre, usual_depth, usual_length, usual_lift }
 
 // The lists start at the top. Lock i is between pond i and pond i + 1.
 pub type Layout {
@@ -30,7 +15,9 @@ pub type Layout {
   }
 
 // Twenty times a pond's length has to be at least the millimetres of lift at each of its ends.
-pub fn is_long_enough(length: Length, lock_lift: Lift) -> Bool { 2000 * length >= lock_lift }
+pub fn is_long_enough(length: Length, lock_lift: Lift) -> Bool {
+  20 * length * millimetre >= lock_lift
+}
 
 // A canal of one lock.
 pub fn Layout.new(lock_lift: Lift, take name: Text? = none) -> Layout {

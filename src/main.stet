@@ -9,16 +9,16 @@ import extra/term_ui as ui
 import ./canal { Heading }
 import ./clock
 import ./day { Day }
-import ./description { most_locks }
+import ./description
 import ./dry_day
 import ./fast/agenda
+import ./figures { LockCount, draught, millimetre, usual_depth }
 import ./layout { Layout }
 import ./picture
 import ./plan { Plan }
 import ./report
 import ./timetable { Arrival, Timetable }
 import ./watch { Viewing }
-import ./water { draught, usual_depth }
 
 const usual_lock_count = 4
 const usual_boat_count = 40
@@ -26,8 +26,7 @@ const usual_boat_count = 40
 // How long there is to put the terminal back after a signal.
 const time_to_stop = 5s
 
-type LockCount = Int where 1 <= it <= most_locks
-type Millimetres = Int where draught / 100 <= it <= usual_depth / 100
+type Millimetres = Int where draught / millimetre <= it <= usual_depth / millimetre
 
 // A model canal whose keeper tries to save water.
 data Options {
@@ -67,7 +66,7 @@ fn Options.layout(self) -> Layout {
     none => Layout.usual(@locks else usual_lock_count)
   }
 
-  layout.at_depth(100 * @depth)
+  layout.at_depth(@depth * millimetre)
 }
 
 fn Options.plan(self) -> Plan {

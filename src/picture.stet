@@ -6,9 +6,9 @@ import ./boats
 import ./canal { Canal }
 import ./clock
 import ./day { Day }
+import ./figures { millimetre, wide_open }
 import ./report { Total }
 import ./scene { Scene, lock_width }
-import ./water { wide_open }
 
 // Under the scene are two rows of captions and the pump's pipe.
 const rows_below = 3
@@ -89,7 +89,7 @@ pub fn remark(day: Day) -> Text {
 fn draw_captions(edit frame: Frame, view: Scene, day: Day) {
   row = view.bottom()
   for pond in view.first..=view.last_pond() {
-    depth = day.canal.waterway.depth(pond) / 100
+    depth = day.canal.waterway.depth(pond) / millimetre
     frame.put(depth_column(view, pond), row, "{depth} mm", Style { dim: true })
   }
 

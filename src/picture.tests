@@ -5,6 +5,7 @@ import ./day { lengthen_queue }
 import ./description
 import ./layout { Layout, drawn_layout, file_of, laid_out }
 import ./timetable { Arrival, Timetable }
+import ./water
 
 test "a hold is captioned and explained" {
   arrivals = [0, 25].map(at => Arrival { due: 8 * hour + at * minute, heading: :up })
@@ -61,10 +62,10 @@ test "a long canal shows each lock once, within 80 columns" {
   expect text.count("Lock ") == 9 and text.lines().all(line => line.char_count() <= 80)
 }
 
-type LockCount = Int where 1 <= it <= 9
+type UpToNineLocks = Int where 1 <= it <= 9
 
 test "any moment can be drawn on a screen of any size" (
-  lock_count: LockCount,
+  lock_count: UpToNineLocks,
   seed: u64,
   size: (u8, u8),
   first_lock: u8,
@@ -95,7 +96,7 @@ test "a gate that's shut isn't said to be closing while its chamber follows the 
 }
 
 test "a caption that lasts through a tick says what the lock did in it" (
-  lock_count: LockCount,
+  lock_count: UpToNineLocks,
   boat_count: u8,
   seed: u64,
 ) {
@@ -240,7 +241,7 @@ fn counts_over(pond: Size, view: Scene, frame: Frame) -> List<Int> {
 }
 
 test "on any screen, every count is the size of one queue in its pond" (
-  lock_count: LockCount,
+  lock_count: UpToNineLocks,
   seed: u64,
   first_lock: u8,
 ) {
@@ -260,7 +261,7 @@ test "on any screen, every count is the size of one queue in its pond" (
 }
 
 test "a long queue is always counted, unless a count that's no smaller leaves it no room" (
-  lock_count: LockCount,
+  lock_count: UpToNineLocks,
   seed: u64,
   first_lock: u8,
 ) {

@@ -1,7 +1,8 @@
 // The side view of a stretch of the canal: its banks, water and gates. Downhill is to the right.
 import extra/tui { Color, Frame, Style }
-import ./layout { Layout, Length, Lift }
-import ./water { Waterway, bank, wide_open }
+import ./figures { Length, Lift, bank, millimetre, wide_open }
+import ./layout { Layout }
+import ./water { Waterway }
 
 pub const sky = Color.numbered(234)
 const blue = Color.numbered(25)
@@ -9,7 +10,7 @@ const timber = Color.numbered(180)
 const earth = Style { color: :numbered(94), background: :numbered(58) }
 
 // A row of the picture is 20 mm high, and a water surface is drawn to an eighth of that.
-const row_height = 2000
+const row_height = 20 * millimetre
 const bank_rows = bank / row_height
 const eighths: [Str; 9] = [" ", "▁", "▂", "▃", "▄", "▅", "▆", "▇", "█"]
 

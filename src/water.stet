@@ -5,19 +5,9 @@
 // millilitre raises a chamber, so a chamber's volume is also its depth.
 part proofs/water, proofs/no_deadlock
 
-import ./layout { Layout, Length }
+import ./figures { Length, bank, draught, millimetre, pump_rate, usual_depth, wide_open }
+import ./layout { Layout }
 import ./rules/pond { Flows, Joints, Pond, joint }
-
-// The depth that a boat needs, a pond's depth on a usual morning, and the most that it can hold.
-pub const draught = 2000
-pub const usual_depth = 4000
-pub const bank = 6000
-
-// A gate takes this many ticks to swing.
-pub const wide_open: u8 = 6
-
-// The millilitres that the pump lifts in a tick.
-pub const pump_rate = 80
 
 pub type Opening = u8 where it <= wide_open
 pub type Side = upper | lower
@@ -163,7 +153,7 @@ pub fn Waterway.new(take layout: Layout) -> Waterway {
 pub fn ample_depth(layout: Layout) -> Int {
   most_when_dry = layout.lifts.sum() + layout.lifts[0] + 2 * pump_rate
   surface = layout.lengths.sum() + layout.lifts.size
-  (draught + most_when_dry.ceil_div(surface)).round_up(100)
+  (draught + most_when_dry.ceil_div(surface)).round_up(millimetre)
 }
 
 // Lets a tick's worth of water through the pump, the sluices and the open gates.

@@ -1,4 +1,5 @@
-import ./layout { Depth, drawn_layout, laid_out, usual_lift }
+import ./figures { Depth, usual_lift }
+import ./layout { drawn_layout, laid_out }
 
 // Runs the water until nothing moves, and returns how many ticks that took.
 fn Waterway.settle(edit self) -> Int {

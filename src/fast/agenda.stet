@@ -6,9 +6,9 @@
 // question. The outcome is therefore the same on any number of cores.
 import parallel
 import ../day { Summary }
+import ../figures { LockCount }
 import ../timetable { Arrival, Timetable }
 import ./inquiry { Inquiry, Step, Finding }
-import ./lock_set { LockCount }
 import ./packed_day
 import ./scout { Question, Scout }
 import ./trial { Trial }

@@ -2,7 +2,7 @@
 // for.
 part proofs/lanes
 
-import ../canal { usual_crossing, passage_ticks }
+import ../figures { passage_ticks, usual_crossing }
 import ./lock_set { Counts, LockSet, Position }
 
 // This is the least power of two that's above `usual_crossing`.

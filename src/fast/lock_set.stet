@@ -1,13 +1,13 @@
 // Sets of locks, and small counts for each lock, stored as bits. A set is one vector, so a rule
 // that's written with these is applied to every lock of the canal in a few instructions.
+import ../figures { LockCount, most_locks }
 
 pub const word_bits = 32
 pub const word_count = 8
 
 // There's a bit for each pond too, and a canal has one more pond than it has locks.
-pub const most_locks = word_bits * word_count - 1
+claim word_bits * word_count == most_locks + 1
 
-pub type LockCount = Int where 1 <= it <= most_locks
 pub type Position = Int where 0 <= it <= most_locks
 
 // Lock n is bit n % 32 of word n / 32.

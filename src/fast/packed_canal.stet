@@ -5,14 +5,17 @@
 // Where those have a field for each lock, this has the set of locks for which it's true.
 part proofs/packed_canal, proofs/same_canal
 
-import ../canal { Canal, Heading, Lane, Stage, capacity, usual_crossing, passage_ticks }
-import ../layout { Layout, usual_length }
+import ../canal { Canal, Heading, Lane, Stage }
+import ../figures {
+  LockCount, bank, capacity, draught, passage_ticks, pump_rate, usual_crossing, usual_depth,
+  usual_length, wide_open,
+}
+import ../layout { Layout }
 import ../routine
 import ../rules/lock { Sight, Works, lock_before }
 import ../rules/pond { Pond, untouched }
-import ../water { bank, draught, usual_depth }
 import ./lanes { Lanes }
-import ./lock_set { Counts, LockCount, LockSet, Position }
+import ./lock_set { Counts, LockSet, Position }
 import ./packed_water { PackedWater, Settings, may_change, same_ponds_follow, stays_safe }
 
 // This is the least power of two that's above `passage_ticks`.
@@ -151,8 +154,7 @@ pub spec fn PackedCanal.sight(self, before: PackedCanal, lock: Int) -> Sight {
 pub spec fn PackedCanal.follows(self, before: PackedCanal) -> Bool {
   @lock_count == before.lock_count
     and @now == before.now + 1
-    and @water.pumped
-      == before.water.pumped + (if before.water.is_pumping { water.pump_rate } else { 0 })
+    and @water.pumped == before.water.pumped + (if before.water.is_pumping { pump_rate } else { 0 })
     and (every n in 0..=@lock_count { @water.pond(n) == before.water.next_pond(n) })
     and every n in 0..@lock_count {
       @works(n) == before.works(n).next(@sight(before, n))
@@ -355,7 +357,7 @@ pub simd fn PackedCanal.tick(edit self) -> Moves {
 
   now = @now
   (upper, open) = (copy @upper, @gates.above_zero())
-  (wide_open, full) = (wide_open_gates(@gates), full_chambers(@aboard))
+  (passable, full) = (wide_open_gates(@gates), full_chambers(@aboard))
 
   // A latecomer is let in for as long as there's room, even if the gate has to swing back.
   boats_at_gate = upper.choose(
@@ -381,7 +383,7 @@ pub simd fn PackedCanal.tick(edit self) -> Moves {
   turned = ready_to_turn.among(gauges.is_level).minus(gauges.is_unsafe_to_turn)
   @upper = upper.toggled(turned)
   @running = gauges.is_level.others().plus(turned).among(@locks)
-  _ = @gates.step(opening.minus(wide_open).among(gauges.is_level), closing.among(open))
+  _ = @gates.step(opening.minus(passable).among(gauges.is_level), closing.among(open))
   settings = Settings { upper: @upper, open: @gates.above_zero() }
   prove every n: Int {
     if ready_to_turn.contains(n) {
@@ -404,10 +406,10 @@ pub simd fn PackedCanal.tick(edit self) -> Moves {
   prove every n in 0..@lock_count { @refused.contains(n) == @is_refused(n) }
 
   // A boat counts as aboard from the start of its passage in, to the end of its passage out.
-  entering_gateway = opening.among(wide_open).minus(@passing)
+  entering_gateway = opening.among(passable).minus(@passing)
   cleared = pass_gateways(edit @clearing, now, entering_gateway)
   @passing = @passing.minus(cleared).plus(entering_gateway)
-  (boarded, left) = (admitting.among(wide_open), cleared.among(@unloading))
+  (boarded, left) = (admitting.among(passable), cleared.among(@unloading))
   _ = @aboard.step(boarded, left)
 
   @unloading = @unloading.plus(@turning.among(gauges.is_level)).among(@aboard.above_zero())
@@ -498,7 +500,7 @@ inline fn pass_gateways(
 }
 
 inline fn wide_open_gates(gates: Counts<3>) -> LockSet {
-  claim every n: Int { result.contains(n) == (gates.value(n) >= water.wide_open) }
+  claim every n: Int { result.contains(n) == (gates.value(n) >= wide_open) }
 
   gates.digits[1].among(gates.digits[2])
 }

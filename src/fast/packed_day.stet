@@ -1,8 +1,8 @@
 // The same day as in day.stet, on the packed canal.
-import ../canal { usual_crossing }
 import ../day { Summary }
+import ../figures { LockCount, usual_crossing }
 import ../timetable { Arrival, Timetable }
-import ./lock_set { LockCount, LockSet, Position }
+import ./lock_set { LockSet, Position }
 import ./packed_canal { PackedCanal }
 import ./packed_logbook { PackedLogbook }
 

@@ -1,9 +1,10 @@
 // The same waits as in logbook.stet. That charges every queue in every tick, and this only notes
 // when a boat goes into a lock or comes out of one.
-import ../canal { Heading, usual_crossing }
+import ../canal { Heading }
+import ../figures { LockCount, usual_crossing }
 import ../logbook { Waits }
 import ../timetable { Arrival }
-import ./lock_set { LockCount, Position }
+import ./lock_set { Position }
 import ./packed_canal { Moves, PackedCanal }
 
 pub type PackedLogbook {

@@ -6,9 +6,9 @@
 part proofs/packed_water
 
 import masks
-import ../layout { usual_lift, usual_length }
-import ../water { Waterway, bank, draught, pump_rate, usual_depth }
-import ./lock_set { LockCount, LockSet, word_bits, word_count }
+import ../figures { LockCount, bank, draught, pump_rate, usual_depth, usual_length, usual_lift }
+import ../water { Waterway }
+import ./lock_set { LockSet, word_bits, word_count }
 import ../rules/pond {
   Flows, Joint, Joints, Pond, heads_fall_slowly, joint, sluiced, ticks_to_level, untouched,
 }

@@ -2,11 +2,11 @@
 // of the keeper's decisions with no trial. Both err on the side of holding a trial.
 part proofs/reach
 
-import ../canal { Heading, capacity, usual_crossing, passage_ticks }
+import ../canal { Heading }
+import ../figures { capacity, passage_ticks, usual_crossing, wide_open }
 import ../rules/lock { lock_before }
 import ../rules/pond { ticks_to_level }
 import ../timetable { Arrival, is_in_time_order }
-import ../water { wide_open }
 import ./lanes { Lanes, more_are_due_later, one_tick_later, same_are_due }
 import ./lock_set { LockSet, Position }
 import ./packed_canal { PackedCanal }

@@ -1,5 +1,4 @@
-import ../layout { usual_lift, usual_length }
-import ../water { bank, draught }
+import ../figures { bank, draught, usual_length, usual_lift }
 
 test "no turn is quicker than is assumed" {
   // A filling has least to do from a chamber that's level with a brimming pond, and with only just

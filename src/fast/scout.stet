@@ -1,10 +1,10 @@
 // A day with the same keeper as in keeper.stet. It makes the obvious decisions itself, and stops at
 // each one that needs trials, to be told the answer.
-import ../canal { capacity }
 import ../day { Summary }
+import ../figures { LockCount, capacity }
 import ../keeper { horizon, notice }
 import ../timetable { Arrival }
-import ./lock_set { LockCount, LockSet, Position }
+import ./lock_set { LockSet, Position }
 import ./packed_day { PackedDay }
 import ./reach
 import ./trial { Hold, Trial }

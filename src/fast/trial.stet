@@ -1,5 +1,5 @@
 // The same trials as in keeper.stet, on copies of the packed canal.
-import ../canal { capacity, usual_crossing }
+import ../figures { capacity, usual_crossing }
 import ../keeper { passage_price, turn_price }
 import ../timetable { Arrival }
 import ./lock_set { LockSet, Position }

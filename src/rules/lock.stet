@@ -1,6 +1,6 @@
 // What happens at one lock in a tick. It's only for proofs.
-import ../canal { Heading, Stage, capacity, passage_ticks }
-import ../water { wide_open }
+import ../canal { Heading, Stage }
+import ../figures { capacity, passage_ticks, wide_open }
 
 // The lock that a boat goes through before this one.
 pub spec fn lock_before(lock: Int, heading: Heading) -> Int {

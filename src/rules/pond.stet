@@ -1,8 +1,7 @@
 // What happens to one pond in a tick, in exact arithmetic. It's only for proofs, and only for a
 // pond of the usual length between locks of the usual lift, since that's all that the fast copy
 // has.
-import ../layout { usual_lift, usual_length }
-import ../water { bank, draught, usual_depth }
+import ../figures { bank, draught, usual_depth, usual_length, usual_lift }
 
 // No head can be greater than from a brimming pond to the shallowest chamber below it.
 pub const greatest_head = usual_length * (usual_lift + bank - draught)
