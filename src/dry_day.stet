@@ -12,7 +12,7 @@ import ./water { ample_depth }
 
 // For `report`, which needs both keepers to get every boat through. Returns their finished days,
 // with routine's first, or fails with TooDry.
-pub fn play_both(plan: Plan) -> (Day, Day) {
+pub fn finish_both(plan: Plan) -> (Day, Day) {
   var routine = plan.day(:routine), looking_ahead = plan.day(:looking_ahead)
   (by_routine, by_looking_ahead) = (play_out(edit routine), play_out(edit looking_ahead))
   refuse_if_stranded(plan.layout, :routine, by_routine, () => by_looking_ahead)

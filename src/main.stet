@@ -105,7 +105,7 @@ fn print_usual_report(plan: Plan) {
 
 // Any other report plays the very day that `watch` does.
 fn print_played_report(plan: Plan, is_described: Bool) {
-  (routine, looking_ahead) = dry_day.play_both(plan)
+  (routine, looking_ahead) = dry_day.finish_both(plan)
   if is_described {
     Console.print(report.comparison_by_lock(routine, looking_ahead))
   } else {
