@@ -1,6 +1,6 @@
 // Draws the boats on a scene. Each is two columns wide, with a pennant that points its way.
 import extra/tui { Color, Frame, Style }
-import ./canal { Crossing, Heading, Lane, crossing }
+import ./canal { Crossing, Heading, Lane, crossing, longest_crossing }
 import ./day { Day }
 import ./figures { passage_ticks, usual_crossing }
 import ./scene { Pool, Scene, chamber_width, lock_width, sky }
@@ -19,17 +19,22 @@ table paint(heading: Heading) -> Color {
 
 pub fn draw(edit frame: Frame, view: Scene, day: Day) {
   for pond in view.first..=view.last_pond() {
-    course = Course {
-      pool: view.pond(day.canal.waterway, pond),
-      column: view.pond_column(pond),
-      width: view.pond_width(pond),
-      heading: :down,
+    ticks = crossing(day.canal.waterway.layout.lengths[pond])
+    var queues = List<Queue>()
+    for heading in Heading.all {
+      course = Course {
+        pool: view.pond(day.canal.waterway, pond),
+        column: view.pond_column(pond),
+        width: view.pond_width(pond),
+        heading,
+      }
+
+      traffic = traffic_in(day, pond, heading)
+      course.draw_traffic(edit frame, traffic, ticks)
+      queues.push(Queue { course, boats: traffic.moored })
     }
 
-    ticks = crossing(day.canal.waterway.layout.lengths[pond])
-    (down, up) = (traffic_in(day, pond, :down), traffic_in(day, pond, :up))
-    course.draw_traffic(edit frame, down, up, ticks)
-    Course { ..course, heading: :up }.draw_traffic(edit frame, up, down, ticks)
+    for queue in queues_to_count(queues, frame.columns) { queue.draw_count(edit frame) }
   }
 
   for index in view.first..view.last_pond() {
@@ -69,7 +74,7 @@ fn traffic_in(day: Day, pond: Size, heading: Heading) -> Traffic {
 }
 
 fn dues_in(lane: Lane) -> List<Int> {
-  List.filled_by(128, wait => wait).filter(wait => lane.is_due(wait))
+  List.filled_by(longest_crossing, wait => wait).filter(wait => lane.is_due(wait))
 }
 
 fn approaching(day: Day, heading: Heading) -> List<Int> {
@@ -100,20 +105,14 @@ fn between(target: Int, start: Int, ticks: Int) -> Int {
 // A stretch of water, as it's crossed in one direction.
 data Course { pool: Pool, column: Int, width: Int, heading: Heading }
 
-// Boats keep in file behind the one ahead. A queue that's too long to draw is shown as a number.
-fn Course.draw_traffic(
-  self,
-  edit frame: Frame,
-  traffic: Traffic,
-  oncoming: Traffic,
-  ticks: Crossing,
-) {
+// How many moored boats can be drawn. Each of a pond's two queues has half of it.
+fn Course.queue_room(self) -> Int { @width / 2 / boat_width }
+
+// Boats keep in file behind the one ahead.
+fn Course.draw_traffic(self, edit frame: Frame, traffic: Traffic, ticks: Crossing) {
   far_end = @width - boat_width
-  drawn = min(traffic.moored, @width / 2 / boat_width)
+  drawn = min(traffic.moored, @queue_room())
   for place in 0..drawn { @draw_boat(edit frame, far_end - place * boat_width) }
-  if traffic.moored > drawn and not @gives_way(traffic.moored, oncoming.moored) {
-    @draw_count(edit frame, traffic.moored)
-  }
 
   var limit = far_end - drawn * boat_width
   for due in traffic.dues {
@@ -131,28 +130,39 @@ fn Course.draw_boat(self, edit frame: Frame, distance: Int) {
   frame.put(column, row, "◥◤", Style { color, background: @pool.backdrop(row) })
 }
 
-fn count_text(count: Int) -> Text { "×{count}" }
-
-// Two counts that overlap would read as one number, so the smaller is left out. On a tie, that's
-// the count of the boats going up.
-fn Course.gives_way(self, count: Int, oncoming: Int) -> Bool {
-  count_text(count).char_count() + count_text(oncoming).char_count() > @width
-    and (count < oncoming or (count == oncoming and @heading is :up))
-}
-
-fn Course.draw_count(self, edit frame: Frame, count: Int) {
-  text = count_text(count)
-  width = text.char_count()
-  column = @column_of(@width - width, width)
-
-  // Cut off by the edge of the screen, it would read as a smaller number.
-  if column + width > frame.columns { return }
-
-  style = Style { color: paint(@heading), background: sky }
-  frame.put(column, @pool.surface_row() - 2, text, style)
-}
-
 // The left edge of something whose back is `distance` along the course.
 fn Course.column_of(self, distance: Int, width: Int) -> Int {
   @column + if @heading is :down { distance } else { @width - width - distance }
+}
+
+// The boats that are moored at the end of a course.
+data Queue { course: Course, boats: Int }
+
+// Which of a pond's two queues, going down and then up, have their counts shown on a screen of this
+// many columns. Only one that's too long to draw needs a count.
+fn queues_to_count(queues: [Queue], columns: Int) -> List<Queue> {
+  var long = queues.filter(queue => queue.boats > queue.course.queue_room())
+
+  // Two counts that overlap would read as one number, so the smaller is left out. On a tie, that's
+  // the count of the boats going up.
+  if long is [down, up] and down.count_width() + up.count_width() > down.course.width {
+    long = [if up.boats > down.boats { up } else { down }]
+  }
+
+  // Cut off by the edge of the screen, a count would read as a smaller number.
+  long.filter(queue => queue.count_column() + queue.count_width() <= columns)
+}
+
+fn Queue.count_text(self) -> Text { "×{@boats}" }
+
+fn Queue.count_width(self) -> Int { @count_text().char_count() }
+
+// A count is over the head of its queue.
+fn Queue.count_column(self) -> Int {
+  @course.column_of(@course.width - @count_width(), @count_width())
+}
+
+fn Queue.draw_count(self, edit frame: Frame) {
+  style = Style { color: paint(@course.heading), background: sky }
+  frame.put(@count_column(), @course.pool.surface_row() - 2, @count_text(), style)
 }

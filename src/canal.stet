@@ -10,8 +10,9 @@ import ./water { Side, Waterway }
 
 pub type Heading = down | up
 
-// The ticks that it takes to cross a pond.
-pub type Crossing = Int where 2 <= it <= 128
+// The ticks that it takes to cross a pond. The limit is a Lane's, which has a bit for each tick.
+pub const longest_crossing = 128
+pub type Crossing = Int where 2 <= it <= longest_crossing
 
 pub inline fn crossing(length: Length) -> Crossing { ticks_per_length * length }
 
