@@ -35,7 +35,7 @@ pub fn comparison(routine: Summary, looking_ahead: Summary) -> Text {
   }
 
   lines.push("")
-  lines.push(verdict(routine.pumped, looking_ahead.pumped, routine.turns - looking_ahead.turns))
+  lines.push(verdict(routine, looking_ahead))
   lines.join("\n")
 }
 
@@ -79,28 +79,28 @@ test "a row's figures line up, whatever the name is made of" {
 }
 
 // The keeper sees only an hour ahead, so it can lose on an unlucky day.
-fn verdict(routine: Int, looking_ahead: Int, turns_saved: Int) -> Text {
+fn verdict(routine: Summary, looking_ahead: Summary) -> Text {
+  turns_saved = routine.turns - looking_ahead.turns
+
   // This is the difference of the figures as they're printed, so that it adds up for the reader.
-  saved = 100 * (tenths_of_a_litre(routine) - tenths_of_a_litre(looking_ahead))
-  if saved == 0 { return "Looking ahead made no difference to the pumping." }
+  tenths_saved = tenths_of_a_litre(routine.pumped) - tenths_of_a_litre(looking_ahead.pumped)
+  if tenths_saved == 0 { return "Looking ahead made no difference to the pumping." }
+  litres = tenths_text(tenths_saved.abs())
 
   // The keeper counts turns, so the litres alone would mislead when the turns don't go with them.
-  if turns_saved.sign() != saved.sign() {
-    pumped = "{litres_text(saved.abs())} {if saved < 0 { "more" } else { "less" }}"
-    return "Looking ahead made {turns_text(turns_saved)}, but pumped {pumped}.\n"
+  if turns_saved.sign() != tenths_saved.sign() {
+    more_or_less = if tenths_saved < 0 { "more" } else { "less" }
+    return "Looking ahead made {turns_text(turns_saved)}, but pumped {litres} {more_or_less}.\n"
       + "Pumping also depends on which locks turn, and where the day leaves the water."
   }
 
-  if saved < 0 { return "Looking ahead cost {litres_text(-saved)} more." }
-  "Looking ahead saved {litres_text(saved)}, or {(100 * (routine - looking_ahead) + routine / 2) / routine}% of the pumping."
+  if tenths_saved < 0 { return "Looking ahead cost {litres} more." }
+  share = percent(routine.pumped - looking_ahead.pumped, routine.pumped)
+  "Looking ahead saved {litres}, or {share}% of the pumping."
 }
 
-test verdict {
-  0, 0, 0       => "Looking ahead made no difference to the pumping."
-  1000, 1040, 2 => "Looking ahead made no difference to the pumping."
-  3000, 1000, 1 => "Looking ahead saved 2.0 L, or 67% of the pumping."
-  0, 80, -1     => "Looking ahead cost 0.1 L more."
-}
+// To the nearest whole number.
+fn percent(portion: Int, whole: Int) -> Int { (100 * portion + whole / 2) / whole }
 
 fn turns_text(saved: Int) -> Text {
   if saved == 0 { return "as many turns" }
@@ -117,10 +117,9 @@ test turns_text {
 
 fn tenths_of_a_litre(millilitres: Int) -> Int { (millilitres + 50) / 100 }
 
-fn litres_text(millilitres: Int) -> Text {
-  tenths = tenths_of_a_litre(millilitres)
-  "{(tenths / 10).with_commas()}.{tenths % 10} L"
-}
+fn tenths_text(tenths: Int) -> Text { "{(tenths / 10).with_commas()}.{tenths % 10} L" }
+
+fn litres_text(millilitres: Int) -> Text { tenths_text(tenths_of_a_litre(millilitres)) }
 
 test litres_text {
   0         => "0.0 L"

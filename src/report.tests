@@ -12,6 +12,13 @@ fn summary_of(turns: Int, pumped: Int) -> Summary {
   }
 }
 
+test verdict {
+  summary_of(0, 0), summary_of(0, 0)       => "Looking ahead made no difference to the pumping."
+  summary_of(2, 1000), summary_of(0, 1040) => "Looking ahead made no difference to the pumping."
+  summary_of(1, 3000), summary_of(0, 1000) => "Looking ahead saved 2.0 L, or 67% of the pumping."
+  summary_of(0, 0), summary_of(1, 80)      => "Looking ahead cost 0.1 L more."
+}
+
 // Looking ahead's figure less routine's, as they're printed in a row. Litres come out in tenths.
 fn change_in(line: Str) -> Int {
   figures = line.replace(",", "").replace(".", "").words().filter_map(word => word.to_int())
