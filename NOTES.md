@@ -35,7 +35,6 @@ These hold at any depth and on any canal. Rules 1 to 10 are for every day that's
 ### The day
 - Random boats reach their first lock between 07:00 and 19:00. Nobody is turned away: the day goes
   on, past midnight if need be, until they're all through. `show` only reaches the first 24 hours.
-- There can be up to 255 locks, 65,535 random boats and 255 minutes of patience.
 - Every lock starts the day empty, with its gates shut. A gate is left open after boats leave by it.
 - Boats that are going the same way never overtake, and a pond has room for any number.
 - A boat is waiting while it's moored at a lock, even as the gate opens for it, and while it's shut
@@ -43,15 +42,17 @@ These hold at any depth and on any canal. Rules 1 to 10 are for every day that's
   shown add up all the locks on its way.
 
 ### The water
-- Water comes in whole millilitres, so two surfaces count as level within a hundredth of a
-  millimetre, when one more millilitre would overshoot.
+- A pond has the surface of as many chambers as it's long.
+- Water moves in whole millilitres, every ten seconds, so two surfaces count as level when one more
+  millilitre would overshoot.
 - When a filling or an emptying is refused, the neighboring lock is turned to pass water on, even
   with no boat.
 - The pump runs whenever the bottom pond is deeper than the top one. Its total leaves out any water
   that the ponds are still short of at the day's end.
 
 ### The keepers
-- In a pond that takes under five minutes to cross, routine heeds a boat as it enters, and no sooner.
+- Routine heeds a boat for the last five minutes before it moors. In a pond that takes less time to
+  cross, it heeds the boat as it enters, and no sooner.
 - The keeper knows of every boat in the canal, and of those that ring ahead, which is by an hour.
 - The keeper will delay one boat by up to 20 minutes to save one filling or emptying, however deep
   the lock is. It sometimes holds a lock just to save time.
